@@ -1,0 +1,47 @@
+// instep keeps separately launched simulators on a common virtual clock. This file reads the
+// command line, and turns each command's outcome into an exit code.
+import cli
+import io
+import system
+import ./folder
+import ./plan { Names, Plan }
+import ./virtual_time { max_time }
+
+// Keeps separately launched simulators on a common virtual clock.
+type Command =
+  | new(folder: cli.File, names: Names, New)  // set up a folder for a run of these participants
+
+data New {
+  until: Span?,  // the simulated time at which the run ends, if not when all are idle
+}
+
+type Span = Duration where 0 <= it.micros() <= max_time, "has to be from 0s to 31,000 years"
+
+Command is cli.Cli
+New is cli.Cli { until as "--until TIME" }
+
+// The exit code when a command is refused, and has had no effect on any run.
+const refused: u8 = 2
+
+fn complain(exit_code: u8, message: Str) -> u8 {
+  io.report(exit_code, "instep: {system.unquoted_line(message)}")
+}
+
+fn perform(command: Command) -> u8 {
+  match command {
+    :new(place, names, options) => {
+      folder.create(place.path(), Plan { names, until: options.until?.micros() else max_time })
+      0
+    }
+  }
+}
+
+fn main() -> u8 {
+  command = cli.read<Command>("instep") catch e { return cli.report(e) }
+  perform(command) catch e {
+    match e {
+      folder.Unusable(unusable) => complain(refused, unusable.why)
+      io.Error(error) => complain(refused, error.unquoted())
+    }
+  }
+}

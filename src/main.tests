@@ -1,0 +1,21 @@
+// These tests run the real main on a simulated machine.
+import server/scenarios { CommandResult, read_file, run_command }
+
+fn with_tool(scene: fn()) { scenarios.run(main, autostart: false, scene) }
+
+test "new saves the plan, and won't reuse a folder" with scenarios {
+  with_tool(() => {
+    expect run_command("new cell --until 1.5s lift gripper") == CommandResult {}
+    expect read_file("cell/plan.json") == `{"names":["lift","gripper"],"until":1500000}` + "\n"
+    expect run_command("new cell lift")
+      == CommandResult { exit_code: 2, stderr: "instep: cell isn't empty\n" }
+  })
+}
+
+test "new refuses bad names and times" with scenarios {
+  with_tool(() => {
+    arguments = each("", "lift lift", "a/b", "lift --until=-1s", "lift --until 1.5us")
+    expect run_command("new cell {arguments}").exit_code == 2
+    expect read_file("cell/plan.json") is none
+  })
+}
