@@ -1,0 +1,95 @@
+// Who can affect whom, and how soon.
+import json { Json }
+import ./plan { Name }
+import ./virtual_time { Time, max_time }
+
+// A promise that nothing sent to this neighbor arrives sooner than `delay` after it's sent.
+pub data Link { to: Name, delay: Time }
+
+// What a wrapper says about its controller when it joins a run.
+pub data Declaration { name: Name, links: List<Link> }
+
+pub Declaration is Json { is_saved = true }
+
+// Members are numbered so that every link without a delay leads to a higher number. Such links
+// therefore form no loop, and members that step at the same time can do so in numerical order.
+pub type Network {
+  pub readonly names: List<Name>,
+  pub readonly delays: List<List<Time?>>,  // by sender, and then by receiver
+}
+  where delays.size == names.size
+    and (every row in delays { row.size == names.size })
+    and every from in 0..names.size {
+      every to in 0..=from { delays[from][to] != 0 }
+    }
+
+// Each member has a link without a delay to the next, and the last has one to the first.
+pub data InstantLoop { names: List<Name> }
+
+// Later than any run's end, so it stands for "never".
+pub const beyond = max_time + 1
+
+pub type Lead = Int where 0 <= it <= beyond
+
+fn Declaration.delay_to(self, name: Str) -> Time? {
+  @links.first_where(link => link.to == name)?.delay
+}
+
+// The numbering depends only on the order of the declarations, so every wrapper finds the same.
+pub fn Network.new(declarations: [Declaration]) -> Network {
+  var left = copy declarations, ordered = List<Declaration>()
+  while not left.is_empty() {
+    free =
+      left.find_where(member => instant_sender(left, member.name) is none) else fail find_loop(left)
+    ordered.push(left.remove(free))
+  }
+
+  Network {
+    names: ordered.map(member => member.name),
+    delays: ordered.map(from => ordered.map(to => from.delay_to(to.name))),
+  }
+}
+
+// Finds a member that can affect the named one with no delay.
+fn instant_sender(members: [Declaration], name: Str) -> Int? {
+  members.find_where(member => member.delay_to(name) == 0)
+}
+
+// Each of these members has an instant sender among them, so following those has to end in a loop.
+fn find_loop(members: [Declaration]) -> InstantLoop {
+  var trail = List<Name>(), name = members[0].name
+  loop {
+    if trail.find(name) is some(start) {
+      return InstantLoop { names: [name] + trail[start + 1..].reversed() }
+    }
+
+    trail.push(name)
+    name = members[instant_sender(members, name) else panic("each member has a sender")].name
+  }
+}
+
+// Returns, for each member, the least time that its actions take to reach `target` along any chain
+// of links. That's `beyond` if they can't reach it within any run.
+pub fn Network.leads_to(self, target: Size) -> List<Lead> {
+  require target < @names.size
+
+  var leads = List<Lead>.filled(@names.size, beyond)
+  leads[target] = 0
+  while @shorten(edit leads) {}
+  leads
+}
+
+// One round of Bellman and Ford's algorithm. Returns false if no lead could be shortened.
+fn Network.shorten(self, edit leads: List<Lead>) -> Bool {
+  var has_changed = false
+  for from in 0..@names.size {
+    for to in 0..@names.size {
+      if @delays[from][to] is some(delay) and delay + leads[to] < leads[from] {
+        leads[from] = delay + leads[to]
+        has_changed = true
+      }
+    }
+  }
+
+  has_changed
+}
