@@ -1,0 +1,92 @@
+// Made-up factories for tests, and a plain simulator with one central clock that says what has to
+// happen in them. It uses nothing of the wrappers' logic.
+import random
+import ./network { Declaration, Link }
+import ./plan { Name }
+import ./protocol { Delivery, Message, Prompt, Reply, Step }
+
+// They're out of alphabetical order, so that a member's number and its name sort differently.
+pub const names: List<Name> = ["lift", "belt", "gripper", "arm"]
+
+pub type Member = Int where 0 <= it < 4
+pub type SmallDelay = Int where 0 <= it <= 3
+
+// Each link is a sender, a receiver and a delay.
+pub fn declare(links: [(Member, Member, SmallDelay)]) -> List<Declaration> {
+  var declarations = names.map(name => Declaration { name, links: [] })
+  for (from, to, delay) in links {
+    if declarations[from].links.all(link => link.to != names[to]) {
+      declarations[from].links.push(Link { to: names[to], delay })
+    }
+  }
+
+  declarations
+}
+
+// A deterministic controller that acts erratically, by a hash of all that it has been told.
+pub data Machine { links: List<Link>, state: u64 }
+
+pub fn machine_for(declaration: Declaration, seed: u8) -> Machine {
+  Machine { links: declaration.links, state: u64(seed) * 8 + u64(declaration.name.size) }
+}
+
+pub fn Machine.react(edit self, prompt: Prompt) -> Reply {
+  for byte in prompt.lines().bytes { @state = @state *% 31 +% u64(byte) }
+  var rng = random.new(@state), reply = Reply {}
+  for link in @links {
+    for _ in 0..rng.below(3) {
+      arrival = prompt.time + link.delay + rng.below(2) * rng.below(4)
+      reply.actions.push(:send(Message { to: link.to, arrival, text: "#{rng.below(1000)}" }))
+    }
+  }
+
+  if rng.below(4) == 0 { reply.actions.push(:log("state {@state % 100}")) }
+  if rng.below(4) > 0 { reply.wake = prompt.time + 1 + rng.below(6) }
+  reply
+}
+
+// Returns each member's steps, by name. There mustn't be a loop with no delay.
+pub fn simulate_centrally(
+  declarations: [Declaration],
+  seed: u8,
+  until: Int,
+) -> Map<Text, List<Step>> {
+  var machines = declarations.map(declaration => machine_for(declaration, seed))
+  var steps = Map<Text, List<Step>>()
+  for declaration in declarations { steps[declaration.name] = [] }
+  for time in 0..=until {
+    // A member has its turn after all of those that can reach it with no delay.
+    var left = declarations.map(declaration => declaration.name)
+    while not left.is_empty() {
+      for at, member in declarations {
+        instant = Link { to: member.name, delay: 0 }
+        if declarations.any(other => left.has(other.name) and other.links.has(instant)) { continue }
+        _ = left.remove(left.find(member.name) else continue)
+
+        prompt = Prompt { time, inbox: arrivals(steps, member.name, time) }
+        edit own = steps.get(member.name) else panic("each member has a list")
+        is_woken = if own.last() is some(last) { last.reply.wake == time } else { true }
+        if is_woken or not prompt.inbox.is_empty() {
+          own.push(Step { reply: machines[at].react(prompt), prompt })
+        }
+      }
+    }
+  }
+
+  steps
+}
+
+fn arrivals(steps: Map<Text, List<Step>>, to: Str, time: Int) -> List<Delivery> {
+  var inbox = List<Delivery>()
+  for from in steps.keys().sorted() {
+    for step in steps[from] {
+      for action in step.reply.actions {
+        if action is :send(message) and message.to == to and message.arrival == time {
+          inbox.push(Delivery { from, text: message.text })
+        }
+      }
+    }
+  }
+
+  inbox
+}
