@@ -1,10 +1,14 @@
 // The shared folder, which is all that the wrappers of a run have in common.
+//
+//     plan.json      who takes part, and until when
+//     NAME.journal   a member's declaration and steps
 import io
 import json
-import system
+import ./journal { Damaged }
+import ./network { Declaration }
 import ./plan { Plan }
 
-pub type Folder { path: Path }
+pub type Folder { path: Path, pub readonly plan: Plan }
 
 // A folder can't be used for what was asked. The text says why.
 pub data Unusable { why: Text }
@@ -15,4 +19,54 @@ pub fn create(path: Path, plan: Plan) {
   io.make_folders(path)
   if not io.list_names(path).is_empty() { fail Unusable { why: "{path.display()} isn't empty" } }
   io.save_new("{path}/plan.json", json.encode(plan) + "\n")
+}
+
+pub fn open(path: Path) -> Folder {
+  file: Path = "{path}/plan.json"
+  text = io.read_text(file) catch io.Error { reason: :missing, .. } {
+    fail Unusable { why: "{path.display()} has no run in it: set one up with `instep new`" }
+  }
+
+  Folder { path, plan: json.try_decode<Plan>(text) else fail Damaged { file: file.display() } }
+}
+
+fn Folder.journal_path(self, name: Str) -> Path { "{@path}/{name}.journal" }
+
+// Says what's wrong with a declaration, if anything.
+fn Folder.objection(self, declaration: Declaration) -> Text? {
+  neighbors = declaration.links.map(link => link.to)
+  if ([declaration.name] + neighbors).first_where(name => not @plan.names.has(name)) is some(name) {
+    return "{name} isn't in this run, which has {@plan.names.join(", ")}"
+  }
+
+  repeated = try neighbors.first_where(name => neighbors.count(other => other == name) > 1)
+  "the delay to {repeated} is declared twice"
+}
+
+// Enters a member in the run, which can be done only once for each name.
+pub fn Folder.join(self, declaration: Declaration) -> journal.Writer {
+  if @objection(declaration) is some(why) { fail Unusable { why } }
+
+  // The journal is locked before it gets its name, or a newcomer could be taken for dead.
+  draft: Path = "{@path}/.draft-{Random.below(1 << 60)}"
+  writer = journal.Writer(io.create_new(draft, none), declaration)
+  io.rename_new(draft, @journal_path(declaration.name), durable: false) catch e {
+    io.remove(draft)
+    if e.reason is not :exists { fail e }
+    fail Unusable { why: "{declaration.name} has already joined this run" }
+  }
+
+  writer
+}
+
+// Opens a member's journal, or returns none if it hasn't joined yet.
+pub fn Folder.open_journal(self, name: Str) -> (Declaration, journal.Reader)? {
+  (declaration, reader) = journal.open(
+    @journal_path(name)
+  ) catch io.Error { reason: :missing, .. } {
+    return none
+  }
+
+  if declaration.name != name or @objection(declaration) is not none { fail reader.damaged() }
+  (declaration, reader)
 }

@@ -1,0 +1,84 @@
+import clock { FakeRandom }
+import system { FakeDisk }
+import ./network { Link }
+import ./protocol { Delivery, Message, Prompt, Reply, Step }
+
+with Fs, Disk, FileInfo, FileControl = FakeDisk.new(), Random = FakeRandom.new()
+
+fn new_cell() -> Folder {
+  create("cell", Plan { names: ["belt", "lift"], until: 100 })
+  open("cell")
+}
+
+fn belt() -> Declaration {
+  Declaration { name: "belt", links: [Link { to: "lift", delay: 5 }] }
+}
+
+fn belt_reader(cell: Folder) -> journal.Reader {
+  (declaration, reader) = cell.open_journal("belt") else panic("the belt has joined")
+  expect declaration == belt()
+  reader
+}
+
+fn sample_step() -> Step {
+  Step {
+    prompt: Prompt { time: 7, inbox: [Delivery { from: "lift", text: "idle" }] },
+    reply: Reply { actions: [:send(Message { to: "lift", arrival: 12, text: "Tür" })], wake: 100 },
+  }
+}
+
+test "a member joins once, and is alive until its writer is gone" {
+  cell = new_cell()
+  expect cell.open_journal("belt") is none
+  writer = cell.join(belt())
+  reader = belt_reader(cell)
+  expect cell.join(belt()) fails Unusable(e) and e.why == "belt has already joined this run"
+  expect io.list_names("cell") == ["belt.journal", "plan.json"]
+  expect not reader.is_abandoned()
+  _ = take writer
+  expect reader.is_abandoned() and belt_reader(cell).is_abandoned()
+}
+
+test "a declaration has to fit the plan" {
+  cell = new_cell()
+  declaration = each(
+    Declaration { name: "arm", links: [] },
+    Declaration { name: "belt", links: [Link { to: "arm", delay: 1 }] },
+    Declaration { name: "belt", links: belt().links + belt().links },
+  )
+  expect cell.join(declaration) fails Unusable(_)
+  expect io.list_names("cell") == ["plan.json"]
+}
+
+test "steps are read as they're added" {
+  cell = new_cell()
+  writer = cell.join(belt())
+  var reader = belt_reader(cell)
+  for _ in 0..3 {
+    expect reader.next_step() is none
+    writer.add_step(sample_step())
+    expect reader.next_step() == sample_step()
+  }
+}
+
+test "a step doesn't count until its last byte is there" {
+  cell = new_cell()
+  _writer = cell.join(belt())
+  var reader = belt_reader(cell)
+  file = io.open_to_write("cell/belt.journal")
+  text = sample_step().prompt.lines() + sample_step().reply.lines()
+  for byte in text.bytes {
+    expect reader.next_step() is none
+    file.add([byte])
+  }
+
+  expect reader.next_step() == sample_step()
+}
+
+test "a journal with other lines in it is damaged" {
+  cell = new_cell()
+  _writer = cell.join(belt())
+  io.open_to_write("cell/belt.journal").add(each("go\n", "time 1\nidle\n", "time 1\ngo\ngo\n"))
+  var reader = belt_reader(cell)
+  expect reader.next_step() fails Damaged(_)
+}

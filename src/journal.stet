@@ -1,0 +1,93 @@
+// A member's journal is the file through which it speaks to the others. Only its wrapper writes it,
+// and only at the end. The first line is the member's declaration, and the rest is the dialogue
+// with its controller, in the protocol's own lines.
+import io
+import json
+import ./network { Declaration }
+import ./protocol { BadLine, Lines, Prompt, Reply, Step }
+import ./virtual_time
+
+const chunk_bytes = 16 << 10
+
+// A file holds something that no wrapper would have written.
+pub data Damaged { file: Text }
+
+pub type Writer { file: io.File }
+
+// Begins a journal in an empty file. The lock lasts as long as the Writer or its process does, and
+// is how the others tell a paused wrapper from a dead one.
+pub fn Writer.new(take file: io.File, declaration: Declaration) -> Writer {
+  file.lock()
+  file.add(json.encode(declaration) + "\n")
+  Writer { file }
+}
+
+pub fn Writer.add_step(self, step: Step) { @file.add(step.prompt.lines() + step.reply.lines()) }
+
+// The part of a step that has been read so far.
+type Partial = nothing | prompt(Prompt) | reply(Step)
+
+pub type Reader { file: io.File, at: Size = 0, lines: Lines, partial: Partial = :nothing }
+
+// Reads a journal's declaration, and returns a reader for the rest.
+pub fn open(path: Path) -> (Declaration, Reader) {
+  var reader = Reader { file: io.open(path), lines: Lines() }
+  header = reader.next_line() catch BadLine(_) { none }
+  declaration = json.try_decode<Declaration>(header else "") else fail reader.damaged()
+  (declaration, reader)
+}
+
+pub fn Reader.damaged(self) -> Damaged { Damaged { file: @file.name } }
+
+// Returns the next step, or none if it hasn't been written in full yet.
+pub fn Reader.next_step(edit self) -> Step? {
+  {
+    while @next_line() is some(line) {
+      if @add_line(line) is some(step) { return step }
+    }
+  } catch BadLine(_) {
+    fail @damaged()
+  }
+
+  none
+}
+
+fn Reader.next_line(edit self) -> Text? {
+  loop {
+    if @lines.next() is some(line) { return line }
+    start = @at
+    @file.read_with(start, chunk_bytes, chunk => {
+      @lines.add(chunk)
+      @at += chunk.size
+    })
+
+    if @at == start { return none }
+  }
+}
+
+fn Reader.add_line(edit self, line: Str) -> Step? {
+  match replace(edit @partial, :nothing) {
+    :nothing => {
+      time = virtual_time.parse(line.strip_prefix("time ") else "") else fail BadLine { line }
+      @partial = :prompt(Prompt { time })
+    }
+    :prompt(so_far) => {
+      var prompt = so_far
+      is_whole = prompt.add_line(line)
+      @partial = if is_whole { :reply(Step { prompt, reply: Reply {} }) } else { :prompt(prompt) }
+    }
+    :reply(so_far) => {
+      var step = so_far
+      if step.reply.add_line(line) { return step }
+      @partial = :reply(step)
+    }
+  }
+
+  none
+}
+
+// Returns true if the wrapper that writes this journal has ended, in whatever way.
+pub fn Reader.is_abandoned(self) -> Bool {
+  @file.lock(0s, shared: true) catch io.Error { reason: :busy, .. } { return false }
+  true
+}
