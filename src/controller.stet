@@ -1,0 +1,138 @@
+// The controller: a child process that takes prompts on its standard input, and replies on its
+// standard output.
+import children { Children }
+import exec
+import system
+import tasks
+import ./protocol { BadLine, Lines, Prompt, Reply }
+
+// How long a controller gets between SIGTERM and SIGKILL.
+const grace = 2s
+
+// The key of the only child.
+const child = 0
+
+pub data Program { path: Text, arguments: List<Text> }
+
+// The text completes the sentence "its controller ...".
+pub data Fault { what: Text }
+
+// Its output is taken as one stream, and is only read during a step. So which step a line belongs
+// to never depends on when it was written.
+pub type Controller {
+  process: Children<Int>,
+  lines: Lines,
+  reply: Reply = Reply {},  // the part of the current reply that has come
+  has_exited: Bool = false,
+}
+
+pub fn Controller.new() -> Controller {
+  Controller { process: Children<Int>.new(system.no_limit), lines: Lines() }
+}
+
+pub fn Controller.start(edit self, program: Program) {
+  options = exec.Start { input: :pipe, output: :pipe, error: :inherit, group: :tree(0s) }
+  started = exec.start(exec.any_program(program.path, program.arguments), options)
+  match started {
+    :started(_) => {}
+    :not_runnable => fail Fault { what: "can't be started: {program.path} isn't a program" }
+    :failed(cause) => fail Fault { what: "can't be started: {program.path}: {cause}" }
+  }
+
+  is_first = @process.add(child, started, stop: exec.StopOptions { grace })
+  if not is_first { panic("a controller is started once") }
+  @process.pause(child, :output, true)
+}
+
+// Begins a step. Call `reply_within` until it returns the reply.
+pub fn Controller.prompt(edit self, prompt: Prompt) {
+  // If its input is closed, it may still have replied. If not, we find that it has exited.
+  if @process.send(child, prompt.lines()) is :full { panic("the queue has no limit") }
+  @process.pause(child, :output, false)
+}
+
+pub fn Controller.reply_within(edit self, patience: Duration) -> Reply? {
+  if @buffered_reply() is some(reply) { return reply }
+  if @has_exited { fail Fault { what: "exited before the end of the run" } }
+  @wait(patience)
+  @buffered_reply()
+}
+
+fn Controller.buffered_reply(edit self) -> Reply? {
+  while @next_line() is some(line) {
+    is_last = @reply.add_line(line) catch e { fail unexpected(e) }
+    if is_last {
+      @process.pause(child, :output, true)
+      return replace(edit @reply, Reply {})
+    }
+  }
+
+  none
+}
+
+// Tells the controller that the run is over. Call `exits_within` until it returns true.
+pub fn Controller.dismiss(edit self) {
+  @process.close(child)
+  @process.pause(child, :output, false)
+}
+
+pub fn Controller.exits_within(edit self, patience: Duration) -> Bool {
+  if not @has_exited { @wait(patience) }
+  if @next_line() is some(line) {
+    fail Fault { what: "wrote {quoted(line)} after its last step" }
+  }
+
+  @has_exited
+}
+
+// Runs `wait`, which waits for something else. If the controller dies meanwhile, it cuts that short
+// and fails.
+pub fn Controller.watch_during<E>(edit self, wait: fn() fails E) {
+  tasks.cancel_when_with(edit @process, wait, (edit process) => process.wait())
+  @handle_events()
+}
+
+pub fn Controller.stop(edit self) { @process.stop_all() }
+
+fn Controller.wait(edit self, patience: Duration) {
+  tasks.limit_waits(patience, () => @process.wait())
+  @handle_events()
+}
+
+fn Controller.handle_events(edit self) {
+  while @process.next() is some(event) {
+    match event {
+      :output(_, chunk) => @lines.add(chunk)
+      :exited(_, result) => {
+        // A clean exit only matters if another step is needed. Otherwise the outcome would depend
+        // on whether we noticed it before the run ended.
+        @has_exited = true
+        if result.status is not :exited(0) { fail Fault { what: describe(result.status) } }
+      }
+      :error(_, _) | :writable(_) => {}
+    }
+  }
+}
+
+fn Controller.next_line(edit self) -> Text? {
+  @lines.next() catch e { fail unexpected(e) }
+}
+
+fn unexpected(bad: BadLine) -> Fault {
+  Fault { what: "wrote {quoted(bad.line)}, which isn't a send, log, wake or idle line in UTF-8" }
+}
+
+fn quoted(line: Str) -> Text {
+  shown = line.first_bytes(80)
+  if shown == line { "\"{line}\"" } else { "\"{shown}...\"" }
+}
+
+fn describe(status: exec.ExitStatus) -> Text {
+  match status {
+    :exited(code) => "exited with code {code}"
+    :killed(signal) => "was killed by signal {signal}"
+    :needs_terminal => "tried to use the terminal"
+    :failed(cause) => "was lost: {cause}"
+    :not_runnable | :timed_out | :too_large | :canceled => panic("it has started, with no limits")
+  }
+}
