@@ -2,6 +2,7 @@
 //
 //     plan.json      who takes part, and until when
 //     NAME.journal   a member's declaration and steps
+import file_watch
 import io
 import json
 import ./journal { Damaged }
@@ -29,6 +30,8 @@ pub fn open(path: Path) -> Folder {
 
   Folder { path, plan: json.try_decode<Plan>(text) else fail Damaged { file: file.display() } }
 }
+
+pub fn Folder.watch(self) -> file_watch.TreeWatch { file_watch.watch_tree(@path, []) }
 
 fn Folder.journal_path(self, name: Str) -> Path { "{@path}/{name}.journal" }
 

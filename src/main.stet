@@ -3,22 +3,36 @@
 import cli
 import io
 import system
+import ./controller { Program }
 import ./folder
-import ./plan { Names, Plan }
+import ./journal
+import ./network { Declaration, Link }
+import ./plan { Name, Names, Plan }
 import ./virtual_time { max_time }
+import ./wrapper
 
 // Keeps separately launched simulators on a common virtual clock.
 type Command =
   | new(folder: cli.File, names: Names, New)  // set up a folder for a run of these participants
+  // run one participant's controller (put -- before PROGRAM)
+  | run(folder: cli.File, name: Name, program: cli.Setting, arguments: List<Text>, Run)
 
 data New {
   until: Span?,  // the simulated time at which the run ends, if not when all are idle
+}
+
+data Run {
+  to: List<(Name, Span)>,  // a neighbor, and the shortest delay before it can be affected
 }
 
 type Span = Duration where 0 <= it.micros() <= max_time, "has to be from 0s to 31,000 years"
 
 Command is cli.Cli
 New is cli.Cli { until as "--until TIME" }
+Run is cli.Cli { to as "--to NAME=DELAY" }
+
+// The exit code when a run was stopped before its end.
+const stopped: u8 = 1
 
 // The exit code when a command is refused, and has had no effect on any run.
 const refused: u8 = 2
@@ -33,6 +47,15 @@ fn perform(command: Command) -> u8 {
       folder.create(place.path(), Plan { names, until: options.until?.micros() else max_time })
       0
     }
+    :run(place, name, program, arguments, options) => {
+      links = options.to.map(((to, delay)) => Link { to, delay: delay.micros() })
+      wrapper.take_part(
+        folder.open(place.path()),
+        Declaration { name, links },
+        Program { path: program.text(), arguments },
+      )
+      0
+    }
   }
 }
 
@@ -41,6 +64,8 @@ fn main() -> u8 {
   perform(command) catch e {
     match e {
       folder.Unusable(unusable) => complain(refused, unusable.why)
+      journal.Damaged(damaged) => complain(refused, "{damaged.file} is damaged")
+      wrapper.Stopped(stop) => complain(stopped, "the run was stopped: {stop.reason}")
       io.Error(error) => complain(refused, error.unquoted())
     }
   }

@@ -1,0 +1,51 @@
+// One wrapper's view of the other wrappers, through their journals.
+import file_watch
+import tasks
+import ./folder { Folder }
+import ./journal
+import ./network { Declaration }
+import ./protocol { Prompt, Reply }
+
+pub type Peers {
+  folder: Folder,
+  watch: file_watch.TreeWatch,
+  readers: Map<Text, journal.Reader> = Map(),
+  declarations: Map<Text, Declaration> = Map(),
+}
+
+pub fn Peers.new(folder: Folder) -> Peers { Peers { watch: folder.watch(), folder } }
+
+// Waits until something in the folder has changed since the last call, but no longer than this.
+pub fn Peers.wait_for_news(edit self, patience: Duration) {
+  _ = tasks.limit_waits(patience, () => @watch.next())
+}
+
+// Looks for newcomers, and returns the names of those that still haven't joined.
+pub fn Peers.absentees(edit self) -> List<Text> {
+  var absent = List<Text>()
+  for name in @folder.plan.names {
+    if @readers.has(name) { continue }
+    if take @folder.open_journal(name) is some((declaration, reader)) {
+      @declarations[name] = declaration
+      @readers[name] = reader
+    } else {
+      absent.push(name)
+    }
+  }
+
+  absent
+}
+
+// Everyone's declaration, in the plan's order. Nobody may be absent.
+pub fn Peers.all_declarations(self) -> List<Declaration> {
+  @folder.plan.names.map(name => @declarations[name])
+}
+
+// Returns the reply in a member's next step, or none if it hasn't published that yet. We have
+// worked out the step's prompt too, so a journal that disagrees can't be trusted.
+pub fn Peers.next_reply(edit self, name: Str, prompt: Prompt) -> Reply? {
+  edit reader = @readers.get(name) else panic("everyone has joined")
+  step = try reader.next_step()
+  if step.prompt != prompt { fail reader.damaged() }
+  step.reply
+}

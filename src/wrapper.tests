@@ -1,0 +1,94 @@
+// These tests run several real wrappers at once on a simulated machine.
+import exec { Script }
+import io
+import server/scenarios { HostProcess, read_file, run_command, start_command }
+import ./main
+import ./model
+import ./network { Link }
+
+// The controller `machine SEED NAME [TO DELAY]...`, which acts as the model's does.
+fn machine_main() -> u8 {
+  words = Env.args().map(word => copy word.text())
+  number = words.map(word => word.to_int() else 0)
+  links = List.filled_by(words.size / 2 - 1, at => Link {
+    to: words[2 * at + 2],
+    delay: number[2 * at + 3],
+  })
+
+  var machine = model.machine_for(Declaration { name: words[1], links }, u8(number[0]))
+  var prompt = Prompt { time: 0 }
+  io.each_stdin_line(f: bytes => {
+    line = bytes.utf8_lossy()
+    if line.strip_prefix("time ") is some(time) {
+      prompt = Prompt { time: time.to_int() else panic("a time") }
+    } else if prompt.add_line(line) {
+      io.write_stdout(machine.react(prompt).lines())
+    }
+  }) catch _ {
+    return 1
+  }
+
+  0
+}
+
+fn with_factory(scene: fn()) {
+  scenarios.run(main.main, autostart: false, other_programs: _ => machine_main(), scene)
+}
+
+fn start_machine(member: Declaration, seed: u8) -> HostProcess {
+  options = member.links.map(link => " --to {link.to}={link.delay}us").join("")
+  words = member.links.map(link => " {link.to} {link.delay}").join("")
+  start_command("run cell {member.name}{options} -- machine {seed} {member.name}{words}")
+}
+
+// A loop of three, one of whose links has no delay, and a fourth member that only listens.
+fn factory() -> List<Declaration> {
+  model.declare([(1, 0, 0), (0, 2, 2), (2, 1, 1), (0, 1, 3), (2, 3, 0)])
+}
+
+fn start_factory(seed: u8, until: Str) -> List<HostProcess> {
+  expect run_command("new cell --until {until} {model.names.join(" ")}").exit_code == 0
+  factory().map(member => start_machine(member, seed))
+}
+
+fn published_steps(name: Str) -> Text {
+  (_, steps) = (read_file("cell/{name}.journal") else "").cut('\n')
+  copy (steps else "")
+}
+
+test "wrappers take the steps that a central clock would" with scenarios {
+  with_factory(() => {
+    seed = u8(each(0..3))
+    for wrapper in start_factory(seed, "12us") { expect wrapper.wait_for_exit(1m) == 0 }
+    for name, steps in model.simulate_centrally(factory(), seed, 12) {
+      expect published_steps(name) == steps.map(s => s.prompt.lines() + s.reply.lines()).join("")
+    }
+  })
+}
+
+test "a loop with no delay is refused before any controller starts" with scenarios {
+  with_factory(() => {
+    _ = run_command("new cell belt lift")
+    belt = start_command("run cell belt --to lift=0s -- plc")
+    lift = start_command("run cell lift --to belt=0s -- plc")
+    for wrapper in [belt, lift] {
+      expect wrapper.wait_for_exit(1m) == 1
+      expect wrapper.stderr()
+        == "instep: the run was stopped: a loop has no delay: belt -> lift -> belt\n"
+    }
+
+    expect Exec.calls.all(call => call[0] != "plc")
+  })
+}
+
+test "a message that comes sooner than declared is never published" with scenarios {
+  with_factory(() => {
+    Exec.register("plc", Script { steps: [:stdout("send belt 4 early\nidle\n"), :read_to_end] })
+    _ = run_command("new cell belt")
+    result = run_command("run cell belt --to belt=5us -- plc")
+    expect result.exit_code == 1 and published_steps("belt") == ""
+    expect result.stderr.ends_with(
+      "belt's controller sent to belt at time 0 for time 4, but declared a delay of 5 microseconds\n"
+    )
+  })
+}
