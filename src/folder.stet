@@ -2,6 +2,8 @@
 //
 //     plan.json      who takes part, and until when
 //     NAME.journal   a member's declaration and steps
+//     NAME.done      is there once that member has reached the end
+//     stopped        why the run was stopped, if it was
 import file_watch
 import io
 import json
@@ -35,6 +37,20 @@ pub fn Folder.watch(self) -> file_watch.TreeWatch { file_watch.watch_tree(@path,
 
 fn Folder.journal_path(self, name: Str) -> Path { "{@path}/{name}.journal" }
 
+fn Folder.draft_path(self) -> Path { "{@path}/.draft-{Random.below(1 << 60)}" }
+
+// Gives a draft its name, or discards it and returns false if the name is taken. Unlike
+// `io.save_new`, this never waits for a rival, which might be paused.
+fn publish(draft: Path, name: Path) -> Bool {
+  io.rename_new(draft, name) catch e {
+    io.remove(draft)
+    if e.reason is :exists { return false }
+    fail e
+  }
+
+  true
+}
+
 // Says what's wrong with a declaration, if anything.
 fn Folder.objection(self, declaration: Declaration) -> Text? {
   neighbors = declaration.links.map(link => link.to)
@@ -51,11 +67,9 @@ pub fn Folder.join(self, declaration: Declaration) -> journal.Writer {
   if @objection(declaration) is some(why) { fail Unusable { why } }
 
   // The journal is locked before it gets its name, or a newcomer could be taken for dead.
-  draft: Path = "{@path}/.draft-{Random.below(1 << 60)}"
+  draft = @draft_path()
   writer = journal.Writer(io.create_new(draft, none), declaration)
-  io.rename_new(draft, @journal_path(declaration.name), durable: false) catch e {
-    io.remove(draft)
-    if e.reason is not :exists { fail e }
+  if not publish(draft, @journal_path(declaration.name)) {
     fail Unusable { why: "{declaration.name} has already joined this run" }
   }
 
@@ -72,4 +86,29 @@ pub fn Folder.open_journal(self, name: Str) -> (Declaration, journal.Reader)? {
 
   if declaration.name != name or @objection(declaration) is not none { fail reader.damaged() }
   (declaration, reader)
+}
+
+pub fn Folder.mark_done(self, name: Str) { io.save("{@path}/{name}.done", []) }
+
+pub fn Folder.is_done(self, name: Str) -> Bool { io.exists("{@path}/{name}.done") }
+
+pub type Status = running | finished | died
+
+// A wrapper marks itself done before it lets go of its journal. So these have to be asked in the
+// opposite order, or one that finished between the two questions would seem to have died.
+pub fn Folder.status(self, name: Str, reader: journal.Reader) -> Status {
+  is_gone = reader.is_abandoned()
+  if @is_done(name) { :finished } else if is_gone { :died } else { :running }
+}
+
+// Stops the run, unless it has been stopped already. Returns the first reason that anyone gave.
+pub fn Folder.stop(self, reason: Str) -> Text {
+  draft = @draft_path()
+  io.save(draft, "{reason}\n")
+  if publish(draft, "{@path}/stopped") { reason } else { @stop_reason() else reason }
+}
+
+pub fn Folder.stop_reason(self) -> Text? {
+  text = io.read_text("{@path}/stopped") catch io.Error { reason: :missing, .. } { return none }
+  copy text.trim_suffix("\n")
 }

@@ -24,6 +24,8 @@ pub fn Writer.new(take file: io.File, declaration: Declaration) -> Writer {
 
 pub fn Writer.add_step(self, step: Step) { @file.add(step.prompt.lines() + step.reply.lines()) }
 
+pub fn Writer.sync(self) { @file.sync() }
+
 // The part of a step that has been read so far.
 type Partial = nothing | prompt(Prompt) | reply(Step)
 

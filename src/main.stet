@@ -7,6 +7,7 @@ import ./controller { Program }
 import ./folder
 import ./journal
 import ./network { Declaration, Link }
+import ./peers
 import ./plan { Name, Names, Plan }
 import ./virtual_time { max_time }
 import ./wrapper
@@ -65,7 +66,7 @@ fn main() -> u8 {
     match e {
       folder.Unusable(unusable) => complain(refused, unusable.why)
       journal.Damaged(damaged) => complain(refused, "{damaged.file} is damaged")
-      wrapper.Stopped(stop) => complain(stopped, "the run was stopped: {stop.reason}")
+      peers.Stopped(stop) => complain(stopped, "the run was stopped: {stop.reason}")
       io.Error(error) => complain(refused, error.unquoted())
     }
   }

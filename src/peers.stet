@@ -6,6 +6,9 @@ import ./journal
 import ./network { Declaration }
 import ./protocol { Prompt, Reply }
 
+// The run can't go on. The reason names whoever is responsible.
+pub data Stopped { reason: Text }
+
 pub type Peers {
   folder: Folder,
   watch: file_watch.TreeWatch,
@@ -48,4 +51,18 @@ pub fn Peers.next_reply(edit self, name: Str, prompt: Prompt) -> Reply? {
   step = try reader.next_step()
   if step.prompt != prompt { fail reader.damaged() }
   step.reply
+}
+
+// Fails if anyone has stopped the run, or has died. A wrapper that leaves because of a stop looks
+// dead too, but by then the first reason is in the folder, and that's the one that counts.
+pub fn Peers.check(self) {
+  if @folder.stop_reason() is some(reason) { fail Stopped { reason } }
+  for name, reader in @readers {
+    if @folder.status(name, reader) is :died { fail Stopped { reason: "{name}'s wrapper died" } }
+  }
+}
+
+// The members that have yet to reach the end.
+pub fn Peers.unfinished(self) -> List<Text> {
+  @folder.plan.names.filter(name => not @folder.is_done(name))
 }

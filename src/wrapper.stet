@@ -4,15 +4,12 @@ import ./controller { Controller, Fault, Program }
 import ./folder { Folder }
 import ./journal { Damaged }
 import ./network { Declaration, InstantLoop, Network }
-import ./peers { Peers }
+import ./peers { Peers, Stopped }
 import ./protocol { Prompt, Reply, Step }
 import ./schedule { Breach, Schedule, Turn }
 
-// The longest that a single wait lasts.
+// How often we look for deaths. No single wait lasts longer.
 const patience = 100ms
-
-// The run can't go on. The reason names whoever is responsible.
-pub data Stopped { reason: Text }
 
 type Wrapper {
   name: Text,
@@ -20,12 +17,14 @@ type Wrapper {
   peers: Peers,
   journal: journal.Writer,
   controller: Controller,
+  next_check: MonotonicTime = MonotonicTime.distant_past(),
 }
 
-// Returns when the controller has reached the end of the run.
+// Returns when every member has reached the end of the run.
 pub fn take_part(folder: Folder, declaration: Declaration, program: Program) {
+  name = declaration.name
   var wrapper = Wrapper {
-    name: declaration.name,
+    name,
     folder,
     peers: Peers(folder),
     journal: folder.join(declaration),
@@ -33,32 +32,56 @@ pub fn take_part(folder: Folder, declaration: Declaration, program: Program) {
   }
 
   wrapper.run(program) catch e {
-    name = declaration.name
-    reason = match e {
+    wrapper.stop(match e {
+      Stopped(stop) => stop.reason
       InstantLoop(found) => "a loop has no delay: {found.names.join(" -> ")} -> {found.names[0]}"
       Fault(fault) => "{name}'s controller {fault.what}"
       Damaged(damaged) => "{name} found that {damaged.file} is damaged"
       io.Error(error) => "{name}'s wrapper failed: {error.unquoted()}"
-    }
-
-    wrapper.controller.stop()
-    fail Stopped { reason }
+    })
   }
 }
 
+// The reason is published while we still hold our journal, so that the others report it and not
+// our own departure.
+fn Wrapper.stop(edit self, reason: Str) {
+  first_reason = @folder.stop(reason) catch e {
+    Log.line("instep: can't tell the others why the run has stopped: {e}")
+    copy reason
+  }
+
+  @controller.stop()
+  fail Stopped { reason: first_reason }
+}
+
 fn Wrapper.run(edit self, program: Program) {
-  while not @peers.absentees().is_empty() { @wait_for_peers() }
-  network = Network(@peers.all_declarations())
+  network = @meet()
   me = network.names.find(@name) else panic("we have joined")
   var schedule = Schedule(network, me, @folder.plan.until)
 
   @controller.start(program)
   while schedule.next() is some(turn) {
     if turn.member == me { @step(edit schedule, turn) } else { @follow(edit schedule, turn) }
+    @keep_watch()
   }
 
+  @finish()
+}
+
+// Waits for everyone to join, and puts their declarations together.
+fn Wrapper.meet(edit self) -> Network {
+  while not @peers.absentees().is_empty() { @wait_for_peers() }
+  @peers.check()
+  Network(@peers.all_declarations())
+}
+
+// Sees the controller out, and waits for the others, since the run may yet be stopped.
+fn Wrapper.finish(edit self) {
   @controller.dismiss()
-  while not @controller.exits_within(patience) {}
+  while not @controller.exits_within(patience) { @keep_watch() }
+  @journal.sync()
+  @folder.mark_done(@name)
+  while not @peers.unfinished().is_empty() { @wait_for_peers() }
 }
 
 // Takes a step of our own. It's only published once it's known to keep our promises.
@@ -73,6 +96,7 @@ fn Wrapper.ask_controller(edit self, prompt: Prompt) -> Reply {
   @controller.prompt(prompt)
   loop {
     if @controller.reply_within(patience) is some(reply) { return reply }
+    @keep_watch()
   }
 }
 
@@ -93,6 +117,14 @@ fn Wrapper.follow(edit self, edit schedule: Schedule, turn: Turn) {
 
 fn Wrapper.wait_for_peers(edit self) {
   @controller.watch_during(() => @peers.wait_for_news(patience))
+  @keep_watch()
+}
+
+// Every loop calls this, so that a stop is noticed whatever we're doing.
+fn Wrapper.keep_watch(edit self) {
+  if Clock.monotonic() < @next_check { return }
+  @peers.check()
+  @next_check = Clock.monotonic() + patience
 }
 
 fn describe(breach: Breach, turn: Turn) -> Text {

@@ -1,7 +1,7 @@
 // These tests run several real wrappers at once on a simulated machine.
 import exec { Script }
 import io
-import server/scenarios { HostProcess, read_file, run_command, start_command }
+import server/scenarios { HostProcess, read_file, run_command, start_command, wait }
 import ./main
 import ./model
 import ./network { Link }
@@ -90,5 +90,64 @@ test "a message that comes sooner than declared is never published" with scenari
     expect result.stderr.ends_with(
       "belt's controller sent to belt at time 0 for time 4, but declared a delay of 5 microseconds\n"
     )
+  })
+}
+
+fn expect_stop(wrappers: [HostProcess], reason: Str) {
+  for wrapper in wrappers {
+    expect wrapper.wait_for_exit(1m) == 1
+    expect wrapper.stderr() == "instep: the run was stopped: {reason}\n"
+  }
+}
+
+test "a killed wrapper stops everyone with its name, even one that nobody listens to"
+    with scenarios {
+  with_factory(() => {
+    Exec.register("plc", Script { steps: [:read_to_end] })
+    _ = run_command("new cell belt lift arm")
+    var wrappers = ["belt --to lift=1us", "lift", "arm"].map(words => {
+      start_command("run cell {words} -- plc")
+    })
+
+    wait(1s)
+    victim = each(0..3)
+    wrappers.remove(victim).signal(:kill)
+    expect_stop(wrappers, "{["belt", "lift", "arm"][victim]}'s wrapper died")
+  })
+}
+
+test "a wrapper that dies while the others are still joining stops them too" with scenarios {
+  with_factory(() => {
+    _ = run_command("new cell belt lift arm")
+    belt = start_command("run cell belt -- plc")
+    wait(1s)
+    belt.signal(:kill)
+    expect_stop([start_command("run cell lift -- plc")], "belt's wrapper died")
+    expect_stop([start_command("run cell arm -- plc")], "belt's wrapper died")
+  })
+}
+
+test "a controller's death stops the run, even for those that had finished" with scenarios {
+  with_factory(() => {
+    Exec.register("quick", Script { steps: [:stdout("idle\n"), :read_to_end] })
+    Exec.register("faulty", Script { code: 3, steps: [:sleep(2s)] })
+    _ = run_command("new cell belt lift")
+    wrappers = ["belt -- quick", "lift -- faulty"].map(words => start_command("run cell {words}"))
+    expect_stop(wrappers, "lift's controller exited with code 3")
+    expect read_file("cell/belt.done") is not none
+  })
+}
+
+test "neither a finished wrapper's death nor a second launch stops the run" with scenarios {
+  with_factory(() => {
+    Exec.register("quick", Script { steps: [:stdout("idle\n"), :read_to_end] })
+    Exec.register("slow", Script { steps: [:sleep(3s), :stdout("idle\n"), :read_to_end] })
+    _ = run_command("new cell belt lift")
+    belt = start_command("run cell belt -- quick")
+    lift = start_command("run cell lift -- slow")
+    wait(1s)
+    belt.signal(:kill)
+    expect run_command("run cell lift -- quick").exit_code == 2
+    expect lift.wait_for_exit(1m) == 0
   })
 }
