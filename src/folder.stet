@@ -4,6 +4,7 @@
 //     NAME.journal   a member's declaration and steps
 //     NAME.done      is there once that member has reached the end
 //     stopped        why the run was stopped, if it was
+//     trace.txt      the combined trace, once the run is over
 import file_watch
 import io
 import json
@@ -11,7 +12,7 @@ import ./journal { Damaged }
 import ./network { Declaration }
 import ./plan { Plan }
 
-pub type Folder { path: Path, pub readonly plan: Plan }
+pub type Folder { pub readonly path: Path, pub readonly plan: Plan }
 
 // A folder can't be used for what was asked. The text says why.
 pub data Unusable { why: Text }
@@ -111,4 +112,11 @@ pub fn Folder.stop(self, reason: Str) -> Text {
 pub fn Folder.stop_reason(self) -> Text? {
   text = io.read_text("{@path}/stopped") catch io.Error { reason: :missing, .. } { return none }
   copy text.trim_suffix("\n")
+}
+
+pub type Outcome = complete | stopped(Text) | unfinished
+
+pub fn Folder.outcome(self) -> Outcome {
+  if @stop_reason() is some(reason) { return :stopped(reason) }
+  if @plan.names.all(name => @is_done(name)) { :complete } else { :unfinished }
 }

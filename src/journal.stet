@@ -3,6 +3,7 @@
 // with its controller, in the protocol's own lines.
 import io
 import json
+import system
 import ./network { Declaration }
 import ./protocol { BadLine, Lines, Prompt, Reply, Step }
 import ./virtual_time
@@ -11,6 +12,10 @@ const chunk_bytes = 16 << 10
 
 // A file holds something that no wrapper would have written.
 pub data Damaged { file: Text }
+
+pub Damaged is Shown {
+  fn text(self) -> Text { "{@file} is damaged" }
+}
 
 pub type Writer { file: io.File }
 
@@ -29,7 +34,13 @@ pub fn Writer.sync(self) { @file.sync() }
 // The part of a step that has been read so far.
 type Partial = nothing | prompt(Prompt) | reply(Step)
 
-pub type Reader { file: io.File, at: Size = 0, lines: Lines, partial: Partial = :nothing }
+pub type Reader {
+  file: io.File,
+  at: Size = 0,
+  end: Size = system.no_limit,
+  lines: Lines,
+  partial: Partial = :nothing,
+}
 
 // Reads a journal's declaration, and returns a reader for the rest.
 pub fn open(path: Path) -> (Declaration, Reader) {
@@ -40,6 +51,9 @@ pub fn open(path: Path) -> (Declaration, Reader) {
 }
 
 pub fn Reader.damaged(self) -> Damaged { Damaged { file: @file.name } }
+
+// Reads no further than the journal goes now, so that reading ends even if writing doesn't.
+pub fn Reader.ignore_additions(edit self) { @end = @file.size() }
 
 // Returns the next step, or none if it hasn't been written in full yet.
 pub fn Reader.next_step(edit self) -> Step? {
@@ -58,7 +72,7 @@ fn Reader.next_line(edit self) -> Text? {
   loop {
     if @lines.next() is some(line) { return line }
     start = @at
-    @file.read_with(start, chunk_bytes, chunk => {
+    @file.read_with(start, min(chunk_bytes, @end - start), chunk => {
       @lines.add(chunk)
       @at += chunk.size
     })

@@ -4,11 +4,13 @@ import cli
 import io
 import system
 import ./controller { Program }
-import ./folder
+import ./folder { Folder }
 import ./journal
 import ./network { Declaration, Link }
 import ./peers
 import ./plan { Name, Names, Plan }
+import ./results
+import ./trace
 import ./virtual_time { max_time }
 import ./wrapper
 
@@ -17,6 +19,7 @@ type Command =
   | new(folder: cli.File, names: Names, New)  // set up a folder for a run of these participants
   // run one participant's controller (put -- before PROGRAM)
   | run(folder: cli.File, name: Name, program: cli.Setting, arguments: List<Text>, Run)
+  | trace(folder: cli.File)  // print the combined trace so far
 
 data New {
   until: Span?,  // the simulated time at which the run ends, if not when all are idle
@@ -32,7 +35,7 @@ Command is cli.Cli
 New is cli.Cli { until as "--until TIME" }
 Run is cli.Cli { to as "--to NAME=DELAY" }
 
-// The exit code when a run was stopped before its end.
+// The exit code when a run was stopped before its end, or its results were lost.
 const stopped: u8 = 1
 
 // The exit code when a command is refused, and has had no effect on any run.
@@ -42,32 +45,47 @@ fn complain(exit_code: u8, message: Str) -> u8 {
   io.report(exit_code, "instep: {system.unquoted_line(message)}")
 }
 
+fn run(shared_folder: Folder, declaration: Declaration, program: Program) -> u8 {
+  var exit_code: u8 = 0
+  wrapper.take_part(shared_folder, declaration, program) catch peers.Stopped(stop) {
+    exit_code = complain(stopped, "the run was stopped: {stop.reason}")
+  }
+
+  results.save(shared_folder) catch e {
+    return complain(stopped, "the results can't be saved: {e}")
+  }
+
+  exit_code
+}
+
 fn perform(command: Command) -> u8 {
   match command {
-    :new(place, names, options) => {
+    :new(place, names, options) =>
       folder.create(place.path(), Plan { names, until: options.until?.micros() else max_time })
-      0
-    }
     :run(place, name, program, arguments, options) => {
       links = options.to.map(((to, delay)) => Link { to, delay: delay.micros() })
-      wrapper.take_part(
+      return run(
         folder.open(place.path()),
         Declaration { name, links },
         Program { path: program.text(), arguments },
       )
-      0
+    }
+    :trace(place) => {
+      shared_folder = folder.open(place.path())
+      io.with_stdout(add => trace.write(shared_folder, add))
     }
   }
+
+  0
 }
 
 fn main() -> u8 {
   command = cli.read<Command>("instep") catch e { return cli.report(e) }
   perform(command) catch e {
-    match e {
-      folder.Unusable(unusable) => complain(refused, unusable.why)
-      journal.Damaged(damaged) => complain(refused, "{damaged.file} is damaged")
-      peers.Stopped(stop) => complain(stopped, "the run was stopped: {stop.reason}")
-      io.Error(error) => complain(refused, error.unquoted())
-    }
+    complain(refused, match e {
+      folder.Unusable(unusable) => unusable.why
+      journal.Damaged(damaged) => damaged.text()
+      io.Error(error) => error.unquoted()
+    })
   }
 }

@@ -90,3 +90,24 @@ fn arrivals(steps: Map<Text, List<Step>>, to: Str, time: Int) -> List<Delivery> 
 
   inbox
 }
+
+// The trace of a run, where members that step at the same time are listed in this order.
+pub fn trace(declarations: [Declaration], seed: u8, until: Int, order: [Str]) -> Text {
+  steps = simulate_centrally(declarations, seed, until)
+  var text = ""
+  for time in 0..=until {
+    for name in order {
+      step = steps[name].first_where(step => step.prompt.time == time) else continue
+      start = "0.{time.zero_pad(6)} {name}"
+      for got in step.prompt.inbox { text.add("{start} <- {got.from}: {got.text}\n") }
+      for action in step.reply.actions {
+        text.add(match action {
+          :send(sent) => "{start} -> {sent.to} (due 0.{sent.arrival.zero_pad(6)}): {sent.text}\n"
+          :log(note) => "{start}: {note}\n"
+        })
+      }
+    }
+  }
+
+  text
+}

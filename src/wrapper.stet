@@ -36,7 +36,7 @@ pub fn take_part(folder: Folder, declaration: Declaration, program: Program) {
       Stopped(stop) => stop.reason
       InstantLoop(found) => "a loop has no delay: {found.names.join(" -> ")} -> {found.names[0]}"
       Fault(fault) => "{name}'s controller {fault.what}"
-      Damaged(damaged) => "{name} found that {damaged.file} is damaged"
+      Damaged(damaged) => "{name} found that {damaged}"
       io.Error(error) => "{name}'s wrapper failed: {error.unquoted()}"
     })
   }

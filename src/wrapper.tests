@@ -1,6 +1,7 @@
 // These tests run several real wrappers at once on a simulated machine.
 import exec { Script }
 import io
+import sim
 import server/scenarios { HostProcess, read_file, run_command, start_command, wait }
 import ./main
 import ./model
@@ -63,6 +64,19 @@ test "wrappers take the steps that a central clock would" with scenarios {
     for name, steps in model.simulate_centrally(factory(), seed, 12) {
       expect published_steps(name) == steps.map(s => s.prompt.lines() + s.reply.lines()).join("")
     }
+  })
+}
+
+test "the trace is the same however the wrappers are paused and scheduled" with scenarios {
+  set_time_limit(120s)
+  with_factory(() => {
+    sim.set_max_delay(1s)
+    simulate(only: [], () => {
+      for wrapper in start_factory(1, "4us") { expect wrapper.wait_for_exit(1h) == 0 }
+    })
+
+    order: [Str] = ["belt", "lift", "gripper", "arm"]
+    expect read_file("cell/trace.txt") == model.trace(factory(), 1, 4, order)
   })
 }
 
@@ -149,5 +163,18 @@ test "neither a finished wrapper's death nor a second launch stops the run" with
     belt.signal(:kill)
     expect run_command("run cell lift -- quick").exit_code == 2
     expect lift.wait_for_exit(1m) == 0
+  })
+}
+
+test "the trace of a run that didn't end says so" with scenarios {
+  with_factory(() => {
+    Exec.register("plc", Script { code: 3, steps: [:stdout("log on\nwake 5\n"), :sleep(5s)] })
+    _ = run_command("new cell belt")
+    belt = start_command("run cell belt -- plc")
+    wait(2s)
+    expect run_command("trace cell").stdout == "0.000000 belt: on\nunfinished\n"
+    expect belt.wait_for_exit(1m) == 1
+    expected = "0.000000 belt: on\nstopped: belt's controller exited with code 3\n"
+    expect read_file("cell/trace.txt") == expected and run_command("trace cell").stdout == expected
   })
 }
