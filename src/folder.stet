@@ -5,6 +5,7 @@
 //     NAME.done      is there once that member has reached the end
 //     stopped        why the run was stopped, if it was
 //     trace.txt      the combined trace, once the run is over
+//     report.txt     who held whom back, likewise
 import file_watch
 import io
 import json

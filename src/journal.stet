@@ -1,11 +1,13 @@
 // A member's journal is the file through which it speaks to the others. Only its wrapper writes it,
 // and only at the end. The first line is the member's declaration, and the rest is the dialogue
-// with its controller, in the protocol's own lines.
+// with its controller, in the protocol's own lines. Between steps there are also lines that say
+// where the wrapper's real time went.
 import io
 import json
 import system
 import ./network { Declaration }
 import ./protocol { BadLine, Lines, Prompt, Reply, Step }
+import ./timesheet { Timesheet }
 import ./virtual_time
 
 const chunk_bytes = 16 << 10
@@ -29,6 +31,8 @@ pub fn Writer.new(take file: io.File, declaration: Declaration) -> Writer {
 
 pub fn Writer.add_step(self, step: Step) { @file.add(step.prompt.lines() + step.reply.lines()) }
 
+pub fn Writer.add_times(self, times: Timesheet) { @file.add(times.lines()) }
+
 pub fn Writer.sync(self) { @file.sync() }
 
 // The part of a step that has been read so far.
@@ -40,11 +44,12 @@ pub type Reader {
   end: Size = system.no_limit,
   lines: Lines,
   partial: Partial = :nothing,
+  pub readonly times: Timesheet,  // the total of those that have been read
 }
 
 // Reads a journal's declaration, and returns a reader for the rest.
 pub fn open(path: Path) -> (Declaration, Reader) {
-  var reader = Reader { file: io.open(path), lines: Lines() }
+  var reader = Reader { file: io.open(path), lines: Lines(), times: Timesheet() }
   header = reader.next_line() catch BadLine(_) { none }
   declaration = json.try_decode<Declaration>(header else "") else fail reader.damaged()
   (declaration, reader)
@@ -84,6 +89,7 @@ fn Reader.next_line(edit self) -> Text? {
 fn Reader.add_line(edit self, line: Str) -> Step? {
   match replace(edit @partial, :nothing) {
     :nothing => {
+      if @times.add_line(line) { return none }
       time = virtual_time.parse(line.strip_prefix("time ") else "") else fail BadLine { line }
       @partial = :prompt(Prompt { time })
     }

@@ -9,6 +9,7 @@ import ./journal
 import ./network { Declaration, Link }
 import ./peers
 import ./plan { Name, Names, Plan }
+import ./report
 import ./results
 import ./trace
 import ./virtual_time { max_time }
@@ -19,7 +20,8 @@ type Command =
   | new(folder: cli.File, names: Names, New)  // set up a folder for a run of these participants
   // run one participant's controller (put -- before PROGRAM)
   | run(folder: cli.File, name: Name, program: cli.Setting, arguments: List<Text>, Run)
-  | trace(folder: cli.File)  // print the combined trace so far
+  | trace(folder: cli.File)   // print the combined trace so far
+  | report(folder: cli.File)  // show how far each has got, and which held the others back
 
 data New {
   until: Span?,  // the simulated time at which the run ends, if not when all are idle
@@ -73,6 +75,10 @@ fn perform(command: Command) -> u8 {
     :trace(place) => {
       shared_folder = folder.open(place.path())
       io.with_stdout(add => trace.write(shared_folder, add))
+    }
+    :report(place) => {
+      text = report.of(folder.open(place.path()))
+      io.with_stdout(add => add(text))
     }
   }
 

@@ -7,6 +7,7 @@ import ./network { Declaration, InstantLoop, Network }
 import ./peers { Peers, Stopped }
 import ./protocol { Prompt, Reply, Step }
 import ./schedule { Breach, Schedule, Turn }
+import ./timesheet { Timesheet }
 
 // How often we look for deaths. No single wait lasts longer.
 const patience = 100ms
@@ -17,6 +18,7 @@ type Wrapper {
   peers: Peers,
   journal: journal.Writer,
   controller: Controller,
+  times: Timesheet,  // those that aren't in the journal yet
   next_check: MonotonicTime = MonotonicTime.distant_past(),
 }
 
@@ -29,6 +31,7 @@ pub fn take_part(folder: Folder, declaration: Declaration, program: Program) {
     peers: Peers(folder),
     journal: folder.join(declaration),
     controller: Controller(),
+    times: Timesheet(),
   }
 
   wrapper.run(program) catch e {
@@ -79,6 +82,7 @@ fn Wrapper.meet(edit self) -> Network {
 fn Wrapper.finish(edit self) {
   @controller.dismiss()
   while not @controller.exits_within(patience) { @keep_watch() }
+  @publish_times()
   @journal.sync()
   @folder.mark_done(@name)
   while not @peers.unfinished().is_empty() { @wait_for_peers() }
@@ -95,7 +99,10 @@ fn Wrapper.step(edit self, edit schedule: Schedule, turn: Turn) {
 fn Wrapper.ask_controller(edit self, prompt: Prompt) -> Reply {
   @controller.prompt(prompt)
   loop {
-    if @controller.reply_within(patience) is some(reply) { return reply }
+    started = Clock.monotonic()
+    answer = @controller.reply_within(patience)
+    @times.add_busy(Clock.monotonic() - started)
+    if answer is some(reply) { return reply }
     @keep_watch()
   }
 }
@@ -111,7 +118,10 @@ fn Wrapper.follow(edit self, edit schedule: Schedule, turn: Turn) {
       return
     }
 
+    // A wait only outlasts its limit if we were paused, which isn't the other member's fault.
+    started = Clock.monotonic()
     @wait_for_peers()
+    @times.add_wait(name, min(Clock.monotonic() - started, patience))
   }
 }
 
@@ -123,9 +133,12 @@ fn Wrapper.wait_for_peers(edit self) {
 // Every loop calls this, so that a stop is noticed whatever we're doing.
 fn Wrapper.keep_watch(edit self) {
   if Clock.monotonic() < @next_check { return }
+  @publish_times()
   @peers.check()
   @next_check = Clock.monotonic() + patience
 }
+
+fn Wrapper.publish_times(edit self) { @journal.add_times(replace(edit @times, Timesheet())) }
 
 fn describe(breach: Breach, turn: Turn) -> Text {
   match breach {

@@ -53,8 +53,10 @@ fn start_factory(seed: u8, until: Str) -> List<HostProcess> {
 }
 
 fn published_steps(name: Str) -> Text {
-  (_, steps) = (read_file("cell/{name}.journal") else "").cut('\n')
-  copy (steps else "")
+  lines = (read_file("cell/{name}.journal") else "").lines()
+  steps =
+    lines[1..].filter(line => not line.starts_with("busy ") and not line.starts_with("waited "))
+  steps.map(line => "{line}\n").join("")
 }
 
 test "wrappers take the steps that a central clock would" with scenarios {
@@ -176,5 +178,29 @@ test "the trace of a run that didn't end says so" with scenarios {
     expect belt.wait_for_exit(1m) == 1
     expected = "0.000000 belt: on\nstopped: belt's controller exited with code 3\n"
     expect read_file("cell/trace.txt") == expected and run_command("trace cell").stdout == expected
+  })
+}
+
+test "a wait is blamed on the slow controller, and not on the one in between" with scenarios {
+  with_factory(() => {
+    Exec.register("quick", Script { steps: [:stdout("idle\n"), :read_to_end] })
+    Exec.register("slow", Script { steps: [:sleep(3s), :stdout("idle\n"), :read_to_end] })
+    _ = run_command("new cell gripper lift belt")
+    wrappers = [
+      "gripper -- quick",
+      "lift --to gripper=0s -- quick",
+      "belt --to lift=0s -- slow",
+    ].map(words => start_command("run cell {words}"))
+
+    wait(2s)
+    so_far = run_command("report cell").stdout
+    expect so_far.starts_with("The run is unfinished.")
+    expect so_far.contains("belt held the others back most: gripper for 1.")
+
+    for wrapper in wrappers { expect wrapper.wait_for_exit(1m) == 0 }
+    report = read_file("cell/report.txt") else ""
+    expect report.starts_with("The run is complete.")
+      and report == run_command("report cell").stdout
+    expect report.contains("belt held the others back most: gripper for 2.")
   })
 }

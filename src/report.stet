@@ -1,0 +1,96 @@
+// Shows how far each controller got, and which held the others back. Unlike the trace, this is
+// about real time, and differs from run to run.
+import unicode
+import ./folder { Folder, Outcome, Status }
+import ./timesheet { Timesheet }
+import ./virtual_time { Time, in_seconds }
+
+data Row {
+  name: Text,
+  status: Status? = none,  // It's none if the member hasn't joined.
+  steps: Int = 0,
+  reached: Time? = none,
+  times: Timesheet,
+}
+
+// Reports on the run as it is now, whether or not it's over.
+pub fn of(folder: Folder) -> Text {
+  rows = folder.plan.names.map(name => read_row(folder, name))
+  render(folder.outcome(), rows)
+}
+
+fn read_row(folder: Folder, name: Str) -> Row {
+  var row = Row { name, times: Timesheet() }
+  (_, opened) = folder.open_journal(name) else return row
+  var reader = opened
+  row.status = folder.status(name, reader)
+  reader.ignore_additions()
+  while reader.next_step() is some(step) {
+    row.steps += 1
+    row.reached = step.prompt.time
+  }
+
+  row.times = reader.times
+  row
+}
+
+fn render(outcome: Outcome, rows: [Row]) -> Text {
+  headline = match outcome {
+    :complete => "The run is complete."
+    :stopped(reason) => "The run was stopped: {reason}."
+    :unfinished => "The run is unfinished."
+  }
+
+  "{headline}\n\n{table_of(outcome, rows)}\n{blame(rows)}"
+}
+
+fn table_of(outcome: Outcome, rows: [Row]) -> Text {
+  var cells: List<List<Text>> = [
+    ["controller", "state", "last step", "steps", "busy", "waited", "held others back"],
+  ]
+  for row in rows {
+    cells.push([
+      row.name,
+      state(outcome, row.status),
+      row.reached.map(time => in_seconds(time)) else "-",
+      "{row.steps}",
+      seconds(row.times.busy),
+      seconds(total(row.times.waited.values())),
+      seconds(held_back_by(row.name, rows)),
+    ])
+  }
+
+  unicode.format_table(cells, [:left, :left, :right, :right, :right, :right, :right])
+}
+
+// Once a run is stopped every wrapper leaves, so only the headline can say who died.
+table state(outcome: Outcome, status: Status?) -> Str {
+  _           | none            => "absent"
+  _           | some(:finished) => "finished"
+  :stopped(_) | _               => "stopped"
+  _           | some(:running)  => "running"
+  _           | some(:died)     => "died"
+}
+
+// Names the member that cost the others the most time, and says how much it cost each.
+fn blame(rows: [Row]) -> Text {
+  worst = rows.max_by(row => held_back_by(row.name, rows)) else panic("a plan has members")
+  victims = rows.filter_map(row => {
+    "{row.name} for {seconds(try row.times.waited.get(worst.name))}"
+  })
+
+  if victims.is_empty() { return "Nobody held the others back.\n" }
+  "{worst.name} held the others back most: {victims.join(", ")}.\n"
+}
+
+fn held_back_by(name: Str, rows: [Row]) -> Duration {
+  total(rows.filter_map(row => row.times.waited.get(name)))
+}
+
+fn total(times: [Duration]) -> Duration {
+  var sum = 0s
+  for time in times { sum += time }
+  sum
+}
+
+fn seconds(time: Duration) -> Text { "{time.float_seconds().to_fixed(3)}s" }

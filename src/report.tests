@@ -1,0 +1,32 @@
+fn row(name: Str, status: Status, lines: [Str]) -> Row {
+  var times = Timesheet()
+  for line in lines { expect times.add_line(line) }
+  Row { name, status, steps: 12, reached: 2_500_000, times }
+}
+
+test "the report names whoever cost the others the most in all" {
+  rows = [
+    row("belt", :running, ["busy 1000", "waited lift 2000000", "waited Förderer 2500000"]),
+    row("lift", :died, ["busy 3000000"]),
+    row("Förderer", :finished, ["waited lift 1000000"]),
+    Row { name: "arm", times: Timesheet() },
+  ]
+  expect render(:unfinished, rows) == """
+    The run is unfinished.
+
+    controller  state     last step  steps    busy  waited  held others back
+    belt        running    2.500000     12  0.001s  4.500s            0.000s
+    lift        died       2.500000     12  3.000s  0.000s            3.000s
+    Förderer    finished   2.500000     12  0.000s  1.000s            2.500s
+    arm         absent            -      0  0.000s  0.000s            0.000s
+
+    lift held the others back most: belt for 2.000s, Förderer for 1.000s.
+
+    """
+}
+
+test "those who left a stopped run aren't said to have died" {
+  text = render(:stopped("lift's wrapper died"), [row("belt", :died, [])])
+  expect text.starts_with("The run was stopped: lift's wrapper died.\n")
+  expect text.contains("belt        stopped") and text.ends_with("Nobody held the others back.\n")
+}
