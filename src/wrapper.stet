@@ -1,5 +1,6 @@
 // Takes one controller through a run.
 import io
+import system
 import ./controller { Controller, Fault, Program }
 import ./folder { Folder }
 import ./journal { Damaged }
@@ -11,6 +12,9 @@ import ./timesheet { Timesheet }
 
 // How often we look for deaths. No single wait lasts longer.
 const patience = 100ms
+
+// Nothing times out, so after this long we say what we're waiting for.
+const long_wait = 5s
 
 type Wrapper {
   name: Text,
@@ -73,7 +77,14 @@ fn Wrapper.run(edit self, program: Program) {
 
 // Waits for everyone to join, and puts their declarations together.
 fn Wrapper.meet(edit self) -> Network {
-  while not @peers.absentees().is_empty() { @wait_for_peers() }
+  var reminder = Reminder()
+  loop {
+    absent = @peers.absentees()
+    if absent.is_empty() { break }
+    if reminder.is_due() { @say_waiting("{absent.join(", ")} to join") }
+    @wait_for_peers()
+  }
+
   @peers.check()
   Network(@peers.all_declarations())
 }
@@ -81,7 +92,15 @@ fn Wrapper.meet(edit self) -> Network {
 // Sees the controller out, and waits for the others, since the run may yet be stopped.
 fn Wrapper.finish(edit self) {
   @controller.dismiss()
-  while not @controller.exits_within(patience) { @keep_watch() }
+  var reminder = Reminder()
+  while not @controller.exits_within(patience) {
+    if reminder.is_due() {
+      @say_waiting("its controller to exit at the end of its input")
+    }
+
+    @keep_watch()
+  }
+
   @publish_times()
   @journal.sync()
   @folder.mark_done(@name)
@@ -98,11 +117,13 @@ fn Wrapper.step(edit self, edit schedule: Schedule, turn: Turn) {
 
 fn Wrapper.ask_controller(edit self, prompt: Prompt) -> Reply {
   @controller.prompt(prompt)
+  var reminder = Reminder()
   loop {
     started = Clock.monotonic()
     answer = @controller.reply_within(patience)
     @times.add_busy(Clock.monotonic() - started)
     if answer is some(reply) { return reply }
+    if reminder.is_due() { @say_waiting("its controller's reply at time {prompt.time}") }
     @keep_watch()
   }
 }
@@ -111,12 +132,15 @@ fn Wrapper.ask_controller(edit self, prompt: Prompt) -> Reply {
 fn Wrapper.follow(edit self, edit schedule: Schedule, turn: Turn) {
   name = schedule.network.names[turn.member]
   prompt = schedule.prompt(turn)
+  var reminder = Reminder()
   loop {
     if @peers.next_reply(name, prompt) is some(reply) {
       // Its own wrapper would never have published a breach.
       schedule.record(turn, reply) catch _ { fail Damaged { file: "{name}.journal" } }
       return
     }
+
+    if reminder.is_due() { @say_waiting("{name}'s step at time {turn.time}") }
 
     // A wait only outlasts its limit if we were paused, which isn't the other member's fault.
     started = Clock.monotonic()
@@ -139,6 +163,21 @@ fn Wrapper.keep_watch(edit self) {
 }
 
 fn Wrapper.publish_times(edit self) { @journal.add_times(replace(edit @times, Timesheet())) }
+
+fn Wrapper.say_waiting(self, what: Str) {
+  Log.line("instep: {system.unquoted_line("{@name} is waiting for {what}")}")
+}
+
+// Falls due once, when a wait has become a long one.
+type Reminder { at: MonotonicTime }
+
+fn Reminder.new() -> Reminder { Reminder { at: Clock.monotonic() + long_wait } }
+
+fn Reminder.is_due(edit self) -> Bool {
+  if Clock.monotonic() < @at { return false }
+  @at = MonotonicTime.distant_future()
+  true
+}
 
 fn describe(breach: Breach, turn: Turn) -> Text {
   match breach {

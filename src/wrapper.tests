@@ -204,3 +204,23 @@ test "a wait is blamed on the slow controller, and not on the one in between" wi
     expect report.contains("belt held the others back most: gripper for 2.")
   })
 }
+
+test "a long wait is explained once, and stops nothing" with scenarios {
+  with_factory(() => {
+    Exec.register("quick", Script { steps: [:stdout("idle\n"), :read_to_end] })
+    Exec.register("slow", Script { steps: [:sleep(12s), :stdout("idle\n"), :sleep(7s)] })
+    _ = run_command("new cell belt lift")
+    lift = start_command("run cell lift -- quick")
+    wait(12s)
+    belt = start_command("run cell belt --to lift=0s -- slow")
+    expect belt.wait_for_exit(1m) == 0 and lift.wait_for_exit(1m) == 0
+    expect lift.stderr().lines() == [
+      "instep: lift is waiting for belt to join",
+      "instep: lift is waiting for belt's step at time 0",
+    ]
+    expect belt.stderr().lines() == [
+      "instep: belt is waiting for its controller's reply at time 0",
+      "instep: belt is waiting for its controller to exit at the end of its input",
+    ]
+  })
+}
