@@ -1,0 +1,85 @@
+"""Helpers for the scripts that run the built program, $PROGRAM."""
+import atexit
+import os
+import subprocess
+import sys
+import time
+
+PROGRAM = os.environ["PROGRAM"]
+
+# A controller, whose arguments are its name and NEIGHBOR=DELAY for each link. What it does
+# depends on all that it has been told, so a message out of order changes the rest of the trace.
+ERRATIC = """
+import os, random, sys, zlib
+name, links = sys.argv[1], [link.split("=") for link in sys.argv[2:]]
+open(name + ".pid", "w").write(str(os.getpid()))
+state = zlib.crc32(name.encode())
+for line in sys.stdin:
+    state = zlib.crc32(line.encode(), state)
+    if line.startswith("time "):
+        now = int(line[5:])
+    elif line == "go\\n":
+        rng = random.Random(state)
+        for to, delay in links:
+            for _ in range(rng.choice([0, 0, 1, 2])):
+                print("send", to, now + int(delay) + rng.choice([0, 0, 1, 5]), "Stück", rng.random())
+        print("wake", now + rng.randint(1, 4), flush=True)
+"""
+
+
+def new(folder, names, until=None):
+    ending = [] if until is None else ["--until", f"{until}us"]
+    subprocess.run([PROGRAM, "new", folder, *ending, *names], check=True)
+
+
+def start(folder, name, links, command):
+    options = [f"--to={to}={delay}us" for to, delay in links.items()]
+    words = [PROGRAM, "run", folder, name, *options, "--", *command]
+    wrapper = subprocess.Popen(words, stderr=subprocess.PIPE, encoding="utf-8")
+    atexit.register(wrapper.kill)
+    return wrapper
+
+
+def python(source, *arguments):
+    return [sys.executable, "-X", "utf8", "-c", source, *arguments]
+
+
+def start_erratic(folder, name, links):
+    words = [f"{to}={delay}" for to, delay in links.items()]
+    return start(folder, name, links, python(ERRATIC, name, *words))
+
+
+def finish(wrapper, code=0):
+    """Waits for a wrapper, checks its exit code, and returns what it said."""
+    said = wrapper.communicate(timeout=120)[1]
+    assert wrapper.returncode == code, (wrapper.args[2:4], wrapper.returncode, said)
+    return said
+
+
+def read(path):
+    with open(path, encoding="utf-8") as file:
+        return file.read()
+
+
+def wait_for(condition):
+    deadline = time.monotonic() + 30
+    while not condition():
+        assert time.monotonic() < deadline, "it never happened"
+        time.sleep(0.01)
+
+
+def check_messages(trace, until):
+    """Checks that time never goes back, and that each message arrives once, exactly when it's due."""
+    in_flight, latest = {}, 0
+    for line in trace.splitlines():
+        head, text = line.split(": ", 1)
+        when, name, arrow, other, *due = head.split()
+        now = int(when.replace(".", ""))
+        assert latest <= now <= until, line
+        latest = now
+        if arrow == "->":
+            arrival = int(due[1].strip(")").replace(".", ""))
+            in_flight.setdefault((arrival, name, other), []).append(text)
+        else:
+            assert in_flight[now, other, name].pop(0) == text, line
+    assert all(arrival > until for (arrival, _, _), left in in_flight.items() if left)

@@ -1,0 +1,100 @@
+#!/usr/bin/env python3
+"""Pauses and kills real wrappers and controllers."""
+import os
+import random
+import signal
+import sys
+import time
+
+sys.dont_write_bytecode = True
+from cells import check_messages, finish, new, read, start, start_erratic, wait_for
+
+LINKS = {
+    "förderband": {"lift": 0, "gripper": 7},
+    "lift": {"gripper": 0, "förderband": 2},
+    "gripper": {"lift": 1, "monitor": 0, "gripper": 3},
+    "monitor": {},
+}
+
+
+def launch(folder, until, order=tuple(LINKS)):
+    """Returns each member's wrapper, and its controller's process id."""
+    new(folder, LINKS, until)
+    for name in LINKS:
+        open(f"{name}.pid", "w").close()
+    wrappers = {name: start_erratic(folder, name, LINKS[name]) for name in order}
+    wait_for(lambda: all(read(f"{name}.pid") for name in LINKS))
+    return wrappers, {name: int(read(f"{name}.pid")) for name in LINKS}
+
+
+def has_ended(pid):
+    try:
+        return read(f"/proc/{pid}/stat").rpartition(") ")[2].startswith("Z")
+    except (FileNotFoundError, ProcessLookupError):
+        return True
+
+
+def pause(pids, seconds):
+    for sign in (signal.SIGSTOP, signal.SIGCONT):
+        for pid in pids:
+            try:
+                os.kill(pid, sign)
+            except ProcessLookupError:
+                pass  # It has reached the end of the run.
+        time.sleep(seconds if sign == signal.SIGSTOP else 0.002)
+
+
+def pauses_change_nothing():
+    until = 4000
+    for wrapper in launch("calm", until)[0].values():
+        finish(wrapper)
+    expected = read("calm/trace.txt")
+    assert expected.count("\n") > 10_000
+    check_messages(expected, until)
+
+    for seed in range(3):
+        rng = random.Random(seed)
+        wrappers, controllers = launch(f"rough{seed}", until, rng.sample(list(LINKS), 4))
+        pids = [wrapper.pid for wrapper in wrappers.values()] + list(controllers.values())
+        pause([pids[seed]], 0.5)  # That's long enough to be looked at several times.
+        while all(wrapper.poll() is None for wrapper in wrappers.values()):
+            pause(rng.sample(pids, rng.randint(1, 3)), rng.random() / 100)
+        for wrapper in wrappers.values():
+            finish(wrapper)
+        assert read(f"rough{seed}/trace.txt") == expected
+
+
+def a_death_is_named(victim, part, sign, reason):
+    folder = f"{victim}-{part}-{sign}"
+    wrappers, controllers = launch(folder, until=None)
+    os.kill(wrappers.pop(victim).pid if part == "wrapper" else controllers[victim], sign)
+    for wrapper in wrappers.values():
+        assert finish(wrapper, code=1).endswith(f"instep: the run was stopped: {reason}\n")
+    assert read(f"{folder}/trace.txt").endswith(f"stopped: {reason}\n")
+    wait_for(lambda: all(has_ended(pid) for pid in controllers.values()))
+
+
+def an_idle_controllers_death_is_noticed():
+    new("idle", ["busy", "idle"])
+    busy = start("idle", "busy", {"idle": 1}, ["sleep", "600"])
+    idle = start("idle", "idle", {}, ["sh", "-c", "echo idle; sleep 600 & sleep 0.3; exit 7"])
+    for wrapper in (busy, idle):
+        assert finish(wrapper, code=1).endswith("idle's controller exited with code 7\n")
+
+
+def a_paused_wrapper_gets_the_blame():
+    wrappers, _ = launch("blame", until=None)
+    pause([wrappers["lift"].pid], 3)
+    time.sleep(0.3)
+    wrappers.pop("monitor").kill()
+    for wrapper in wrappers.values():
+        finish(wrapper, code=1)
+    assert "\nlift held the others back most: " in read("blame/report.txt"), read("blame/report.txt")
+
+
+pauses_change_nothing()
+a_death_is_named("lift", "wrapper", signal.SIGKILL, "lift's wrapper died")
+a_death_is_named("monitor", "wrapper", signal.SIGTERM, "monitor's wrapper died")
+a_death_is_named("gripper", "controller", signal.SIGKILL, "gripper's controller was killed by signal 9")
+an_idle_controllers_death_is_noticed()
+a_paused_wrapper_gets_the_blame()
