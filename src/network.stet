@@ -50,6 +50,10 @@ pub fn Network.new(declarations: [Declaration]) -> Network {
   }
 }
 
+// Returns a member's number. The text needn't be a valid name, since a controller may have written
+// it.
+pub fn Network.find(self, name: Str) -> Size? { @names.find_where(member => member[..] == name) }
+
 // Finds a member that can affect the named one with no delay.
 fn instant_sender(members: [Declaration], name: Str) -> Int? {
   members.find_where(member => member.delay_to(name) == 0)

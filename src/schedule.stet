@@ -76,7 +76,7 @@ pub fn Schedule.record(edit self, turn: Turn, reply: Reply) {
 
 // Finds whom a message is for, and fails unless it keeps to the delay that its sender declared.
 fn Schedule.receiver(self, turn: Turn, message: Message) -> Size {
-  to = @network.names.find(message.to) else fail Breach.not_a_neighbor(message.to)
+  to = @network.find(message.to) else fail Breach.not_a_neighbor(message.to)
   delay = @network.delays[turn.member][to] else fail Breach.not_a_neighbor(message.to)
   if message.arrival < turn.time + delay { fail Breach.too_soon(message, delay) }
   to

@@ -91,7 +91,10 @@ test "a reply that breaks a promise is refused" {
   var schedule = lift_schedule()
   turn = Turn { member: 0, time: 0 }
   expect schedule.record(turn, sending("belt", 2)) fails :too_soon(_, 3)
-  expect schedule.record(turn, sending(each("arm", "lift", "nobody"), 9)) fails :not_a_neighbor(_)
+  expect schedule.record(
+    turn,
+    sending(each("arm", "lift", "nobody", "../no name", ""), 9),
+  ) fails :not_a_neighbor(_)
   expect schedule.record(turn, Reply { wake: 0 }) fails :wake_not_later(0)
   schedule.record(turn, sending("belt", 3))
 }

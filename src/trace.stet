@@ -45,7 +45,7 @@ fn open_sources(folder: Folder) -> List<Source> {
 
   // If the network was refused, nobody has taken a step.
   network = Network(declarations) catch _ { return [] }
-  sources.sort_by(source => network.names.find(source.name) else panic("it has declared itself"))
+  sources.sort_by(source => network.find(source.name) else panic("it has declared itself"))
   sources
 }
 

@@ -63,7 +63,7 @@ fn Wrapper.stop(edit self, reason: Str) {
 
 fn Wrapper.run(edit self, program: Program) {
   network = @meet()
-  me = network.names.find(@name) else panic("we have joined")
+  me = network.find(@name) else panic("we have joined")
   var schedule = Schedule(network, me, @folder.plan.until)
 
   @controller.start(program)
