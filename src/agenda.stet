@@ -8,27 +8,58 @@ pub type Agenda {
   wake: Time? = 0,  // Every controller takes a step at the start.
   mail: SortedMap<Time, List<Delivery>> = SortedMap.new(),
 }
+  claim @mail.is_valid()
 
-pub fn Agenda.new() -> Agenda { Agenda {} }
+// The messages that are due at this time, in the order they were posted.
+pub spec fn Agenda.held(self, time: Time) -> [Delivery] {
+  if @mail.value_of(time) is some(deliveries) { deliveries } else { [] }
+}
+
+pub fn Agenda.new() -> Agenda {
+  claim result.due() == 0
+
+  Agenda {}
+}
 
 // When the controller next has something to do, or `beyond` if it has nothing.
 pub fn Agenda.due(self) -> Int {
+  claim 0 <= result <= beyond
+
+  // No message is overlooked.
+  claim every time: Time {
+    if time < result { @held(time).size == 0 }
+  }
+
   min(@wake else beyond, if @mail.first() is some(first) { first.key } else { beyond })
 }
 
 // The messages that arrive at this time, by the sender's name and then in the order of sending.
 // Which sender's were posted first may vary, so that mustn't show.
 pub fn Agenda.inbox(self, time: Time) -> List<Delivery> {
+  claim is_permutation(result, @held(time))
+
   deliveries = @mail.get(time) else return []
   deliveries.sorted_by(delivery => delivery.from[..])
 }
 
 pub fn Agenda.post(edit self, arrival: Time, take delivery: Delivery) {
+  claim @due() == min((old self).due(), arrival)
+  claim @held(arrival) == (old self).held(arrival) + [old delivery]
+  claim every other: Time {
+    if other != arrival { @held(other) == (old self).held(other) }
+  }
+
   @mail.get_or_insert(arrival, []).push(delivery)
 }
 
 // Crosses off the step at `time`, in which the controller asked to be woken at `wake`.
 pub fn Agenda.cross_off(edit self, time: Time, wake: Time?) {
+  claim if time == (old self).due() and (wake else beyond) > time { @due() > time }
+  claim @held(time).size == 0
+  claim every other: Time {
+    if other != time { @held(other) == (old self).held(other) }
+  }
+
   _ = @mail.remove(time)
   @wake = wake
 }

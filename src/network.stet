@@ -76,18 +76,56 @@ fn find_loop(members: [Declaration]) -> InstantLoop {
 // of links. That's `beyond` if they can't reach it within any run.
 pub fn Network.leads_to(self, target: Size) -> List<Lead> {
   require target < @names.size
+  claim @are_safe_leads(result, target)
 
   var leads = List<Lead>.filled(@names.size, beyond)
   leads[target] = 0
-  while @shorten(edit leads) {}
-  leads
+  loop {
+    invariant @are_anchored(leads, target)
+
+    if not @shorten(edit leads, target) { return leads }
+  }
+}
+
+// No chain of links reaches the target sooner than its first member's lead.
+pub spec fn Network.are_safe_leads(self, leads: [Lead], target: Int) -> Bool {
+  @are_anchored(leads, target) and every from in 0..@names.size {
+    every to in 0..@names.size { @is_no_shortcut(leads, from, to) }
+  }
+}
+
+// The target is no distance from itself, and no member after it can reach it instantly.
+spec fn Network.are_anchored(self, leads: [Lead], target: Int) -> Bool {
+  0 <= target < leads.size == @names.size
+    and leads[target] == 0
+    and every later in target + 1..leads.size { leads[later] > 0 }
+}
+
+spec fn Network.is_no_shortcut(self, leads: [Lead], from: Int, to: Int) -> Bool {
+  if @delays[from][to] is some(delay) { leads[from] <= delay + leads[to] } else { true }
 }
 
 // One round of Bellman and Ford's algorithm. Returns false if no lead could be shortened.
-fn Network.shorten(self, edit leads: List<Lead>) -> Bool {
+fn Network.shorten(self, edit leads: List<Lead>, target: Size) -> Bool {
+  proved require @are_anchored(leads, target)
+  claim @are_anchored(leads, target)
+  claim result or @are_safe_leads(leads, target)
+
   var has_changed = false
   for from in 0..@names.size {
+    invariant @are_anchored(leads, target)
+    invariant has_changed or every done in 0..from {
+      every to in 0..@names.size { @is_no_shortcut(leads, done, to) }
+    }
+
     for to in 0..@names.size {
+      invariant @are_anchored(leads, target)
+      invariant has_changed or every done in 0..from {
+        every other in 0..@names.size { @is_no_shortcut(leads, done, other) }
+      }
+
+      invariant has_changed or every done in 0..to { @is_no_shortcut(leads, from, done) }
+
       if @delays[from][to] is some(delay) and delay + leads[to] < leads[from] {
         leads[from] = delay + leads[to]
         has_changed = true
