@@ -52,7 +52,12 @@ pub fn Network.new(declarations: [Declaration]) -> Network {
 
 // Returns a member's number. The text needn't be a valid name, since a controller may have written
 // it.
-pub fn Network.find(self, name: Str) -> Size? { @names.find_where(member => member[..] == name) }
+pub fn Network.find(self, name: Str) -> Size? {
+  claim if result is some(at) { at < @names.size and @names[at][..] == name }
+  claim result is not none or every member in @names { member[..] != name }
+
+  @names.find_where(member => member[..] == name)
+}
 
 // Finds a member that can affect the named one with no delay.
 fn instant_sender(members: [Declaration], name: Str) -> Int? {

@@ -9,7 +9,7 @@
 // is crossed at once, however short the delays are.
 import ./agenda { Agenda }
 import ./network { Lead, Network }
-import ./protocol { Delivery, Message, Prompt, Reply }
+import ./protocol { Action, Delivery, Message, Prompt, Reply }
 import ./virtual_time { Time }
 
 // One wrapper's view of the run. It has only followed the others as far as it had to.
@@ -19,7 +19,11 @@ pub type Schedule {
   until: Time,
   leads: List<Lead>,
   agendas: List<Agenda>,
+  reached: Int = -1,  // the time of our own last step
 }
+  claim @agendas.size == @leads.size and @network.are_safe_leads(@leads, @me)
+  // Nothing that anyone has yet to do, ourselves included, can affect our past.
+  claim every member in 0..@agendas.size { @agendas[member].due() + @leads[member] > @reached }
 
 pub data Turn { member: Size, time: Time }
 
@@ -36,57 +40,145 @@ pub fn Schedule.new(take network: Network, me: Size, until: Time) -> Schedule {
 // The earliest time at which the member's next step could affect us.
 fn Schedule.promise(self, member: Size) -> Int { @agendas[member].due() + @leads[member] }
 
+// The messages that our own controller has yet to receive at this time.
+spec fn Schedule.waiting(self, time: Time) -> [Delivery] { @agendas[@me].held(time) }
+
 // Returns the step that has to come next, or none if nothing more can reach us before the end.
 //
 // If it's another member's, that member is holding us back, and nobody is holding it back: whoever
 // could still send it something for that time would have come first here. The ties see to that.
 pub fn Schedule.next(self) -> Turn? {
+  claim if result is some(turn) {
+    turn.member < @agendas.size and turn.time == @agendas[turn.member].due() <= @until
+  }
+
+  // Our own step comes only when every other promise lies after it.
+  claim if result is some(turn) and turn.member == @me {
+    every other in 0..@agendas.size { other == @me or @promise(other) > turn.time }
+  }
+
+  // We neither step over a message, nor end the run before it's delivered.
+  claim every time: Time {
+    if @waiting(time).size > 0 and time <= @until { result is some(turn) and turn.time <= time }
+  }
+
   var first = @me
   for member in 0..@agendas.size {
-    if @rank(member) < @rank(first) { first = member }
+    invariant first < @agendas.size and not @comes_before(@me, first)
+    invariant every other in 0..member { not @comes_before(other, first) }
+
+    if @comes_before(member, first) { first = member }
   }
 
   if @promise(first) > @until { return none }
   Turn { member: first, time: @agendas[first].due() }
 }
 
-fn Schedule.rank(self, member: Size) -> (Int, Int, Int) {
-  (@promise(member), @agendas[member].due(), member)
+fn Schedule.comes_before(self, a: Size, b: Size) -> Bool {
+  (@promise(a), @agendas[a].due(), a) < (@promise(b), @agendas[b].due(), b)
 }
 
 // What the member's controller is told in its turn.
 pub fn Schedule.prompt(self, turn: Turn) -> Prompt {
+  claim result.time == turn.time
+  claim if turn.member == @me { is_permutation(result.inbox, @waiting(turn.time)) }
+
   Prompt { time: turn.time, inbox: @agendas[turn.member].inbox(turn.time) }
 }
 
-// Takes the turn that `next` returned. A reply that breaks a promise changes nothing.
+// Takes the turn that `next` returned.
 pub fn Schedule.record(edit self, turn: Turn, reply: Reply) {
   require @next() == turn
 
+  // A reply is refused just when it breaks a promise, and then it changes nothing.
+  claim succeeds == keeps_promises(old @network, turn, reply)
+  claim if fails { identical(self, old self) }
+
+  // Our clock moves only in our own turn, and only forward.
+  claim if succeeds and turn.member == @me { old @reached < turn.time == @reached }
+  claim if turn.member != @me { @reached == old @reached }
+
+  // Whoever sends it, no message is for our past.
+  claim if succeeds {
+    every action in reply.actions {
+      if action is :send(message) and @network.find(message.to) == @me {
+        message.arrival > @reached
+      }
+    }
+  }
+
+  // No message to us is lost or repeated: those that wait are the ones that did before, less those
+  // that this turn delivered, plus those that it sent.
+  claim if succeeds {
+    every time: Time {
+      if time <= @until {
+        @waiting(time)
+          == (if turn.member == @me and time == turn.time { [] } else { (old self).waiting(time) })
+            + sent_to(@network, @me, time, @network.names[turn.member], reply.actions)
+      }
+    }
+  }
+
+  check_promises(@network, turn, reply)
+  @agendas[turn.member].cross_off(turn.time, reply.wake)
+  if turn.member == @me { @reached = turn.time }
+  spec before = self
+  for at, action in reply.actions {
+    invariant @agendas.size == @leads.size
+    invariant every member in 0..@agendas.size {
+      @agendas[member].due() + @leads[member] > @reached
+    }
+
+    invariant every time: Time {
+      if time <= @until {
+        @agendas[@me].held(time)
+          == before.agendas[@me].held(time)
+            + sent_to(@network, @me, time, @network.names[turn.member], reply.actions[..at])
+      }
+    }
+
+    :send(message) = action else continue
+    to = @network.find(message.to) else panic("it's a neighbor")
+
+    // We never follow a step that can't reach us before the end, so its messages would only pile
+    // up.
+    if message.arrival + @leads[to] > @until { continue }
+    delivery = Delivery { from: @network.names[turn.member], text: message.text }
+    @agendas[to].post(message.arrival, delivery)
+  }
+}
+
+fn check_promises(network: Network, turn: Turn, reply: Reply) {
+  require turn.member < network.names.size
+  claim succeeds == keeps_promises(network, turn, reply)
+
   if reply.wake is some(wake) and wake <= turn.time { fail Breach.wake_not_later(wake) }
   for action in reply.actions {
-    if action is :send(message) { _ = @receiver(turn, message) }
-  }
-
-  @agendas[turn.member].cross_off(turn.time, reply.wake)
-  for action in reply.actions {
-    if action is :send(message) { @post(turn, message) }
+    :send(message) = action else continue
+    to = network.find(message.to) else fail Breach.not_a_neighbor(message.to)
+    delay = network.delays[turn.member][to] else fail Breach.not_a_neighbor(message.to)
+    if message.arrival < turn.time + delay { fail Breach.too_soon(message, delay) }
   }
 }
 
-// Finds whom a message is for, and fails unless it keeps to the delay that its sender declared.
-fn Schedule.receiver(self, turn: Turn, message: Message) -> Size {
-  to = @network.find(message.to) else fail Breach.not_a_neighbor(message.to)
-  delay = @network.delays[turn.member][to] else fail Breach.not_a_neighbor(message.to)
-  if message.arrival < turn.time + delay { fail Breach.too_soon(message, delay) }
-  to
+spec fn keeps_promises(network: Network, turn: Turn, reply: Reply) -> Bool {
+  (if reply.wake is some(wake) { wake > turn.time } else { true })
+    and every action in reply.actions {
+      if action is :send(message) {
+        network.find(message.to) is some(to)
+          and network.delays[turn.member][to] is some(delay)
+          and message.arrival - turn.time >= delay
+      }
+    }
 }
 
-fn Schedule.post(edit self, turn: Turn, message: Message) {
-  to = @receiver(turn, message)
-
-  // We never follow a step that can't reach us before the end, so its messages would only pile up.
-  if message.arrival + @leads[to] > @until { return }
-  delivery = Delivery { from: @network.names[turn.member], text: message.text }
-  @agendas[to].post(message.arrival, delivery)
+// The messages among a sender's actions that are for this receiver at this time.
+spec fn sent_to(network: Network, to: Int, time: Int, from: Text, actions: [Action]) -> [Delivery] {
+  last = actions.last() else return []
+  earlier = sent_to(network, to, time, from, actions[..actions.size - 1])
+  if last is :send(message) and network.find(message.to) == to and message.arrival == time {
+    earlier + [Delivery { from, text: message.text }]
+  } else {
+    earlier
+  }
 }
