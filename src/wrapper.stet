@@ -62,6 +62,9 @@ fn Wrapper.stop(edit self, reason: Str) {
 }
 
 fn Wrapper.run(edit self, program: Program) {
+  // No controller starts until the network has been accepted.
+  claim before Controller.start(_, _) { Network.new returned _ }
+
   network = @meet()
   me = network.find(@name) else panic("we have joined")
   var schedule = Schedule(network, me, @folder.plan.until)
@@ -109,6 +112,8 @@ fn Wrapper.finish(edit self) {
 
 // Takes a step of our own. It's only published once it's known to keep our promises.
 fn Wrapper.step(edit self, edit schedule: Schedule, turn: Turn) {
+  claim before journal.Writer.add_step(_, step) { Schedule.record(reply: step.reply) returned _ }
+
   prompt = schedule.prompt(turn)
   reply = @ask_controller(prompt)
   schedule.record(turn, reply) catch breach { fail Fault { what: describe(breach, turn) } }
