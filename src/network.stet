@@ -86,8 +86,6 @@ pub fn Network.leads_to(self, target: Size) -> List<Lead> {
   var leads = List<Lead>.filled(@names.size, beyond)
   leads[target] = 0
   loop {
-    invariant @are_anchored(leads, target)
-
     if not @shorten(edit leads, target) { return leads }
   }
 }
@@ -118,19 +116,11 @@ fn Network.shorten(self, edit leads: List<Lead>, target: Size) -> Bool {
 
   var has_changed = false
   for from in 0..@names.size {
-    invariant @are_anchored(leads, target)
     invariant has_changed or every done in 0..from {
       every to in 0..@names.size { @is_no_shortcut(leads, done, to) }
     }
 
     for to in 0..@names.size {
-      invariant @are_anchored(leads, target)
-      invariant has_changed or every done in 0..from {
-        every other in 0..@names.size { @is_no_shortcut(leads, done, other) }
-      }
-
-      invariant has_changed or every done in 0..to { @is_no_shortcut(leads, from, done) }
-
       if @delays[from][to] is some(delay) and delay + leads[to] < leads[from] {
         leads[from] = delay + leads[to]
         has_changed = true

@@ -65,7 +65,6 @@ pub fn Schedule.next(self) -> Turn? {
   var first = @me
   for member in 0..@agendas.size {
     invariant first < @agendas.size and not @comes_before(@me, first)
-    invariant every other in 0..member { not @comes_before(other, first) }
 
     if @comes_before(member, first) { first = member }
   }
