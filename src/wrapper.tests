@@ -2,7 +2,9 @@
 import exec { Script }
 import io
 import sim
-import server/scenarios { HostProcess, read_file, run_command, start_command, wait }
+import server/scenarios {
+  HostProcess, becomes_true, read_file, run_command, set_disk_fault, start_command, wait,
+}
 import ./main
 import ./model
 import ./network { Link }
@@ -222,5 +224,37 @@ test "a long wait is explained once, and stops nothing" with scenarios {
       "instep: belt is waiting for its controller's reply at time 0",
       "instep: belt is waiting for its controller to exit at the end of its input",
     ]
+  })
+}
+
+test "whenever a wrapper is killed, the other completes the run or names it" with scenarios {
+  set_time_limit(120s)
+  with_factory(() => {
+    members = copy model.declare([(0, 1, 0), (1, 0, 1)])[..2]
+    _ = run_command("new cell --until 2us lift belt")
+    survivor = start_machine(members[0], 1)
+    victim = start_machine(members[1], 1)
+    expect becomes_true(1s, () => read_file("cell/belt.journal") is not none)
+    wait(each(0..40) * 4ms)
+    victim.signal(:kill)
+
+    if read_file("cell/belt.done") is none {
+      expect_stop([survivor], "belt's wrapper died")
+    } else {
+      expect survivor.wait_for_exit(1m) == 0
+      expect read_file("cell/trace.txt") == model.trace(members, 1, 2, ["lift", "belt"])
+    }
+  })
+}
+
+test "a full disk ends every wrapper, and leaves no trace that looks whole" with scenarios {
+  with_factory(() => {
+    wrappers = start_factory(1, "1h")
+    wait(300ms)
+    set_disk_fault(:full)
+    for wrapper in wrappers { expect wrapper.wait_for_exit(1m) == 1 }
+    expect wrappers.any(wrapper => wrapper.stderr().contains("'s wrapper failed: cell/"))
+    expect read_file("cell/trace.txt") is none
+    expect run_command("trace cell").stdout.ends_with("\nunfinished\n")
   })
 }
