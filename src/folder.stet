@@ -13,7 +13,9 @@ import ./journal { Damaged }
 import ./network { Declaration }
 import ./plan { Plan }
 
-pub type Folder { pub readonly path: Path, pub readonly plan: Plan }
+// It's held open, so that if it's removed and set up again, a wrapper that's left over from the old
+// run can't write into the new one.
+pub type Folder { path: Path, pub readonly files: io.Folder, pub readonly plan: Plan }
 
 // A folder can't be used for what was asked. The text says why.
 pub data Unusable { why: Text }
@@ -27,25 +29,25 @@ pub fn create(path: Path, plan: Plan) {
 }
 
 pub fn open(path: Path) -> Folder {
-  file: Path = "{path}/plan.json"
-  text = io.read_text(file) catch io.Error { reason: :missing, .. } {
+  {
+    files = io.Folder.open_to_edit(path)
+    plan = json.try_decode<Plan>(files.read_text("plan.json"))
+      else fail Damaged { file: files.name_of("plan.json") }
+    Folder { path, files, plan }
+  } catch io.Error { reason: :missing, .. } {
     fail Unusable { why: "{path.display()} has no run in it: set one up with `instep new`" }
   }
-
-  Folder { path, plan: json.try_decode<Plan>(text) else fail Damaged { file: file.display() } }
 }
 
 pub fn Folder.watch(self) -> file_watch.TreeWatch { file_watch.watch_tree(@path, []) }
 
-fn Folder.journal_path(self, name: Str) -> Path { "{@path}/{name}.journal" }
-
-fn Folder.draft_path(self) -> Path { "{@path}/.draft-{Random.below(1 << 60)}" }
+fn draft_name() -> Text { ".draft-{Random.below(1 << 60)}" }
 
 // Gives a draft its name, or discards it and returns false if the name is taken. Unlike
 // `io.save_new`, this never waits for a rival, which might be paused.
-fn publish(draft: Path, name: Path) -> Bool {
-  io.rename_new(draft, name) catch e {
-    io.remove(draft)
+fn Folder.publish(self, draft: Str, name: Str) -> Bool {
+  @files.rename_new(draft, name) catch e {
+    @files.remove(draft)
     if e.reason is :exists { return false }
     fail e
   }
@@ -69,9 +71,9 @@ pub fn Folder.join(self, declaration: Declaration) -> journal.Writer {
   if @objection(declaration) is some(why) { fail Unusable { why } }
 
   // The journal is locked before it gets its name, or a newcomer could be taken for dead.
-  draft = @draft_path()
-  writer = journal.Writer(io.create_new(draft, none), declaration)
-  if not publish(draft, @journal_path(declaration.name)) {
+  draft = draft_name()
+  writer = journal.Writer(@files.create_new(draft, none), declaration)
+  if not @publish(draft, "{declaration.name}.journal") {
     fail Unusable { why: "{declaration.name} has already joined this run" }
   }
 
@@ -80,19 +82,15 @@ pub fn Folder.join(self, declaration: Declaration) -> journal.Writer {
 
 // Opens a member's journal, or returns none if it hasn't joined yet.
 pub fn Folder.open_journal(self, name: Str) -> (Declaration, journal.Reader)? {
-  (declaration, reader) = journal.open(
-    @journal_path(name)
-  ) catch io.Error { reason: :missing, .. } {
-    return none
-  }
-
+  file = @files.open("{name}.journal") catch io.Error { reason: :missing, .. } { return none }
+  (declaration, reader) = journal.open(file)
   if declaration.name != name or @objection(declaration) is not none { fail reader.damaged() }
   (declaration, reader)
 }
 
-pub fn Folder.mark_done(self, name: Str) { io.save("{@path}/{name}.done", []) }
+pub fn Folder.mark_done(self, name: Str) { @files.save("{name}.done", []) }
 
-pub fn Folder.is_done(self, name: Str) -> Bool { io.exists("{@path}/{name}.done") }
+pub fn Folder.is_done(self, name: Str) -> Bool { @files.exists("{name}.done") }
 
 pub type Status = running | finished | died
 
@@ -105,13 +103,14 @@ pub fn Folder.status(self, name: Str, reader: journal.Reader) -> Status {
 
 // Stops the run, unless it has been stopped already. Returns the first reason that anyone gave.
 pub fn Folder.stop(self, reason: Str) -> Text {
-  draft = @draft_path()
-  io.save(draft, "{reason}\n")
-  if publish(draft, "{@path}/stopped") { reason } else { @stop_reason() else reason }
+  draft = draft_name()
+  @files.save(draft, "{reason}\n")
+  if @publish(draft, "stopped") { reason } else { @stop_reason() else reason }
 }
 
 pub fn Folder.stop_reason(self) -> Text? {
-  text = io.read_text("{@path}/stopped") catch io.Error { reason: :missing, .. } { return none }
+  if not @files.exists("plan.json") { return "{@path.display()} was removed" }
+  text = @files.read_text("stopped") catch io.Error { reason: :missing, .. } { return none }
   copy text.trim_suffix("\n")
 }
 

@@ -48,8 +48,8 @@ pub type Reader {
 }
 
 // Reads a journal's declaration, and returns a reader for the rest.
-pub fn open(path: Path) -> (Declaration, Reader) {
-  var reader = Reader { file: io.open(path), lines: Lines(), times: Timesheet() }
+pub fn open(take file: io.File) -> (Declaration, Reader) {
+  var reader = Reader { file, lines: Lines(), times: Timesheet() }
   header = reader.next_line() catch BadLine(_) { none }
   declaration = json.try_decode<Declaration>(header else "") else fail reader.damaged()
   (declaration, reader)

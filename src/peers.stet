@@ -10,7 +10,7 @@ import ./protocol { Prompt, Reply }
 pub data Stopped { reason: Text }
 
 pub type Peers {
-  folder: Folder,
+  folder: read Folder,
   watch: file_watch.TreeWatch,
   readers: Map<Text, journal.Reader> = Map(),
   declarations: Map<Text, Declaration> = Map(),

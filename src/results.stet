@@ -1,5 +1,4 @@
 // The files that a run leaves behind for people.
-import io
 import ./folder { Folder }
 import ./report
 import ./trace
@@ -7,9 +6,11 @@ import ./trace
 // Every wrapper calls this when the run is over, so it doesn't matter which of them survive. The
 // first does the work, and the others wait for it.
 pub fn save(folder: Folder) {
-  _lock = io.lock("{folder.path}/")
-  trace_file: Path = "{folder.path}/trace.txt"
-  if not io.exists(trace_file) { io.save_with(trace_file, add => trace.write(folder, add)) }
-  report_file: Path = "{folder.path}/report.txt"
-  if not io.exists(report_file) { io.save(report_file, report.of(folder)) }
+  files = folder.files
+  _lock = files.lock()
+  if not files.exists("trace.txt") {
+    files.save_with("trace.txt", add => trace.write(folder, add))
+  }
+
+  if not files.exists("report.txt") { files.save("report.txt", report.of(folder)) }
 }

@@ -18,7 +18,7 @@ const long_wait = 5s
 
 type Wrapper {
   name: Text,
-  folder: Folder,
+  folder: read Folder,
   peers: Peers,
   journal: journal.Writer,
   controller: Controller,

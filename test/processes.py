@@ -2,6 +2,7 @@
 """Pauses and kills real wrappers and controllers."""
 import os
 import random
+import shutil
 import signal
 import sys
 import time
@@ -92,6 +93,19 @@ def a_paused_wrapper_gets_the_blame():
     assert "\nlift held the others back most: " in read("blame/report.txt"), read("blame/report.txt")
 
 
+def a_leftover_wrapper_leaves_the_next_run_alone():
+    new("reused", ["early", "late"])
+    leftover = start("reused", "early", {}, ["true"])
+    wait_for(lambda: os.path.exists("reused/early.journal"))
+    leftover.send_signal(signal.SIGSTOP)
+    shutil.rmtree("reused")
+    new("reused", ["early", "late"])
+    leftover.send_signal(signal.SIGCONT)
+    finish(leftover, code=1)
+    assert os.listdir("reused") == ["plan.json"], os.listdir("reused")
+
+
+a_leftover_wrapper_leaves_the_next_run_alone()
 pauses_change_nothing()
 a_death_is_named("lift", "wrapper", signal.SIGKILL, "lift's wrapper died")
 a_death_is_named("monitor", "wrapper", signal.SIGTERM, "monitor's wrapper died")
