@@ -57,6 +57,9 @@ pub fn Schedule.next(self) -> Turn? {
     every other in 0..@agendas.size { other == @me or @promise(other) > turn.time }
   }
 
+  // The run ends for us just when nobody can affect us before its end.
+  claim (result is none) == every member in 0..@agendas.size { @promise(member) > @until }
+
   // We neither step over a message, nor end the run before it's delivered.
   claim every time: Time {
     if @waiting(time).size > 0 and time <= @until { result is some(turn) and turn.time <= time }
