@@ -17,3 +17,27 @@
 5. A dead participant stops the run with its name. A paused one is never taken for dead.
 6. A controller that acts sooner than it declared stops the run, and its message reaches nobody.
 7. Waiting is blamed on the controller that could have moved, not on one that was waiting too.
+
+## Other rules that a user would notice
+- Time is counted in whole microseconds, up to 10^18. A finer delay is refused, and not rounded.
+- A step at exactly `--until` is taken. A message due later is traced as sent, and never delivered.
+- A controller gets at most one step for each time. Messages that arrive together are ordered by
+  the sender's name, and then as they were sent.
+- Steps at the same time are traced in the order given to `new`, except that a controller comes
+  after any that has a link to it with no delay.
+- A controller may send to itself, if it declares a delay above 0 for that.
+- A name is letters (including umlauts), digits, `-` and `_`, and begins with a letter.
+- A folder holds one run. `new` refuses one that isn't empty, and each name can join once, so a
+  participant can't be restarted. Removing the folder stops the run.
+- A wrapper that's refused (exit code 2) hasn't joined. The others go on waiting for that name.
+- A controller that exits with 0 early stops the run only if it's needed for another step. Any other
+  exit stops it, and so does a line outside the protocol.
+- A wrapper that's killed or interrupted counts as dead, unless it had reached the end. Its
+  controller, and whatever that started, is killed with it.
+- When a run is stopped, the first reason given is the one that everyone reports. The other
+  controllers get SIGTERM, and SIGKILL 2 s later.
+- The trace of a run that isn't complete ends with `stopped: REASON` or `unfinished`. How far each
+  controller had got by then does depend on scheduling.
+- Waiting for others to join, or to finish after one's own end, isn't counted as being held back.
+- After 5 s of waiting for a joiner, a step or its own controller, a wrapper says so once on
+  standard error.
