@@ -31,7 +31,8 @@
   participant can't be restarted. Removing the folder stops the run.
 - A wrapper that's refused (exit code 2) hasn't joined. The others go on waiting for that name.
 - A controller that exits with 0 early stops the run only if it's needed for another step. Any other
-  exit stops it, and so does a line outside the protocol.
+  exit stops it, and so does a line outside the protocol, or any output after its last step, with or
+  without an LF.
 - A wrapper that's killed or interrupted counts as dead, unless it had reached the end. Its
   controller, and whatever that started, is killed with it.
 - When a run is stopped, the first reason given is the one that everyone reports. The other

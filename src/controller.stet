@@ -78,10 +78,8 @@ pub fn Controller.dismiss(edit self) {
 
 pub fn Controller.exits_within(edit self, patience: Duration) -> Bool {
   if not @has_exited { @wait(patience) }
-  if @next_line() is some(line) {
-    fail Fault { what: "wrote {quoted(line)} after its last step" }
-  }
-
+  if @next_line() is some(line) { fail after_last_step(line) }
+  if @has_exited and @lines.unfinished() is some(text) { fail after_last_step(text) }
   @has_exited
 }
 
@@ -120,6 +118,10 @@ fn Controller.next_line(edit self) -> Text? {
 
 fn unexpected(bad: BadLine) -> Fault {
   Fault { what: "wrote {quoted(bad.line)}, which isn't a send, log, wake or idle line in UTF-8" }
+}
+
+fn after_last_step(text: Str) -> Fault {
+  Fault { what: "wrote {quoted(text)} after its last step" }
 }
 
 fn quoted(line: Str) -> Text {

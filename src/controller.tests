@@ -60,6 +60,15 @@ test "a stray line is a fault, during a step or after the last" {
   }
 }
 
+test "text after the last step is a fault, even if its line isn't finished" {
+  stray = each("send b 5 late", "idle", " ", "\r")
+  steps: List<exec.ScriptStep> =
+    each([:stdout("idle\n{stray}")], [:stdout("idle\n"), :read_to_end, :stdout(stray)])
+  var controller = started(Script { steps })
+  _ = controller.step()
+  expect controller.finish() fails e and e.what == "wrote \"{stray}\" after its last step"
+}
+
 test "a program that can't be run is a fault" {
   expect started(Script { runnable: false }) fails e
     and e.what == "can't be started: plc isn't a program"

@@ -94,3 +94,9 @@ pub fn Lines.next(edit self) -> Text? {
   line = @reader.line_with_ending().strip_suffix("\n") else panic("a whole line ends with LF")
   copy (line.utf8() else fail BadLine { line: line.utf8_lossy() })
 }
+
+// Returns whatever follows the last LF, once `next` has returned none and no more bytes can come.
+pub fn Lines.unfinished(edit self) -> Text? {
+  has_line = @reader.next_from_buffer(edit @unread, true) catch _ { panic("lines have no limit") }
+  if has_line { @reader.line_with_ending().utf8_lossy() } else { none }
+}

@@ -53,4 +53,19 @@ test "lines don't depend on where the chunks end" {
   }
 
   expect found == ["größer\r", "", "last"]
+  expect lines.unfinished() == "unfinished"
+}
+
+test "no text is dropped between the lines" (chunks: List<(Text, Bool)>) {
+  var lines = Lines(), written = "idle\n", found = ""
+  lines.add(written)
+  for (text, is_ended) in chunks {
+    chunk = if is_ended { "{text}\n" } else { text }
+    written.add(chunk)
+    lines.add(chunk)
+    while lines.next() is some(line) { found.add("{line}\n") }
+  }
+
+  while lines.next() is some(line) { found.add("{line}\n") }
+  expect found + (lines.unfinished() else "") == written
 }

@@ -83,6 +83,19 @@ def an_idle_controllers_death_is_noticed():
         assert finish(wrapper, code=1).endswith("idle's controller exited with code 7\n")
 
 
+def a_late_send_stops_the_run(folder, ending):
+    new(folder, ["a", "b"])
+    script = f"echo idle; cat > /dev/null; printf 'send b 5 late{ending}'"
+    wrappers = [
+        start(folder, "a", {"b": 1}, ["sh", "-c", script]),
+        start(folder, "b", {}, ["sh", "-c", "echo idle; cat > /dev/null"]),
+    ]
+    reason = 'a\'s controller wrote "send b 5 late" after its last step'
+    for wrapper in wrappers:
+        assert finish(wrapper, code=1).endswith(f"{reason}\n")
+    assert read(f"{folder}/trace.txt") == f"stopped: {reason}\n"
+
+
 def a_paused_wrapper_gets_the_blame():
     wrappers, _ = launch("blame", until=None)
     pause([wrappers["lift"].pid], 3)
@@ -111,4 +124,6 @@ a_death_is_named("lift", "wrapper", signal.SIGKILL, "lift's wrapper died")
 a_death_is_named("monitor", "wrapper", signal.SIGTERM, "monitor's wrapper died")
 a_death_is_named("gripper", "controller", signal.SIGKILL, "gripper's controller was killed by signal 9")
 an_idle_controllers_death_is_noticed()
+a_late_send_stops_the_run("whole-line", "\\n")
+a_late_send_stops_the_run("unfinished-line", "")
 a_paused_wrapper_gets_the_blame()
