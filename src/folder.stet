@@ -55,8 +55,17 @@ fn Folder.publish(self, draft: Str, name: Str) -> Bool {
   true
 }
 
+// The member and its neighbors are all in this run, and each neighbor has one delay.
+pub spec fn Folder.admits(self, declaration: Declaration) -> Bool {
+  @plan.names.has(declaration.name)
+    and declaration.is_unambiguous()
+    and every link in declaration.links { @plan.names.has(link.to) }
+}
+
 // Says what's wrong with a declaration, if anything.
 fn Folder.objection(self, declaration: Declaration) -> Text? {
+  claim (result is none) == @admits(declaration)
+
   neighbors = declaration.links.map(link => link.to)
   if ([declaration.name] + neighbors).first_where(name => not @plan.names.has(name)) is some(name) {
     return "{name} isn't in this run, which has {@plan.names.join(", ")}"
@@ -82,6 +91,10 @@ pub fn Folder.join(self, declaration: Declaration) -> journal.Writer {
 
 // Opens a member's journal, or returns none if it hasn't joined yet.
 pub fn Folder.open_journal(self, name: Str) -> (Declaration, journal.Reader)? {
+  claim if succeeds and result is some((declaration, _)) {
+    declaration.name[..] == name and @admits(declaration)
+  }
+
   file = @files.open("{name}.journal") catch io.Error { reason: :missing, .. } { return none }
   (declaration, reader) = journal.open(file)
   if declaration.name != name or @objection(declaration) is not none { fail reader.damaged() }

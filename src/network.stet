@@ -22,6 +22,7 @@ pub type Network {
     and every from in 0..names.size {
       every to in 0..=from { delays[from][to] != 0 }
     }
+  claim @names.all_distinct(name => name)
 
 // Each member has a link without a delay to the next, and the last has one to the first.
 pub data InstantLoop { names: List<Name> }
@@ -31,14 +32,55 @@ pub const beyond = max_time + 1
 
 pub type Lead = Int where 0 <= it <= beyond
 
+pub spec fn Declaration.declares(self, to: Str, delay: Int) -> Bool {
+  any link in @links { link.to[..] == to and link.delay == delay }
+}
+
+// It gives each neighbor just one delay.
+pub spec fn Declaration.is_unambiguous(self) -> Bool { @links.all_distinct(link => link.to) }
+
+pub spec fn are_unambiguous(declarations: [Declaration]) -> Bool {
+  declarations.all_distinct(member => member.name)
+    and every member in declarations { member.is_unambiguous() }
+}
+
+// The network has all of these members and no others, each with just the delays that it declared.
+pub spec fn Network.is_declared_by(self, declarations: [Declaration]) -> Bool {
+  (every member in declarations { @names.has(member.name) }) and every from in 0..@names.size {
+    any member in declarations { @has_row(from, member) }
+  }
+}
+
+// This row of the table is the member's, and holds what it declared.
+pub spec fn Network.has_row(self, from: Int, member: Declaration) -> Bool {
+  0 <= from < @names.size and @names[from] == member.name and every to in 0..@names.size {
+    every delay: Time {
+      (@delays[from][to] == delay) == member.declares(@names[to], delay)
+    }
+  }
+}
+
+pub spec fn Network.has_neighbors_of(self, member: Declaration) -> Bool {
+  every link in member.links { @names.has(link.to) }
+}
+
 fn Declaration.delay_to(self, name: Str) -> Time? {
+  claim if @is_unambiguous() {
+    every delay: Time { (result == delay) == @declares(name, delay) }
+  }
+
   @links.first_where(link => link.to == name)?.delay
 }
 
 // The numbering depends only on the order of the declarations, so every wrapper finds the same.
 pub fn Network.new(declarations: [Declaration]) -> Network {
+  proved require are_unambiguous(declarations)
+  claim if succeeds { result.is_declared_by(declarations) }
+
   var left = copy declarations, ordered = List<Declaration>()
   while not left.is_empty() {
+    invariant is_permutation(ordered + left, declarations)
+
     free =
       left.find_where(member => instant_sender(left, member.name) is none) else fail find_loop(left)
     ordered.push(left.remove(free))

@@ -3,18 +3,21 @@ import file_watch
 import tasks
 import ./folder { Folder }
 import ./journal
-import ./network { Declaration }
+import ./network { Declaration, are_unambiguous }
 import ./protocol { Prompt, Reply }
 
 // The run can't go on. The reason names whoever is responsible.
 pub data Stopped { reason: Text }
 
 pub type Peers {
-  folder: read Folder,
+  pub readonly folder: read Folder,
   watch: file_watch.TreeWatch,
   readers: Map<Text, journal.Reader> = Map(),
   declarations: Map<Text, Declaration> = Map(),
 }
+  claim every name, declaration in @declarations {
+    declaration.name[..] == name and @folder.admits(declaration)
+  }
 
 pub fn Peers.new(folder: Folder) -> Peers { Peers { watch: folder.watch(), folder } }
 
@@ -41,6 +44,10 @@ pub fn Peers.absentees(edit self) -> List<Text> {
 
 // Everyone's declaration, in the plan's order. Nobody may be absent.
 pub fn Peers.all_declarations(self) -> List<Declaration> {
+  claim result.map(member => member.name) == @folder.plan.names
+  claim are_unambiguous(result)
+  claim every member in result { @folder.admits(member) }
+
   @folder.plan.names.map(name => @declarations[name])
 }
 

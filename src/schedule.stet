@@ -8,7 +8,7 @@
 // Since promises are passed along the chain here and not by the members in between, a quiet stretch
 // is crossed at once, however short the delays are.
 import ./agenda { Agenda }
-import ./network { Lead, Network }
+import ./network { Declaration, Lead, Network }
 import ./protocol { Action, Delivery, Message, Prompt, Reply }
 import ./virtual_time { Time }
 
@@ -172,6 +172,24 @@ spec fn keeps_promises(network: Network, turn: Turn, reply: Reply) -> Bool {
           and message.arrival - turn.time >= delay
       }
     }
+}
+
+// The promises that a reply is held to are the ones in its own member's declaration.
+pub proof fn promises_are_as_declared(
+  network: Network,
+  member: Declaration,
+  turn: Turn,
+  reply: Reply,
+) {
+  require network.has_row(turn.member, member), network.has_neighbors_of(member)
+  claim keeps_promises(network, turn, reply)
+    == ((reply.wake is none or (reply.wake else 0) > turn.time) and every action in reply.actions {
+      if action is :send(message) {
+        any link in member.links {
+          link.to[..] == message.to and message.arrival >= turn.time + link.delay
+        }
+      }
+    })
 }
 
 // The messages among a sender's actions that are for this receiver at this time.

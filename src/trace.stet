@@ -3,7 +3,7 @@
 import io
 import ./folder { Folder }
 import ./journal
-import ./network { Declaration, Network }
+import ./network { Declaration, Network, are_unambiguous }
 import ./protocol { Step }
 import ./virtual_time { in_seconds }
 
@@ -35,7 +35,10 @@ pub fn write(folder: Folder, add: fn([u8]) fails io.Error) {
 // They're in the network's order, which breaks ties so that a message is sent before it's received.
 fn open_sources(folder: Folder) -> List<Source> {
   var declarations = List<Declaration>(), sources = List<Source>()
-  for name in folder.plan.names {
+  for at, name in folder.plan.names {
+    invariant are_unambiguous(declarations)
+    invariant every member in declarations { folder.plan.names[..at].has(member.name) }
+
     (declaration, opened) = folder.open_journal(name) else continue
     var reader = opened
     reader.ignore_additions()

@@ -25,6 +25,7 @@ type Wrapper {
   times: Timesheet,  // those that aren't in the journal yet
   next_check: MonotonicTime = MonotonicTime.distant_past(),
 }
+  claim @peers.folder.plan == @folder.plan
 
 // Returns when every member has reached the end of the run.
 pub fn take_part(folder: Folder, declaration: Declaration, program: Program) {
@@ -65,6 +66,15 @@ fn Wrapper.run(edit self, program: Program) {
   // No controller starts until the network has been accepted.
   claim before Controller.start(_, _) { Network.new returned _ }
 
+  // The schedule is our own, for the network that was declared and the end that was planned.
+  claim before Schedule.new(network, me, until) {
+    last Wrapper.meet returned declared
+      and network == declared
+      and network.names.get(me) is some(name)
+      and name[..] == old @name
+      and until == old @folder.plan.until
+  }
+
   network = @meet()
   me = network.find(@name) else panic("we have joined")
   var schedule = Schedule(network, me, @folder.plan.until)
@@ -80,6 +90,14 @@ fn Wrapper.run(edit self, program: Program) {
 
 // Waits for everyone to join, and puts their declarations together.
 fn Wrapper.meet(edit self) -> Network {
+  // The network holds what was declared, by everyone in the plan and about nobody else.
+  claim if succeeds {
+    last Peers.all_declarations returned declarations
+      and declarations.map(member => member.name) == @folder.plan.names
+      and result.is_declared_by(declarations)
+      and every member in declarations { result.has_neighbors_of(member) }
+  }
+
   var reminder = Reminder()
   loop {
     absent = @peers.absentees()
