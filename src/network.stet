@@ -64,6 +64,17 @@ pub spec fn Network.has_neighbors_of(self, member: Declaration) -> Bool {
   every link in member.links { @names.has(link.to) }
 }
 
+// One member has declared that it can affect the other with no delay.
+pub spec fn is_instant(declarations: [Declaration], from: Str, to: Str) -> Bool {
+  any member in declarations { member.name[..] == from and member.declares(to, 0) }
+}
+
+pub spec fn is_instant_loop(declarations: [Declaration], names: [Name]) -> Bool {
+  names.size > 0
+    and (every at in 1..names.size { is_instant(declarations, names[at - 1], names[at]) })
+    and is_instant(declarations, names[names.size - 1], names[0])
+}
+
 fn Declaration.delay_to(self, name: Str) -> Time? {
   claim if @is_unambiguous() {
     every delay: Time { (result == delay) == @declares(name, delay) }
@@ -75,21 +86,96 @@ fn Declaration.delay_to(self, name: Str) -> Time? {
 // The numbering depends only on the order of the declarations, so every wrapper finds the same.
 pub fn Network.new(declarations: [Declaration]) -> Network {
   proved require are_unambiguous(declarations)
+  claim never panics
+  claim terminates
   claim if succeeds { result.is_declared_by(declarations) }
+
+  // It's refused just when there's a loop with no delay, and the loop that's named is one.
+  claim if fails found { is_instant_loop(declarations, found.names) }
+  claim if succeeds {
+    every names: List<Name> { not is_instant_loop(declarations, names) }
+  }
+
+  ordered = senders_first(declarations)
+  network = tabulate(ordered)
+  prove network.is_declared_by(declarations)
+  prove every names: List<Name> { not is_instant_loop(declarations, names) } by {
+    has_no_instant_loop(network, declarations, names)
+  }
+
+  network
+}
+
+// No member can affect itself, or one before it, with no delay.
+spec fn are_senders_first(members: [Declaration]) -> Bool {
+  every to in 0..members.size {
+    every from in to..members.size { not members[from].declares(members[to].name, 0) }
+  }
+}
+
+fn senders_first(declarations: [Declaration]) -> List<Declaration> {
+  proved require are_unambiguous(declarations)
+  claim never panics
+  claim terminates
+  claim if succeeds {
+    is_permutation(result, declarations) and are_senders_first(result)
+  }
+
+  claim if fails found { is_instant_loop(declarations, found.names) }
 
   var left = copy declarations, ordered = List<Declaration>()
   while not left.is_empty() {
     invariant is_permutation(ordered + left, declarations)
+    invariant every member in left { declarations.has(member) }
+    invariant are_senders_first(ordered)
+    invariant every to in ordered {
+      every from in left { not from.declares(to.name, 0) }
+    }
 
     free =
       left.find_where(member => instant_sender(left, member.name) is none) else fail find_loop(left)
     ordered.push(left.remove(free))
   }
 
+  ordered
+}
+
+fn tabulate(members: [Declaration]) -> Network {
+  proved require are_unambiguous(members), are_senders_first(members)
+  claim never panics
+  claim result.names.size == members.size
+  claim every at, member in members { result.has_row(at, member) }
+
   Network {
-    names: ordered.map(member => member.name),
-    delays: ordered.map(from => ordered.map(to => from.delay_to(to.name))),
+    names: members.map(member => member.name),
+    delays: members.map(from => members.map(to => from.delay_to(to.name))),
   }
+}
+
+// A link with no delay leads to a higher number, so a chain of them can't come back.
+proof fn has_no_instant_loop(network: Network, declarations: [Declaration], names: [Name]) {
+  require are_unambiguous(declarations), network.is_declared_by(declarations)
+  claim not is_instant_loop(declarations, names)
+
+  if is_instant_loop(declarations, names) {
+    prove every name in names { network.names.has(name) }
+    prove every at in 1..names.size {
+      number(network, names[at - 1]) < number(network, names[at])
+    } by {
+      leads_upward(network, declarations, names[at - 1], names[at])
+    }
+
+    prove every at in 0..names.size { number(network, names[0]) <= number(network, names[at]) }
+    leads_upward(network, declarations, names[names.size - 1], names[0])
+  }
+}
+
+spec fn number(network: Network, name: Name) -> Int { network.names.find(name) else -1 }
+
+proof fn leads_upward(network: Network, declarations: [Declaration], from: Name, to: Name) {
+  require are_unambiguous(declarations), network.is_declared_by(declarations)
+  require is_instant(declarations, from, to), network.names.has(to)
+  claim number(network, from) < number(network, to)
 }
 
 // Returns a member's number. The text needn't be a valid name, since a controller may have written
@@ -108,8 +194,23 @@ fn instant_sender(members: [Declaration], name: Str) -> Int? {
 
 // Each of these members has an instant sender among them, so following those has to end in a loop.
 fn find_loop(members: [Declaration]) -> InstantLoop {
+  proved require members.size > 0
+  proved require every member in members { member.is_unambiguous() }
+  proved require every to in members {
+    any from in members { from.declares(to.name, 0) }
+  }
+
+  claim never panics
+  claim terminates
+  claim is_instant_loop(members, result.names)
+
   var trail = List<Name>(), name = members[0].name
   loop {
+    invariant any member in members { member.name == name }
+    invariant every at in 1..trail.size { is_instant(members, trail[at], trail[at - 1]) }
+    invariant trail.size == 0 or is_instant(members, name, trail[trail.size - 1])
+    decreases members.count(member => not trail.has(member.name))
+
     if trail.find(name) is some(start) {
       return InstantLoop { names: [name] + trail[start + 1..].reversed() }
     }
