@@ -1,5 +1,6 @@
 // What lies ahead of one controller: the messages on their way to it, and when it wants to wake.
 import sorted { SortedMap }
+import ./inbox { are_alike, arrange, is_by_sender }
 import ./network { beyond }
 import ./protocol { Delivery }
 import ./virtual_time { Time }
@@ -34,12 +35,12 @@ pub fn Agenda.due(self) -> Int {
 }
 
 // The messages that arrive at this time, by the sender's name and then in the order of sending.
-// Which sender's were posted first may vary, so that mustn't show.
 pub fn Agenda.inbox(self, time: Time) -> List<Delivery> {
   claim is_permutation(result, @held(time))
+  claim is_by_sender(result) and are_alike(result, @held(time))
 
   deliveries = @mail.get(time) else return []
-  deliveries.sorted_by(delivery => delivery.from[..])
+  arrange(deliveries)
 }
 
 pub fn Agenda.post(edit self, arrival: Time, take delivery: Delivery) {

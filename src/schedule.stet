@@ -8,6 +8,7 @@
 // Since promises are passed along the chain here and not by the members in between, a quiet stretch
 // is crossed at once, however short the delays are.
 import ./agenda { Agenda }
+import ./inbox { are_alike, is_by_sender }
 import ./network { Declaration, Lead, Network }
 import ./protocol { Action, Delivery, Message, Prompt, Reply }
 import ./virtual_time { Time }
@@ -84,6 +85,8 @@ fn Schedule.comes_before(self, a: Size, b: Size) -> Bool {
 pub fn Schedule.prompt(self, turn: Turn) -> Prompt {
   claim result.time == turn.time
   claim if turn.member == @me { is_permutation(result.inbox, @waiting(turn.time)) }
+  claim is_by_sender(result.inbox)
+  claim if turn.member == @me { are_alike(result.inbox, @waiting(turn.time)) }
 
   Prompt { time: turn.time, inbox: @agendas[turn.member].inbox(turn.time) }
 }
