@@ -46,6 +46,9 @@ pub fn Controller.start(edit self, program: Program) {
 
 // Begins a step. Call `reply_within` until it returns the reply.
 pub fn Controller.prompt(edit self, prompt: Prompt) {
+  claim before Children<Int>.send(_, _, bytes) { bytes == prompt.lines().bytes }
+  claim Children.send.calls.size == 1
+
   // If its input is closed, it may still have replied. If not, we find that it has exited.
   if @process.send(child, prompt.lines()) is :full { panic("the queue has no limit") }
   @process.pause(child, :output, false)

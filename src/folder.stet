@@ -91,8 +91,8 @@ pub fn Folder.join(self, declaration: Declaration) -> journal.Writer {
 
 // Opens a member's journal, or returns none if it hasn't joined yet.
 pub fn Folder.open_journal(self, name: Str) -> (Declaration, journal.Reader)? {
-  claim if succeeds and result is some((declaration, _)) {
-    declaration.name[..] == name and @admits(declaration)
+  claim if succeeds and result is some((declaration, reader)) {
+    reader.member == name and declaration.name[..] == name and @admits(declaration)
   }
 
   file = @files.open("{name}.journal") catch io.Error { reason: :missing, .. } { return none }

@@ -29,7 +29,15 @@ pub fn Writer.new(take file: io.File, declaration: Declaration) -> Writer {
   Writer { file }
 }
 
-pub fn Writer.add_step(self, step: Step) { @file.add(step.prompt.lines() + step.reply.lines()) }
+pub fn Writer.add_step(self, step: Step) {
+  claim before io.File.add(_, bytes) {
+    bytes == step.prompt.lines().bytes + step.reply.lines().bytes
+  }
+
+  claim if succeeds { io.File.add returned _ }
+
+  @file.add(step.prompt.lines() + step.reply.lines())
+}
 
 pub fn Writer.add_times(self, times: Timesheet) { @file.add(times.lines()) }
 
@@ -39,6 +47,7 @@ pub fn Writer.sync(self) { @file.sync() }
 type Partial = nothing | prompt(Prompt) | reply(Step)
 
 pub type Reader {
+  pub readonly member: ProofOnly<Text> = proof_only(""),  // the name in this journal's declaration
   file: io.File,
   at: Size = 0,
   end: Size = system.no_limit,
@@ -46,12 +55,16 @@ pub type Reader {
   partial: Partial = :nothing,
   pub readonly times: Timesheet,  // the total of those that have been read
 }
+  claim every method { @member == old @member }
 
 // Reads a journal's declaration, and returns a reader for the rest.
 pub fn open(take file: io.File) -> (Declaration, Reader) {
+  claim if succeeds { result.1.member == result.0.name[..] }
+
   var reader = Reader { file, lines: Lines(), times: Timesheet() }
   header = reader.next_line() catch BadLine(_) { none }
   declaration = json.try_decode<Declaration>(header else "") else fail reader.damaged()
+  reader.member = proof_only(declaration.name)
   (declaration, reader)
 }
 

@@ -15,6 +15,7 @@ pub type Peers {
   readers: Map<Text, journal.Reader> = Map(),
   declarations: Map<Text, Declaration> = Map(),
 }
+  claim every name, reader in @readers { reader.member == name }
   claim every name, declaration in @declarations {
     declaration.name[..] == name and @folder.admits(declaration)
   }
@@ -54,6 +55,14 @@ pub fn Peers.all_declarations(self) -> List<Declaration> {
 // Returns the reply in a member's next step, or none if it hasn't published that yet. We have
 // worked out the step's prompt too, so a journal that disagrees can't be trusted.
 pub fn Peers.next_reply(edit self, name: Str, prompt: Prompt) -> Reply? {
+  claim before journal.Reader.next_step(reader) { reader.member == name }
+  claim journal.Reader.next_step.calls.size <= 1
+  claim if succeeds {
+    last journal.Reader.next_step returned found
+      and result == found?.reply
+      and (found is none or found?.prompt == prompt)
+  }
+
   edit reader = @readers.get(name) else panic("everyone has joined")
   step = try reader.next_step()
   if step.prompt != prompt { fail reader.damaged() }

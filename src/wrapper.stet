@@ -75,6 +75,12 @@ fn Wrapper.run(edit self, program: Program) {
       and until == old @folder.plan.until
   }
 
+  // Every step goes through `step` or `follow`, so their claims cover the whole run.
+  claim never uses Controller.prompt except [Wrapper.step]
+  claim never uses journal.Writer.add_step except [Wrapper.step]
+  claim never uses journal.Reader.next_step except [Wrapper.follow]
+  claim never uses Schedule.record except [Wrapper.step, Wrapper.follow]
+
   network = @meet()
   me = network.find(@name) else panic("we have joined")
   var schedule = Schedule(network, me, @folder.plan.until)
@@ -85,7 +91,7 @@ fn Wrapper.run(edit self, program: Program) {
     @keep_watch()
   }
 
-  @finish()
+  @finish(schedule)
 }
 
 // Waits for everyone to join, and puts their declarations together.
@@ -111,7 +117,9 @@ fn Wrapper.meet(edit self) -> Network {
 }
 
 // Sees the controller out, and waits for the others, since the run may yet be stopped.
-fn Wrapper.finish(edit self) {
+fn Wrapper.finish(edit self, schedule: Schedule) {
+  proved require schedule.next() is none
+
   @controller.dismiss()
   var reminder = Reminder()
   while not @controller.exits_within(patience) {
@@ -130,7 +138,22 @@ fn Wrapper.finish(edit self) {
 
 // Takes a step of our own. It's only published once it's known to keep our promises.
 fn Wrapper.step(edit self, edit schedule: Schedule, turn: Turn) {
+  proved require turn.member == schedule.me and schedule.next() == turn
   claim before journal.Writer.add_step(_, step) { Schedule.record(reply: step.reply) returned _ }
+
+  // The controller is told what the schedule worked out, and its own reply is what counts.
+  spec expected = (old schedule).prompt(turn)
+  claim before Controller.prompt(_, prompt) { prompt == expected }
+  claim before Schedule.record(_, recorded, reply) {
+    recorded == turn and last Controller.reply_within returned some(answer) and reply == answer
+  }
+
+  // That step is published, once.
+  claim before journal.Writer.add_step(_, step) { step.prompt == expected }
+  claim Controller.prompt.calls.size <= 1 and journal.Writer.add_step.calls.size <= 1
+  claim if succeeds {
+    Controller.prompt returned _ and journal.Writer.add_step returned _
+  }
 
   prompt = schedule.prompt(turn)
   reply = @ask_controller(prompt)
@@ -153,6 +176,21 @@ fn Wrapper.ask_controller(edit self, prompt: Prompt) -> Reply {
 
 // Follows a step of the member that holds us back, and waits for it if need be.
 fn Wrapper.follow(edit self, edit schedule: Schedule, turn: Turn) {
+  proved require turn.member != schedule.me and schedule.next() == turn
+
+  // The reply comes from that member's journal, in answer to the prompt that we worked out.
+  claim before Peers.next_reply(_, name, prompt) {
+    name == (old schedule).network.names[turn.member][..] and prompt == (old schedule).prompt(turn)
+  }
+
+  claim before Schedule.record(_, recorded, reply) {
+    recorded == turn and last Peers.next_reply returned some(published) and reply == published
+  }
+
+  // No step is read and then passed over.
+  claim before Peers.next_reply(_, _, _) { Peers.next_reply never returned some(_) }
+  claim if succeeds { Schedule.record returned _ }
+
   name = schedule.network.names[turn.member]
   prompt = schedule.prompt(turn)
   var reminder = Reminder()
