@@ -224,18 +224,36 @@ fn find_loop(members: [Declaration]) -> InstantLoop {
 // of links. That's `beyond` if they can't reach it within any run.
 pub fn Network.leads_to(self, target: Size) -> List<Lead> {
   require target < @names.size
-  claim @are_safe_leads(result, target)
+  claim @are_safe_leads(result, target) and @are_longest_leads(result, target)
+  claim never panics
+  claim terminates
 
   var leads = List<Lead>.filled(@names.size, beyond)
   leads[target] = 0
   loop {
+    invariant @are_longest_leads(leads, target)
+    decreases leads.sum()
+
     if not @shorten(edit leads, target) { return leads }
   }
 }
 
 // No chain of links reaches the target sooner than its first member's lead.
 pub spec fn Network.are_safe_leads(self, leads: [Lead], target: Int) -> Bool {
-  @are_anchored(leads, target) and every from in 0..@names.size {
+  @are_anchored(leads, target) and @has_no_shortcut(leads)
+}
+
+// No lead could be longer and still be safe, so nobody is waited for without need.
+pub spec fn Network.are_longest_leads(self, leads: [Lead], target: Int) -> Bool {
+  0 <= target < leads.size == @names.size and every others: List<Lead> {
+    if @has_no_shortcut(others) {
+      every member in 0..leads.size { others[member] <= leads[member] + others[target] }
+    }
+  }
+}
+
+spec fn Network.has_no_shortcut(self, leads: [Lead]) -> Bool {
+  leads.size == @names.size and every from in 0..@names.size {
     every to in 0..@names.size { @is_no_shortcut(leads, from, to) }
   }
 }
@@ -253,17 +271,20 @@ spec fn Network.is_no_shortcut(self, leads: [Lead], from: Int, to: Int) -> Bool 
 
 // One round of Bellman and Ford's algorithm. Returns false if no lead could be shortened.
 fn Network.shorten(self, edit leads: List<Lead>, target: Size) -> Bool {
-  proved require @are_anchored(leads, target)
-  claim @are_anchored(leads, target)
-  claim result or @are_safe_leads(leads, target)
+  proved require @are_anchored(leads, target), @are_longest_leads(leads, target)
+  claim @are_anchored(leads, target) and @are_longest_leads(leads, target)
+  claim if result { leads.sum() < (old leads).sum() } else { @are_safe_leads(leads, target) }
 
   var has_changed = false
   for from in 0..@names.size {
+    invariant leads.sum() + (if has_changed { 1 } else { 0 }) <= (old leads).sum()
     invariant has_changed or every done in 0..from {
       every to in 0..@names.size { @is_no_shortcut(leads, done, to) }
     }
 
     for to in 0..@names.size {
+      invariant leads.sum() + (if has_changed { 1 } else { 0 }) <= (old leads).sum()
+
       if @delays[from][to] is some(delay) and delay + leads[to] < leads[from] {
         leads[from] = delay + leads[to]
         has_changed = true

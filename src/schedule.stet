@@ -23,6 +23,7 @@ pub type Schedule {
   reached: Int = -1,  // the time of our own last step
 }
   claim @agendas.size == @leads.size and @network.are_safe_leads(@leads, @me)
+  claim @network.are_longest_leads(@leads, @me)
   // Nothing that anyone has yet to do, ourselves included, can affect our past.
   claim every member in 0..@agendas.size { @agendas[member].due() + @leads[member] > @reached }
 
