@@ -1,6 +1,6 @@
 // What lies ahead of one controller: the messages on their way to it, and when it wants to wake.
 import sorted { SortedMap }
-import ./inbox { are_alike, arrange, is_by_sender }
+import ./inbox { are_alike, arrange, arranged, is_by_sender }
 import ./network { beyond }
 import ./protocol { Delivery }
 import ./virtual_time { Time }
@@ -45,6 +45,7 @@ pub fn Agenda.due(self) -> Int {
 pub fn Agenda.inbox(self, time: Time) -> List<Delivery> {
   claim is_permutation(result, @held(time))
   claim is_by_sender(result) and are_alike(result, @held(time))
+  claim result == arranged(@held(time))
 
   deliveries = @mail.get(time) else return []
   arrange(deliveries)

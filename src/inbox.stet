@@ -6,10 +6,22 @@ import ./protocol { Delivery }
 
 pub fn arrange(deliveries: [Delivery]) -> List<Delivery> {
   claim is_by_sender(result) and are_alike(result, deliveries)
+  claim result == arranged(deliveries)
 
   inbox = deliveries.sorted_by(delivery => delivery.from[..])
   proof stable_sort_is_alike(inbox, deliveries)
+  proof has_one_order(inbox, arranged(deliveries))
   inbox
+}
+
+// The same, for claims about lists of any size.
+pub spec fn arranged(deliveries: [Delivery]) -> [Delivery] {
+  opaque
+
+  claim is_by_sender(result) and are_alike(result, deliveries) and result.size == deliveries.size
+
+  insertion_sort_is_alike(deliveries)
+  insertion_sort(deliveries)
 }
 
 pub spec fn is_by_sender(inbox: [Delivery]) -> Bool {

@@ -252,7 +252,7 @@ pub spec fn Network.are_longest_leads(self, leads: [Lead], target: Int) -> Bool 
   }
 }
 
-spec fn Network.has_no_shortcut(self, leads: [Lead]) -> Bool {
+pub spec fn Network.has_no_shortcut(self, leads: [Lead]) -> Bool {
   leads.size == @names.size and every from in 0..@names.size {
     every to in 0..@names.size { @is_no_shortcut(leads, from, to) }
   }

@@ -7,9 +7,11 @@
 //
 // Since promises are passed along the chain here and not by the members in between, a quiet stretch
 // is crossed at once, however short the delays are.
+part history, proofs/history
+
 import ./agenda { Agenda }
-import ./inbox { are_alike, is_by_sender }
-import ./network { Declaration, Lead, Network }
+import ./inbox { are_alike, arranged, is_by_sender, sent_by }
+import ./network { Declaration, Lead, Network, beyond }
 import ./protocol { Action, Delivery, Message, Prompt, Reply }
 import ./virtual_time { Time }
 
@@ -20,12 +22,15 @@ pub type Schedule {
   until: Time,
   leads: List<Lead>,
   agendas: List<Agenda>,
-  reached: Int = -1,  // the time of our own last step
+  reached: Int = -1,            // the time of our own last step
+  history: ProofOnly<History>,  // every step that has been recorded
 }
   claim @agendas.size == @leads.size and @network.are_safe_leads(@leads, @me)
   claim @network.are_longest_leads(@leads, @me)
   // Nothing that anyone has yet to do, ourselves included, can affect our past.
   claim every member in 0..@agendas.size { @agendas[member].due() + @leads[member] > @reached }
+  claim Ledger { history: @history, until: @until, leads: @leads, agendas: @agendas }.is_balanced()
+  claim @history.network == @network
 
 pub data Turn { member: Size, time: Time }
 
@@ -34,9 +39,14 @@ pub type Breach = not_a_neighbor(name: Text) | too_soon(Message, delay: Time) | 
 
 pub fn Schedule.new(take network: Network, me: Size, until: Time) -> Schedule {
   require me < network.names.size
+  claim result.network == old network and result.me == me and result.until == until
+  claim result.history.steps.size == 0
 
   leads = network.leads_to(me)
-  Schedule { network, me, until, agendas: leads.map(_ => Agenda()), leads }
+  agendas = leads.map(_ => Agenda())
+  spec history = History { network, steps: [] }
+  proof starts_balanced(Ledger { history, until, leads, agendas })
+  Schedule { network, me, until, leads, agendas, history: proof_only(history) }
 }
 
 // The earliest time at which the member's next step could affect us.
@@ -50,9 +60,13 @@ spec fn Schedule.waiting(self, time: Time) -> [Delivery] { @agendas[@me].held(ti
 // If it's another member's, that member is holding us back, and nobody is holding it back: whoever
 // could still send it something for that time would have come first here. The ties see to that.
 pub fn Schedule.next(self) -> Turn? {
+  claim never panics
+  claim terminates
   claim if result is some(turn) {
     turn.member < @agendas.size and turn.time == @agendas[turn.member].due() <= @until
   }
+
+  claim if result is some(turn) { @ledger().is_first(turn.member, turn.time) }
 
   // Our own step comes only when every other promise lies after it.
   claim if result is some(turn) and turn.member == @me {
@@ -70,6 +84,7 @@ pub fn Schedule.next(self) -> Turn? {
   var first = @me
   for member in 0..@agendas.size {
     invariant first < @agendas.size and not @comes_before(@me, first)
+    invariant every done in 0..member { not @comes_before(done, first) }
 
     if @comes_before(member, first) { first = member }
   }
@@ -87,6 +102,7 @@ pub fn Schedule.prompt(self, turn: Turn) -> Prompt {
   claim result.time == turn.time
   claim if turn.member == @me { is_permutation(result.inbox, @waiting(turn.time)) }
   claim is_by_sender(result.inbox)
+    and result.inbox == arranged(@agendas[turn.member].held(turn.time))
   claim if turn.member == @me { are_alike(result.inbox, @waiting(turn.time)) }
 
   Prompt { time: turn.time, inbox: @agendas[turn.member].inbox(turn.time) }
@@ -125,21 +141,36 @@ pub fn Schedule.record(edit self, turn: Turn, reply: Reply) {
     }
   }
 
+  // The history gains this step, with the messages that were in its prompt.
+  claim if succeeds {
+    inbox = (old self).prompt(turn).inbox
+    @history.steps
+      == old @history.steps + [Taken { member: turn.member, time: turn.time, inbox, reply }]
+  }
+
   check_promises(@network, turn, reply)
+  spec step = @ledger().step_for(turn, reply)
   @agendas[turn.member].cross_off(turn.time, reply.wake)
   if turn.member == @me { @reached = turn.time }
-  spec before = self
+  spec before = @agendas
   for at, action in reply.actions {
     invariant @agendas.size == @leads.size
     invariant every member in 0..@agendas.size {
       @agendas[member].due() + @leads[member] > @reached
     }
 
-    invariant every time: Time {
-      if time <= @until {
-        @agendas[@me].held(time)
-          == before.agendas[@me].held(time)
-            + sent_to(@network, @me, time, @network.names[turn.member], reply.actions[..at])
+    invariant every member in 0..@agendas.size {
+      @agendas[member].wake == before[member].wake
+        and precedes(@leads, turn.member, turn.time, member, @agendas[member].due())
+    }
+
+    invariant every member in 0..@agendas.size {
+      every time: Time {
+        if time + @leads[member] <= @until {
+          @agendas[member].held(time)
+            == before[member].held(time)
+              + sent_to(@network, member, time, @network.names[turn.member], reply.actions[..at])
+        }
       }
     }
 
@@ -152,6 +183,9 @@ pub fn Schedule.record(edit self, turn: Turn, reply: Reply) {
     delivery = Delivery { from: @network.names[turn.member], text: message.text }
     @agendas[to].post(message.arrival, delivery)
   }
+
+  proof stays_balanced((old self).ledger(), step, @agendas)
+  @history = proof_only(@history.adding(step))
 }
 
 fn check_promises(network: Network, turn: Turn, reply: Reply) {
