@@ -7,10 +7,10 @@
 //
 // Since promises are passed along the chain here and not by the members in between, a quiet stretch
 // is crossed at once, however short the delays are.
-part history, proofs/history
+part history, agreement, proofs/history, proofs/agreement
 
 import ./agenda { Agenda }
-import ./inbox { are_alike, arranged, is_by_sender, sent_by }
+import ./inbox { are_alike, arranged, has_one_order, is_by_sender, sent_by }
 import ./network { Declaration, Lead, Network, beyond }
 import ./protocol { Action, Delivery, Message, Prompt, Reply }
 import ./virtual_time { Time }

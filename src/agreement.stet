@@ -1,0 +1,42 @@
+// What holds between two schedules, however far each has got.
+part of schedule
+
+// The member took the same steps in both, before this time.
+pub spec fn have_same_past(a: History, b: History, member: Int, time: Int) -> Bool {
+  every earlier in 0..time { a.step(member, earlier) == b.step(member, earlier) }
+}
+
+// A controller that has been told the same in both has replied the same. That's true of any two
+// runs of deterministic controllers. It's also true of two wrappers in one run, whatever the
+// controllers do, since they read the same journals.
+pub spec fn have_same_controllers(a: History, b: History) -> Bool {
+  opaque
+  every member in 0..a.network.names.size {
+    every time: Time {
+      if a.step(member, time) is some(ours) and b.step(member, time) is some(theirs) {
+        if have_same_past(a, b, member, time) and ours.inbox == theirs.inbox {
+          ours.reply == theirs.reply
+        }
+      }
+    }
+  }
+}
+
+// Scheduling can't change what happens. A step is the same in every schedule that has recorded it,
+// and by the end of two runs, a member has taken all the same steps in both.
+pub proof fn steps_are_the_same(a: Schedule, b: Schedule, member: Size, time: Time) {
+  require a.network == b.network, a.until == b.until, member < a.network.names.size
+  require have_same_controllers(a.history, b.history)
+
+  spec ours = a.history.step(member, time)
+  spec theirs = b.history.step(member, time)
+  claim if ours is not none and theirs is not none { ours == theirs }
+  claim if a.me == b.me == member and a.next() is none and b.next() is none { ours == theirs }
+
+  past_is_right(a.ledger(), member, time)
+  past_is_right(b.ledger(), member, time)
+  if a.ledger().is_past(member, time) and b.ledger().is_past(member, time) {
+    schedules_agree(a, b, member, time)
+    same_causes_give_same_step(a.history, b.history, member, time)
+  }
+}
