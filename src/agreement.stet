@@ -40,3 +40,34 @@ pub proof fn steps_are_the_same(a: Schedule, b: Schedule, member: Size, time: Ti
     same_causes_give_same_step(a.history, b.history, member, time)
   }
 }
+
+// This schedule has the step that the other needs for its turn: the member's next, with the prompt
+// that the other expects.
+pub spec fn Schedule.has_answer(self, other: Schedule, turn: Turn) -> Bool {
+  @history.step(turn.member, turn.time) is some(step)
+    and have_same_past(other.history, @history, turn.member, turn.time)
+    and other.agendas.get(turn.member) is some(agenda)
+    and step.inbox == arranged(agenda.held(turn.time))
+}
+
+// A wrapper only ever waits for one that isn't waiting itself. So the blame is fair, and there's no
+// deadlock.
+pub proof fn the_awaited_can_move(waiter: Schedule, awaited: Schedule, turn: Turn) {
+  require waiter.network == awaited.network, waiter.until == awaited.until
+  require have_same_controllers(waiter.history, awaited.history)
+  require waiter.next() == turn, turn.member == awaited.me
+
+  // The step has been taken, or it's the member's next turn, or else that turn is a step which the
+  // waiter has already seen published.
+  claim awaited.has_answer(waiter, turn)
+    or (awaited.next() is some(next) and (next == turn or waiter.has_answer(awaited, next)))
+
+  past_is_right(awaited.ledger(), turn.member, turn.time)
+  if awaited.ledger().is_past(turn.member, turn.time) {
+    turn_was_taken(waiter, awaited, turn)
+  } else if awaited.next() is some(next) and next != turn {
+    comes_earlier_for_both(waiter, awaited, turn, next)
+    is_mutual(waiter.history, awaited.history)
+    turn_was_taken(awaited, waiter, next)
+  }
+}

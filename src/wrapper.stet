@@ -191,6 +191,12 @@ fn Wrapper.follow(edit self, edit schedule: Schedule, turn: Turn) {
   claim before Peers.next_reply(_, _, _) { Peers.next_reply never returned some(_) }
   claim if succeeds { Schedule.record returned _ }
 
+  // We only wait if the step isn't there, and it's that member who is blamed.
+  claim never uses Wrapper.wait_for_peers except [Wrapper.wait_and_blame]
+  claim before Wrapper.wait_and_blame(_, name) {
+    name == (old schedule).network.names[turn.member][..] and last Peers.next_reply returned none
+  }
+
   name = schedule.network.names[turn.member]
   prompt = schedule.prompt(turn)
   var reminder = Reminder()
@@ -202,12 +208,18 @@ fn Wrapper.follow(edit self, edit schedule: Schedule, turn: Turn) {
     }
 
     if reminder.is_due() { @say_waiting("{name}'s step at time {turn.time}") }
-
-    // A wait only outlasts its limit if we were paused, which isn't the other member's fault.
-    started = Clock.monotonic()
-    @wait_for_peers()
-    @times.add_wait(name, min(Clock.monotonic() - started, patience))
+    @wait_and_blame(name)
   }
+}
+
+fn Wrapper.wait_and_blame(edit self, name: Str) {
+  claim before Timesheet.add_wait(_, blamed, time) { blamed == name and time <= patience }
+  claim if succeeds { Timesheet.add_wait.calls.size == 1 }
+
+  // A wait only outlasts its limit if we were paused, which isn't the other member's fault.
+  started = Clock.monotonic()
+  @wait_for_peers()
+  @times.add_wait(name, min(Clock.monotonic() - started, patience))
 }
 
 fn Wrapper.wait_for_peers(edit self) {

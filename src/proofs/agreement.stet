@@ -158,3 +158,41 @@ proof fn schedules_agree(a: Schedule, b: Schedule, member: Size, time: Time) {
   is_right_so_far(b.ledger(), member, time)
   causes_agree(a.history, b.history, a.leads, b.leads, member, time)
 }
+
+proof fn is_mutual(a: History, b: History) {
+  require a.network == b.network, have_same_controllers(a, b)
+  claim have_same_controllers(b, a)
+
+  unfold have_same_controllers(a, b)
+  unfold have_same_controllers(b, a)
+}
+
+// One schedule's next turn is in the other's past, so the other has recorded it.
+proof fn turn_was_taken(behind: Schedule, ahead: Schedule, turn: Turn) {
+  require behind.network == ahead.network, have_same_controllers(behind.history, ahead.history)
+  require behind.ledger().is_first(turn.member, turn.time)
+  require ahead.ledger().is_past(turn.member, turn.time)
+
+  spec inbox = arranged(behind.agendas[turn.member].held(turn.time))
+  claim ahead.history.step(turn.member, turn.time) is some(step) and step.inbox == inbox
+  claim have_same_past(behind.history, ahead.history, turn.member, turn.time)
+
+  schedules_agree(behind, ahead, turn.member, turn.time)
+  first_is_due(behind.ledger(), turn.member, turn.time)
+  past_is_right(ahead.ledger(), turn.member, turn.time)
+  wakes_agree(behind.history, ahead.history, turn.member, turn.time)
+  theirs = ahead.history.inbox(turn.member, turn.time)
+  inboxes_agree(behind.history, ahead.history, inbox, theirs, turn.member, turn.time)
+}
+
+// Whatever can reach the awaited member can reach the waiter through it. So the waiter has already
+// dealt with all that the other has to take first.
+proof fn comes_earlier_for_both(waiter: Schedule, awaited: Schedule, turn: Turn, next: Turn) {
+  require waiter.network == awaited.network, turn.member == awaited.me
+  require waiter.ledger().is_first(turn.member, turn.time)
+  require precedes(awaited.leads, next.member, next.time, turn.member, turn.time)
+  claim waiter.ledger().is_past(next.member, next.time)
+
+  prove waiter.network.has_no_shortcut(waiter.leads)
+  prove waiter.leads[next.member] <= awaited.leads[next.member] + waiter.leads[turn.member]
+}
