@@ -77,9 +77,11 @@ fn Folder.objection(self, declaration: Declaration) -> Text? {
 
 // Enters a member in the run, which can be done only once for each name.
 pub fn Folder.join(self, declaration: Declaration) -> journal.Writer {
+  // The journal is locked before it gets its name, or a newcomer could be taken for dead.
+  claim before Folder.publish(_, _, _) { journal.Writer.new returned _ }
+
   if @objection(declaration) is some(why) { fail Unusable { why } }
 
-  // The journal is locked before it gets its name, or a newcomer could be taken for dead.
   draft = draft_name()
   writer = journal.Writer(@files.create_new(draft, none), declaration)
   if not @publish(draft, "{declaration.name}.journal") {
@@ -110,6 +112,14 @@ pub type Status = running | finished | died
 // A wrapper marks itself done before it lets go of its journal. So these have to be asked in the
 // opposite order, or one that finished between the two questions would seem to have died.
 pub fn Folder.status(self, name: Str, reader: journal.Reader) -> Status {
+  proved require reader.member == name
+  claim before Folder.is_done(_, asked) { asked == name and journal.Reader.is_abandoned returned _ }
+  claim if succeeds {
+    last journal.Reader.is_abandoned returned is_gone
+      and last Folder.is_done returned is_done
+      and (result is :died) == (is_gone and not is_done)
+  }
+
   is_gone = reader.is_abandoned()
   if @is_done(name) { :finished } else if is_gone { :died } else { :running }
 }

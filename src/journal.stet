@@ -24,6 +24,8 @@ pub type Writer { file: io.File }
 // Begins a journal in an empty file. The lock lasts as long as the Writer or its process does, and
 // is how the others tell a paused wrapper from a dead one.
 pub fn Writer.new(take file: io.File, declaration: Declaration) -> Writer {
+  claim if succeeds { io.File.lock(shared: false) returned _ }
+
   file.lock()
   file.add(json.encode(declaration) + "\n")
   Writer { file }
@@ -123,6 +125,13 @@ fn Reader.add_line(edit self, line: Str) -> Step? {
 
 // Returns true if the wrapper that writes this journal has ended, in whatever way.
 pub fn Reader.is_abandoned(self) -> Bool {
+  claim if succeeds {
+    result == (io.File.lock returned _) and io.File.lock.calls.size == 1
+  }
+
+  // A reader neither waits for a paused writer, nor looks like a writer to another reader.
+  claim before io.File.lock(_, wait, is_shared) { wait == 0s and is_shared }
+
   @file.lock(0s, shared: true) catch io.Error { reason: :busy, .. } { return false }
   true
 }

@@ -29,6 +29,11 @@ pub fn Peers.wait_for_news(edit self, patience: Duration) {
 
 // Looks for newcomers, and returns the names of those that still haven't joined.
 pub fn Peers.absentees(edit self) -> List<Text> {
+  // Once nobody is absent, `check` looks at everyone.
+  claim if succeeds and result.is_empty() {
+    every name in @folder.plan.names { @readers.has(name) }
+  }
+
   var absent = List<Text>()
   for name in @folder.plan.names {
     if @readers.has(name) { continue }
@@ -72,6 +77,20 @@ pub fn Peers.next_reply(edit self, name: Str, prompt: Prompt) -> Reply? {
 // Fails if anyone has stopped the run, or has died. A wrapper that leaves because of a stop looks
 // dead too, but by then the first reason is in the folder, and that's the one that counts.
 pub fn Peers.check(self) {
+  claim if succeeds {
+    Folder.stop_reason returned none and Folder.status never returned :died
+  }
+
+  claim if succeeds {
+    every member, _ in @readers { Folder.status(name: member) returned _ }
+  }
+
+  // It passes on the reason that was given, or else names the member that was found dead.
+  claim if fails Stopped(stop) {
+    (last Folder.stop_reason returned some(reason) and stop.reason == reason)
+      or any Folder.status(_, name, _) returned :died { stop.reason == "{name}'s wrapper died" }
+  }
+
   if @folder.stop_reason() is some(reason) { fail Stopped { reason } }
   for name, reader in @readers {
     if @folder.status(name, reader) is :died { fail Stopped { reason: "{name}'s wrapper died" } }
@@ -80,5 +99,9 @@ pub fn Peers.check(self) {
 
 // The members that have yet to reach the end.
 pub fn Peers.unfinished(self) -> List<Text> {
+  claim if succeeds and result.is_empty() {
+    every member in @folder.plan.names { Folder.is_done(name: member) returned true }
+  }
+
   @folder.plan.names.filter(name => not @folder.is_done(name))
 }

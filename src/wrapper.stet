@@ -26,9 +26,23 @@ type Wrapper {
   next_check: MonotonicTime = MonotonicTime.distant_past(),
 }
   claim @peers.folder.plan == @folder.plan
+  // A stop or a death that has been noticed is never ignored.
+  claim every method except [stop] {
+    if succeeds { Peers.check never failed }
+  }
 
 // Returns when every member has reached the end of the run.
 pub fn take_part(folder: Folder, declaration: Declaration, program: Program) {
+  // Whatever goes wrong stops the run, and a controller's fault stops it with that one's name.
+  claim if succeeds { Wrapper.run returned _ }
+  claim after Wrapper.run(_, _) failed _ { Folder.stop called }
+  claim before Folder.stop(_, reason) {
+    every Wrapper.run(_, _) failed e {
+      (if e is Fault(fault) { reason == "{declaration.name}'s controller {fault.what}" })
+        and if e is Stopped(stop) { reason == stop.reason }
+    }
+  }
+
   name = declaration.name
   var wrapper = Wrapper {
     name,
@@ -75,6 +89,8 @@ fn Wrapper.run(edit self, program: Program) {
       and until == old @folder.plan.until
   }
 
+  claim if succeeds { Schedule.new.calls.size == 1 and Wrapper.finish returned _ }
+
   // Every step goes through `step` or `follow`, so their claims cover the whole run.
   claim never uses Controller.prompt except [Wrapper.step]
   claim never uses journal.Writer.add_step except [Wrapper.step]
@@ -96,6 +112,8 @@ fn Wrapper.run(edit self, program: Program) {
 
 // Waits for everyone to join, and puts their declarations together.
 fn Wrapper.meet(edit self) -> Network {
+  claim if succeeds { last Peers.absentees returned absent and absent.is_empty() }
+
   // The network holds what was declared, by everyone in the plan and about nobody else.
   claim if succeeds {
     last Peers.all_declarations returned declarations
@@ -119,6 +137,12 @@ fn Wrapper.meet(edit self) -> Network {
 // Sees the controller out, and waits for the others, since the run may yet be stopped.
 fn Wrapper.finish(edit self, schedule: Schedule) {
   proved require schedule.next() is none
+  claim before Folder.mark_done(_, name) {
+    name == old @name and last Controller.exits_within returned true
+  }
+
+  // The run is only complete if every member has reached the end.
+  claim if succeeds { last Peers.unfinished returned left and left.is_empty() }
 
   @controller.dismiss()
   var reminder = Reminder()
@@ -223,12 +247,24 @@ fn Wrapper.wait_and_blame(edit self, name: Str) {
 }
 
 fn Wrapper.wait_for_peers(edit self) {
+  claim before Peers.wait_for_news(_, limit) { limit <= patience }
+  claim if succeeds { Wrapper.keep_watch returned _ }
+
   @controller.watch_during(() => @peers.wait_for_news(patience))
   @keep_watch()
 }
 
 // Every loop calls this, so that a stop is noticed whatever we're doing.
 fn Wrapper.keep_watch(edit self) {
+  claim if succeeds {
+    last Clock.monotonic returned now
+      and if Peers.check returned _ {
+        @next_check == now + patience
+      } else {
+        now < @next_check == old @next_check
+      }
+  }
+
   if Clock.monotonic() < @next_check { return }
   @publish_times()
   @peers.check()
