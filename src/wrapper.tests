@@ -2,9 +2,7 @@
 import exec { Script }
 import io
 import sim
-import server/scenarios {
-  HostProcess, becomes_true, read_file, run_command, set_disk_fault, start_command, wait,
-}
+import server/scenarios { HostProcess, read_file, run_command, set_disk_fault, start_command, wait }
 import ./main
 import ./model
 import ./network { Link }
@@ -227,6 +225,11 @@ test "a long wait is explained once, and stops nothing" with scenarios {
   })
 }
 
+// `becomes_true` looks so seldom that it can miss a whole run.
+fn wait_until_joined(name: Str) {
+  while read_file("cell/{name}.journal") is none { wait(1ms) }
+}
+
 test "whenever a wrapper is killed, the other completes the run or names it" with scenarios {
   set_time_limit(120s)
   with_factory(() => {
@@ -234,13 +237,17 @@ test "whenever a wrapper is killed, the other completes the run or names it" wit
     _ = run_command("new cell --until 2us lift belt")
     survivor = start_machine(members[0], 1)
     victim = start_machine(members[1], 1)
-    expect becomes_true(1s, () => read_file("cell/belt.journal") is not none)
-    wait(each(0..40) * 4ms)
+    wait_until_joined("belt")
+    moment = each(0..40)
+    wait(moment * 2ms)
     victim.signal(:kill)
 
+    // The moments have to span the run, so the first is before its end and the last is after.
     if read_file("cell/belt.done") is none {
+      expect moment < 39
       expect_stop([survivor], "belt's wrapper died")
     } else {
+      expect moment > 0
       expect survivor.wait_for_exit(1m) == 0
       expect read_file("cell/trace.txt") == model.trace(members, 1, 2, ["lift", "belt"])
     }
