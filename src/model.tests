@@ -91,6 +91,22 @@ fn arrivals(steps: Map<Text, List<Step>>, to: Str, time: Int) -> List<Delivery> 
   inbox
 }
 
+// The order of steps at the same time. The next is always the first in the plan that none of the
+// rest can reach with no delay.
+pub fn order(declarations: [Declaration]) -> List<Name> {
+  var listed = List<Name>()
+  for _ in declarations {
+    rest = declarations.filter(member => not listed.has(member.name))
+    next = rest.first_where(member => {
+      rest.all(other => not other.links.has(Link { to: member.name, delay: 0 }))
+    })
+
+    listed.push(next?.name else panic("there's no loop"))
+  }
+
+  listed
+}
+
 // The trace of a run, where members that step at the same time are listed in this order.
 pub fn trace(declarations: [Declaration], seed: u8, until: Int, order: [Str]) -> Text {
   steps = simulate_centrally(declarations, seed, until)

@@ -4,7 +4,7 @@ import io
 import sim
 import server/scenarios { HostProcess, read_file, run_command, set_disk_fault, start_command, wait }
 import ./main
-import ./model
+import ./model { Member, SmallDelay }
 import ./network { Link }
 
 // The controller `machine SEED NAME [TO DELAY]...`, which acts as the model's does.
@@ -263,5 +263,93 @@ test "a full disk ends every wrapper, and leaves no trace that looks whole" with
     expect wrappers.any(wrapper => wrapper.stderr().contains("'s wrapper failed: cell/"))
     expect read_file("cell/trace.txt") is none
     expect run_command("trace cell").stdout.ends_with("\nunfinished\n")
+  })
+}
+
+// Any network that isn't refused, since a delay is added to each link that would close a loop.
+fn loopless(links: [(Member, Member, SmallDelay)]) -> List<Declaration> {
+  var kept = List<(Member, Member, SmallDelay)>()
+  for (from, to, delay) in links {
+    kept.push((from, to, delay))
+    _ = Network(model.declare(kept)) catch _ { kept[kept.size - 1] = (from, to, 1) }
+  }
+
+  model.declare(kept)
+}
+
+// Starts a run that ends at 5 microseconds, and pauses one wrapper at some moment of it.
+fn start_and_pause(
+  members: [Declaration],
+  seed: u8,
+  victim: Member,
+  moment: u8,
+) -> List<HostProcess> {
+  expect run_command("new cell --until 5us {model.names.join(" ")}").exit_code == 0
+  wrappers = members.map(member => start_machine(member, seed))
+  wait_until_joined(model.names[victim])
+  wait(Int(moment) * 500us)
+  wrappers[victim].signal(:stop)
+  wrappers
+}
+
+fn is_done(name: Str) -> Bool { read_file("cell/{name}.done") is not none }
+
+fn journal_lines(name: Str) -> List<Text> {
+  (read_file("cell/{name}.journal") else "").lines().map(line => copy line)
+}
+
+test "in any network, a paused wrapper gets all the blame and changes no step" (
+  links: List<(Member, Member, SmallDelay)>,
+  seed: u8,
+  victim: Member,
+  moment: u8,
+) with scenarios {
+  set_time_limit(120s)
+  with_factory(() => {
+    members = loopless(links)
+    wrappers = start_and_pause(members, seed, victim, moment)
+
+    // After a second, the others have gone as far as they can.
+    wait(1s)
+    settled = model.names.map(name => journal_lines(name).size)
+    wait(500ms)
+    for at, name in model.names {
+      if at == victim or is_done(name) { continue }
+      added = copy journal_lines(name)[settled[at]..]
+      expect not added.is_empty()
+      expect added.all(line => line.starts_with("waited {model.names[victim]} "))
+    }
+
+    wrappers[victim].signal(:cont)
+    for wrapper in wrappers { expect wrapper.wait_for_exit(1m) == 0 }
+    order = model.order(members)
+    expect read_file("cell/trace.txt") == model.trace(members, seed, 5, order.map(name => name[..]))
+  })
+}
+
+test "in any network, a killed wrapper is named by all the others" (
+  links: List<(Member, Member, SmallDelay)>,
+  seed: u8,
+  victim: Member,
+  moment: u8,
+) with scenarios {
+  set_time_limit(120s)
+  with_factory(() => {
+    members = loopless(links)
+    var wrappers = start_and_pause(members, seed, victim, moment)
+    wrappers.remove(victim).signal(:kill)
+    if is_done(model.names[victim]) {
+      for wrapper in wrappers { expect wrapper.wait_for_exit(1m) == 0 }
+    } else {
+      reason = "{model.names[victim]}'s wrapper died"
+      expect_stop(wrappers, reason)
+      expect (read_file("cell/trace.txt") else "").ends_with("stopped: {reason}\n")
+    }
+
+    // Nobody has gone on without it.
+    for name, steps in model.simulate_centrally(members, seed, 5) {
+      whole_run = steps.map(s => s.prompt.lines() + s.reply.lines()).join("")
+      expect whole_run.starts_with(published_steps(name))
+    }
   })
 }
