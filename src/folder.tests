@@ -1,7 +1,9 @@
 import clock { FakeRandom }
 import system { FakeDisk }
 import ./network { Link }
-import ./protocol { Delivery, Message, Prompt, Reply, Step }
+import ./protocol { Action, Delivery, Message, Prompt, Reply, Step }
+import ./timesheet { Timesheet }
+import ./virtual_time { Time }
 
 with Fs, Disk, FileInfo, FileControl = FakeDisk.new(), Random = FakeRandom.new()
 
@@ -81,4 +83,39 @@ test "a journal with other lines in it is damaged" {
   io.open_to_write("cell/belt.journal").add(each("go\n", "time 1\nidle\n", "time 1\ngo\ngo\n"))
   var reader = belt_reader(cell)
   expect reader.next_step() fails Damaged(_)
+}
+
+test "any steps read back as they were written, with times between them" (
+  parts: List<(Text, Time, Time?)>,
+) {
+  cell = new_cell()
+  writer = cell.join(belt())
+  var steps = List<Step>(), times = Timesheet()
+  times.add_wait("lift", 3us)
+  for (any_text, time, wake) in parts {
+    text = any_text.replace("\n", "\r")
+    actions: List<Action> = [:send(Message { to: "lift", arrival: time, text }), :log(text)]
+    step = Step {
+      prompt: Prompt { time, inbox: List.filled(time % 3, Delivery { from: "lift", text }) },
+      reply: Reply { actions, wake },
+    }
+
+    writer.add_times(times)
+    writer.add_step(step)
+    steps.push(step)
+  }
+
+  var reader = belt_reader(cell)
+  for step in steps { expect reader.next_step() == step }
+  expect reader.next_step() is none
+  expect (reader.times.waited.get("lift") else 0s) == steps.size * 3us
+}
+
+test "the first reason for a stop is the one that everyone gets" {
+  cell = new_cell()
+  expect cell.stop_reason() is none
+  expect cell.stop("belt's controller exited") == "belt's controller exited"
+  expect cell.stop("belt's wrapper died") == "belt's controller exited"
+  expect cell.outcome() == :stopped("belt's controller exited")
+  expect io.list_names("cell") == ["plan.json", "stopped"]
 }

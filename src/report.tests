@@ -1,3 +1,5 @@
+import ./model { Member }
+
 fn row(name: Str, status: Status, lines: [Str]) -> Row {
   var times = Timesheet()
   for line in lines { expect times.add_line(line) }
@@ -29,4 +31,24 @@ test "those who left a stopped run aren't said to have died" {
   text = render(:stopped("lift's wrapper died"), [row("belt", :died, [])])
   expect text.starts_with("The run was stopped: lift's wrapper died.\n")
   expect text.contains("belt        stopped") and text.ends_with("Nobody held the others back.\n")
+}
+
+test "whatever the waits, nobody cost the others more than the one that's named" (
+  waits: List<(Member, Member, u8)>,
+) {
+  var rows = model.names.map(name => row(name, :finished, [])), costs = [0; 4]
+  for (waiter, awaited, ms) in waits {
+    rows[waiter].times.add_wait(model.names[awaited], Int(ms) * 1ms)
+    costs[awaited] += Int(ms)
+  }
+
+  most = costs.max() else 0
+  if most > 0 {
+    named = model.names.find(blame(rows).cut(' ').0) else panic("somebody is named")
+    expect costs[named] == most
+  }
+
+  for at, line in table_of(:complete, rows).lines()[1..] {
+    expect line.ends_with(" {costs[at] / 1000}.{(costs[at] % 1000).zero_pad(3)}s")
+  }
 }

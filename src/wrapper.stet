@@ -227,7 +227,10 @@ fn Wrapper.follow(edit self, edit schedule: Schedule, turn: Turn) {
   loop {
     if @peers.next_reply(name, prompt) is some(reply) {
       // Its own wrapper would never have published a breach.
-      schedule.record(turn, reply) catch _ { fail Damaged { file: "{name}.journal" } }
+      schedule.record(turn, reply) catch _ {
+        fail Damaged { file: @folder.files.name_of("{name}.journal") }
+      }
+
       return
     }
 

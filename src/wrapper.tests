@@ -2,7 +2,9 @@
 import exec { Script }
 import io
 import sim
-import server/scenarios { HostProcess, read_file, run_command, set_disk_fault, start_command, wait }
+import server/scenarios {
+  HostProcess, read_file, run_command, set_disk_fault, start_command, wait, write_file,
+}
 import ./main
 import ./model { Member, SmallDelay }
 import ./network { Link }
@@ -351,5 +353,37 @@ test "in any network, a killed wrapper is named by all the others" (
       whole_run = steps.map(s => s.prompt.lines() + s.reply.lines()).join("")
       expect whole_run.starts_with(published_steps(name))
     }
+  })
+}
+
+test "a journal that no wrapper would have written stops the run, and reaches no controller"
+    with scenarios {
+  with_factory(() => {
+    declared = `{"name":"belt","links":[{"to":"lift","delay":5}]}` + "\n"
+    forged = each(
+      "",
+      declared.replace("belt", "lift"),
+      declared.replace("lift", "arm"),
+      declared + "time 1\ngo\nsend lift 9 forged\nidle\n",
+      declared + "time 0\nfrom lift box\ngo\nsend lift 9 forged\nidle\n",
+      declared + "time 0\ngo\nsend lift 9 forged\nsend lift 4 early\nidle\n",
+    )
+
+    Exec.register("plc", Script { steps: [:stdout("idle\nidle\n"), :read_to_end] })
+    _ = run_command("new cell belt lift")
+    write_file("cell/belt.journal", forged)
+    write_file("cell/belt.done", "")
+    result = run_command("run cell lift -- plc")
+    expect result.exit_code == 1 and not published_steps("lift").contains("from belt")
+
+    // Without its declaration, there can't be a trace either.
+    damaged = "cell/belt.journal is damaged\n"
+    unsaved = if forged.starts_with(declared) {
+      ""
+    } else {
+      "instep: the results can't be saved: {damaged}"
+    }
+
+    expect result.stderr == "instep: the run was stopped: lift found that {damaged}{unsaved}"
   })
 }

@@ -96,6 +96,31 @@ def a_late_send_stops_the_run(folder, ending):
     assert read(f"{folder}/trace.txt") == f"stopped: {reason}\n"
 
 
+def output_between_steps_is_kept():
+    """The controller writes and exits while its wrapper is waiting for a neighbor."""
+    new("ahead", ["slow", "hasty"])
+    script = "echo wake 5; sleep 0.2; printf 'log ahead\\nidle\\nlog late'"
+    wrappers = [
+        start("ahead", "slow", {"hasty": 1}, ["sh", "-c", "sleep 1; echo idle"]),
+        start("ahead", "hasty", {}, ["sh", "-c", script]),
+    ]
+    reason = 'hasty\'s controller wrote "log late" after its last step'
+    for wrapper in wrappers:
+        assert finish(wrapper, code=1).endswith(f"{reason}\n")
+    assert read("ahead/trace.txt") == f"0.000005 hasty: ahead\nstopped: {reason}\n"
+
+
+def a_stop_ends_a_controller_that_ignores_sigterm():
+    new("deaf", ["deaf", "victim"])
+    open("deaf.pid", "w").close()
+    deaf = start("deaf", "deaf", {}, ["sh", "-c", "trap '' TERM; echo $$ > deaf.pid; exec sleep 600"])
+    victim = start("deaf", "victim", {}, ["sleep", "600"])
+    wait_for(lambda: read("deaf.pid"))
+    victim.kill()
+    assert finish(deaf, code=1).endswith("victim's wrapper died\n")
+    wait_for(lambda: has_ended(int(read("deaf.pid"))))
+
+
 def a_paused_wrapper_gets_the_blame():
     wrappers, _ = launch("blame", until=None)
     pause([wrappers["lift"].pid], 3)
@@ -126,4 +151,6 @@ a_death_is_named("gripper", "controller", signal.SIGKILL, "gripper's controller 
 an_idle_controllers_death_is_noticed()
 a_late_send_stops_the_run("whole-line", "\\n")
 a_late_send_stops_the_run("unfinished-line", "")
+output_between_steps_is_kept()
+a_stop_ends_a_controller_that_ignores_sigterm()
 a_paused_wrapper_gets_the_blame()
