@@ -134,6 +134,24 @@ test "a killed wrapper stops everyone with its name, even one that nobody listen
   })
 }
 
+test "a death is noticed by a wrapper that never has to wait, or is seeing its controller out"
+    with scenarios {
+  with_factory(() => {
+    var ticks = List<exec.ScriptStep>()
+    for time in 1..200 { ticks.append([:sleep(20ms), :stdout("wake {time}\n")]) }
+    Exec.register("plc", Script { steps: each(ticks, [:stdout("idle\n"), :sleep(1m)]) })
+    Exec.register("mute", Script { steps: [:read_to_end] })
+    _ = run_command("new cell belt lift")
+    belt = start_command("run cell belt -- plc")
+    lift = start_command("run cell lift -- mute")
+    wait(300ms)
+    lift.signal(:kill)
+    wait(500ms)
+    expect read_file("cell/stopped") == "lift's wrapper died\n"
+    expect_stop([belt], "lift's wrapper died")
+  })
+}
+
 test "a wrapper that dies while the others are still joining stops them too" with scenarios {
   with_factory(() => {
     _ = run_command("new cell belt lift arm")
