@@ -29,8 +29,12 @@ pub type Schedule {
   claim @network.are_longest_leads(@leads, @me)
   // Nothing that anyone has yet to do, ourselves included, can affect our past.
   claim every member in 0..@agendas.size { @agendas[member].due() + @leads[member] > @reached }
+  // The recorded steps are right, and the agendas hold just what they've left to do.
   claim Ledger { history: @history, until: @until, leads: @leads, agendas: @agendas }.is_balanced()
   claim @history.network == @network
+  claim every method {
+    @network == old @network and @me == old @me and @until == old @until
+  }
 
 pub data Turn { member: Size, time: Time }
 
