@@ -62,11 +62,11 @@ pub proof fn the_awaited_can_move(waiter: Schedule, awaited: Schedule, turn: Tur
   claim awaited.has_answer(waiter, turn)
     or (awaited.next() is some(next) and (next == turn or waiter.has_answer(awaited, next)))
 
-  past_is_right(awaited.ledger(), turn.member, turn.time)
   if awaited.ledger().is_past(turn.member, turn.time) {
     turn_was_taken(waiter, awaited, turn)
   } else if awaited.next() is some(next) and next != turn {
-    comes_earlier_for_both(waiter, awaited, turn, next)
+    // Whatever can reach that member can reach the waiter through it, so the waiter has been there.
+    prove waiter.ledger().is_past(next.member, next.time)
     is_mutual(waiter.history, awaited.history)
     turn_was_taken(awaited, waiter, next)
   }

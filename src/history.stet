@@ -87,5 +87,6 @@ pub proof fn takes_the_right_steps(schedule: Schedule, member: Size, time: Time)
     history.is_right(member, time)
   }
 
+  // All is right up to the schedule's next turn, and nothing is recorded after it.
   past_is_right(schedule.ledger(), member, time)
 }

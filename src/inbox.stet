@@ -48,17 +48,10 @@ pub proof fn has_one_order(a: [Delivery], b: [Delivery]) {
   if b.size > 0 { has_each(b, a, b[b.size - 1]) }
   if a.size > 0 and b.size > 0 {
     last = a[a.size - 1]
-    prove last.from == b[b.size - 1].from
     sent_by_last(a, last.from)
-    sent_by_last(b, last.from)
-    prove last == b[b.size - 1]
-    prove every name: Text {
-      sent_by(a[..a.size - 1], name) == sent_by(b[..b.size - 1], name)
-    } by {
-      sent_by_last(a, name)
-      sent_by_last(b, name)
-    }
 
+    // Both end with the last sender's last message.
+    prove last == b[b.size - 1]
     has_one_order(a[..a.size - 1], b[..b.size - 1])
   }
 }

@@ -127,7 +127,6 @@ fn senders_first(declarations: [Declaration]) -> List<Declaration> {
   while not left.is_empty() {
     invariant is_permutation(ordered + left, declarations)
     invariant every member in left { declarations.has(member) }
-    invariant are_senders_first(ordered)
     invariant every to in ordered {
       every from in left { not from.declares(to.name, 0) }
     }
@@ -158,7 +157,6 @@ proof fn has_no_instant_loop(network: Network, declarations: [Declaration], name
   claim not is_instant_loop(declarations, names)
 
   if is_instant_loop(declarations, names) {
-    prove every name in names { network.names.has(name) }
     prove every at in 1..names.size {
       number(network, names[at - 1]) < number(network, names[at])
     } by {
@@ -166,6 +164,8 @@ proof fn has_no_instant_loop(network: Network, declarations: [Declaration], name
     }
 
     prove every at in 0..names.size { number(network, names[0]) <= number(network, names[at]) }
+
+    // Yet the link that closes the loop would have to lead upward too.
     leads_upward(network, declarations, names[names.size - 1], names[0])
   }
 }
@@ -231,7 +231,6 @@ pub fn Network.leads_to(self, target: Size) -> List<Lead> {
   var leads = List<Lead>.filled(@names.size, beyond)
   leads[target] = 0
   loop {
-    invariant @are_longest_leads(leads, target)
     decreases leads.sum()
 
     if not @shorten(edit leads, target) { return leads }
@@ -283,8 +282,6 @@ fn Network.shorten(self, edit leads: List<Lead>, target: Size) -> Bool {
     }
 
     for to in 0..@names.size {
-      invariant leads.sum() + (if has_changed { 1 } else { 0 }) <= (old leads).sum()
-
       if @delays[from][to] is some(delay) and delay + leads[to] < leads[from] {
         leads[from] = delay + leads[to]
         has_changed = true

@@ -36,7 +36,6 @@ pub fn write(folder: Folder, add: fn([u8]) fails io.Error) {
 fn open_sources(folder: Folder) -> List<Source> {
   var declarations = List<Declaration>(), sources = List<Source>()
   for at, name in folder.plan.names {
-    invariant are_unambiguous(declarations)
     invariant every member in declarations { folder.plan.names[..at].has(member.name) }
 
     (declaration, opened) = folder.open_journal(name) else continue

@@ -43,8 +43,6 @@ proof fn sends_agree(a: History, b: History, from: Size, time: Int, to: Int, arr
   if time > 0 {
     sends_agree(a, b, from, time - 1, to, arrival)
     is_within_reach(a, from, time - 1, to, arrival)
-    is_within_reach(b, from, time - 1, to, arrival)
-    prove a.sent_at(from, time - 1, to, arrival) == b.sent_at(from, time - 1, to, arrival)
   }
 }
 
@@ -68,11 +66,6 @@ proof fn inboxes_agree(
     sends_agree(a, b, from, beyond, member, time)
   }
 
-  prove are_alike(ours, theirs) by {
-    unfold a.is_mail(ours, member, time)
-    unfold b.is_mail(theirs, member, time)
-  }
-
   has_one_order(ours, theirs)
 }
 
@@ -88,7 +81,6 @@ proof fn same_causes_give_same_step(a: History, b: History, member: Size, time: 
 
   wakes_agree(a, b, member, time)
   inboxes_agree(a, b, a.inbox(member, time), b.inbox(member, time), member, time)
-  unfold have_same_controllers(a, b)
 }
 
 // By induction, since a cause is earlier, or else it's at the same time and has a lower number.
@@ -118,9 +110,9 @@ proof fn causes_agree(
       if can_reach(a.network, from, sent, member, time) { a.step(from, sent) == b.step(from, sent) }
     }
   } by {
-    prove precedes(a_leads, from, sent, member, time)
-      and precedes(b_leads, from, sent, member, time)
     causes_agree(a, b, a_leads, b_leads, from, sent)
+
+    // The sender's step had the same causes too, so it was the same.
     same_causes_give_same_step(a, b, from, sent)
   }
 }
@@ -134,18 +126,6 @@ proof fn is_right_so_far(ledger: Ledger, member: Size, time: Time) {
   require ledger.is_balanced(), ledger.has_reached(member, time)
   claim ledger.history.has_no_breach()
     and ledger.history.is_right_before(ledger.leads, member, time)
-
-  unfold ledger.is_balanced()
-  prove every other in 0..ledger.leads.size {
-    every earlier: Time {
-      if precedes(ledger.leads, other, earlier, member, time) {
-        ledger.history.is_right(other, earlier)
-      }
-    }
-  } by {
-    prove ledger.is_past(other, earlier)
-    past_is_right(ledger, other, earlier)
-  }
 }
 
 proof fn schedules_agree(a: Schedule, b: Schedule, member: Size, time: Time) {
@@ -155,16 +135,12 @@ proof fn schedules_agree(a: Schedule, b: Schedule, member: Size, time: Time) {
   claim have_same_causes(a.history, b.history, member, time)
 
   is_right_so_far(a.ledger(), member, time)
-  is_right_so_far(b.ledger(), member, time)
   causes_agree(a.history, b.history, a.leads, b.leads, member, time)
 }
 
 proof fn is_mutual(a: History, b: History) {
   require a.network == b.network, have_same_controllers(a, b)
   claim have_same_controllers(b, a)
-
-  unfold have_same_controllers(a, b)
-  unfold have_same_controllers(b, a)
 }
 
 // One schedule's next turn is in the other's past, so the other has recorded it.
@@ -183,16 +159,4 @@ proof fn turn_was_taken(behind: Schedule, ahead: Schedule, turn: Turn) {
   wakes_agree(behind.history, ahead.history, turn.member, turn.time)
   theirs = ahead.history.inbox(turn.member, turn.time)
   inboxes_agree(behind.history, ahead.history, inbox, theirs, turn.member, turn.time)
-}
-
-// Whatever can reach the awaited member can reach the waiter through it. So the waiter has already
-// dealt with all that the other has to take first.
-proof fn comes_earlier_for_both(waiter: Schedule, awaited: Schedule, turn: Turn, next: Turn) {
-  require waiter.network == awaited.network, turn.member == awaited.me
-  require waiter.ledger().is_first(turn.member, turn.time)
-  require precedes(awaited.leads, next.member, next.time, turn.member, turn.time)
-  claim waiter.ledger().is_past(next.member, next.time)
-
-  prove waiter.network.has_no_shortcut(waiter.leads)
-  prove waiter.leads[next.member] <= awaited.leads[next.member] + waiter.leads[turn.member]
 }

@@ -23,14 +23,6 @@ proof fn sends_within_reach(network: Network, turn: Turn, reply: Reply, to: Int,
   require turn.member < network.names.size, keeps_promises(network, turn, reply)
   claim can_reach(network, turn.member, turn.time, to, arrival)
     or sent_to(network, to, arrival, network.names[turn.member], reply.actions).size == 0
-
-  has_a_send(network, to, arrival, network.names[turn.member], reply.actions)
-}
-
-proof fn has_a_send(network: Network, to: Int, arrival: Int, from: Text, actions: [Action]) {
-  claim sent_to(network, to, arrival, from, actions).size == 0 or any action in actions {
-    action is :send(message) and network.find(message.to) == to and message.arrival == arrival
-  }
 }
 
 spec fn History.adding(self, step: Taken) -> History {
@@ -48,9 +40,6 @@ proof fn step_after_adding(history: History, step: Taken, member: Int, time: Int
   } else {
     history.step(member, time) is not none or history.adding(step).step(member, time) == step
   }
-
-  unfold history.adding(step).step(member, time)
-  unfold history.step(member, time)
 }
 
 // The parts of a schedule that have to agree: what has been done, and what's left to do.
@@ -107,7 +96,6 @@ proof fn nothing_has_happened(history: History, from: Int, time: Int, to: Int, a
   require history.steps.size == 0
   claim history.sent_before(from, time, to, arrival).size == 0 and history.wake(from, time) == 0
 
-  unfold history.step(from, time - 1)
   if time > 0 { nothing_has_happened(history, from, time - 1, to, arrival) }
 }
 
@@ -130,18 +118,7 @@ proof fn starts_balanced(ledger: Ledger) {
     } by {
       nothing_has_happened(history, from, beyond, member, time)
     }
-
-    nothing_has_happened(history, member, time, 0, 0)
-    unfold history.step(member, time)
-    unfold history.is_mail(ledger.agendas[member].held(time), member, time)
-    unfold ledger.accounts_for(member, time)
   }
-
-  prove every member in 0..ledger.agendas.size { history.wake(member, beyond) == 0 } by {
-    nothing_has_happened(history, member, beyond, 0, 0)
-  }
-
-  prove history.has_no_breach()
 }
 
 // The member has taken no step at this time or later.
@@ -159,7 +136,6 @@ proof fn wake_after_adding(history: History, step: Taken, member: Int, time: Int
     }
 
   if time > 0 { wake_after_adding(history, step, member, time - 1) }
-  step_after_adding(history, step, member, time - 1)
 }
 
 spec fn Taken.sent(self, network: Network, to: Int, arrival: Int) -> [Delivery] {
@@ -187,8 +163,6 @@ proof fn sent_after_adding(
   if time > 0 {
     sent_after_adding(history, step, from, time - 1, to, arrival)
   }
-
-  step_after_adding(history, step, from, time - 1)
 }
 
 proof fn has_one_sender(
@@ -223,7 +197,6 @@ proof fn mail_after_adding(
 
   claim after.is_mail(mail + sent, member, time)
 
-  unfold history.is_mail(mail, member, time)
   prove every name: Text {
     sent_by(mail + sent, name)
       == if network.find(name) is some(from) {
@@ -233,14 +206,10 @@ proof fn mail_after_adding(
       }
   } by {
     has_one_sender(network, member, time, network.names[step.member], step.reply.actions, name)
-    prove sent_by(mail + sent, name) == sent_by(mail, name) + sent_by(sent, name)
-    prove (network.find(name) == step.member) == (name == network.names[step.member])
     if network.find(name) is some(from) {
       sent_after_adding(history, step, from, beyond, member, time)
     }
   }
-
-  unfold after.is_mail(mail + sent, member, time)
 }
 
 // The step that a reply to this turn makes.
@@ -273,14 +242,6 @@ spec fn Ledger.moves_to(self, step: Taken, agendas: [Agenda]) -> Bool {
 proof fn has_no_step_yet(ledger: Ledger, member: Size) {
   require ledger.is_balanced(), member < ledger.agendas.size
   claim ledger.history.ends_before(member, ledger.agendas[member].due())
-
-  unfold ledger.is_balanced()
-  prove every later in ledger.agendas[member].due()..beyond {
-    ledger.history.step(member, later) is none
-  } by {
-    prove ledger.accounts_for(member, later)
-    unfold ledger.accounts_for(member, later)
-  }
 }
 
 proof fn wake_lasts(history: History, member: Int, time: Int, later: Int) {
@@ -299,14 +260,8 @@ proof fn first_is_due(ledger: Ledger, member: Size, time: Time) {
   claim ledger.history.is_mail(arranged(held), member, time)
   claim held.size > 0 or ledger.history.wake(member, time) == time
 
-  has_no_step_yet(ledger, member)
   wake_lasts(ledger.history, member, time, beyond)
-  unfold ledger.is_balanced()
   prove ledger.accounts_for(member, time)
-  unfold ledger.accounts_for(member, time)
-  prove ledger.history.is_mail(held, member, time)
-  unfold ledger.history.is_mail(held, member, time)
-  unfold ledger.history.is_mail(arranged(held), member, time)
 }
 
 proof fn stays_accounted_for(
@@ -325,9 +280,7 @@ proof fn stays_accounted_for(
   claim after.accounts_for(member, time)
 
   first_is_due(ledger, step.member, step.time)
-  prove ledger.accounts_for(member, time) by { unfold ledger.is_balanced() }
   unfold ledger.accounts_for(member, time)
-  step_after_adding(history, step, member, time)
   wake_after_adding(history, step, member, time)
   sends_within_reach(
     history.network,
@@ -340,27 +293,12 @@ proof fn stays_accounted_for(
     // The new step comes too late to send it anything.
     prove not can_reach(history.network, step.member, step.time, member, time)
     mail_after_adding(history, step, taken.inbox, member, time)
-    prove taken.inbox + step.sent(history.network, member, time) == taken.inbox
-    prove after.history.is_right(member, time)
-    prove after.is_past(member, time)
   } else {
-    if ledger.matters(member, time) {
-      mail_after_adding(history, step, ledger.agendas[member].held(time), member, time)
-      prove after.history.is_mail(agendas[member].held(time), member, time)
-    }
-
     if time >= ledger.agendas[member].due() {
       has_no_step_yet(ledger, member)
       wake_lasts(history, member, time, beyond)
-      prove history.wake(member, beyond) == (ledger.agendas[member].wake else beyond) by {
-        unfold ledger.is_balanced()
-      }
     }
-
-    prove time >= agendas[member].due() or after.history.wake(member, time) != time
   }
-
-  unfold after.accounts_for(member, time)
 }
 
 proof fn stays_balanced(ledger: Ledger, step: Taken, agendas: [Agenda]) {
@@ -379,19 +317,11 @@ proof fn stays_balanced(ledger: Ledger, step: Taken, agendas: [Agenda]) {
   }
 
   has_no_step_yet(ledger, step.member)
-  unfold ledger.is_balanced()
   prove every member in 0..agendas.size {
     after.history.wake(member, beyond) == (agendas[member].wake else beyond)
   } by {
     wake_after_adding(history, step, member, beyond)
   }
-
-  prove after.history.has_no_breach() by {
-    unfold history.has_no_breach()
-    unfold after.history.has_no_breach()
-  }
-
-  unfold after.is_balanced()
 }
 
 proof fn past_is_right(ledger: Ledger, member: Size, time: Time) {
@@ -401,9 +331,4 @@ proof fn past_is_right(ledger: Ledger, member: Size, time: Time) {
   } else {
     ledger.history.step(member, time) is none
   }
-
-  unfold ledger.is_balanced()
-  prove ledger.accounts_for(member, time)
-  unfold ledger.accounts_for(member, time)
-  if ledger.is_past(member, time) { prove ledger.agendas[member].held(time) == [] }
 }

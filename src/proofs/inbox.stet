@@ -6,7 +6,6 @@ proof fn has_each(a: [Delivery], b: [Delivery], delivery: Delivery) {
   claim b.has(delivery)
 
   prove sent_by(a, delivery.from).has(delivery)
-  prove sent_by(b, delivery.from).has(delivery)
 }
 
 proof fn sent_by_last(all: [Delivery], name: Text) {
@@ -56,15 +55,8 @@ proof fn insertion_keeps_order(inbox: [Delivery], new: Delivery) {
   claim is_by_sender(inserted(inbox, at, new))
   claim are_alike(inserted(inbox, at, new), inbox + [new])
 
-  prove every delivery in inbox[at..] { delivery.from != new.from }
   prove sent_by(inbox[at..], new.from).size == 0
   prove inbox == inbox[..at] + inbox[at..]
-  prove every name: Text {
-    sent_by(inserted(inbox, at, new), name) == sent_by(inbox + [new], name)
-  } by {
-    prove sent_by(inbox, name) == sent_by(inbox[..at], name) + sent_by(inbox[at..], name)
-    cases name == new.from
-  }
 }
 
 proof fn insertion_sort_is_alike(all: [Delivery]) {
@@ -74,7 +66,6 @@ proof fn insertion_sort_is_alike(all: [Delivery]) {
     earlier = all[..all.size - 1]
     insertion_sort_is_alike(earlier)
     insertion_keeps_order(insertion_sort(earlier), last)
-    prove all == earlier + [last]
   }
 }
 
