@@ -23,7 +23,7 @@ pub spec fn have_same_controllers(a: History, b: History) -> Bool {
 }
 
 // Scheduling can't change what happens. A step is the same in every schedule that has recorded it,
-// and by the end of two runs, a member has taken all the same steps in both.
+// and its member takes it in every run that gets to the end.
 pub proof fn steps_are_the_same(a: Schedule, b: Schedule, member: Size, time: Time) {
   require a.network == b.network, a.until == b.until, member < a.network.names.size
   require have_same_controllers(a.history, b.history)
@@ -31,6 +31,7 @@ pub proof fn steps_are_the_same(a: Schedule, b: Schedule, member: Size, time: Ti
   spec ours = a.history.step(member, time)
   spec theirs = b.history.step(member, time)
   claim if ours is not none and theirs is not none { ours == theirs }
+  claim if ours is not none and b.me == member and b.next() is none { ours == theirs }
   claim if a.me == b.me == member and a.next() is none and b.next() is none { ours == theirs }
 
   past_is_right(a.ledger(), member, time)

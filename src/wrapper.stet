@@ -33,6 +33,9 @@ type Wrapper {
 
 // Returns when every member has reached the end of the run.
 pub fn take_part(folder: Folder, declaration: Declaration, program: Program) {
+  claim before Folder.join(_, joined) { joined == declaration }
+  claim before Wrapper.run(wrapper, _) { wrapper.name == declaration.name[..] }
+
   // Whatever goes wrong stops the run, and a controller's fault stops it with that one's name.
   claim if succeeds { Wrapper.run returned _ }
   claim after Wrapper.run(_, _) failed _ { Folder.stop called }
