@@ -35,6 +35,8 @@
   without an LF.
 - A wrapper that's killed or interrupted counts as dead, unless it had reached the end. Its
   controller, and whatever that started, is killed with it.
+- A journal that no wrapper would have written stops the run when a wrapper reads that part of it.
+  If its lines can't be read at all, there's no trace or report.
 - When a run is stopped, the first reason given is the one that everyone reports. The other
   controllers get SIGTERM, and SIGKILL 2 s later.
 - The trace of a run that isn't complete ends with `stopped: REASON` or `unfinished`. How far each
