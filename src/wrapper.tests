@@ -152,6 +152,34 @@ test "a death is noticed by a wrapper that never has to wait, or is seeing its c
   })
 }
 
+test "a controller's death is noticed while its wrapper catches up with a neighbor" with scenarios {
+  run_as_written()
+  with_factory(() => {
+    var backlog = `{"name":"belt","links":[{"to":"lift","delay":1}]}` + "\n"
+    for time in 0..200 {
+      backlog.add("time {time}\ngo\nlog {"x".repeat(16_000)}\nwake {time + 1}\n")
+    }
+
+    // Reading takes no simulated time, so a breach at the end shows a wrapper that went on too far.
+    backlog.add("time 200\ngo\nwake 0\n")
+    Exec.register("plc", Script { code: 3, steps: [:stdout("idle\n"), :sleep(200ms)] })
+    _ = run_command("new cell belt lift")
+    write_file("cell/belt.journal", backlog)
+    write_file("cell/belt.done", "")
+    (result, _) = sim.pause_at_file_operation(
+      120,
+      1m,
+      () => run_command("run cell lift -- plc"),
+      _ => {
+        expect published_steps("lift") == "time 0\ngo\nidle\n"
+        wait(1s)
+      },
+    )
+
+    expect result.stderr == "instep: the run was stopped: lift's controller exited with code 3\n"
+  })
+}
+
 test "a wrapper that dies while the others are still joining stops them too" with scenarios {
   with_factory(() => {
     _ = run_command("new cell belt lift arm")
