@@ -93,6 +93,13 @@ pub fn Controller.watch_during<E>(edit self, wait: fn() fails E) {
   @handle_events()
 }
 
+// Fails if the controller has died. It only waits for one that has ended, since the news of that
+// comes after the rest of its output.
+pub fn Controller.check(edit self, patience: Duration) {
+  has_ended = @process.child(child) is some(id) and Exec.has_ended(id)
+  @wait(if has_ended { patience } else { 0s })
+}
+
 pub fn Controller.stop(edit self) { @process.stop_all() }
 
 fn Controller.wait(edit self, patience: Duration) {

@@ -272,11 +272,14 @@ fn Wrapper.keep_watch(edit self) {
   }
 
   // A look for deaths covers our own controller, which no other wrapper can see.
-  claim if succeeds { Peers.check never called or Controller.handle_events returned _ }
+  claim if succeeds {
+    Peers.check never called or Controller.handle_events returned _
+  }
 
   if Clock.monotonic() < @next_check { return }
   @publish_times()
   @peers.check()
+  @controller.check(patience)
   @next_check = Clock.monotonic() + patience
 }
 
