@@ -273,6 +273,18 @@ test "a long wait is explained once, and stops nothing" with scenarios {
   })
 }
 
+test "a pause that outlasts the runtime's limit on a launch stops nothing" with scenarios {
+  with_factory(() => {
+    Exec.register("plc", Script { steps: [:stdout("log on\nidle\n"), :read_to_end] })
+    _ = run_command("new cell belt lift")
+    belt = start_command("run cell belt -- plc")
+    lift = start_command("run cell lift -- plc")
+    Exec.spawn.answer_next(:timed_out)
+    for wrapper in [belt, lift] { _ = wrapper.wait_for_exit(5m) }
+    expect read_file("cell/trace.txt") == "0.000000 belt: on\n0.000000 lift: on\n"
+  })
+}
+
 // `becomes_true` looks so seldom that it can miss a whole run.
 fn wait_until_joined(name: Str) {
   while read_file("cell/{name}.journal") is none { wait(1ms) }
