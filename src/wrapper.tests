@@ -285,6 +285,28 @@ test "a pause that outlasts the runtime's limit on a launch stops nothing" with 
   })
 }
 
+test "no time limit ends a run, wherever it's paused and however often launches time out"
+    with scenarios {
+  run_as_written()
+  set_time_limit(120s)
+  with_factory(() => {
+    members = copy model.declare([(0, 1, 0), (1, 0, 1)])[..2]
+    _ = run_command("new cell --until 1us lift belt")
+    operation = each(1..=300)
+    for _ in 0..operation % 4 { Exec.spawn.answer_next(:timed_out) }
+    (exit_codes, pause) = sim.pause_at_file_operation(
+      operation,
+      2h,
+      () => members.map(member => start_machine(member, 1)).map(one => one.wait_for_exit(3h)),
+      _ => wait(1h),
+    )
+
+    if operation == 300 { expect pause is none }  // So no operation was left out.
+    expect exit_codes.all(code => code == 0)
+    expect read_file("cell/trace.txt") == model.trace(members, 1, 1, ["lift", "belt"])
+  })
+}
+
 // `becomes_true` looks so seldom that it can miss a whole run.
 fn wait_until_joined(name: Str) {
   while read_file("cell/{name}.journal") is none { wait(1ms) }
