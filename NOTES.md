@@ -44,5 +44,5 @@
 - Waiting for others to join, or to finish after one's own end, isn't counted as being held back.
 - After 5 s of waiting for a joiner, a step or its own controller, a wrapper says so once on
   standard error.
-- Launching a controller is the one thing with a time limit, which is the runtime's 30 s. If it runs
-  out, the run is stopped with that controller's name.
+- A launch that's held up for over 30 s is killed and repeated. So a controller's program may be
+  started more than once, but only the last start is given any input.

@@ -4,6 +4,7 @@ import children { Children }
 import exec
 import system
 import tasks
+import unix
 import ./protocol { BadLine, Lines, Prompt, Reply }
 
 // How long a controller gets between SIGTERM and SIGKILL.
@@ -30,11 +31,16 @@ pub fn Controller.new() -> Controller {
   Controller { process: Children<Int>.new(system.no_limit), lines: Lines() }
 }
 
-pub fn Controller.start(edit self, program: Program) {
+// Returns false if the runtime's limit on a launch ran out, as it can in a long pause. Whatever had
+// started has then been killed without seeing a prompt, so it's safe to try again.
+pub fn Controller.start(edit self, program: Program) -> Bool {
   options = exec.Start { input: :pipe, output: :pipe, error: :inherit, group: :tree(0s) }
+  FileInfo.forget_causes()
   started = exec.start(exec.any_program(program.path, program.arguments), options)
   match started {
     :started(_) => {}
+    // It's `busy` too if the system refuses, but then there's a cause.
+    :failed(:busy) if FileInfo.take_cause(:busy) is none => return false
     :not_runnable => fail Fault { what: "can't be started: {program.path} isn't a program" }
     :failed(cause) => fail Fault { what: "can't be started: {program.path}: {cause}" }
   }
@@ -42,6 +48,7 @@ pub fn Controller.start(edit self, program: Program) {
   is_first = @process.add(child, started, stop: exec.StopOptions { grace })
   if not is_first { panic("a controller is started once") }
   @process.pause(child, :output, true)
+  true
 }
 
 // Begins a step. Call `reply_within` until it returns the reply.

@@ -1,11 +1,13 @@
 import exec { FakeExec, FakeStreams, Script, Scripts }
+import system { FakeDisk }
 
-with Exec, Scripts = FakeExec.new(), Net = FakeStreams.new()
+with Exec, Scripts = FakeExec.new(), Net = FakeStreams.new(), FileInfo = FakeDisk.new()
 
 fn started(script: Script) -> Controller {
   Exec.register("plc", script)
   var controller = Controller()
-  controller.start(Program { path: "plc", arguments: [] })
+  has_started = controller.start(Program { path: "plc", arguments: [] })
+  expect has_started
   controller
 }
 

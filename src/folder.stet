@@ -13,6 +13,8 @@ import ./journal { Damaged }
 import ./network { Declaration }
 import ./plan { Plan }
 
+const buffer_bytes = 64 << 10
+
 // It's held open, so that if it's removed and set up again, a wrapper that's left over from the old
 // run can't write into the new one.
 pub type Folder { path: Path, pub readonly files: io.Folder, pub readonly plan: Plan }
@@ -31,12 +33,18 @@ pub fn create(path: Path, plan: Plan) {
 pub fn open(path: Path) -> Folder {
   {
     files = io.Folder.open_to_edit(path)
-    plan = json.try_decode<Plan>(files.read_text("plan.json"))
+    plan = json.try_decode<Plan>(text_of(files.open("plan.json")))
       else fail Damaged { file: files.name_of("plan.json") }
     Folder { path, files, plan }
   } catch io.Error { reason: :missing, .. } {
     fail Unusable { why: "{path.display()} has no run in it: set one up with `instep new`" }
   }
+}
+
+// Unlike `read_text`, this has no time limit that a pause could outlast.
+fn text_of(file: io.File) -> Text {
+  bytes = file.read_exact(0, file.size()) else fail file.error(:changed)
+  bytes.into_text() else fail file.error(:not_utf8)
 }
 
 pub fn Folder.watch(self) -> file_watch.TreeWatch { file_watch.watch_tree(@path, []) }
@@ -53,6 +61,34 @@ fn Folder.publish(self, draft: Str, name: Str) -> Bool {
   }
 
   true
+}
+
+// Saves what `fill` adds as a whole file, or returns false if the name is taken. Unlike `io.save`,
+// this has no time limit that a pause could outlast.
+pub fn Folder.save_new<E>(
+  self,
+  name: Str,
+  fill: fn(fn([u8]) fails io.Error) fails E | io.Error,
+) -> Bool {
+  draft = draft_name()
+  file = @files.create_new(draft, none)
+  write_out(file, fill) catch e {
+    @files.remove(draft)
+    fail e
+  }
+
+  @publish(draft, name)
+}
+
+fn write_out<E>(file: io.File, fill: fn(fn([u8]) fails io.Error) fails E | io.Error) {
+  var pending = List<u8>()
+  fill(bytes => {
+    pending.extend(bytes)
+    if pending.size >= buffer_bytes { file.add(replace(edit pending, [])) }
+  })
+
+  file.add(pending)
+  file.sync()
 }
 
 // The member and its neighbors are all in this run, and each neighbor has one delay.
@@ -103,7 +139,9 @@ pub fn Folder.open_journal(self, name: Str) -> (Declaration, journal.Reader)? {
   (declaration, reader)
 }
 
-pub fn Folder.mark_done(self, name: Str) { @files.save("{name}.done", []) }
+pub fn Folder.mark_done(self, name: Str) {
+  _ = @save_new("{name}.done", _ => {})
+}
 
 pub fn Folder.is_done(self, name: Str) -> Bool { @files.exists("{name}.done") }
 
@@ -126,15 +164,14 @@ pub fn Folder.status(self, name: Str, reader: journal.Reader) -> Status {
 
 // Stops the run, unless it has been stopped already. Returns the first reason that anyone gave.
 pub fn Folder.stop(self, reason: Str) -> Text {
-  draft = draft_name()
-  @files.save(draft, "{reason}\n")
-  if @publish(draft, "stopped") { reason } else { @stop_reason() else reason }
+  is_first = @save_new("stopped", add => add("{reason}\n"))
+  if is_first { reason } else { @stop_reason() else reason }
 }
 
 pub fn Folder.stop_reason(self) -> Text? {
   if not @files.exists("plan.json") { return "{@path.display()} was removed" }
-  text = @files.read_text("stopped") catch io.Error { reason: :missing, .. } { return none }
-  copy text.trim_suffix("\n")
+  file = @files.open("stopped") catch io.Error { reason: :missing, .. } { return none }
+  copy text_of(file).trim_suffix("\n")
 }
 
 pub type Outcome = complete | stopped(Text) | unfinished

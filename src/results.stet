@@ -9,8 +9,10 @@ pub fn save(folder: Folder) {
   files = folder.files
   _lock = files.lock()
   if not files.exists("trace.txt") {
-    files.save_with("trace.txt", add => trace.write(folder, add))
+    _ = folder.save_new("trace.txt", add => trace.write(folder, add))
   }
 
-  if not files.exists("report.txt") { files.save("report.txt", report.of(folder)) }
+  if not files.exists("report.txt") {
+    _ = folder.save_new("report.txt", add => add(report.of(folder)))
+  }
 }

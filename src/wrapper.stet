@@ -104,7 +104,7 @@ fn Wrapper.run(edit self, program: Program) {
   me = network.find(@name) else panic("we have joined")
   var schedule = Schedule(network, me, @folder.plan.until)
 
-  @controller.start(program)
+  while not @controller.start(program) { @keep_watch() }
   while schedule.next() is some(turn) {
     if turn.member == me { @step(edit schedule, turn) } else { @follow(edit schedule, turn) }
     @keep_watch()

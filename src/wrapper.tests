@@ -292,7 +292,7 @@ test "no time limit ends a run, wherever it's paused and however often launches 
   with_factory(() => {
     members = copy model.declare([(0, 1, 0), (1, 0, 1)])[..2]
     _ = run_command("new cell --until 1us lift belt")
-    operation = each(1..=300)
+    operation = each(1..=500)
     for _ in 0..operation % 4 { Exec.spawn.answer_next(:timed_out) }
     (exit_codes, pause) = sim.pause_at_file_operation(
       operation,
@@ -301,7 +301,7 @@ test "no time limit ends a run, wherever it's paused and however often launches 
       _ => wait(1h),
     )
 
-    if operation == 300 { expect pause is none }  // So no operation was left out.
+    if operation == 500 { expect pause is none }  // So no operation was left out.
     expect exit_codes.all(code => code == 0)
     expect read_file("cell/trace.txt") == model.trace(members, 1, 1, ["lift", "belt"])
   })

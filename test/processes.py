@@ -83,6 +83,13 @@ def an_idle_controllers_death_is_noticed():
         assert finish(wrapper, code=1).endswith("idle's controller exited with code 7\n")
 
 
+def a_launch_that_the_system_refuses_is_not_repeated():
+    new("refused", ["a"])
+    with open(shutil.copy(shutil.which("true"), "half-built"), "ab"):
+        said = finish(start("refused", "a", {}, ["./half-built"]), code=1)
+    assert said.endswith("a's controller can't be started: ./half-built: it's busy\n"), said
+
+
 def a_late_send_stops_the_run(folder, ending):
     new(folder, ["a", "b"])
     script = f"echo idle; cat > /dev/null; printf 'send b 5 late{ending}'"
@@ -149,6 +156,7 @@ a_death_is_named("lift", "wrapper", signal.SIGKILL, "lift's wrapper died")
 a_death_is_named("monitor", "wrapper", signal.SIGTERM, "monitor's wrapper died")
 a_death_is_named("gripper", "controller", signal.SIGKILL, "gripper's controller was killed by signal 9")
 an_idle_controllers_death_is_noticed()
+a_launch_that_the_system_refuses_is_not_repeated()
 a_late_send_stops_the_run("whole-line", "\\n")
 a_late_send_stops_the_run("unfinished-line", "")
 output_between_steps_is_kept()
