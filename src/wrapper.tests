@@ -3,7 +3,8 @@ import exec { Script }
 import io
 import sim
 import server/scenarios {
-  HostProcess, read_file, run_command, set_disk_fault, start_command, wait, write_file,
+  HostProcess, main_host, read_file, remove_file, run_command, set_disk_fault, start_command, wait,
+  write_file,
 }
 import ./main
 import ./model { Member, SmallDelay }
@@ -465,5 +466,30 @@ test "a journal that no wrapper would have written stops the run, and reaches no
     }
 
     expect result.stderr == "instep: the run was stopped: lift found that {damaged}{unsaved}"
+  })
+}
+
+fn files_in_cell() -> List<Text> {
+  var paths = List<Text>()
+  main_host().edit_disk(disk => { paths = disk.files.keys() })
+  paths.filter(path => path.starts_with("cell/"))
+}
+
+test "a wrapper that's left over from an emptied folder leaves the next run alone" with scenarios {
+  with_factory(() => {
+    Exec.register("old", Script { steps: [:sleep(2s), :stdout("log old\nidle\n")] })
+    Exec.register("new", Script { steps: [:sleep(4s), :stdout("log new\nidle\n")] })
+    _ = run_command("new cell belt")
+    leftover = start_command("run cell belt -- old")
+    wait(1s)
+    leftover.signal(:stop)
+    for path in files_in_cell() { remove_file(path) }
+    expect run_command("new cell belt").exit_code == 0
+    belt = start_command("run cell belt -- new")
+    leftover.signal(:cont)
+
+    exit_codes = [belt, leftover].map(wrapper => wrapper.wait_for_exit(1m))
+    expect read_file("cell/trace.txt") == "0.000000 belt: new\n"
+    expect exit_codes[0] == 0 and exit_codes[1] == 1
   })
 }
