@@ -493,3 +493,29 @@ test "a wrapper that's left over from an emptied folder leaves the next run alon
     expect exit_codes[0] == 0 and exit_codes[1] == 1
   })
 }
+
+test "whenever its folder is set up again, a wrapper adds nothing to it" with scenarios {
+  run_as_written()
+  with_factory(() => {
+    Exec.register("plc", Script { code: each(0, 3), steps: [:stdout("idle\n"), :read_to_end] })
+    _ = run_command("new cell belt")
+    plan = read_file("cell/plan.json") else panic("it has been set up")
+    operation = each(1..=250)
+    (exit_code, was_left_over) = sim.pause_at_file_operation(
+      operation,
+      1m,
+      () => start_command("run cell belt -- plc").wait_for_exit(10s),
+      _ => {
+        // Until it has made a file, it may as well join the new run.
+        has_begun = files_in_cell().size > 1
+        for path in files_in_cell() { remove_file(path) }
+        write_file("cell/plan.json", plan)
+        has_begun
+      },
+    )
+
+    if operation == 250 { expect was_left_over is none }  // So no operation was left out.
+    expect exit_code is not none
+    if was_left_over == true { expect files_in_cell() == ["cell/plan.json"] }
+  })
+}
