@@ -28,7 +28,8 @@
 - A controller may send to itself, if it declares a delay above 0 for that.
 - A name is letters (including umlauts), digits, `-` and `_`, and begins with a letter.
 - A folder holds one run. `new` refuses one that isn't empty, and each name can join once, so a
-  participant can't be restarted. Removing the folder stops the run.
+  participant can't be restarted. Removing or emptying the folder, or replacing its plan.json, stops
+  the run, and its wrappers add nothing to a later one. Moving the folder stops a wrapper that waits.
 - A wrapper that's refused (exit code 2) hasn't joined. The others go on waiting for that name.
 - A controller that exits with 0 early stops the run only if it's needed for another step. Any other
   exit stops it, and so does a line outside the protocol, or any output after its last step, with or

@@ -15,12 +15,22 @@ import ./plan { Plan }
 
 const buffer_bytes = 64 << 10
 
-// It's held open, so that if it's removed and set up again, a wrapper that's left over from the old
-// run can't write into the new one.
-pub type Folder { path: Path, pub readonly files: io.Folder, pub readonly plan: Plan }
+// If it's removed or emptied and then set up again, a wrapper that's left over from the old run
+// mustn't touch the new one. So a run is known by its plan's file, which is held open to keep
+// another file from getting its inode.
+pub type Folder {
+  path: Path,
+  pub readonly files: io.Folder,
+  pub readonly plan: Plan,
+  plan_file: io.File,
+}
 
 // A folder can't be used for what was asked. The text says why.
 pub data Unusable { why: Text }
+
+pub Unusable is Shown {
+  fn text(self) -> Text { @why }
+}
 
 // Sets up a run. The folder has to be empty, so that nothing of an earlier run can be mistaken for
 // part of this one.
@@ -33,9 +43,10 @@ pub fn create(path: Path, plan: Plan) {
 pub fn open(path: Path) -> Folder {
   {
     files = io.Folder.open_to_edit(path)
-    plan = json.try_decode<Plan>(text_of(files.open("plan.json")))
+    plan_file = files.open("plan.json")
+    plan = json.try_decode<Plan>(text_of(plan_file))
       else fail Damaged { file: files.name_of("plan.json") }
-    Folder { path, files, plan }
+    Folder { path, files, plan, plan_file }
   } catch io.Error { reason: :missing, .. } {
     fail Unusable { why: "{path.display()} has no run in it: set one up with `instep new`" }
   }
@@ -49,11 +60,27 @@ fn text_of(file: io.File) -> Text {
 
 pub fn Folder.watch(self) -> file_watch.TreeWatch { file_watch.watch_tree(@path, []) }
 
+// Returns false once the run that was opened is gone, even if another has taken its place.
+fn Folder.has_our_run(self) -> Bool {
+  @files.stat("plan.json") is some(found) and found.is_same_file(@plan_file.stat())
+}
+
+fn Folder.removal_reason(self) -> Text { "{@path.display()} was removed or emptied" }
+
 fn draft_name() -> Text { ".draft-{Random.below(1 << 60)}" }
 
 // Gives a draft its name, or discards it and returns false if the name is taken. Unlike
 // `io.save_new`, this never waits for a rival, which might be paused.
 fn Folder.publish(self, draft: Str, name: Str) -> Bool {
+  claim before io.Folder.rename_new { last Folder.has_our_run returned true }
+
+  // This is asked once the draft exists. A new run needs an empty folder, so if one is set up
+  // after that, there's no draft left to rename.
+  if not @has_our_run() {
+    @files.remove(draft)
+    fail Unusable { why: @removal_reason() }
+  }
+
   @files.rename_new(draft, name) catch e {
     @files.remove(draft)
     if e.reason is :exists { return false }
@@ -164,12 +191,13 @@ pub fn Folder.status(self, name: Str, reader: journal.Reader) -> Status {
 
 // Stops the run, unless it has been stopped already. Returns the first reason that anyone gave.
 pub fn Folder.stop(self, reason: Str) -> Text {
+  if @stop_reason() is some(first) { return first }
   is_first = @save_new("stopped", add => add("{reason}\n"))
   if is_first { reason } else { @stop_reason() else reason }
 }
 
 pub fn Folder.stop_reason(self) -> Text? {
-  if not @files.exists("plan.json") { return "{@path.display()} was removed" }
+  if not @has_our_run() { return @removal_reason() }
   file = @files.open("stopped") catch io.Error { reason: :missing, .. } { return none }
   copy text_of(file).trim_suffix("\n")
 }

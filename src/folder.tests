@@ -85,6 +85,14 @@ test "a journal with other lines in it is damaged" {
   expect reader.next_step() fails Damaged(_)
 }
 
+test "a journal that has shrunk is damaged" {
+  cell = new_cell()
+  _writer = cell.join(belt())
+  var reader = belt_reader(cell)
+  io.open_to_write("cell/belt.journal").resize(0)
+  expect reader.ignore_additions() fails Damaged(_)
+}
+
 test "any steps read back as they were written, with times between them" (
   parts: List<(Text, Time, Time?)>,
 ) {

@@ -73,7 +73,11 @@ pub fn open(take file: io.File) -> (Declaration, Reader) {
 pub fn Reader.damaged(self) -> Damaged { Damaged { file: @file.name } }
 
 // Reads no further than the journal goes now, so that reading ends even if writing doesn't.
-pub fn Reader.ignore_additions(edit self) { @end = @file.size() }
+pub fn Reader.ignore_additions(edit self) {
+  size = @file.size()
+  if size < @at { fail @damaged() }
+  @end = size
+}
 
 // Returns the next step, or none if it hasn't been written in full yet.
 pub fn Reader.next_step(edit self) -> Step? {

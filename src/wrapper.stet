@@ -2,7 +2,7 @@
 import io
 import system
 import ./controller { Controller, Fault, Program }
-import ./folder { Folder }
+import ./folder { Folder, Unusable }
 import ./journal { Damaged }
 import ./network { Declaration, InstantLoop, Network }
 import ./peers { Peers, Stopped }
@@ -61,6 +61,7 @@ pub fn take_part(folder: Folder, declaration: Declaration, program: Program) {
       Stopped(stop) => stop.reason
       InstantLoop(found) => "a loop has no delay: {found.names.join(" -> ")} -> {found.names[0]}"
       Fault(fault) => "{name}'s controller {fault.what}"
+      Unusable(unusable) => unusable.why
       Damaged(damaged) => "{name} found that {damaged}"
       io.Error(error) => "{name}'s wrapper failed: {error.unquoted()}"
     })
@@ -161,6 +162,7 @@ fn Wrapper.finish(edit self, schedule: Schedule) {
   @journal.sync()
   @folder.mark_done(@name)
   while not @peers.unfinished().is_empty() { @wait_for_peers() }
+  @peers.check()  // Those marks could have been a later run's.
 }
 
 // Takes a step of our own. It's only published once it's known to keep our promises.
