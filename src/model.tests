@@ -1,7 +1,7 @@
 // Made-up factories for tests, and a plain simulator with one central clock that says what has to
 // happen in them. It uses nothing of the wrappers' logic.
 import random
-import ./network { Declaration, Link }
+import ./network { Declaration, Link, Network }
 import ./plan { Name }
 import ./protocol { Delivery, Message, Prompt, Reply, Step }
 
@@ -21,6 +21,17 @@ pub fn declare(links: [(Member, Member, SmallDelay)]) -> List<Declaration> {
   }
 
   declarations
+}
+
+// Any network that isn't refused, since a delay is added to each link that would close a loop.
+pub fn loopless(links: [(Member, Member, SmallDelay)]) -> List<Declaration> {
+  var kept = List<(Member, Member, SmallDelay)>()
+  for (from, to, delay) in links {
+    kept.push((from, to, delay))
+    _ = Network(declare(kept)) catch _ { kept[kept.size - 1] = (from, to, 1) }
+  }
+
+  declare(kept)
 }
 
 // A deterministic controller that acts erratically, by a hash of all that it has been told.
@@ -76,7 +87,7 @@ pub fn simulate_centrally(
   steps
 }
 
-fn arrivals(steps: Map<Text, List<Step>>, to: Str, time: Int) -> List<Delivery> {
+pub fn arrivals(steps: Map<Text, List<Step>>, to: Str, time: Int) -> List<Delivery> {
   var inbox = List<Delivery>()
   for from in steps.keys().sorted() {
     for step in steps[from] {
@@ -109,7 +120,10 @@ pub fn order(declarations: [Declaration]) -> List<Name> {
 
 // The trace of a run, where members that step at the same time are listed in this order.
 pub fn trace(declarations: [Declaration], seed: u8, until: Int, order: [Str]) -> Text {
-  steps = simulate_centrally(declarations, seed, until)
+  trace_of(simulate_centrally(declarations, seed, until), until, order)
+}
+
+pub fn trace_of(steps: Map<Text, List<Step>>, until: Int, order: [Str]) -> Text {
   var text = ""
   for time in 0..=until {
     for name in order {

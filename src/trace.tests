@@ -3,7 +3,7 @@ import json
 import sim
 import server/scenarios { main_host, run_command, write_file }
 import ./main
-import ./model
+import ./model { Member, SmallDelay }
 
 fn with_tool(scene: fn()) { scenarios.run(main.main, autostart: false, scene) }
 
@@ -37,5 +37,41 @@ test "a message that passes while the trace is printed isn't received without be
     if operation == 100 { expect pause is none }  // So no operation was left out.
     whole = "0.000000 lift -> belt (due 0.000000): clear\n0.000000 belt <- lift: clear\n"
     expect result.stdout.strip_suffix("unfinished\n") is some(steps) and whole.starts_with(steps)
+  })
+}
+
+// Takes away each step that got a message which no step sent, and those that follow it.
+fn without_uncaused(take steps: Map<Text, List<Step>>) -> Map<Text, List<Step>> {
+  for name in model.names {
+    uncaused = steps[name].find_where(step => {
+      step.prompt.inbox != model.arrivals(steps, name, step.prompt.time)
+    })
+
+    steps[name] = copy steps[name][..uncaused else continue]
+    return without_uncaused(steps)
+  }
+
+  steps
+}
+
+test "wherever each journal ends, the trace has just the steps whose causes it has" (
+  links: List<(Member, Member, SmallDelay)>,
+  seed: u8,
+  lengths: [u8; 4],
+) with scenarios {
+  with_tool(() => {
+    members = model.loopless(links)
+    join_all(members)
+    var steps = model.simulate_centrally(members, seed, 8)
+    for at, name in model.names {
+      steps[name] = copy steps[name].first_items(lengths[at] % 10)
+      for step in steps[name] {
+        add_to_journal(name, step.prompt.lines() + step.reply.lines())
+      }
+    }
+
+    order = model.order(members)
+    expected = model.trace_of(without_uncaused(steps), 8, order.map(name => name[..]))
+    expect run_command("trace cell").stdout == expected + "unfinished\n"
   })
 }

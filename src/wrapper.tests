@@ -349,17 +349,6 @@ test "a full disk ends every wrapper, and leaves no trace that looks whole" with
   })
 }
 
-// Any network that isn't refused, since a delay is added to each link that would close a loop.
-fn loopless(links: [(Member, Member, SmallDelay)]) -> List<Declaration> {
-  var kept = List<(Member, Member, SmallDelay)>()
-  for (from, to, delay) in links {
-    kept.push((from, to, delay))
-    _ = Network(model.declare(kept)) catch _ { kept[kept.size - 1] = (from, to, 1) }
-  }
-
-  model.declare(kept)
-}
-
 // Starts a run that ends at 5 microseconds, and pauses one wrapper at some moment of it.
 fn start_and_pause(
   members: [Declaration],
@@ -389,7 +378,7 @@ test "in any network, a paused wrapper gets all the blame and changes no step" (
 ) with scenarios {
   set_time_limit(120s)
   with_factory(() => {
-    members = loopless(links)
+    members = model.loopless(links)
     wrappers = start_and_pause(members, seed, victim, moment)
 
     // After a second, the others have gone as far as they can.
@@ -418,7 +407,7 @@ test "in any network, a killed wrapper is named by all the others" (
 ) with scenarios {
   set_time_limit(120s)
   with_factory(() => {
-    members = loopless(links)
+    members = model.loopless(links)
     var wrappers = start_and_pause(members, seed, victim, moment)
     wrappers.remove(victim).signal(:kill)
     if is_done(model.names[victim]) {
