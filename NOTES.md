@@ -41,7 +41,9 @@
 - When a run is stopped, the first reason given is the one that everyone reports. The other
   controllers get SIGTERM, and SIGKILL 2 s later.
 - The trace of a run that isn't complete ends with `stopped: REASON` or `unfinished`. How far each
-  controller had got by then does depend on scheduling.
+  controller had got by then does depend on scheduling, but each message that it shows as received
+  is shown as sent. A stopped run's trace.txt and report.txt are written by the first wrapper to
+  leave, so the commands may show a few more steps, which the others took before they noticed.
 - Waiting for others to join, or to finish after one's own end, isn't counted as being held back.
 - After 5 s of waiting for a joiner, a step or its own controller, a wrapper says so once on
   standard error.

@@ -5,18 +5,47 @@ import ./folder { Folder }
 import ./journal
 import ./network { Declaration, Network, are_unambiguous }
 import ./protocol { Step }
-import ./virtual_time { in_seconds }
+import ./virtual_time { Time, in_seconds }
 
 // A journal, and its first step that isn't in the trace yet.
 type Source { name: Text, reader: journal.Reader, step: Step }
+
+// How many messages the trace shows as sent and not yet as received, by their sender, receiver and
+// time of arrival.
+type InFlight { until: Time, counts: Map<(Text, Text, Time), Int> = Map() }
+
+// Counts a member's step. Returns false if it received a message that the trace doesn't show as
+// sent, and then nothing that it sent counts.
+fn InFlight.admit(edit self, name: Text, step: Step) -> Bool {
+  for batch in step.prompt.inbox.chunks_by(delivery => delivery.from[..]) {
+    sent = @counts.swap_remove((batch[0].from, name, step.prompt.time)) else 0
+    if sent < batch.size { return false }
+  }
+
+  for action in step.reply.actions {
+    if action is :send(message) and message.arrival <= @until {
+      @counts.increment((name, message.to, message.arrival))
+    }
+  }
+
+  true
+}
 
 // Writes the trace of the steps that have been published so far. If that isn't the whole run, the
 // last line says so.
 pub fn write(folder: Folder, add: fn([u8]) fails io.Error) {
   outcome = folder.outcome()
-  var sources = open_sources(folder)
+  var sources = open_sources(folder), in_flight = InFlight { until: folder.plan.until }
   while sources.find_min_by(source => source.step.prompt.time) is some(earliest) {
     edit source = sources[earliest]
+
+    // Journals that are still growing aren't all measured at the same moment. So a step may be here
+    // without its cause, and then that member's part of the trace ends before it.
+    if outcome is not :complete and not in_flight.admit(source.name, source.step) {
+      _ = sources.remove(earliest)
+      continue
+    }
+
     add(lines(source.name, source.step))
     if source.reader.next_step() is some(step) {
       source.step = step
