@@ -254,6 +254,21 @@ test "a wait is blamed on the slow controller, and not on the one in between" wi
   })
 }
 
+test "of two that work at the same time, the slower is blamed, whichever is listed first"
+    with scenarios {
+  with_factory(() => {
+    _ = run_command("new cell {each("lift belt", "belt lift")} arm")
+    wrappers = [("belt", 2s), ("lift", 3s), ("arm", 0s)].map(((name, work)) => {
+      Exec.register(name, Script { steps: [:sleep(work), :stdout("idle\n"), :read_to_end] })
+      start_command("run cell {name}{if name == "arm" { "" } else { " --to arm=0s" }} -- {name}")
+    })
+
+    for wrapper in wrappers { expect wrapper.wait_for_exit(1m) == 0 }
+    report = read_file("cell/report.txt") else ""
+    expect (report.lines().last() else "").starts_with("lift held the others back most: arm for ")
+  })
+}
+
 test "a long wait is explained once, and stops nothing" with scenarios {
   with_factory(() => {
     Exec.register("quick", Script { steps: [:stdout("idle\n"), :read_to_end] })
