@@ -269,6 +269,52 @@ test "of two that work at the same time, the slower is blamed, whichever is list
   })
 }
 
+type Seconds = Int where 0 <= it <= 3
+
+// A controller that works for this long in each step. They're a microsecond apart from `start` on.
+fn working(start: Int, steps: [Seconds]) -> Script {
+  var script = Script { steps: [:read_until("go\n")] }
+  for at, seconds in steps {
+    script.steps.append([:stdout("wake {start + at}\n"), :read_until("go\n"), :sleep(seconds * 1s)])
+  }
+
+  script.steps.append([:stdout("idle\n"), :read_to_end])
+  script
+}
+
+// The last column of a member's row in the report, to the nearest second.
+fn seconds_held_back_by(name: Str) -> Int? {
+  report = try read_file("cell/report.txt")
+  row = try report.lines().first_where(line => line.starts_with("{name} "))
+  (try (try row.words().last()).trim_suffix("s").to_float()).round().to_int()
+}
+
+test "however the work is spread, each is blamed for the time that the others lost by it" (
+  work: [[Seconds; 3]; 3],
+  relay_work: Seconds,
+) with scenarios {
+  set_time_limit(120s)
+  with_factory(() => {
+    sim.set_max_delay(0ms)  // Only the controllers take time.
+
+    // Three sources work at the same time. The relay needs them all, and the sink needs the relay.
+    sources: [Str] = ["belt", "lift", "arm"]
+    _ = run_command("new cell belt lift arm relay sink")
+    for at, name in sources { Exec.register(name, working(1, work[at])) }
+    Exec.register("relay", working(100, [relay_work]))
+    Exec.register("sink", working(200, [0]))
+    commands = sources.map(name => "{name} --to relay=10us -- {name}")
+      + ["relay --to sink=10us -- relay", "sink -- sink"]
+    wrappers = commands.map(words => start_command("run cell {words}"))
+    for wrapper in wrappers { expect wrapper.wait_for_exit(1m) == 0 }
+
+    longest = work.map(steps => steps.sum()).max() else panic("there are three")
+    blame = sources.map(name => seconds_held_back_by(name) else panic("it has a row"))
+    for at, steps in work { expect steps.sum() == longest or blame[at] == 0 }
+    expect blame.sum() == 2 * longest and seconds_held_back_by("relay") == relay_work
+  })
+}
+
 test "a long wait is explained once, and stops nothing" with scenarios {
   with_factory(() => {
     Exec.register("quick", Script { steps: [:stdout("idle\n"), :read_to_end] })
