@@ -16,7 +16,8 @@
 4. A loop with no delay is refused before any controller starts. Any other network never deadlocks.
 5. A dead participant stops the run with its name. A paused one is never taken for dead.
 6. A controller that acts sooner than it declared stops the run, and its message reaches nobody.
-7. Waiting is blamed on the controller that could have moved, not on one that was waiting too.
+7. Waiting is blamed on the controller that could have moved, not on one that was waiting too. Of
+   several that were working at once, it's the last to finish, for as long as it had been working.
 
 ## Other rules that a user would notice
 - Time is counted in whole microseconds, up to 10^18. A finer delay is refused, and not rounded.

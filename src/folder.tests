@@ -58,7 +58,7 @@ test "steps are read as they're added" {
   var reader = belt_reader(cell)
   for _ in 0..3 {
     expect reader.next_step() is none
-    writer.add_step(sample_step())
+    writer.add_step(sample_step(), Timesheet())
     expect reader.next_step() == sample_step()
   }
 }
@@ -109,14 +109,14 @@ test "any steps read back as they were written, with times between them" (
     }
 
     writer.add_times(times)
-    writer.add_step(step)
+    writer.add_step(step, times)
     steps.push(step)
   }
 
   var reader = belt_reader(cell)
   for step in steps { expect reader.next_step() == step }
   expect reader.next_step() is none
-  expect (reader.times.waited.get("lift") else 0s) == steps.size * 3us
+  expect (reader.times.waited.get("lift") else 0s) == steps.size * 6us
 }
 
 test "the first reason for a stop is the one that everyone gets" {

@@ -31,14 +31,15 @@ pub fn Writer.new(take file: io.File, declaration: Declaration) -> Writer {
   Writer { file }
 }
 
-pub fn Writer.add_step(self, step: Step) {
+// The times that led up to the step go before it, so that its reader knows how long it took.
+pub fn Writer.add_step(self, step: Step, times: Timesheet) {
   claim before io.File.add(_, bytes) {
-    bytes == step.prompt.lines().bytes + step.reply.lines().bytes
+    bytes == times.lines().bytes + step.prompt.lines().bytes + step.reply.lines().bytes
   }
 
   claim if succeeds { io.File.add returned _ }
 
-  @file.add(step.prompt.lines() + step.reply.lines())
+  @file.add(times.lines() + step.prompt.lines() + step.reply.lines())
 }
 
 pub fn Writer.add_times(self, times: Timesheet) { @file.add(times.lines()) }

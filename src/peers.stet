@@ -74,6 +74,9 @@ pub fn Peers.next_reply(edit self, name: Str, prompt: Prompt) -> Reply? {
   step.reply
 }
 
+// How long the member had been working without a wait, as far as its journal has been read.
+pub fn Peers.streak(self, name: Str) -> Duration { @readers[name].times.streak }
+
 // Fails if anyone has stopped the run, or has died. A wrapper that leaves because of a stop looks
 // dead too, but by then the first reason is in the folder, and that's the one that counts.
 pub fn Peers.check(self) {

@@ -76,7 +76,8 @@ table state(outcome: Outcome, status: Status?) -> Str {
 fn blame(rows: [Row]) -> Text {
   worst = rows.max_by(row => held_back_by(row.name, rows)) else panic("a plan has members")
   victims = rows.filter_map(row => {
-    "{row.name} for {seconds(try row.times.waited.get(worst.name))}"
+    time = try row.times.waited.get(worst.name)
+    if time > 0s { "{row.name} for {seconds(time)}" } else { none }
   })
 
   if victims.is_empty() { return "Nobody held the others back.\n" }

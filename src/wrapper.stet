@@ -8,6 +8,7 @@ import ./network { Declaration, InstantLoop, Network }
 import ./peers { Peers, Stopped }
 import ./protocol { Prompt, Reply, Step }
 import ./schedule { Breach, Schedule, Turn }
+import ./stall { Stall }
 import ./timesheet { Timesheet }
 
 // How often we look for deaths. No single wait lasts longer.
@@ -23,6 +24,7 @@ type Wrapper {
   journal: journal.Writer,
   controller: Controller,
   times: Timesheet,  // those that aren't in the journal yet
+  stall: Stall,
   next_check: MonotonicTime = MonotonicTime.distant_past(),
 }
   claim @peers.folder.plan == @folder.plan
@@ -54,6 +56,7 @@ pub fn take_part(folder: Folder, declaration: Declaration, program: Program) {
     journal: folder.join(declaration),
     controller: Controller(),
     times: Timesheet(),
+    stall: Stall(),
   }
 
   wrapper.run(program) catch e {
@@ -168,7 +171,7 @@ fn Wrapper.finish(edit self, schedule: Schedule) {
 // Takes a step of our own. It's only published once it's known to keep our promises.
 fn Wrapper.step(edit self, edit schedule: Schedule, turn: Turn) {
   proved require turn.member == schedule.me and schedule.next() == turn
-  claim before journal.Writer.add_step(_, step) { Schedule.record(reply: step.reply) returned _ }
+  claim before journal.Writer.add_step(_, step, _) { Schedule.record(reply: step.reply) returned _ }
 
   // The controller is told what the schedule worked out, and its own reply is what counts.
   spec expected = (old schedule).prompt(turn)
@@ -178,7 +181,7 @@ fn Wrapper.step(edit self, edit schedule: Schedule, turn: Turn) {
   }
 
   // That step is published, once.
-  claim before journal.Writer.add_step(_, step) { step.prompt == expected }
+  claim before journal.Writer.add_step(_, step, _) { step.prompt == expected }
   claim Controller.prompt.calls.size <= 1 and journal.Writer.add_step.calls.size <= 1
   claim if succeeds {
     Controller.prompt returned _ and journal.Writer.add_step returned _
@@ -187,7 +190,8 @@ fn Wrapper.step(edit self, edit schedule: Schedule, turn: Turn) {
   prompt = schedule.prompt(turn)
   reply = @ask_controller(prompt)
   schedule.record(turn, reply) catch breach { fail Fault { what: describe(breach, turn) } }
-  @journal.add_step(Step { prompt, reply })
+  @journal.add_step(Step { prompt, reply }, replace(edit @times, Timesheet()))
+  @stall = Stall()
 }
 
 fn Wrapper.ask_controller(edit self, prompt: Prompt) -> Reply {
@@ -226,9 +230,12 @@ fn Wrapper.follow(edit self, edit schedule: Schedule, turn: Turn) {
     name == (old schedule).network.names[turn.member][..] and last Peers.next_reply returned none
   }
 
+  // Blame is only ever passed to a member that we did wait for.
+  claim before Wrapper.pass_blame(_, heir) { Wrapper.wait_and_blame(name: heir) returned _ }
+
   name = schedule.network.names[turn.member]
   prompt = schedule.prompt(turn)
-  var reminder = Reminder()
+  var reminder = Reminder(), has_waited = false
   loop {
     if @peers.next_reply(name, prompt) is some(reply) {
       // Its own wrapper would never have published a breach.
@@ -236,11 +243,13 @@ fn Wrapper.follow(edit self, edit schedule: Schedule, turn: Turn) {
         fail Damaged { file: @folder.files.name_of("{name}.journal") }
       }
 
+      if has_waited { @pass_blame(name) }
       return
     }
 
     if reminder.is_due() { @say_waiting("{name}'s step at time {turn.time}") }
     @wait_and_blame(name)
+    has_waited = true
   }
 }
 
@@ -251,7 +260,17 @@ fn Wrapper.wait_and_blame(edit self, name: Str) {
   // A wait only outlasts its limit if we were paused, which isn't the other member's fault.
   started = Clock.monotonic()
   @wait_for_peers()
-  @times.add_wait(name, min(Clock.monotonic() - started, patience))
+  waited = min(Clock.monotonic() - started, patience)
+  @times.add_wait(name, waited)
+  @stall.add(name, waited)
+}
+
+// This member's step has only just come. So nothing was lost by those that we waited for while it
+// was working toward that step.
+fn Wrapper.pass_blame(edit self, name: Str) {
+  for wait in @stall.reassign(name, @peers.streak(name)) {
+    @times.move_wait(wait.blamed, name, wait.time)
+  }
 }
 
 fn Wrapper.wait_for_peers(edit self) {

@@ -57,8 +57,7 @@ fn start_factory(seed: u8, until: Str) -> List<HostProcess> {
 
 fn published_steps(name: Str) -> Text {
   lines = (read_file("cell/{name}.journal") else "").lines()
-  steps =
-    lines[1..].filter(line => not line.starts_with("busy ") and not line.starts_with("waited "))
+  steps = lines[1..].filter(line => line.cut(' ').0 is not "busy" | "waited" | "excused")
   steps.map(line => "{line}\n").join("")
 }
 
