@@ -3,7 +3,15 @@
 ## Open questions about the spec
 - **Is a silent participant dead?** The spec lets a process be paused for any time, so only one
   that has *ended* counts as dead. One that hangs, or is never launched, is waited for, and the
-  others say whom they are waiting for. There is no timeout.
+  others say whom they are waiting for. There is no timeout. The same goes for a controller that
+  closes its output and lives on, and for a wrapper whose command line was refused.
+- **Is a controller that exits with 0 early dead?** It stops the run only when it's next needed for
+  a step, so that the outcome doesn't depend on scheduling. An idle one that crashes behind
+  `plc | tee log`, or exits cleanly on SIGTERM, may therefore never be named. The alternative is to
+  have controllers answer a last line, and to count any exit before it as a death.
+- **Does a slow controller that nobody listens to hold the others back?** Waiting for others to join,
+  or to finish after one's own end, isn't counted. So a slow monitor can set the length of a run whose
+  report says that nobody held the others back. The alternative is to count the wait at the end.
 - **May the shared folder span machines?** We assume one Linux machine and a local file system.
   Deaths are seen through `flock`, and progress through `inotify`.
 - **How do the wrappers know that everyone has arrived?** The folder is created with a list of the
@@ -32,9 +40,8 @@
   participant can't be restarted. Removing or emptying the folder, or replacing its plan.json, stops
   the run, and its wrappers add nothing to a later one. Moving the folder stops a wrapper that waits.
 - A wrapper that's refused (exit code 2) hasn't joined. The others go on waiting for that name.
-- A controller that exits with 0 early stops the run only if it's needed for another step. Any other
-  exit stops it, and so does a line outside the protocol, or any output after its last step, with or
-  without an LF.
+- A controller stops the run if it exits with anything but 0, writes a line outside the protocol, or
+  writes anything after its last step, with or without an LF.
 - A wrapper that's killed or interrupted counts as dead, unless it had reached the end. Its
   controller, and whatever that started, is killed with it.
 - A journal that no wrapper would have written stops the run when a wrapper reads that part of it.
@@ -45,7 +52,7 @@
   controller had got by then does depend on scheduling, but each message that it shows as received
   is shown as sent. A stopped run's trace.txt and report.txt are written by the first wrapper to
   leave, so the commands may show a few more steps, which the others took before they noticed.
-- Waiting for others to join, or to finish after one's own end, isn't counted as being held back.
+- A trace.txt or report.txt that's already in the folder when the run ends isn't replaced.
 - After 5 s of waiting for a joiner, a step or its own controller, a wrapper says so once on
   standard error.
 - A launch that's held up for over 30 s is killed and repeated. So a controller's program may be
