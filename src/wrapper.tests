@@ -370,7 +370,11 @@ test "no time limit ends a run, wherever it's paused and however often launches 
 
 // `becomes_true` looks so seldom that it can miss a whole run.
 fn wait_until_joined(name: Str) {
-  while read_file("cell/{name}.journal") is none { wait(1ms) }
+  deadline = Clock.monotonic() + 5s
+  while read_file("cell/{name}.journal") is none {
+    expect Clock.monotonic() < deadline
+    wait(1ms)
+  }
 }
 
 test "whenever a wrapper is killed, the other completes the run or names it" with scenarios {
