@@ -1,21 +1,9 @@
 # Notes
 
 ## Open questions about the spec
-- **Is a silent participant dead?** The spec lets a process be paused for any time, so only one
-  that has *ended* counts as dead. One that hangs, or is never launched, is waited for, and the
-  others say whom they are waiting for. There is no timeout. The same goes for a controller that
-  closes its output and lives on, and for a wrapper whose command line was refused.
-- **Is a controller that exits with 0 early dead?** It stops the run only when it's next needed for
-  a step, so that the outcome doesn't depend on scheduling. An idle one that crashes behind
-  `plc | tee log`, or exits cleanly on SIGTERM, may therefore never be named. The alternative is to
-  have controllers answer a last line, and to count any exit before it as a death.
 - **Does a slow controller that nobody listens to hold the others back?** Waiting for others to join,
   or to finish after one's own end, isn't counted. So a slow monitor can set the length of a run whose
   report says that nobody held the others back. The alternative is to count the wait at the end.
-- **May the shared folder span machines?** We assume one Linux machine and a local file system.
-  Deaths are seen through `flock`, and progress through `inotify`.
-- **How do the wrappers know that everyone has arrived?** The folder is created with a list of the
-  participants' names. Each wrapper declares its own delays when it joins.
 
 ## Rules that must always hold
 1. No controller receives a message from its simulated past.
@@ -28,6 +16,11 @@
    several that were working at once, it's the last to finish, for as long as it had been working.
 
 ## Other rules that a user would notice
+- A run is on one Linux machine and a local file system.
+- The participants' names are given to `new`. Each wrapper declares its own delays when it joins.
+- There's no timeout. A participant that hangs, was refused or was never launched is waited for.
+- An early exit with 0 stops the run only when that controller is next needed. The protocol has no
+  closing line.
 - Time is counted in whole microseconds, up to 10^18. A finer delay is refused, and not rounded.
 - A step at exactly `--until` is taken. A message due later is traced as sent, and never delivered.
 - A controller gets at most one step for each time. Messages that arrive together are ordered by
