@@ -3,6 +3,7 @@ import exec { Script }
 import sim
 import server/scenarios { HostProcess, read_file, run_command, start_command, wait }
 import ./main
+import ./model { Member }
 
 with scenarios
 
@@ -95,5 +96,70 @@ test "waiting for others to join isn't counted" {
     early = start_member("a", "", ticking([0s]))
     wait(2s)
     expect verdict([early, start_member("b", "", ticking([0s]))]) == "Nobody held the others back."
+  })
+}
+
+// It's out of step with the wrappers' regular looks.
+const tick = 70ms
+
+type Ticks = Int where 0 <= it <= 3
+
+// The ticks in which a member's controller works, and how many have passed when it has finished.
+data Shift { worked: List<Int> = [], end: Int = 0 }
+
+// Each link has a delay of one step, so a member's step needs the one before of each sender.
+fn shifts_of(links: [(Member, Member)], work: [[Ticks; 3]; 4]) -> List<Shift> {
+  var shifts = List.filled(4, Shift {})
+  for step in 0..3 {
+    ends = shifts.map(shift => shift.end)
+    for (from, to) in links { shifts[to].end = max(shifts[to].end, ends[from]) }
+    for member, edit shift in shifts {
+      for _ in 0..work[member][step] {
+        shift.worked.push(shift.end)
+        shift.end += 1
+      }
+    }
+  }
+
+  shifts
+}
+
+test "in any network, all the time that's lost is put down to a controller that was working" (
+  links: List<(Member, Member)>,
+  work: [[Ticks; 3]; 4],
+) {
+  set_time_limit(120s)
+  with_exact_time(() => {
+    _ = run_command("new cell --until 2ms {model.names.join(" ")}")
+    members = model.declare(links.map(((from, to)) => (from, to, 1)))
+    _ = verdict(List.filled_by(4, at => {
+      options = members[at].links.map(link => "--to {link.to}=1ms").join(" ")
+      start_member(members[at].name, options, ticking(work[at].map(ticks => ticks * tick)))
+    }))
+
+    shifts = shifts_of(links, work)
+    length = shifts.map(shift => shift.end).max() else panic("there are four")
+    var unexplained = 0
+    for at, name in model.names {
+      shift = shifts[at]
+      waited = length - shift.worked.size
+      expect reported(name, waited_column, 1ms) == (waited * tick).ms()
+
+      // It gets all that was lost while it alone was working. If nobody listens to it, it gets
+      // nothing unless it was at some time the last to finish of those that were.
+      var least = 0, most = 0, may_matter = links.any(((from, to)) => from == at and to != at)
+      for now in shift.worked {
+        working = shifts.filter(other => other.worked.has(now))
+        most += 4 - working.size
+        if working.size == 1 { least += 3 }
+        if working.all(other => other.end <= shift.end) { may_matter = true }
+      }
+
+      blame = reported(name, held_back_column, tick) else panic("it has a row")
+      expect least <= blame <= most and (may_matter or blame == 0)
+      unexplained += waited - blame
+    }
+
+    expect unexplained == 0
   })
 }
