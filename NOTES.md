@@ -1,9 +1,7 @@
 # Notes
 
 ## Open questions about the spec
-- **Does a slow controller that nobody listens to hold the others back?** Waiting for others to join,
-  or to finish after one's own end, isn't counted. So a slow monitor can set the length of a run whose
-  report says that nobody held the others back. The alternative is to count the wait at the end.
+None.
 
 ## Rules that must always hold
 1. No controller receives a message from its simulated past.
@@ -12,8 +10,9 @@
 4. A loop with no delay is refused before any controller starts. Any other network never deadlocks.
 5. A dead participant stops the run with its name. A paused one is never taken for dead.
 6. A controller that acts sooner than it declared stops the run, and its message reaches nobody.
-7. Waiting is blamed on the controller that could have moved, not on one that was waiting too. Of
-   several that were working at once, it's the last to finish, for as long as it had been working.
+7. The report names a controller that kept the others waiting, whether or not anyone listens to it,
+   and never one that was only waiting itself. Of several that were working at once, it's the last
+   to finish, for as long as it had been working.
 
 ## Other rules that a user would notice
 - A run is on one Linux machine and a local file system.
@@ -21,6 +20,11 @@
 - There's no timeout. A participant that hangs, was refused or was never launched is waited for.
 - An early exit with 0 stops the run only when that controller is next needed. The protocol has no
   closing line.
+- The time that a finished participant waits for the others to finish counts in the report. In a
+  complete run it lasts until the last has finished, even if its own wrapper was paused or killed
+  meanwhile. Waiting for others to join isn't counted.
+- For that wait, a participant is working whenever it isn't waiting for another's step. That includes
+  its controller's start and exit, and a pause of its wrapper once it could have moved.
 - Time is counted in whole microseconds, up to 10^18. A finer delay is refused, and not rounded.
 - A step at exactly `--until` is taken. A message due later is traced as sent, and never delivered.
 - A controller gets at most one step for each time. Messages that arrive together are ordered by

@@ -1,13 +1,13 @@
 // These tests read the report of whole runs, in which some members finish before others.
 import exec { Script }
 import sim
-import server/scenarios { HostProcess, read_file, run_command, start_command, wait }
+import server/scenarios { HostProcess, read_file, run_command, start_command, wait, write_file }
 import ./main
 import ./model { Member }
 
 with scenarios
 
-// Only the controllers take time.
+// Only the controllers take time, apart from 2 ms to notice a joiner or a controller's exit.
 fn with_exact_time(scene: fn()) {
   scenarios.run(main.main, autostart: false, () => {
     sim.set_max_delay(0ms)
@@ -45,7 +45,7 @@ fn verdict(wrappers: [HostProcess]) -> Text {
 
 // One of the times in a member's row of the report, to the nearest `unit`.
 fn reported(name: Str, column: Size, unit: Duration) -> Int? {
-  report = try read_file("cell/report.txt")
+  report = run_command("report cell").stdout
   row = try report.lines().first_where(line => line.starts_with("{name} "))
   seconds = try (try row.words().get(column)).trim_suffix("s").to_float()
   (seconds / unit.float_seconds()).round().to_int()
@@ -95,7 +95,101 @@ test "waiting for others to join isn't counted" {
     _ = run_command("new cell a b")
     early = start_member("a", "", ticking([0s]))
     wait(2s)
-    expect verdict([early, start_member("b", "", ticking([0s]))]) == "Nobody held the others back."
+    _ = verdict([early, start_member("b", "", ticking([0s]))])
+    for name in ["a", "b"] { expect reported(name, waited_column, 10ms) == 0 }
+  })
+}
+
+test "a listener that keeps up is blamed for just its last step" {
+  with_exact_time(() => {
+    _ = run_command("new cell --until 20ms belt logger scanner")
+    expect verdict([
+      start_member("belt", "", ticking([0s])),
+      start_member("logger", "", ticking([80ms; 21])),
+      start_member("scanner", "--to logger=0s", ticking([100ms; 21])),
+    ]).starts_with("scanner held the others back most: ")
+    expect reported("scanner", held_back_column, 10ms) == 210 + 50
+    expect reported("logger", held_back_column, 10ms) == 8 + 8
+  })
+}
+
+test "a controller that's slow to exit is blamed" {
+  with_exact_time(() => {
+    _ = run_command("new cell a b")
+    lingering = Script { steps: [:stdout("idle\n"), :read_to_end, :sleep(3s)] }
+    expect verdict([start_member("a", "", ticking([0s])), start_member("b", "", lingering)])
+      == "b held the others back most: a for 3.000s."
+  })
+}
+
+// The belt finishes at once. The lift works for 2 s, and the arm waits for it.
+fn start_trio() -> List<HostProcess> {
+  _ = run_command("new cell belt lift arm")
+  [
+    start_member("belt", "", ticking([0s])),
+    start_member("lift", "--to arm=0s", ticking([2s])),
+    start_member("arm", "", ticking([0s])),
+  ]
+}
+
+test "a paused wrapper is blamed from when it could have moved, until it has finished" {
+  with_exact_time(() => {
+    wrappers = start_trio()
+    (paused, lifts_blame, arms_blame) = each((0, 2 + 2, 0), (2, 2 + 1, 1 + 1))
+    wait(1s)
+    wrappers[paused].signal(:stop)
+    wait(2s)
+    wrappers[paused].signal(:cont)
+    expect verdict(wrappers).starts_with("lift held the others back most: ")
+    expect reported("lift", held_back_column, 10ms) == 100 * lifts_blame
+    expect reported("arm", held_back_column, 100ms) == 10 * arms_blame  // less the launches
+    expect reported("belt", held_back_column, 1ms) == 0
+  })
+}
+
+test "the wait at the end counts in a run that's live or stopped" {
+  with_exact_time(() => {
+    wrappers = start_trio()
+    wait(500ms)
+    if each(true, false) { wrappers[1].signal(:stop) }
+    wait(1s)
+    if each(true, false) {
+      wrappers[1].signal(:kill)
+      for at in [0, 2] { expect wrappers[at].wait_for_exit(1m) == 1 }
+      wait(1h)
+    }
+
+    expect reported("belt", waited_column, 500ms) == 3
+    expect reported("arm", held_back_column, 1ms) == 0
+  })
+}
+
+test "a wrapper that's resumed long after a stop adds nothing to the others' waits" {
+  with_exact_time(() => {
+    wrappers = start_trio()
+    wait(1s)
+    wrappers[2].signal(:stop)
+    wrappers[1].signal(:kill)
+    wait(1h)
+    wrappers[2].signal(:cont)
+    for at in [0, 2] { expect wrappers[at].wait_for_exit(1m) == 1 }
+    expect reported("belt", waited_column, 500ms) == 2
+  })
+}
+
+test "an older build's run is reported as it was" {
+  with_exact_time(() => {
+    _ = run_command("new cell a b")
+    for name in ["a", "b"] {
+      times = if name == "a" { "waited b 7000" } else { "busy 9000" }
+      declaration = `{"name":"NAME","links":[]}`.replace("NAME", name)
+      write_file("cell/{name}.journal", "{declaration}\n{times}\ntime 0\ngo\nidle\n")
+      write_file("cell/{name}.done", "")
+    }
+
+    report = run_command("report cell").stdout
+    expect report.starts_with("The run is complete.")
+    expect report.ends_with("b held the others back most: a for 0.007s.\n")
   })
 }
 

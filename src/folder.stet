@@ -2,7 +2,7 @@
 //
 //     plan.json      who takes part, and until when
 //     NAME.journal   a member's declaration and steps
-//     NAME.done      is there once that member has reached the end
+//     NAME.done      is there once that member has reached the end, and says when
 //     stopped        why the run was stopped, if it was
 //     trace.txt      the combined trace, once the run is over
 //     report.txt     who held whom back, likewise
@@ -12,6 +12,8 @@ import json
 import ./journal { Damaged }
 import ./network { Declaration }
 import ./plan { Plan }
+import ./timesheet { Instant }
+import ./virtual_time
 
 const buffer_bytes = 64 << 10
 
@@ -167,7 +169,13 @@ pub fn Folder.open_journal(self, name: Str) -> (Declaration, journal.Reader)? {
 }
 
 pub fn Folder.mark_done(self, name: Str) {
-  _ = @save_new("{name}.done", _ => {})
+  _ = @save_new("{name}.done", add => add("{Clock.monotonic_micros()}\n"))
+}
+
+// It's none too for the empty mark that an older build leaves.
+pub fn Folder.finished_at(self, name: Str) -> Instant? {
+  file = @files.open("{name}.done") catch io.Error { reason: :missing, .. } { return none }
+  virtual_time.parse(text_of(file).trim_suffix("\n"))
 }
 
 pub fn Folder.is_done(self, name: Str) -> Bool { @files.exists("{name}.done") }

@@ -2,6 +2,7 @@
 // about real time, and differs from run to run.
 import unicode
 import ./folder { Folder, Outcome, Status }
+import ./timeline { Timeline }
 import ./timesheet { Timesheet }
 import ./virtual_time { Time, in_seconds }
 
@@ -15,11 +16,20 @@ data Row {
 
 // Reports on the run as it is now, whether or not it's over.
 pub fn of(folder: Folder) -> Text {
-  rows = folder.plan.names.map(name => read_row(folder, name))
+  names = folder.plan.names
+  finishes = names.map(name => folder.finished_at(name))
+  first_finish = finishes.filter_map(time => time).min()
+  var timelines = List.filled_by(names.size, at => Timeline(names[at], finishes[at], first_finish))
+  var rows = List<Row>()
+  for at, name in names { rows.push(read_row(folder, name, edit timelines[at])) }
+  for at, waits in timeline.final_waits(timelines) {
+    for blamed, time in waits.waited { rows[at].times.add_wait(blamed, time) }
+  }
+
   render(folder.outcome(), rows)
 }
 
-fn read_row(folder: Folder, name: Str) -> Row {
+fn read_row(folder: Folder, name: Str, edit work: Timeline) -> Row {
   var row = Row { name, times: Timesheet() }
   (_, opened) = folder.open_journal(name) else return row
   var reader = opened
@@ -28,8 +38,10 @@ fn read_row(folder: Folder, name: Str) -> Row {
   while reader.next_step() is some(step) {
     row.steps += 1
     row.reached = step.prompt.time
+    work.update(reader.times)
   }
 
+  work.update(reader.times)
   row.times = reader.times
   row
 }

@@ -1,14 +1,24 @@
 // A wrapper's waits since its own last step. It waits for one member at a time, so it may only
 // learn afterwards that another was keeping it from that step for longer.
+import ./timesheet { Instant, Span }
 
 // A wrapper may never step again. Beyond this many, the oldest waits keep the blame that they have.
 const max_waits = 10_000
 
 pub data Wait { blamed: Text, time: Duration }
 
-pub type Stall { waits: Deque<Wait> = Deque() }  // oldest first
+pub type Stall {
+  waits: Deque<Wait> = Deque(),     // oldest first
+  pub readonly span: Span? = none,  // It's none until a step has been found missing.
+}
 
 pub fn Stall.new() -> Stall { Stall {} }
+
+// Notes that a step that we need hadn't been taken before this time.
+pub fn Stall.extend_to(edit self, time: Instant) {
+  so_far = @span else Span { from: time, to: time }
+  @span = Span { ..so_far, to: max(so_far.to, time) }
+}
 
 pub fn Stall.add(edit self, blamed: Str, time: Duration) {
   if @waits.last() is some(last) and last.blamed == blamed {

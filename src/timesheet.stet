@@ -2,10 +2,17 @@
 import ./protocol { first_word }
 import ./virtual_time
 
+// Microseconds on the machine's monotonic clock, which is the same for every wrapper.
+pub type Instant = Int where 0 <= it <= virtual_time.max_time
+
+pub data Span { from: Instant, to: Instant }
+
 pub type Timesheet {
-  pub readonly busy: Duration = 0s,                  // in its own controller's steps
+  pub readonly busy: Duration = 0s,  // in its own controller's steps
   pub readonly waited: Map<Text, Duration> = Map(),  // by the member that was holding it back
-  pub readonly streak: Duration = 0s,                // the part of `busy` since the last wait
+  pub readonly streak: Duration = 0s,  // the part of `busy` since the last wait
+  pub clock: Instant? = none,  // when it was last working, or waiting after its own end
+  pub stall: Span? = none,  // its latest stall, as far as that's known
 }
 
 pub fn Timesheet.new() -> Timesheet { Timesheet {} }
@@ -35,6 +42,8 @@ pub fn Timesheet.lines(self) -> Text {
   }
 
   if @busy > 0s { lines.add("busy {@busy.micros()}\n") }
+  if @stall is some(span) { lines.add("stalled {span.from} {span.to}\n") }
+  if @clock is some(time) { lines.add("clock {time}\n") }
   lines
 }
 
@@ -48,6 +57,14 @@ pub fn Timesheet.add_line(edit self, line: Str) -> Bool {
       time = (virtual_time.parse(micros) else return false) * 1us
       @add_wait(name, if word == "waited" { time } else { 0s - time })
     }
+    "stalled" => {
+      (from, to) = first_word(rest)
+      @stall = Span {
+        from: virtual_time.parse(from) else return false,
+        to: virtual_time.parse(to) else return false,
+      }
+    }
+    "clock" => @clock = virtual_time.parse(rest) else return false
     else => return false
   }
 
@@ -72,4 +89,12 @@ test "a wait can be moved once it has been written, and ends a streak" {
   }
 
   expect total.streak == 6us and total.waited == Map.of_pairs([("belt", 4us), ("lift", 3us)])
+}
+
+test "the latest stall and the latest reading of the clock are kept" {
+  written = Timesheet { clock: 9, stall: Span { from: 4, to: 7 } }
+  var total = Timesheet()
+  for line in "stalled 1 2\nclock 3\n{written.lines()}".lines() { expect total.add_line(line) }
+  expect not total.add_line(each("clock", "clock -1", "stalled 5", "stalled 5 6 7"))
+  expect total == written
 }

@@ -9,7 +9,7 @@ import ./peers { Peers, Stopped }
 import ./protocol { Prompt, Reply, Step }
 import ./schedule { Breach, Schedule, Turn }
 import ./stall { Stall }
-import ./timesheet { Timesheet }
+import ./timesheet { Instant, Timesheet }
 
 // How often we look for deaths. No single wait lasts longer.
 const patience = 100ms
@@ -164,7 +164,11 @@ fn Wrapper.finish(edit self, schedule: Schedule) {
   @publish_times()
   @journal.sync()
   @folder.mark_done(@name)
-  while not @peers.unfinished().is_empty() { @wait_for_peers() }
+  while not @peers.unfinished().is_empty() {
+    @times.clock = Clock.monotonic_micros()  // The others may be paused, and unable to say it.
+    @wait_for_peers()
+  }
+
   @peers.check()  // Those marks could have been a later run's.
 }
 
@@ -201,6 +205,7 @@ fn Wrapper.ask_controller(edit self, prompt: Prompt) -> Reply {
     started = Clock.monotonic()
     answer = @controller.reply_within(patience)
     @times.add_busy(Clock.monotonic() - started)
+    @times.clock = Clock.monotonic_micros()
     if answer is some(reply) { return reply }
     if reminder.is_due() { @say_waiting("its controller's reply at time {prompt.time}") }
     @keep_watch()
@@ -237,6 +242,7 @@ fn Wrapper.follow(edit self, edit schedule: Schedule, turn: Turn) {
   prompt = schedule.prompt(turn)
   var reminder = Reminder(), has_waited = false
   loop {
+    asked = Clock.monotonic_micros()
     if @peers.next_reply(name, prompt) is some(reply) {
       // Its own wrapper would never have published a breach.
       schedule.record(turn, reply) catch _ {
@@ -244,13 +250,22 @@ fn Wrapper.follow(edit self, edit schedule: Schedule, turn: Turn) {
       }
 
       if has_waited { @pass_blame(name) }
+
+      // A stall ends when the step is taken, however late we come to read it.
+      if @stall.span is not none and @peers.stepped_at(name) is some(time) { @note_stall(time) }
       return
     }
 
     if reminder.is_due() { @say_waiting("{name}'s step at time {turn.time}") }
+    @note_stall(asked)
     @wait_and_blame(name)
     has_waited = true
   }
+}
+
+fn Wrapper.note_stall(edit self, until: Instant) {
+  @stall.extend_to(until)
+  @times.stall = @stall.span
 }
 
 fn Wrapper.wait_and_blame(edit self, name: Str) {

@@ -57,7 +57,8 @@ fn start_factory(seed: u8, until: Str) -> List<HostProcess> {
 
 fn published_steps(name: Str) -> Text {
   lines = (read_file("cell/{name}.journal") else "").lines()
-  steps = lines[1..].filter(line => line.cut(' ').0 is not "busy" | "waited" | "excused")
+  real_time: [Str] = ["busy", "waited", "excused", "stalled", "clock"]
+  steps = lines[1..].filter(line => not real_time.has(line.cut(' ').0))
   steps.map(line => "{line}\n").join("")
 }
 
@@ -264,7 +265,9 @@ test "of two that work at the same time, the slower is blamed, whichever is list
 
     for wrapper in wrappers { expect wrapper.wait_for_exit(1m) == 0 }
     report = read_file("cell/report.txt") else ""
-    expect (report.lines().last() else "").starts_with("lift held the others back most: arm for ")
+    verdict = report.lines().last() else ""
+    expect verdict.starts_with("lift held the others back most: belt for ")
+    expect verdict.contains(", arm for ")
   })
 }
 
@@ -310,7 +313,10 @@ test "however the work is spread, each is blamed for the time that the others lo
     longest = work.map(steps => steps.sum()).max() else panic("there are three")
     blame = sources.map(name => seconds_held_back_by(name) else panic("it has a row"))
     for at, steps in work { expect steps.sum() == longest or blame[at] == 0 }
-    expect blame.sum() == 2 * longest and seconds_held_back_by("relay") == relay_work
+
+    // The sources wait too, once they have finished.
+    expect blame.sum() == 2 * longest + work.sum(steps => longest - steps.sum())
+    expect seconds_held_back_by("relay") == 4 * relay_work
   })
 }
 
@@ -451,7 +457,7 @@ test "in any network, a paused wrapper gets all the blame and changes no step" (
     wait(500ms)
     for at, name in model.names {
       if at == victim or is_done(name) { continue }
-      added = copy journal_lines(name)[settled[at]..]
+      added = journal_lines(name)[settled[at]..].filter(line => not line.starts_with("stalled "))
       expect not added.is_empty()
       expect added.all(line => line.starts_with("waited {model.names[victim]} "))
     }

@@ -1,0 +1,74 @@
+// Who kept the finished members waiting. That's only known once the others have finished too, so
+// it's worked out from the journals, and a complete run's report doesn't depend on when it's read.
+import ./timesheet { Instant, Span, Timesheet }
+import ./virtual_time
+
+// A wrapper that's waiting says so several times a second. One that has been silent for this long
+// is paused, or is waiting for its controller to start or to exit.
+const long_silence = 500ms
+
+// When a member was working, which is whenever it wasn't waiting for another's step.
+pub type Timeline {
+  name: Text,
+  finished: Instant?,
+  cutoff: Instant?,         // when the first member finished, before which nothing matters
+  spells: List<Span> = [],  // the work before each stall, oldest first
+  resumed: Instant = 0,     // the end of the latest stall
+  heard: Instant = 0,       // the latest time in its journal
+}
+
+pub fn Timeline.new(name: Str, finished: Instant?, cutoff: Instant?) -> Timeline {
+  Timeline { name, finished, cutoff, heard: finished else 0 }
+}
+
+// Call this after each step that's read, and at the journal's end.
+pub fn Timeline.update(edit self, times: Timesheet) {
+  if times.stall is some(stall) {
+    if @cutoff is some(cutoff) and stall.from > max(@resumed, cutoff) {
+      @spells.push(Span { from: @resumed, to: stall.from })
+    }
+
+    @resumed = max(@resumed, stall.to)
+  }
+
+  @heard = max(@heard, max(@resumed, times.clock else 0))
+}
+
+// Adds the work since the latest stall.
+fn Timeline.close(edit self, now: Instant) {
+  is_silent = (now - @heard) * 1us > long_silence
+  end = @finished else if is_silent { now } else { @heard }
+  if end > @resumed { @spells.push(Span { from: @resumed, to: end }) }
+}
+
+// Forgets the work from this time on, and returns when the rest of it ended.
+fn Timeline.rewind(edit self, time: Instant) -> Instant? {
+  while (try @spells.last()).from >= time { _ = @spells.pop() }
+  min(@spells[@spells.size - 1].to, time)
+}
+
+// Returns how long each member has waited for each other since it finished.
+//
+// It goes back from the end. Of those that were working at that point, the last to finish is blamed
+// for as long as it had been working without a stall, and then the question is asked again.
+pub fn final_waits(take timelines: List<Timeline>) -> List<Timesheet> {
+  var members = timelines, waits = members.map(_ => Timesheet())
+
+  // If the run isn't complete, the waits go as far as a finished member has been heard from.
+  var time = members.filter_map(one => one.finished.map(_ => one.heard)).max() else return waits
+  for edit member in members { member.close(time) }
+  loop {
+    var candidates = List<(Instant, Instant, Size)>()
+    for at, edit member in members {
+      stopped = member.rewind(time) else continue
+      candidates.push((stopped, member.finished else virtual_time.max_time, at))
+    }
+
+    (to, _, blamed) = candidates.max() else return waits
+    time = members[blamed].spells.pop()?.from else panic("it's a candidate")
+    for at, waiter in members {
+      from = max(time, waiter.finished else continue)
+      if from < to { waits[at].add_wait(members[blamed].name, (to - from) * 1us) }
+    }
+  }
+}
