@@ -13,6 +13,8 @@ None.
 7. The report names a controller that kept the others waiting, whether or not anyone listens to it,
    and never one that was only waiting itself. Of several that were working at once, it's the last
    to finish, for as long as it had been working.
+8. Once every wrapper of a complete run has exited, trace.txt and report.txt are exactly what
+   `instep trace` and `instep report` print.
 
 ## Other rules that a user would notice
 - A run is on one Linux machine and a local file system.
@@ -49,7 +51,8 @@ None.
   controller had got by then does depend on scheduling, but each message that it shows as received
   is shown as sent. A stopped run's trace.txt and report.txt are written by the first wrapper to
   leave, so the commands may show a few more steps, which the others took before they noticed.
-- A trace.txt or report.txt that's already in the folder when the run ends isn't replaced.
+- When a run ends, complete or stopped, its own results replace any trace.txt and report.txt. The
+  file `receipt` tells the other wrappers that this has been done.
 - After 5 s of waiting for a joiner, a step or its own controller, a wrapper says so once on
   standard error.
 - A launch that's held up for over 30 s is killed and repeated. So a controller's program may be

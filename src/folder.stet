@@ -6,6 +6,7 @@
 //     stopped        why the run was stopped, if it was
 //     trace.txt      the combined trace, once the run is over
 //     report.txt     who held whom back, likewise
+//     receipt        which files a wrapper saved as those two
 import file_watch
 import io
 import json
@@ -60,6 +61,11 @@ fn text_of(file: io.File) -> Text {
   bytes.into_text() else fail file.error(:not_utf8)
 }
 
+// Returns a file's text, or none if it's missing.
+pub fn Folder.contents(self, name: Str) -> Text? {
+  text_of(@files.open(name) catch io.Error { reason: :missing, .. } { return none })
+}
+
 pub fn Folder.watch(self) -> file_watch.TreeWatch { file_watch.watch_tree(@path, []) }
 
 // Returns false once the run that was opened is gone, even if another has taken its place.
@@ -71,10 +77,16 @@ fn Folder.removal_reason(self) -> Text { "{@path.display()} was removed or empti
 
 fn draft_name() -> Text { ".draft-{Random.below(1 << 60)}" }
 
-// Gives a draft its name, or discards it and returns false if the name is taken. Unlike
+// What becomes of a file that already has the name.
+pub type Existing = keep | replace
+
+// Gives a draft its name, or discards it and returns false if another file keeps that. Unlike
 // `io.save_new`, this never waits for a rival, which might be paused.
-fn Folder.publish(self, draft: Str, name: Str) -> Bool {
+fn Folder.publish(self, draft: Str, name: Str, existing: Existing) -> Bool {
   claim before io.Folder.rename_new { last Folder.has_our_run returned true }
+  claim before io.Folder.rename {
+    existing is :replace and last Folder.has_our_run returned true
+  }
 
   // This is asked once the draft exists. A new run needs an empty folder, so if one is set up
   // after that, there's no draft left to rename.
@@ -83,7 +95,12 @@ fn Folder.publish(self, draft: Str, name: Str) -> Bool {
     fail Unusable { why: @removal_reason() }
   }
 
-  @files.rename_new(draft, name) catch e {
+  {
+    match existing {
+      :keep => @files.rename_new(draft, name)
+      :replace => @files.rename(draft, name)
+    }
+  } catch e {
     @files.remove(draft)
     if e.reason is :exists { return false }
     fail e
@@ -92,11 +109,12 @@ fn Folder.publish(self, draft: Str, name: Str) -> Bool {
   true
 }
 
-// Saves what `fill` adds as a whole file, or returns false if the name is taken. Unlike `io.save`,
-// this has no time limit that a pause could outlast.
-pub fn Folder.save_new<E>(
+// Saves what `fill` adds as a whole file, or returns false if another keeps the name. Unlike
+// `io.save`, this has no time limit that a pause could outlast.
+pub fn Folder.save<E>(
   self,
   name: Str,
+  existing: Existing,
   fill: fn(fn([u8]) fails io.Error) fails E | io.Error,
 ) -> Bool {
   draft = draft_name()
@@ -106,7 +124,7 @@ pub fn Folder.save_new<E>(
     fail e
   }
 
-  @publish(draft, name)
+  @publish(draft, name, existing)
 }
 
 fn write_out<E>(file: io.File, fill: fn(fn([u8]) fails io.Error) fails E | io.Error) {
@@ -143,13 +161,13 @@ fn Folder.objection(self, declaration: Declaration) -> Text? {
 // Enters a member in the run, which can be done only once for each name.
 pub fn Folder.join(self, declaration: Declaration) -> journal.Writer {
   // The journal is locked before it gets its name, or a newcomer could be taken for dead.
-  claim before Folder.publish(_, _, _) { journal.Writer.new returned _ }
+  claim before Folder.publish(_, _, _, _) { journal.Writer.new returned _ }
 
   if @objection(declaration) is some(why) { fail Unusable { why } }
 
   draft = draft_name()
   writer = journal.Writer(@files.create_new(draft, none), declaration)
-  if not @publish(draft, "{declaration.name}.journal") {
+  if not @publish(draft, "{declaration.name}.journal", :keep) {
     fail Unusable { why: "{declaration.name} has already joined this run" }
   }
 
@@ -169,13 +187,12 @@ pub fn Folder.open_journal(self, name: Str) -> (Declaration, journal.Reader)? {
 }
 
 pub fn Folder.mark_done(self, name: Str) {
-  _ = @save_new("{name}.done", add => add("{Clock.monotonic_micros()}\n"))
+  _ = @save("{name}.done", :keep, add => add("{Clock.monotonic_micros()}\n"))
 }
 
 // It's none too for the empty mark that an older build leaves.
 pub fn Folder.finished_at(self, name: Str) -> Instant? {
-  file = @files.open("{name}.done") catch io.Error { reason: :missing, .. } { return none }
-  virtual_time.parse(text_of(file).trim_suffix("\n"))
+  virtual_time.parse((try @contents("{name}.done")).trim_suffix("\n"))
 }
 
 pub fn Folder.is_done(self, name: Str) -> Bool { @files.exists("{name}.done") }
@@ -200,14 +217,13 @@ pub fn Folder.status(self, name: Str, reader: journal.Reader) -> Status {
 // Stops the run, unless it has been stopped already. Returns the first reason that anyone gave.
 pub fn Folder.stop(self, reason: Str) -> Text {
   if @stop_reason() is some(first) { return first }
-  is_first = @save_new("stopped", add => add("{reason}\n"))
+  is_first = @save("stopped", :keep, add => add("{reason}\n"))
   if is_first { reason } else { @stop_reason() else reason }
 }
 
 pub fn Folder.stop_reason(self) -> Text? {
   if not @has_our_run() { return @removal_reason() }
-  file = @files.open("stopped") catch io.Error { reason: :missing, .. } { return none }
-  copy text_of(file).trim_suffix("\n")
+  copy (try @contents("stopped")).trim_suffix("\n")
 }
 
 pub type Outcome = complete | stopped(Text) | unfinished

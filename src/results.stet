@@ -1,18 +1,26 @@
 // The files that a run leaves behind for people.
-import ./folder { Folder }
+import ./folder { Folder, Outcome }
 import ./report
 import ./trace
 
 // Every wrapper calls this when the run is over, so it doesn't matter which of them survive. The
-// first does the work, and the others wait for it.
+// first does the work. The others wait for it, and repeat it only if its receipt no longer fits.
 pub fn save(folder: Folder) {
-  files = folder.files
-  _lock = files.lock()
-  if not files.exists("trace.txt") {
-    _ = folder.save_new("trace.txt", add => trace.write(folder, add))
+  _lock = folder.files.lock()
+  outcome = folder.outcome()
+  if folder.contents("receipt") == receipt(folder, outcome) { return }
+  _ = folder.save("trace.txt", :replace, add => trace.write(folder, add))
+  _ = folder.save("report.txt", :replace, add => add(report.of(folder)))
+  _ = folder.save("receipt", :replace, add => add(receipt(folder, outcome)))
+}
+
+// Identifies the files that now have the results' names, and the outcome that they're to show.
+fn receipt(folder: Folder, outcome: Outcome) -> Text {
+  var text = "{outcome}\n"
+  for name in ["trace.txt", "report.txt"] {
+    file = folder.files.stat(name) else continue
+    text.add("{name} {file.inode} {file.size} {file.modified}\n")
   }
 
-  if not files.exists("report.txt") {
-    _ = folder.save_new("report.txt", add => add(report.of(folder)))
-  }
+  text
 }

@@ -67,8 +67,12 @@ test "whatever has become of the results, the last wrapper to leave puts them ri
     wait(1s)
     belt.signal(:stop)
     expect lift.wait_for_exit(1m) == 0
+    first_receipt = read_file("cell/receipt")
+    var is_untouched = true
     for path in ["cell/trace.txt", "cell/report.txt"] {
-      match each("kept", "overwritten", "removed") {
+      fate = each("kept", "overwritten", "removed")
+      if fate != "kept" { is_untouched = false }
+      match fate {
         "overwritten" => write_file(path, "unfinished\n")
         "removed" => remove_file(path)
         else => {}
@@ -79,5 +83,8 @@ test "whatever has become of the results, the last wrapper to leave puts them ri
     belt.signal(:cont)
     expect belt.wait_for_exit(1m) == 0
     expect_current_results()
+
+    // A long trace isn't written again without need.
+    expect (read_file("cell/receipt") == first_receipt) == is_untouched
   })
 }
