@@ -117,6 +117,19 @@ def output_between_steps_is_kept():
     assert read("ahead/trace.txt") == f"0.000005 hasty: ahead\nstopped: {reason}\n"
 
 
+def a_closed_output(folder, script, fault):
+    new(folder, ["belt", "lift"])
+    wrappers = [
+        start(folder, "belt", {}, ["sh", "-c", "echo log ready; echo idle; cat >/dev/null"]),
+        start(folder, "lift", {}, ["sh", "-c", script]),
+    ]
+    wait_for(lambda: all(wrapper.poll() is not None for wrapper in wrappers))
+    for wrapper in wrappers:
+        finish(wrapper, code=1 if fault else 0)
+    ending = f"stopped: lift's controller {fault}\n" if fault else "0.000000 belt: ready\n"
+    assert read(f"{folder}/trace.txt").endswith(ending)
+
+
 def a_stop_ends_a_controller_that_ignores_sigterm():
     new("deaf", ["deaf", "victim"])
     open("deaf.pid", "w").close()
@@ -160,5 +173,8 @@ a_launch_that_the_system_refuses_is_not_repeated()
 a_late_send_stops_the_run("whole-line", "\\n")
 a_late_send_stops_the_run("unfinished-line", "")
 output_between_steps_is_kept()
+a_closed_output("mute", "exec >&-; cat >/dev/null", "closed its output")
+a_closed_output("dying", "read a; read b; exec >&-; sleep .5; exit 3", "exited with code 3")
+a_closed_output("tidy", "read a; read b; echo idle; exec >&-; cat >/dev/null; sleep 3", None)
 a_stop_ends_a_controller_that_ignores_sigterm()
 a_paused_wrapper_gets_the_blame()
