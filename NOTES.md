@@ -8,7 +8,8 @@ None.
 2. Every message that arrives before the run's end is delivered once, at exactly its time stamp.
 3. Deterministic controllers give the same trace however their processes are paused or scheduled.
 4. A loop with no delay is refused before any controller starts. Any other network never deadlocks.
-5. A dead participant stops the run with its name. A paused one is never taken for dead.
+5. A participant that's dead, or can never reply, stops the run with its name. One that's only paused
+   never does.
 6. A controller that acts sooner than it declared stops the run, and its message reaches nobody.
 7. The report names a controller that kept the others waiting, whether or not anyone listens to it,
    and never one that was only waiting itself. Of several that were working at once, it's the last
@@ -19,7 +20,9 @@ None.
 ## Other rules that a user would notice
 - A run is on one Linux machine and a local file system.
 - The participants' names are given to `new`. Each wrapper declares its own delays when it joins.
-- There's no timeout. A participant that hangs, was refused or was never launched is waited for.
+- There's no timeout. A participant that hangs, was refused or was never launched is waited for. The
+  only exception is a controller that has closed its output. Once a reply is needed from it, it has
+  2 s to end, and then stops the run. Closing the output after the last step is harmless.
 - An early exit with 0 stops the run only when that controller is next needed. The protocol has no
   closing line.
 - The time that a finished participant waits for the others to finish counts in the report. In a

@@ -2,6 +2,7 @@
 // standard output.
 import children { Children }
 import exec
+import net
 import system
 import tasks
 import unix
@@ -9,6 +10,10 @@ import ./protocol { BadLine, Lines, Prompt, Reply }
 
 // How long a controller gets between SIGTERM and SIGKILL.
 const grace = 2s
+
+// A controller that's exiting closes its output first, and its exit is the better reason to give.
+// So it gets this long to end, once a reply is needed that it can't write.
+const time_to_exit = 2s
 
 // The key of the only child.
 const child = 0
@@ -25,6 +30,7 @@ pub type Controller {
   lines: Lines,
   reply: Reply = Reply {},  // the part of the current reply that has come
   has_exited: Bool = false,
+  exit_deadline: MonotonicTime = MonotonicTime.distant_future(),
 }
 
 pub fn Controller.new() -> Controller {
@@ -64,8 +70,23 @@ pub fn Controller.prompt(edit self, prompt: Prompt) {
 pub fn Controller.reply_within(edit self, patience: Duration) -> Reply? {
   if @buffered_reply() is some(reply) { return reply }
   if @has_exited { fail Fault { what: "exited before the end of the run" } }
+  @check_output()
   @wait(patience)
   @buffered_reply()
+}
+
+// Fails if the reply that we need can never come, though the controller lives on.
+fn Controller.check_output(edit self) {
+  id = @process.child(child) else return
+  output = Exec.stream(id, :output) else panic("its output is a pipe")
+
+  // Children has no event for the end of a stream, but closes the pipe once it has read that far.
+  if Net.is_open(output) { return }
+
+  // The clock is read first, so that a pause of ours can't make a timely exit look late.
+  now = Clock.monotonic()
+  @exit_deadline = min(@exit_deadline, now + time_to_exit)
+  if now >= @exit_deadline and not Exec.has_ended(id) { fail Fault { what: "closed its output" } }
 }
 
 fn Controller.buffered_reply(edit self) -> Reply? {
