@@ -1,5 +1,6 @@
 // These tests run the real main on a simulated machine.
-import server/scenarios { CommandResult, read_file, run_command }
+import exec { Script }
+import server/scenarios { CommandResult, main_host, read_file, run_command }
 
 fn with_tool(scene: fn()) { scenarios.run(main, autostart: false, scene) }
 
@@ -17,5 +18,18 @@ test "new refuses bad names and times" with scenarios {
     arguments = each("", "lift lift", "a/b", "lift --until=-1s", "lift --until 1.5us")
     expect run_command("new cell {arguments}").exit_code == 2
     expect read_file("cell/plan.json") is none
+  })
+}
+
+test "a name may have 200 bytes, and no more" with scenarios {
+  with_tool(() => {
+    name = "ä".repeat(100)
+    refusal = run_command("new cell a{name}")
+    expect refusal.exit_code == 2 and refusal.stderr.contains("200")
+    main_host().edit_disk(disk => { expect not disk.is_folder("cell") })
+
+    Exec.register("plc", Script { steps: [:stdout("idle\n"), :read_to_end] })
+    expect run_command("new cell {name}") == CommandResult {}
+    expect run_command("run cell {name} -- plc") == CommandResult {}
   })
 }
