@@ -1,6 +1,6 @@
 // These tests run the real main on a simulated machine.
 import exec { Script }
-import server/scenarios { CommandResult, main_host, read_file, run_command }
+import server/scenarios { CommandResult, main_host, read_file, run_command, start_command }
 
 fn with_tool(scene: fn()) { scenarios.run(main, autostart: false, scene) }
 
@@ -31,5 +31,22 @@ test "a name may have 200 bytes, and no more" with scenarios {
     Exec.register("plc", Script { steps: [:stdout("idle\n"), :read_to_end] })
     expect run_command("new cell {name}") == CommandResult {}
     expect run_command("run cell {name} -- plc") == CommandResult {}
+  })
+}
+
+test "any name that new accepts can take part in its run" with scenarios {
+  with_tool(() => {
+    Exec.register("plc", Script { steps: [:stdout("idle\n"), :read_to_end] })
+    letter = each("a", "ä", "語", "𐐀")
+    size = each(4, 199, 200, 201, 247, 248, 251, 256, 5000)
+    name = letter.repeat(size / letter.size) + "1".repeat(size % letter.size)
+    outcome = run_command("new cell {each("{name} lift", "lift {name}")}")
+    expect outcome.exit_code == if size <= 200 { 0 } else { 2 }
+    if outcome.exit_code == 0 {
+      wrappers = [name, "lift"].map(member => start_command("run cell {member} -- plc"))
+      for wrapper in wrappers { expect wrapper.wait_for_exit(1m) == 0 }
+    } else {
+      main_host().edit_disk(disk => { expect not disk.is_folder("cell") })
+    }
   })
 }
