@@ -37,7 +37,8 @@ None.
 - Steps at the same time are traced in the order given to `new`, except that a controller comes
   after any that has a link to it with no delay.
 - A controller may send to itself, if it declares a delay above 0 for that.
-- A name is letters (including umlauts), digits, `-` and `_`, and begins with a letter.
+- A name is letters (including umlauts), digits, `-` and `_`, and begins with a letter. `new`
+  refuses one of over 200 bytes in UTF-8, and creates nothing.
 - A folder holds one run. `new` refuses one that isn't empty, and each name can join once, so a
   participant can't be restarted. Removing or emptying the folder, or replacing its plan.json, stops
   the run, and its wrappers add nothing to a later one. Moving the folder stops a wrapper that waits.

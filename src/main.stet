@@ -8,7 +8,7 @@ import ./folder { Folder }
 import ./journal
 import ./network { Declaration, Link }
 import ./peers
-import ./plan { Name, Names, Plan }
+import ./plan { Name, NewNames, Plan }
 import ./report
 import ./results
 import ./trace
@@ -17,7 +17,7 @@ import ./wrapper
 
 // Keeps separately launched simulators on a common virtual clock.
 type Command =
-  | new(folder: cli.File, names: Names, New)  // set up a folder for a run of these participants
+  | new(folder: cli.File, names: NewNames, New)  // set up a folder for a run of these participants
   // run one participant's controller (put -- before PROGRAM)
   | run(folder: cli.File, name: Name, program: cli.Setting, arguments: List<Text>, Run)
   | trace(folder: cli.File)   // print the combined trace so far

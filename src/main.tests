@@ -1,6 +1,8 @@
 // These tests run the real main on a simulated machine.
 import exec { Script }
-import server/scenarios { CommandResult, main_host, read_file, run_command, start_command }
+import server/scenarios {
+  CommandResult, main_host, read_file, run_command, start_command, write_file,
+}
 
 fn with_tool(scene: fn()) { scenarios.run(main, autostart: false, scene) }
 
@@ -48,5 +50,14 @@ test "any name that new accepts can take part in its run" with scenarios {
     } else {
       main_host().edit_disk(disk => { expect not disk.is_folder("cell") })
     }
+  })
+}
+
+test "a run that an older build set up with a longer name still works" with scenarios {
+  with_tool(() => {
+    Exec.register("plc", Script { steps: [:stdout("idle\n"), :read_to_end] })
+    name = "a".repeat(240)
+    write_file("cell/plan.json", `{"names":["NAME"],"until":0}`.replace("NAME", name))
+    expect run_command("run cell {name} -- plc") == CommandResult {}
   })
 }
