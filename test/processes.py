@@ -163,7 +163,17 @@ def a_leftover_wrapper_leaves_the_next_run_alone():
     assert os.listdir("reused") == ["plan.json"], os.listdir("reused")
 
 
+def a_moved_folder_is_given_as_the_reason():
+    new("cell", ["a", "b"])
+    wrapper = start("cell", "a", {}, ["true"])
+    wait_for(lambda: os.path.exists("cell/a.journal"))
+    os.rename("cell", "other")
+    said = finish(wrapper, code=1)
+    assert said == "instep: the run was stopped: cell was moved or removed\n", said
+
+
 a_leftover_wrapper_leaves_the_next_run_alone()
+a_moved_folder_is_given_as_the_reason()
 pauses_change_nothing()
 a_death_is_named("lift", "wrapper", signal.SIGKILL, "lift's wrapper died")
 a_death_is_named("monitor", "wrapper", signal.SIGTERM, "monitor's wrapper died")
