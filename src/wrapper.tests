@@ -578,3 +578,41 @@ test "whenever its folder is set up again, a wrapper adds nothing to it" with sc
     if was_left_over == true { expect files_in_cell() == ["cell/plan.json"] }
   })
 }
+
+test "whenever the folder is moved or emptied, that's the reason, and no member is blamed"
+    with scenarios {
+  run_as_written()
+  set_time_limit(120s)
+  with_factory(() => {
+    // The belt waits for the lift to join, for its first step, and then for it to finish.
+    Exec.register("quick", Script { steps: [:stdout("idle\n"), :read_to_end] })
+    Exec.register("slow", Script { steps: [:sleep(50ms), :stdout("idle\n"), :sleep(1h)] })
+    _ = run_command("new cell belt lift")
+    belt = start_command("run cell belt -- quick")
+    wait_until_joined("belt")
+    (is_moved, operation) = (each(true, false), each(1..=300))
+    (lift, had_finished) = sim.pause_at_file_operation(
+      operation,
+      1m,
+      () => run_command("run cell lift --to belt=0s -- slow"),
+      _ => {
+        had_finished = is_done("belt")
+        if is_moved {
+          io.rename("cell", "other")
+        } else {
+          for path in files_in_cell() { remove_file(path) }
+        }
+
+        had_finished
+      },
+    )
+
+    if operation == 300 { expect had_finished == true }  // So no kind of wait was left out.
+    reason = if is_moved { "cell was moved or removed" } else { "cell was removed or emptied" }
+    expect belt.wait_for_exit(1m) == 1
+    expect belt.stderr().lines().first() == "instep: the run was stopped: {reason}"
+
+    // If the lift hadn't joined yet, it's refused.
+    expect lift.exit_code == 2 or lift.stderr.lines().first() == belt.stderr().lines().first()
+  })
+}
