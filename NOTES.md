@@ -41,7 +41,8 @@ None.
   refuses one of over 200 bytes in UTF-8, and creates nothing.
 - A folder holds one run. `new` refuses one that isn't empty, and each name can join once, so a
   participant can't be restarted. Removing or emptying the folder, or replacing its plan.json, stops
-  the run, and its wrappers add nothing to a later one. Moving the folder stops a wrapper that waits.
+  the run with `cell was removed or emptied`, and its wrappers add nothing to a later one. Moving the
+  folder stops a wrapper that waits, with `cell was moved or removed`.
 - A wrapper that's refused (exit code 2) hasn't joined. The others go on waiting for that name.
 - A controller stops the run if it exits with anything but 0, writes a line outside the protocol, or
   writes anything after its last step, with or without an LF.

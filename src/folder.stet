@@ -68,6 +68,8 @@ pub fn Folder.contents(self, name: Str) -> Text? {
 
 pub fn Folder.watch(self) -> file_watch.TreeWatch { file_watch.watch_tree(@path, []) }
 
+pub fn Folder.lost_watch_reason(self) -> Text { "{@path.display()} was moved or removed" }
+
 // Returns false once the run that was opened is gone, even if another has taken its place.
 fn Folder.has_our_run(self) -> Bool {
   @files.stat("plan.json") is some(found) and found.is_same_file(@plan_file.stat())

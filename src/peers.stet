@@ -1,5 +1,6 @@
 // One wrapper's view of the other wrappers, through their journals.
 import file_watch
+import io
 import tasks
 import ./folder { Folder }
 import ./journal
@@ -25,7 +26,9 @@ pub fn Peers.new(folder: Folder) -> Peers { Peers { watch: folder.watch(), folde
 
 // Waits until something in the folder has changed since the last call, but no longer than this.
 pub fn Peers.wait_for_news(edit self, patience: Duration) {
-  _ = tasks.limit_waits(patience, () => @watch.next())
+  _ = tasks.limit_waits(patience, () => @watch.next()) catch io.Error { reason: :closed, .. } {
+    fail Stopped { reason: @folder.lost_watch_reason() }
+  }
 }
 
 // Looks for newcomers, and returns the names of those that still haven't joined.
