@@ -87,6 +87,11 @@ fn Wrapper.run(edit self, program: Program) {
   // No controller starts until the network has been accepted.
   claim before Controller.start(_, _) { Network.new returned _ }
 
+  // However often a launch is repeated, we keep watch in between.
+  claim before Controller.start(_, _) {
+    after Controller.start(_, _) returned _ { Wrapper.keep_watch returned _ }
+  }
+
   // The schedule is our own, for the network that was declared and the end that was planned.
   claim before Schedule.new(network, me, until) {
     last Wrapper.meet returned declared

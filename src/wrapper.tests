@@ -352,6 +352,45 @@ test "a pause that outlasts the runtime's limit on a launch stops nothing" with 
   })
 }
 
+// Holds up each launch for longer than the runtime allows. `answer_next` would take no time.
+type SlowLaunches {}
+
+SlowLaunches is Exec {
+  fn spawn(self, _run: exec.Command, _options: exec.Start) -> Exec.spawn {
+    Sim.delay(31_000)
+    :timed_out
+  }
+
+  // These two can't be forwarded, and aren't used.
+  fn find(self, _run: exec.Command, _options: exec.Start) -> Exec.find { :found }
+  fn replace(self, _run: exec.Command, _options: exec.Start) -> Exec.replace { :failed(:denied) }
+
+  forward report_invalid, stream, wait, wait_without_reaping, defer_reaping, killed_leftovers
+  forward wait_for_any, has_ended, resource_usage, signal, attach_to_task, pid, standard_stream
+  forward inherited, open_stream, adopt_orphans, adopted, unreaped, take_adopted, signal_adopted
+  forward reap, modes, set_modes, resize, window_size, control_line, line_status, foreground
+  forward set_foreground, reclaim_foreground, pipe, open_terminal, terminal_name, from_file
+  forward from_file_at_end, sandbox_replacement
+}
+
+fn main_with_slow_lift() -> u8 {
+  if Env.args().all(word => word.text() != "lift") { return main.main() }
+  with Exec = SlowLaunches {} { main.main() }
+}
+
+test "a death is noticed between launches that keep being held up" with scenarios {
+  scenarios.run(main_with_slow_lift, autostart: false, () => {
+    Exec.register("plc", Script { steps: [:read_to_end] })
+    _ = run_command("new cell belt lift")
+    belt = start_command("run cell belt -- plc")
+    lift = start_command("run cell lift -- plc")
+    wait(1s)
+    belt.signal(:kill)
+    expect lift.wait_for_exit(28s) is none and lift.wait_for_exit(3s) == 1
+    expect_stop([lift], "belt's wrapper died")
+  })
+}
+
 test "no time limit ends a run, wherever it's paused and however often launches time out"
     with scenarios {
   run_as_written()
