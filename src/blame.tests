@@ -164,6 +164,17 @@ test "the wait at the end counts in a run that's live or stopped" {
   })
 }
 
+test "in a live run, a wrapper that was paused while waiting doesn't take a worker's blame" {
+  with_exact_time(() => {
+    wrappers = start_trio()
+    wait(300ms)
+    wrappers[2].signal(:stop)
+    wait(1200ms)
+    expect reported("belt", waited_column, 500ms) == 3
+    expect reported("arm", held_back_column, 1ms) == 0
+  })
+}
+
 test "a wrapper that's resumed long after a stop adds nothing to the others' waits" {
   with_exact_time(() => {
     wrappers = start_trio()
