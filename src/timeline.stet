@@ -34,11 +34,20 @@ pub fn Timeline.update(edit self, times: Timesheet) {
   @heard = max(@heard, max(@resumed, times.clock else 0))
 }
 
-// Adds the work since the latest stall.
-fn Timeline.close(edit self, now: Instant) {
-  is_silent = (now - @heard) * 1us > long_silence
-  end = @finished else if is_silent { now } else { @heard }
-  if end > @resumed { @spells.push(Span { from: @resumed, to: end }) }
+fn Timeline.is_silent(self, now: Instant) -> Bool { (now - @heard) * 1us > long_silence }
+
+// Adds each member's work since its latest stall. A silent one may have been paused in a wait, so
+// it only counts as still working if no other is known to be.
+fn add_last_spells(edit members: [Timeline], now: Instant) {
+  has_worker = members.any(member => {
+    member.finished is none and member.heard > member.resumed and not member.is_silent(now)
+  })
+
+  for edit member in members {
+    is_suspect = member.is_silent(now) and not has_worker
+    end = member.finished else if is_suspect { now } else { member.heard }
+    if end > member.resumed { member.spells.push(Span { from: member.resumed, to: end }) }
+  }
 }
 
 // Forgets the work from this time on, and returns when the rest of it ended.
@@ -56,7 +65,7 @@ pub fn final_waits(take timelines: List<Timeline>) -> List<Timesheet> {
 
   // If the run isn't complete, the waits go as far as a finished member has been heard from.
   var time = members.filter_map(one => one.finished.map(_ => one.heard)).max() else return waits
-  for edit member in members { member.close(time) }
+  add_last_spells(edit members, time)
   loop {
     var candidates = List<(Instant, Instant, Size)>()
     for at, edit member in members {
