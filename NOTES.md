@@ -31,6 +31,7 @@ None.
 - For that wait, a participant is working whenever it isn't waiting for another's step. That includes
   its controller's start and exit, and a pause of its wrapper once it could have moved. Until the
   run is complete, one that's been silent for 0.5 s counts as working only if no other is seen to be.
+- The report's closing sentence leaves out a wait of half a millisecond or less.
 - Time is counted in whole microseconds, up to 10^18. A finer delay is refused, and not rounded.
 - A step at exactly `--until` is taken. A message due later is traced as sent, and never delivered.
 - A controller gets at most one step for each time. Messages that arrive together are ordered by

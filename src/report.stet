@@ -84,12 +84,13 @@ table state(outcome: Outcome, status: Status?) -> Str {
   _           | some(:died)     => "died"
 }
 
-// Names the member that cost the others the most time, and says how much it cost each.
+// Names the member that cost the others the most time, and says how much it cost each. No two
+// finish at the very same time, so a wait that would be shown as 0.000s is left out.
 fn blame(rows: [Row]) -> Text {
   worst = rows.max_by(row => held_back_by(row.name, rows)) else panic("a plan has members")
   victims = rows.filter_map(row => {
     time = try row.times.waited.get(worst.name)
-    if time > 0s { "{row.name} for {seconds(time)}" } else { none }
+    if time > 500us { "{row.name} for {seconds(time)}" } else { none }
   })
 
   if victims.is_empty() { return "Nobody held the others back.\n" }

@@ -33,6 +33,11 @@ test "those who left a stopped run aren't said to have died" {
   expect text.contains("belt        stopped") and text.ends_with("Nobody held the others back.\n")
 }
 
+test "nobody is named for a wait that's too short to show" {
+  rows = [row("belt", :finished, ["waited lift 499"]), row("lift", :finished, [])]
+  expect blame(rows) == "Nobody held the others back.\n"
+}
+
 test "whatever the waits, nobody cost the others more than the one that's named" (
   waits: List<(Member, Member, u8)>,
 ) {
