@@ -16,6 +16,11 @@ None.
    to finish, for as long as it had been working.
 8. Once every wrapper of a complete run has exited, trace.txt and report.txt are exactly what
    `instep trace` and `instep report` print.
+9. A replay gives a controller exactly the steps that its run gave it or would have given it next,
+   never one that could lack a message.
+10. A replay says "as recorded" only if every reply agreed, and otherwise names the first step that
+    didn't, however the processes are paused.
+11. A replay changes nothing in the folder, and has no effect on a run that's still going.
 
 ## Other rules that a user would notice
 - A run is on one Linux machine and a local file system.
@@ -64,3 +69,14 @@ None.
   standard error.
 - A launch that's held up for over 30 s is killed and repeated. So a controller's program may be
   started more than once, but only the last start is given any input.
+- A replay checks the record before it starts the program. It needs NAME's own journal, up to
+  `--until`. It's refused too if the journals contradict each other in what could have reached NAME
+  by then, or if NAME is marked as done and its journal lacks a step.
+- Another member's journal that's missing or can't be read only refuses a replay if NAME may have an
+  unanswered step, and the lost part could have reached NAME by that step, along any chain of links.
+- In a copy that was made during a run, a journal may have steps whose causes are missing from the
+  others. NAME's are all replayed, but no such step helps to settle an unanswered one.
+- In a replay, all that a controller wrote counts before its exit does. So one that replies and then
+  crashes fails in the next step, or at the end. A program that can't be started fails in step 1.
+- After a difference or a failure, a replay's controller gets SIGTERM, and SIGKILL 2 s later. After
+  an unanswered step, its input ends as after any last step. A replay says nothing while it waits.
