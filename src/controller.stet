@@ -23,18 +23,24 @@ pub data Program { path: Text, arguments: List<Text> }
 // The text completes the sentence "its controller ...".
 pub data Fault { what: Text }
 
+// When an exit with anything but 0 is reported. If that waits until the controller's output has
+// been used up, then which step it belongs to doesn't depend on when it was noticed.
+pub type DeathNotice = at_once | after_output
+
 // Its output is taken as one stream, and is only read during a step. So which step a line belongs
 // to never depends on when it was written.
 pub type Controller {
   process: Children<Int>,
   lines: Lines,
+  notice: DeathNotice,
   reply: Reply = Reply {},  // the part of the current reply that has come
   has_exited: Bool = false,
+  death: Fault? = none,
   exit_deadline: MonotonicTime = MonotonicTime.distant_future(),
 }
 
-pub fn Controller.new() -> Controller {
-  Controller { process: Children<Int>.new(system.no_limit), lines: Lines() }
+pub fn Controller.new(notice: DeathNotice = :at_once) -> Controller {
+  Controller { process: Children<Int>.new(system.no_limit), lines: Lines(), notice }
 }
 
 // Returns false if the runtime's limit on a launch ran out, as it can in a long pause. Whatever had
@@ -69,7 +75,10 @@ pub fn Controller.prompt(edit self, prompt: Prompt) {
 
 pub fn Controller.reply_within(edit self, patience: Duration) -> Reply? {
   if @buffered_reply() is some(reply) { return reply }
-  if @has_exited { fail Fault { what: "exited before the end of the run" } }
+  if @has_exited {
+    fail @death else Fault { what: "exited before the end of the run" }
+  }
+
   @check_output()
   @wait(patience)
   @buffered_reply()
@@ -110,6 +119,7 @@ pub fn Controller.dismiss(edit self) {
 pub fn Controller.exits_within(edit self, patience: Duration) -> Bool {
   if not @has_exited { @wait(patience) }
   if @next_line() is some(line) { fail after_last_step(line) }
+  if @death is some(fault) { fail fault }
   if @has_exited and @lines.unfinished() is some(text) { fail after_last_step(text) }
   @has_exited
 }
@@ -143,7 +153,8 @@ fn Controller.handle_events(edit self) {
         // A clean exit only matters if another step is needed. Otherwise the outcome would depend
         // on whether we noticed it before the run ended.
         @has_exited = true
-        if result.status is not :exited(0) { fail Fault { what: describe(result.status) } }
+        if result.status is not :exited(0) { @death = Fault { what: describe(result.status) } }
+        if @notice is :at_once and @death is some(fault) { fail fault }
       }
       :error(_, _) | :writable(_) => {}
     }

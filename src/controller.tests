@@ -3,9 +3,9 @@ import system { FakeDisk }
 
 with Exec, Scripts = FakeExec.new(), Net = FakeStreams.new(), FileInfo = FakeDisk.new()
 
-fn started(script: Script) -> Controller {
+fn started(script: Script, notice: DeathNotice = :at_once) -> Controller {
   Exec.register("plc", script)
-  var controller = Controller()
+  var controller = Controller(notice)
   has_started = controller.start(Program { path: "plc", arguments: [] })
   expect has_started
   controller
@@ -50,6 +50,19 @@ test "a death between steps is noticed" {
   controller.watch_during(() => { _ = tasks.sleep(100ms) })
   expect controller.watch_during(() => { _ = tasks.sleep(2s) }) fails e
     and e.what == "exited with code 3"
+}
+
+test "a death can be held back until the replies before it have been read" {
+  var controller = started(Script { code: 3, steps: [:stdout("wake 5\nidle\nlo")] }, :after_output)
+  controller.watch_during(() => { _ = tasks.sleep(1s) })
+  expect controller.has_exited
+  expect controller.step() == Reply { wake: 5 }
+  expect controller.step() == Reply {}
+  if each(true, false) {
+    expect controller.step() fails e and e.what == "exited with code 3"
+  } else {
+    expect controller.finish() fails e and e.what == "exited with code 3"
+  }
 }
 
 test "a stray line is a fault, during a step or after the last" {
