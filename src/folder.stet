@@ -43,9 +43,14 @@ pub fn create(path: Path, plan: Plan) {
   io.save_new("{path}/plan.json", json.encode(plan) + "\n")
 }
 
-pub fn open(path: Path) -> Folder {
+pub fn open(path: Path) -> Folder { open_by(path, () => io.Folder.open_to_edit(path)) }
+
+// Nothing can be changed through this one.
+pub fn open_to_read(path: Path) -> Folder { open_by(path, () => io.Folder.open_to_read(path)) }
+
+fn open_by(path: Path, open_files: fn() -> io.Folder fails io.Error) -> Folder {
   {
-    files = io.Folder.open_to_edit(path)
+    files = open_files()
     plan_file = files.open("plan.json")
     plan = json.try_decode<Plan>(text_of(plan_file))
       else fail Damaged { file: files.name_of("plan.json") }
@@ -147,13 +152,17 @@ pub spec fn Folder.admits(self, declaration: Declaration) -> Bool {
     and every link in declaration.links { @plan.names.has(link.to) }
 }
 
+pub fn Folder.stranger_reason(self, name: Str) -> Text {
+  "{name} isn't in this run, which has {@plan.names.join(", ")}"
+}
+
 // Says what's wrong with a declaration, if anything.
 fn Folder.objection(self, declaration: Declaration) -> Text? {
   claim (result is none) == @admits(declaration)
 
   neighbors = declaration.links.map(link => link.to)
   if ([declaration.name] + neighbors).first_where(name => not @plan.names.has(name)) is some(name) {
-    return "{name} isn't in this run, which has {@plan.names.join(", ")}"
+    return @stranger_reason(name)
   }
 
   repeated = try neighbors.first_where(name => neighbors.count(other => other == name) > 1)

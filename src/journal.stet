@@ -8,7 +8,7 @@ import system
 import ./network { Declaration }
 import ./protocol { BadLine, Lines, Prompt, Reply, Step }
 import ./timesheet { Timesheet }
-import ./virtual_time
+import ./virtual_time { Time }
 
 const chunk_bytes = 16 << 10
 
@@ -78,6 +78,30 @@ pub fn Reader.ignore_additions(edit self) {
   size = @file.size()
   if size < @at { fail @damaged() }
   @end = size
+}
+
+// Goes back to the first step. Additions that were ignored still are.
+pub fn Reader.rewind(edit self) {
+  @at = 0
+  @lines = Lines()
+  @partial = :nothing
+  @times = Timesheet()
+  _declaration = @next_line() catch BadLine(_) { fail @damaged() }
+}
+
+// Returns the next step's time without reading the rest of it, or none if it hasn't been begun.
+pub fn Reader.next_time(edit self) -> Time? {
+  {
+    while @partial is :nothing and @next_line() is some(line) { _ = @add_line(line) }
+  } catch BadLine(_) {
+    fail @damaged()
+  }
+
+  match @partial {
+    :nothing => none
+    :prompt(prompt) => prompt.time
+    :reply(step) => step.prompt.time
+  }
 }
 
 // Returns the next step, or none if it hasn't been written in full yet.

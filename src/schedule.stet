@@ -192,7 +192,7 @@ pub fn Schedule.record(edit self, turn: Turn, reply: Reply) {
   @history = proof_only(@history.adding(step))
 }
 
-fn check_promises(network: Network, turn: Turn, reply: Reply) {
+pub fn check_promises(network: Network, turn: Turn, reply: Reply) {
   require turn.member < network.names.size
   claim succeeds == keeps_promises(network, turn, reply)
 
