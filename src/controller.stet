@@ -23,6 +23,8 @@ pub data Program { path: Text, arguments: List<Text> }
 // The text completes the sentence "its controller ...".
 pub data Fault { what: Text }
 
+pub fn Fault.reason(self, name: Str) -> Text { "{name}'s controller {@what}" }
+
 // When an exit with anything but 0 is reported. If that waits until the controller's output has
 // been used up, then which step it belongs to doesn't depend on when it was noticed.
 pub type DeathNotice = at_once | after_output

@@ -32,22 +32,29 @@ pub fn first_word(line: Str) -> (Str, Str) {
   (word, rest else "")
 }
 
+pub fn Delivery.line(self) -> Text { line_of("from {@from}", @text) }
+
 pub fn Prompt.lines(self) -> Text {
   var lines = "time {@time}\n"
-  for delivery in @inbox { lines.add(line_of("from {delivery.from}", delivery.text)) }
+  for delivery in @inbox { lines.add(delivery.line()) }
   lines + "go\n"
+}
+
+// There's a line for each action, and then one that ends the reply.
+pub fn Reply.line(self, at: Size) -> Text {
+  require at <= @actions.size
+
+  match @actions.get(at) {
+    some(:send(message)) => line_of("send {message.to} {message.arrival}", message.text)
+    some(:log(text)) => line_of("log", text)
+    none => if @wake is some(time) { "wake {time}\n" } else { "idle\n" }
+  }
 }
 
 pub fn Reply.lines(self) -> Text {
   var lines = ""
-  for action in @actions {
-    lines.add(match action {
-      :send(message) => line_of("send {message.to} {message.arrival}", message.text)
-      :log(text) => line_of("log", text)
-    })
-  }
-
-  lines + if @wake is some(time) { "wake {time}\n" } else { "idle\n" }
+  for at in 0..=@actions.size { lines.add(@line(at)) }
+  lines
 }
 
 // Adds a line that follows the prompt's `time`. Returns true if it's the last.

@@ -63,7 +63,7 @@ pub fn take_part(folder: Folder, declaration: Declaration, program: Program) {
     wrapper.stop(match e {
       Stopped(stop) => stop.reason
       InstantLoop(found) => "a loop has no delay: {found.names.join(" -> ")} -> {found.names[0]}"
-      Fault(fault) => "{name}'s controller {fault.what}"
+      Fault(fault) => fault.reason(name)
       Unusable(unusable) => unusable.why
       Damaged(damaged) => "{name} found that {damaged}"
       io.Error(error) => "{name}'s wrapper failed: {error.unquoted()}"
