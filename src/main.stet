@@ -9,6 +9,8 @@ import ./journal
 import ./network { Declaration, Link }
 import ./peers
 import ./plan { Name, NewNames, Plan }
+import ./record
+import ./replay
 import ./report
 import ./results
 import ./trace
@@ -22,6 +24,8 @@ type Command =
   | run(folder: cli.File, name: Name, program: cli.Setting, arguments: List<Text>, Run)
   | trace(folder: cli.File)   // print the combined trace so far
   | report(folder: cli.File)  // show how far each has got, and which held the others back
+  // give one controller its recorded steps, and compare its replies (put -- before PROGRAM)
+  | replay(folder: cli.File, name: Name, program: cli.Setting, arguments: List<Text>, Replay)
 
 data New {
   until: Span?,  // the simulated time at which the run ends, if not when all are idle
@@ -31,14 +35,23 @@ data Run {
   to: List<(Name, Span)>,  // a neighbor, and the shortest delay before it can be affected
 }
 
+data Replay {
+  until: Span?,       // leave out the steps after this simulated time
+  ignore_logs: Bool,  // compare the replies without their logs
+}
+
 type Span = Duration where 0 <= it.micros() <= max_time, "has to be from 0s to 31,000 years"
 
 Command is cli.Cli
 New is cli.Cli { until as "--until TIME" }
 Run is cli.Cli { to as "--to NAME=DELAY" }
+Replay is cli.Cli { until as "--until TIME" }
 
 // The exit code when a run was stopped before its end, or its results were lost.
 const stopped: u8 = 1
+
+// The exit code when a replayed controller differs or fails.
+const not_as_recorded: u8 = 1
 
 // The exit code when a command is refused, and has had no effect on any run.
 const refused: u8 = 2
@@ -79,6 +92,16 @@ fn perform(command: Command) -> u8 {
     :report(place) => {
       text = report.of(folder.open(place.path()))
       io.with_stdout(add => add(text))
+    }
+    :replay(place, name, program, arguments, options) => {
+      verdict = replay.run(
+        record.open(folder.open_to_read(place.path()), name, options.until?.micros() else max_time),
+        Program { path: program.text(), arguments },
+        options.ignore_logs,
+      )
+
+      io.with_stdout(add => add(verdict.lines(name)))
+      if not verdict.is_good() { return not_as_recorded }
     }
   }
 

@@ -41,6 +41,16 @@ pub data Turn { member: Size, time: Time }
 // The ways in which a reply can break its controller's promises.
 pub type Breach = not_a_neighbor(name: Text) | too_soon(Message, delay: Time) | wake_not_later(Time)
 
+// Completes the sentence "its controller ...", for a reply at this time.
+pub fn Breach.describe(self, time: Time) -> Text {
+  match self {
+    :not_a_neighbor(name) => "sent to {name} at time {time}, with no delay declared for it"
+    :too_soon(message, delay) => "sent to {message.to} at time {time} for time {message.arrival}, "
+      + "but declared a delay of {delay} microseconds"
+    :wake_not_later(wake) => "asked at time {time} to wake at {wake}, which isn't later"
+  }
+}
+
 pub fn Schedule.new(take network: Network, me: Size, until: Time) -> Schedule {
   require me < network.names.size
   claim result.network == old network and result.me == me and result.until == until

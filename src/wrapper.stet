@@ -198,7 +198,7 @@ fn Wrapper.step(edit self, edit schedule: Schedule, turn: Turn) {
 
   prompt = schedule.prompt(turn)
   reply = @ask_controller(prompt)
-  schedule.record(turn, reply) catch breach { fail Fault { what: describe(breach, turn) } }
+  schedule.record(turn, reply) catch breach { fail Fault { what: breach.describe(turn.time) } }
   @journal.add_step(Step { prompt, reply }, replace(edit @times, Timesheet()))
   @stall = Stall()
 }
@@ -339,14 +339,4 @@ fn Reminder.is_due(edit self) -> Bool {
   if Clock.monotonic() < @at { return false }
   @at = MonotonicTime.distant_future()
   true
-}
-
-fn describe(breach: Breach, turn: Turn) -> Text {
-  match breach {
-    :not_a_neighbor(name) => "sent to {name} at time {turn.time}, with no delay declared for it"
-    :too_soon(message, delay) =>
-      "sent to {message.to} at time {turn.time} for time {message.arrival}, "
-        + "but declared a delay of {delay} microseconds"
-    :wake_not_later(wake) => "asked at time {turn.time} to wake at {wake}, which isn't later"
-  }
 }

@@ -56,6 +56,25 @@ def finish(wrapper, code=0):
     return said
 
 
+def start_replay(words, command):
+    pipes = {"stdout": subprocess.PIPE, "stderr": subprocess.PIPE, "encoding": "utf-8"}
+    process = subprocess.Popen([PROGRAM, "replay", *words.split(), "--", *command], **pipes)
+    atexit.register(process.kill)
+    return process
+
+
+def check_verdict(process, code, *lines):
+    """Waits for a replay, checks its exit code and all that it printed, and returns its standard error."""
+    printed, said = process.communicate(timeout=120)
+    expected = (code, "".join(f"{line}\n" for line in lines))
+    assert (process.returncode, printed) == expected, (process.args, process.returncode, printed, said)
+    return said
+
+
+def replay(words, command, code, *lines):
+    return check_verdict(start_replay(words, command), code, *lines)
+
+
 def read(path):
     with open(path, encoding="utf-8") as file:
         return file.read()

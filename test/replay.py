@@ -1,0 +1,95 @@
+#!/usr/bin/env python3
+"""Replays real controllers against real runs."""
+import os
+import pathlib
+import shutil
+import subprocess
+import sys
+
+sys.dont_write_bytecode = True
+from cells import finish, new, python, read, replay, start
+
+DEMO = pathlib.Path(__file__).resolve().parent.parent / "demo"
+os.environ.update(PYTHONPATH=str(DEMO), PYTHONDONTWRITEBYTECODE="1")
+
+
+def demo(name, old="", edited=""):
+    source = read(DEMO / f"{name}.py")
+    assert old in source
+    return python(source.replace(old, edited))
+
+
+def run_demo(folder, lift, code):
+    new(folder, ["conveyor", "lift", "gripper"], 10_000_000)
+    wrappers = [
+        start(folder, "conveyor", {"lift": 20_000}, demo("conveyor")),
+        start(folder, "gripper", {"lift": 300_000}, demo("gripper")),
+        start(folder, "lift", {"conveyor": 20_000, "gripper": 0}, lift),
+    ]
+    for wrapper in wrappers:
+        finish(wrapper, code)
+
+
+def files_of(folder):
+    files = {path: (path.stat().st_ctime_ns, path.read_bytes()) for path in pathlib.Path(folder).iterdir()}
+    return files, os.stat(folder).st_ctime_ns
+
+
+def the_same_programs_reply_as_recorded(folder):
+    before = files_of(folder)
+    for name, steps in [("lift", 19), ("conveyor", 10), ("gripper", 6)]:
+        replay(f"{folder} {name}", demo(name), 0, f"{name} replied as recorded in {steps} steps")
+    for until, steps in [("1320ms", "3 steps"), ("1319ms", "2 steps"), ("0s", "1 step")]:
+        replay(f"{folder} lift --until {until}", demo("lift"), 0, f"lift replied as recorded in {steps}")
+    assert files_of(folder) == before
+
+
+def a_read_only_copy_will_do():
+    subprocess.run(["chmod", "-R", "a-w", shutil.copytree("cell", "copy")], check=True)
+    the_same_programs_reply_as_recorded("copy")
+    os.chmod("copy", 0o755)
+
+
+STEP_2 = ["lift differs in step 2, at 0.820000", "given: from conveyor box 1"]
+
+
+def a_faster_lift_differs():
+    # tee ignores SIGTERM, so it has time to save all that it's given.
+    lift = ["sh", "-c", 'trap "" TERM; tee given | "$@"', "sh", *demo("lift", "500 * MS", "400 * MS")]
+    replay("cell lift", lift, 1, *STEP_2, "recorded: wake 1320000", "replayed: wake 1220000")
+    assert read("given") == "time 0\ngo\ntime 820000\nfrom conveyor box 1\ngo\n"
+
+
+def logs_differ_unless_they_are_ignored():
+    for lift, line in [
+        (demo("lift", "going up", "raising"), "log raising"),
+        (demo("lift", 'log("going', 'str("going'), "wake 1320000"),
+    ]:
+        replay("cell lift", lift, 1, *STEP_2, "recorded: log going up", f"replayed: {line}")
+        replay("cell lift --ignore-logs", lift, 0, "lift replied as recorded in 19 steps")
+
+
+def a_breach_is_a_failure():
+    replay(
+        "cell lift", demo("lift", "20 * MS", "10 * MS"), 1,
+        "lift failed in step 5, at 2.120000: lift's controller sent to conveyor at time 2120000"
+        " for time 2130000, but declared a delay of 20000 microseconds",
+    )
+    replay(
+        "cell lift", demo("lift", "20 * MS", "30 * MS"), 1,
+        "lift differs in step 5, at 2.120000",
+        "recorded: send conveyor 2140000 clear",
+        "replayed: send conveyor 2150000 clear",
+    )
+    replay(
+        "cell lift", demo("lift", "serve(step)", "serve(step); exit(4)"), 1,
+        "lift failed at the end: lift's controller exited with code 4",
+    )
+
+
+run_demo("cell", demo("lift"), 0)
+the_same_programs_reply_as_recorded("cell")
+a_read_only_copy_will_do()
+a_faster_lift_differs()
+logs_differ_unless_they_are_ignored()
+a_breach_is_a_failure()
