@@ -82,6 +82,11 @@ fn Folder.has_our_run(self) -> Bool {
 
 fn Folder.removal_reason(self) -> Text { "{@path.display()} was removed or emptied" }
 
+// Fails unless all that has been opened so far belongs to the run whose plan we have.
+pub fn Folder.check_same_run(self) {
+  if not @has_our_run() { fail Unusable { why: @removal_reason() } }
+}
+
 fn draft_name() -> Text { ".draft-{Random.below(1 << 60)}" }
 
 // What becomes of a file that already has the name.

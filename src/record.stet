@@ -5,12 +5,13 @@ import ./journal
 import ./network { Declaration, Network, beyond }
 import ./protocol { Prompt, Reply, Step }
 import ./schedule { Turn, check_promises }
+import ./snapshot { Lost, Snapshot }
 import ./virtual_time { Time }
 
 pub type Record {
-  pub readonly name: Text,
   pub readonly promises: Promises,
-  pub readonly step_count: Size,  // those that have a reply
+  pub readonly step_count: Size,     // those that have a reply
+  pub readonly unanswered: Prompt?,  // the step after those, if the record settles it
   reader: journal.Reader,
 }
 
@@ -21,14 +22,22 @@ pub fn open(folder: Folder, name: Str, until: Time) -> Record {
   }
 
   no_step = Unusable { why: "{name} has no step to replay" }
-  (declaration, opened) = folder.open_journal(name) else fail no_step
-  var reader = opened
-  reader.ignore_additions()
+  var snapshot = Snapshot(folder, name)
+  declaration = snapshot.declaration(name) else fail no_step
   promises = Promises(folder, declaration) catch _ { fail no_step }
-  step_count = count_steps(edit reader, promises, folder.plan.until, until)
-  if step_count == 0 { fail no_step }
-  reader.rewind()
-  Record { name, promises, step_count, reader }
+  tally = count_steps(edit snapshot, name, promises, folder.plan.until, until)
+  snapshot.rewind(name)
+
+  // The member's own journal has all that it was given. So the others are just a check on that,
+  // unless there may be an unanswered step.
+  is_whole = tally.reaches_limit or snapshot.has_finished(name)
+  unanswered = snapshot.retrace(name, tally.steps, until) catch Lost(lost) {
+    if is_whole { none } else { fail snapshot.damaged(lost.member) }
+  }
+
+  if is_whole and unanswered is not none { fail snapshot.damaged(name) }
+  if tally.steps == 0 and unanswered is none { fail no_step }
+  Record { promises, step_count: tally.steps, unanswered, reader: snapshot.into_reader(name) }
 }
 
 // Call this `step_count` times.
@@ -50,19 +59,29 @@ pub fn Promises.check(self, time: Time, reply: Reply) {
   check_promises(@network, Turn { member: @member, time }, reply)
 }
 
-// Counts a journal's steps up to `until`, and fails at one that no wrapper would have written.
-fn count_steps(edit reader: journal.Reader, promises: Promises, end: Time, until: Time) -> Size {
-  var count: Size = 0, reached = -1, wake = 0
-  while reached < until and reader.next_time() is some(time) {
-    if time <= reached or time > min(wake, end) { fail reader.damaged() }
-    if time > until { break }
-    step = reader.next_step() else break
-    if time < wake and step.prompt.inbox.is_empty() { fail reader.damaged() }
-    promises.check(time, step.reply) catch _ { fail reader.damaged() }
-    count += 1
+// If a journal reaches the limit, no further step can come by `until` and within the run.
+data Tally { steps: Size, reaches_limit: Bool }
+
+// Counts a member's steps up to `until`, and fails at one that no wrapper would have written in a
+// run with this end.
+fn count_steps(
+  edit snapshot: Snapshot,
+  name: Str,
+  promises: Promises,
+  end: Time,
+  until: Time,
+) -> Tally {
+  var steps: Size = 0, reached = -1, wake = 0
+  while reached < until and snapshot.next_time(name) is some(time) {
+    if time <= reached or time > min(wake, end) { fail snapshot.damaged(name) }
+    if time > until { return Tally { steps, reaches_limit: true } }
+    step = snapshot.next_step(name) else break
+    if time < wake and step.prompt.inbox.is_empty() { fail snapshot.damaged(name) }
+    promises.check(time, step.reply) catch _ { fail snapshot.damaged(name) }
+    steps += 1
     reached = time
     wake = step.reply.wake else beyond
   }
 
-  count
+  Tally { steps, reaches_limit: reached == min(until, end) }
 }

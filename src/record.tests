@@ -71,3 +71,65 @@ test "only the time is needed of the first step that's left out" {
   set_up(belt_steps, lift_steps[0] + "time 7\nHallo\n")
   expect read_all(open_lift(6)) == lift_steps[..1]
 }
+
+test "a step that's only partly written is the unanswered one" {
+  set_up(belt_steps, lift_steps[0] + lift_steps[1][..each(0..lift_steps[1].size)])
+  record = open_lift(each(7, max_time))
+  expect record.step_count == 1 and record.unanswered?.lines() == "time 7\nfrom belt box\ngo\n"
+  expect open_lift(6).unanswered is none
+}
+
+test "a step is settled only once no message can arrive at its time" {
+  wake = each(1, 2, 3)
+  set_up(belt_steps.replace("idle", "wake {wake}"), lift_steps[0])
+  expect (open_lift().unanswered is not none) == (wake == 3)
+}
+
+test "a step at the run's end is given, but none after it" {
+  wake = each(100, 101)
+  set_up("time 0\ngo\nidle\n", "time 0\ngo\nwake {wake}\n")
+  expect (open_lift().unanswered is not none) == (wake == 100)
+}
+
+test "a step whose messages aren't the ones that were sent is damage" {
+  sent = each("", "send lift 7 crate\n", "send lift 6 box\n", "send lift 7 box\nsend lift 7 box\n")
+  set_up("time 0\ngo\n{sent}idle\n", lift_steps.join(""))
+  expect_damage("lift", each(7, max_time))
+}
+
+test "a journal that lacks a step is damaged, if it goes on or is marked as done" {
+  if each(true, false) {
+    set_up(belt_steps, lift_steps[0] + "time 50\nfrom belt box\ngo\nidle\n")
+  } else {
+    set_up(belt_steps, lift_steps[..each(0..3)].join(""))
+    io.save("cell/lift.done", "")
+  }
+
+  expect_damage("lift", each(20, max_time))
+}
+
+test "another member's journal is only needed for an unanswered step" {
+  set_up("", lift_steps.join(""))
+  match each(0..4) {
+    0 => io.remove("cell/belt.journal")
+    1 => io.save("cell/belt.journal", "Hallo\n")
+    2 => io.save("cell/belt.journal", belt_joined + "Hallo\n")
+    else => io.save("cell/belt.done", "")
+  }
+
+  expect_damage("belt")
+  expect read_all(open_lift(each(7, 19))) == lift_steps[..2]
+  io.save("cell/lift.done", "")
+  expect read_all(open_lift()) == lift_steps
+}
+
+test "damage is harmless where it couldn't have reached the unanswered step" {
+  set_up(belt_steps.replace("idle", "wake 3") + "Hallo\n", lift_steps[0])
+  expect open_lift().unanswered?.time == 7
+}
+
+test "in a copy that lacks their causes, the recorded steps are given, and no more" {
+  set_up("", lift_steps[..2].join(""))
+  expect open_lift().unanswered is none
+  expect read_all(open_lift()) == lift_steps[..2]
+}

@@ -1,6 +1,6 @@
 // Gives one controller, alone, the steps that a run recorded for it.
 import ./controller { Controller, Fault, Program }
-import ./protocol { Prompt, Reply }
+import ./protocol { Prompt, Reply, Step }
 import ./record { Promises, Record }
 import ./verdict { Verdict }
 
@@ -30,8 +30,17 @@ fn Bench.play(edit self, edit record: Record, ignores_logs: Bool) -> Verdict {
     }
   }
 
+  var found = Verdict.as_recorded(record.step_count)
+  if record.unanswered is some(prompt) {
+    reply = @ask(prompt, record.promises) catch fault {
+      return :failed(record.step_count + 1, prompt, fault)
+    }
+
+    found = :went_on(record.step_count, Step { prompt, reply })
+  }
+
   @see_out() catch fault { return :failed_at_end(fault) }
-  :as_recorded(record.step_count)
+  found
 }
 
 // Returns a reply that a run would have accepted.

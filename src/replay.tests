@@ -1,6 +1,6 @@
 // These tests run `instep replay` on a simulated machine.
 import exec { Script }
-import server/scenarios { CommandResult, run_command, write_file }
+import server/scenarios { CommandResult, run_command, start_command, wait, write_file }
 import ./main
 
 fn with_tool(scene: fn()) { scenarios.run(main.main, autostart: false, scene) }
@@ -72,5 +72,54 @@ test "a replay is refused without a run, or for a name that isn't in it" with sc
     expect run_command("replay {words} -- plc")
       == CommandResult { exit_code: 2, stderr: "instep: {reason}\n" }
     expect Exec.calls.all(call => call[0] != "plc")
+  })
+}
+
+test "there's no step to replay if someone never joined, or a loop was refused" with scenarios {
+  with_tool(() => {
+    _ = run_command("new two a b")
+    joiners: List<Text> = each(["a"], ["a --to b=0s", "b --to a=0s"], ["a --to a=0s", "b"])
+    _wrappers = joiners.map(words => start_command("run two {words} -- plc"))
+    wait(1s)
+    for name in ["a", "b"] {
+      expect run_command("replay two {name} -- plc")
+        == CommandResult { exit_code: 2, stderr: "instep: {name} has no step to replay\n" }
+    }
+
+    expect run_command("replay two c -- plc")
+      == CommandResult { exit_code: 2, stderr: "instep: c isn't in this run, which has a, b\n" }
+    expect Exec.calls.all(call => call[0] != "plc")
+  })
+}
+
+test "the reply to an unanswered step is printed whole, unless the controller then misbehaves"
+    with scenarios {
+  with_tool(() => {
+    Exec.register("faulty", Script { code: 3 })
+    _ = run_command("new cell a")
+    _ = run_command("run cell a --to a=5us -- faulty")
+    (written, exit_code, stdout) = each(
+      (
+        "log on\nsend a 05 box\nwake 1\n",
+        0,
+        "a replied as recorded in 0 steps\na went on to step 1, at 0.000000\n"
+          + "replayed: log on\nreplayed: send a 5 box\nreplayed: wake 1\n",
+      ),
+      (
+        "idle\nidle\n",
+        1,
+        `a failed at the end: a's controller wrote "idle" after its last step` + "\n",
+      ),
+      (
+        "wake 0\n",
+        1,
+        "a failed in step 1, at 0.000000: "
+          + "a's controller asked at time 0 to wake at 0, which isn't later\n",
+      ),
+    )
+
+    Exec.register("plc", Script { steps: [:sleep(1m), :stdout(written), :read_to_end] })
+    replay = start_command("replay cell a --ignore-logs -- plc")
+    expect replay.wait_for_exit(2m) == exit_code and replay.stdout() == stdout
   })
 }

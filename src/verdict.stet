@@ -1,11 +1,12 @@
 // What a replay finds, and how that's put into words.
 import ./controller { Fault }
-import ./protocol { Prompt, Reply }
+import ./protocol { Prompt, Reply, Step }
 import ./virtual_time { in_seconds }
 
 // Steps count from 1.
 pub type Verdict =
   | as_recorded(steps: Size)
+  | went_on(steps: Size, Step)  // Those were as recorded, and this one had no recorded reply.
   | differs(step: Size, Prompt, Difference)
   | failed(step: Size, Prompt, Fault)
   | failed_at_end(Fault)
@@ -32,11 +33,17 @@ fn first_difference(a: Reply, b: Reply) -> Size? {
   if b.actions.size > a.actions.size or a.wake != b.wake { a.actions.size } else { none }
 }
 
-pub fn Verdict.is_good(self) -> Bool { self is :as_recorded(_) }
+pub fn Verdict.is_good(self) -> Bool { self is :as_recorded(_) | :went_on(_, _) }
 
 pub fn Verdict.lines(self, name: Str) -> Text {
   match self {
     :as_recorded(steps) => agreement(name, steps)
+    :went_on(steps, next) => {
+      var lines = agreement(name, steps)
+      lines.add("{name} went on to {place(steps + 1, next.prompt)}\n{given(next.prompt)}")
+      for at in 0..=next.reply.actions.size { lines.add("replayed: {next.reply.line(at)}") }
+      lines
+    }
     :differs(step, prompt, difference) => "{name} differs in {place(step, prompt)}\n{given(prompt)}"
       + "recorded: {difference.recorded}replayed: {difference.replayed}"
     :failed(step, prompt, fault) =>
@@ -50,7 +57,7 @@ fn agreement(name: Str, steps: Int) -> Text {
   "{name} replied as recorded in {steps} {if steps == 1 { "step" } else { "steps" }}\n"
 }
 
-fn place(step: Size, prompt: Prompt) -> Text { "step {step}, at {in_seconds(prompt.time)}" }
+fn place(step: Int, prompt: Prompt) -> Text { "step {step}, at {in_seconds(prompt.time)}" }
 
 fn given(prompt: Prompt) -> Text {
   var lines = ""

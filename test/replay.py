@@ -87,9 +87,37 @@ def a_breach_is_a_failure():
     )
 
 
+def a_crash_is_seen_again():
+    crashing = demo("lift", "        box = text", '        if text == "box 3": exit(3)\n        box = text')
+    run_demo("crash", crashing, 1)
+    agreed, given = "lift replied as recorded in 9 steps", "given: from conveyor box 3"
+    failed = "lift failed in step 10, at 5.100000: lift's controller exited with code 3"
+    replay("crash lift", crashing, 1, failed, given)
+    replay(
+        "crash lift", demo("lift"), 0,
+        agreed, "lift went on to step 10, at 5.100000", given, "replayed: log going up", "replayed: wake 5600000",
+    )
+    for lift in (crashing, demo("lift")):
+        replay("crash lift --until 5s", lift, 0, agreed)
+
+
+def a_step_that_could_lack_a_message_is_not_given():
+    a = ["sh", "-c", "read t; read g; echo wake 5000; read t; read g; sleep 1; exit 3"]
+    b = python("import plc; plc.serve(lambda now, inbox: now + 1000)")
+    # In the run, a's second is only counted from b's sixth step, however slow the machine is.
+    patient = a[2].replace("sleep 1", "until grep -q 'wake 6000' open/b.journal; do sleep .1; done; sleep 1")
+    new("open", ["a", "b"])
+    for wrapper in [start("open", "a", {"b": 1000}, ["sh", "-c", patient]), start("open", "b", {}, b)]:
+        finish(wrapper, 1)
+    replay("open b", b, 0, "b replied as recorded in 6 steps")
+    replay("open a", a, 1, "a failed in step 2, at 0.005000: a's controller exited with code 3")
+
+
 run_demo("cell", demo("lift"), 0)
 the_same_programs_reply_as_recorded("cell")
 a_read_only_copy_will_do()
 a_faster_lift_differs()
 logs_differ_unless_they_are_ignored()
 a_breach_is_a_failure()
+a_crash_is_seen_again()
+a_step_that_could_lack_a_message_is_not_given()
