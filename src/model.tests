@@ -102,6 +102,49 @@ pub fn arrivals(steps: Map<Text, List<Step>>, to: Str, time: Int) -> List<Delive
   inbox
 }
 
+// When these steps next give a member something to do, if they do.
+fn next_time(steps: Map<Text, List<Step>>, name: Str, until: Int) -> Int? {
+  last = steps[name].last() else return 0
+  for time in last.prompt.time + 1..=until {
+    if last.reply.wake == time or not arrivals(steps, name, time).is_empty() { return time }
+  }
+
+  none
+}
+
+// The steps so far give the member another by `until`, and rule out any further message by its
+// time.
+pub fn is_settled(
+  declarations: [Declaration],
+  steps: Map<Text, List<Step>>,
+  name: Str,
+  until: Int,
+) -> Bool {
+  due = next_time(steps, name, until) else return false
+
+  // Each of these is a member, and a time at which it may yet take a step.
+  var possible = declarations.filter_map(member => {
+    if member.name[..] == name {
+      none
+    } else {
+      (member.name, try next_time(steps, member.name, due))
+    }
+  })
+
+  var seen = Set<(Name, Int)>()
+  while possible.pop() is some((from, time)) {
+    if seen.has((from, time)) { continue }
+    seen.add((from, time))
+    sender = declarations.first_where(member => member.name == from) else panic("a member")
+    for link in sender.links.filter(link => time + link.delay <= due) {
+      if link.to[..] == name { return false }
+      possible.push((link.to, time + link.delay))
+    }
+  }
+
+  true
+}
+
 // The order of steps at the same time. The next is always the first in the plan that none of the
 // rest can reach with no delay.
 pub fn order(declarations: [Declaration]) -> List<Name> {

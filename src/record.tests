@@ -1,5 +1,7 @@
 import io
+import json
 import system { FakeDisk }
+import ./model { Member, SmallDelay }
 import ./plan { Plan }
 import ./virtual_time { max_time }
 
@@ -132,4 +134,73 @@ test "in a copy that lacks their causes, the recorded steps are given, and no mo
   set_up("", lift_steps[..2].join(""))
   expect open_lift().unanswered is none
   expect read_all(open_lift()) == lift_steps[..2]
+}
+
+type Cut = Int where 0 <= it <= 14
+
+// Returns the prompts that a replay would give, from a run that ends at 12 and has got this far.
+fn prompts_given(
+  members: [Declaration],
+  so_far: Map<Text, List<Step>>,
+  name: Str,
+  until: Cut,
+) -> List<Prompt> {
+  io.remove_tree("cell")
+  folder.create("cell", Plan { names: model.names, until: 12 })
+  for member in members {
+    steps = so_far[member.name].map(step => step.prompt.lines() + step.reply.lines())
+    io.save("cell/{member.name}.journal", "{json.encode(member)}\n{steps.join("")}")
+  }
+
+  var record = open(folder.open_to_read("cell"), name, until) catch Unusable(_) { return [] }
+  var prompts = List<Prompt>()
+  for _ in 0..record.step_count { prompts.push(record.next_step().prompt) }
+  if record.unanswered is some(prompt) { prompts.push(prompt) }
+  prompts
+}
+
+fn prompts_of(steps: [Step], count: Int, until: Cut) -> List<Prompt> {
+  steps.first_items(count).map(step => step.prompt).filter(prompt => prompt.time <= until)
+}
+
+test "wherever a run has got to, the next step is given just when it's settled" (
+  links: List<(Member, Member, SmallDelay)>,
+  seed: u8,
+  movers: List<Member>,
+  until: Cut,
+) {
+  members = model.loopless(links)
+  whole_run = model.simulate_centrally(members, seed, 12)
+  var so_far = Map<Text, List<Step>>()
+  for name in model.names { so_far[name] = [] }
+  for name in movers.map(mover => model.names[mover]) {
+    if model.is_settled(members, so_far, name, 12) {
+      so_far[name].push(whole_run[name][so_far[name].size])
+    }
+  }
+
+  for name, steps in whole_run {
+    extra = if model.is_settled(members, so_far, name, 12) { 1 } else { 0 }
+    expect prompts_given(members, so_far, name, until)
+      == prompts_of(steps, so_far[name].size + extra, until)
+  }
+}
+
+test "wherever each journal of a copy ends, only the run's own steps are given" (
+  links: List<(Member, Member, SmallDelay)>,
+  seed: u8,
+  lengths: [u8; 4],
+  until: Cut,
+) {
+  members = model.loopless(links)
+  whole_run = model.simulate_centrally(members, seed, 12)
+  var copied = Map<Text, List<Step>>()
+  for at, name in model.names {
+    copied[name] = copy whole_run[name].first_items(lengths[at] % 10)
+  }
+
+  for name, steps in whole_run {
+    given = prompts_given(members, copied, name, until)
+    expect [0, 1].any(extra => given == prompts_of(steps, copied[name].size + extra, until))
+  }
 }

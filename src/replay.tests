@@ -1,6 +1,8 @@
 // These tests run `instep replay` on a simulated machine.
 import exec { Script }
-import server/scenarios { CommandResult, run_command, start_command, wait, write_file }
+import io
+import sim
+import server/scenarios { CommandResult, main_host, run_command, start_command, wait, write_file }
 import ./main
 
 fn with_tool(scene: fn()) { scenarios.run(main.main, autostart: false, scene) }
@@ -121,5 +123,83 @@ test "the reply to an unanswered step is printed whole, unless the controller th
     Exec.register("plc", Script { steps: [:sleep(1m), :stdout(written), :read_to_end] })
     replay = start_command("replay cell a --ignore-logs -- plc")
     expect replay.wait_for_exit(2m) == exit_code and replay.stdout() == stdout
+  })
+}
+
+const belt_joined = `{"name":"belt","links":[{"to":"lift","delay":0}]}` + "\n"
+const lift_joined = `{"name":"lift","links":[]}` + "\n"
+
+fn add_to_journal(name: Str, text: Str) {
+  main_host().edit_disk(disk => disk.files.get_or_insert("cell/{name}.journal", []).extend(text))
+}
+
+// Completes a run whose two members have joined.
+fn pass_message(text: Str) {
+  add_to_journal("belt", "time 0\ngo\nsend lift 0 {text}\nidle\n")
+  add_to_journal("lift", "time 0\nfrom belt {text}\ngo\nlog {text}\nidle\n")
+  for name in ["belt", "lift"] { write_file("cell/{name}.done", "") }
+}
+
+test "wherever a replay is paused while its run goes on, it finds no damage" with scenarios {
+  run_as_written()
+  with_tool(() => {
+    Exec.register("plc", Script { steps: [:read_until("box\ngo\n"), :stdout("log box\nidle\n")] })
+    _ = run_command("new cell belt lift")
+    add_to_journal("lift", lift_joined)
+    had_joined = each(true, false)
+    if had_joined { add_to_journal("belt", belt_joined) }
+    operation = each(1..=100)
+    (result, pause) = sim.pause_at_file_operation(
+      operation,
+      1m,
+      () => run_command("replay cell lift -- plc"),
+      _ => {
+        if not had_joined { add_to_journal("belt", belt_joined) }
+        pass_message("box")
+      },
+    )
+
+    before = CommandResult { exit_code: 2, stderr: "instep: lift has no step to replay\n" }
+    between = CommandResult {
+      stdout: "lift replied as recorded in 0 steps\nlift went on to step 1, at 0.000000\n"
+        + "given: from belt box\nreplayed: log box\nreplayed: idle\n",
+    }
+
+    after = CommandResult { stdout: "lift replied as recorded in 1 step\n" }
+    expect [before, between, after].has(result)
+    if operation == 1 { expect result == after }
+    if operation == 100 { expect pause is none and result == before }  // So none was left out.
+  })
+}
+
+fn record_pair(text: Str) {
+  write_file("cell/plan.json", `{"names":["belt","lift"],"until":9}`)
+  add_to_journal("belt", belt_joined)
+  add_to_journal("lift", lift_joined)
+  pass_message(text)
+}
+
+test "whenever its folder is used for another run, a replay doesn't mix the two" with scenarios {
+  run_as_written()
+  with_tool(() => {
+    Exec.register("plc", Script { steps: [:stdout("idle\n")] })
+    record_pair("box")
+    operation = each(1..=100)
+    (result, pause) = sim.pause_at_file_operation(
+      operation,
+      1m,
+      () => run_command("replay cell lift --ignore-logs -- plc"),
+      _ => {
+        for file in ["plan.json", "belt.journal", "lift.journal", "belt.done", "lift.done"] {
+          io.remove("cell/{file}")
+        }
+
+        record_pair("crate")
+      },
+    )
+
+    if operation == 100 { expect pause is none and result.exit_code == 0 }  // So none was left out.
+    expect result == CommandResult { stdout: "lift replied as recorded in 1 step\n" }
+      or result == CommandResult { exit_code: 2, stderr: "instep: cell was removed or emptied\n" }
   })
 }

@@ -39,10 +39,14 @@ fn with_factory(scene: fn()) {
   scenarios.run(main.main, autostart: false, other_programs: _ => machine_main(), scene)
 }
 
+fn machine_command(member: Declaration, seed: u8) -> Text {
+  words = member.links.map(link => " {link.to} {link.delay}").join("")
+  "machine {seed} {member.name}{words}"
+}
+
 fn start_machine(member: Declaration, seed: u8) -> HostProcess {
   options = member.links.map(link => " --to {link.to}={link.delay}us").join("")
-  words = member.links.map(link => " {link.to} {link.delay}").join("")
-  start_command("run cell {member.name}{options} -- machine {seed} {member.name}{words}")
+  start_command("run cell {member.name}{options} -- {machine_command(member, seed)}")
 }
 
 // A loop of three, one of whose links has no delay, and a fourth member that only listens.
@@ -653,5 +657,22 @@ test "whenever the folder is moved or emptied, that's the reason, and no member 
 
     // If the lift hadn't joined yet, it's refused.
     expect lift.exit_code == 2 or lift.stderr.lines().first() == belt.stderr().lines().first()
+  })
+}
+
+test "replays agree with a run that's still going, and don't change it" with scenarios {
+  set_time_limit(120s)
+  with_factory(() => {
+    wrappers = start_factory(1, "20us")
+    while not journal_lines("arm").has("go") { expect wrappers[0].wait_for_exit(1ms) is none }
+    wait(each(0..5) * 3ms)
+    expect not is_done("arm")
+    replays = factory().map(member => {
+      start_command("replay cell {member.name} -- {machine_command(member, 1)}")
+    })
+
+    for process in wrappers + replays { expect process.wait_for_exit(1m) == 0 }
+    order: [Str] = ["belt", "lift", "gripper", "arm"]
+    expect read_file("cell/trace.txt") == model.trace(factory(), 1, 20, order)
   })
 }
