@@ -1,6 +1,7 @@
 """Helpers for the scripts that run the built program, $PROGRAM."""
 import atexit
 import os
+import signal
 import subprocess
 import sys
 import time
@@ -85,6 +86,23 @@ def wait_for(condition):
     while not condition():
         assert time.monotonic() < deadline, "it never happened"
         time.sleep(0.01)
+
+
+def has_ended(pid):
+    try:
+        return read(f"/proc/{pid}/stat").rpartition(") ")[2].startswith("Z")
+    except (FileNotFoundError, ProcessLookupError):
+        return True
+
+
+def pause(pids, seconds):
+    for sign in (signal.SIGSTOP, signal.SIGCONT):
+        for pid in pids:
+            try:
+                os.kill(pid, sign)
+            except ProcessLookupError:
+                pass  # It has reached the end of the run.
+        time.sleep(seconds if sign == signal.SIGSTOP else 0.002)
 
 
 def check_messages(trace, until):

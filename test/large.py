@@ -1,10 +1,11 @@
 #!/usr/bin/env python3
-"""Runs many members, many steps and very large steps."""
+"""Runs many members, many steps and very large steps, and replays them."""
+import re
 import sys
 import time
 
 sys.dont_write_bytecode = True
-from cells import check_messages, finish, new, python, read, start, start_erratic
+from cells import check_messages, check_verdict, finish, new, python, read, replay, start, start_erratic, start_replay
 
 SINK = """
 import sys
@@ -47,6 +48,7 @@ def pipeline(folder, source):
     ]
     for wrapper in wrappers:
         finish(wrapper)
+    replay(f"{folder} echo", python(ECHO), 0, "echo replied as recorded in 2 steps")
     return read(f"{folder}/trace.txt").splitlines()[-1]
 
 
@@ -70,9 +72,35 @@ def many_steps_in_flight():
     for wrapper in wrappers:
         finish(wrapper)
     assert read("far/trace.txt").endswith("1000000000000.000000 sink: 100000 1600000\n")
+    replay("far sink", python(SINK), 0, "sink replied as recorded in 100001 steps")
 
 
-for case in (ring_of_32, many_messages_in_one_step, one_long_message, many_steps_in_flight):
+def peak_memory(processes):
+    """Waits for the processes, and adds up the most that each had in memory, in KB."""
+    peaks = {}
+    while running := [process for process in processes if process.poll() is None]:
+        for process in running:
+            if found := re.search(r"VmHWM:\s*(\d+)", read(f"/proc/{process.pid}/status")):
+                peaks[process.pid] = int(found[1])
+        time.sleep(0.01)
+    return sum(peaks.values())
+
+
+def a_long_record():
+    """Each journal has 50 MB, which is far more than the run has in memory."""
+    source = python("for at in range(1, 25_002): print('send sink', at, 'x' * 2000, '\\nwake', at)")
+    new("record", ["source", "sink"], 25_000)
+    wrappers = [start("record", "source", {"sink": 1}, source), start("record", "sink", {}, python(SINK))]
+    in_run = peak_memory(wrappers)
+    for wrapper in wrappers:
+        finish(wrapper)
+    process = start_replay("record sink", python(SINK))
+    in_replay = peak_memory([process])
+    check_verdict(process, 0, "sink replied as recorded in 25001 steps")
+    assert 0 < in_replay <= in_run < 50_000, (in_replay, in_run)
+
+
+for case in (ring_of_32, many_messages_in_one_step, one_long_message, many_steps_in_flight, a_long_record):
     started = time.monotonic()
     case()
     print(f"{case.__name__}: {time.monotonic() - started:.1f} s", flush=True)

@@ -8,7 +8,7 @@ import sys
 import time
 
 sys.dont_write_bytecode = True
-from cells import check_messages, finish, new, read, start, start_erratic, wait_for
+from cells import check_messages, finish, has_ended, new, pause, read, start, start_erratic, wait_for
 
 LINKS = {
     "förderband": {"lift": 0, "gripper": 7},
@@ -26,23 +26,6 @@ def launch(folder, until, order=tuple(LINKS)):
     wrappers = {name: start_erratic(folder, name, LINKS[name]) for name in order}
     wait_for(lambda: all(read(f"{name}.pid") for name in LINKS))
     return wrappers, {name: int(read(f"{name}.pid")) for name in LINKS}
-
-
-def has_ended(pid):
-    try:
-        return read(f"/proc/{pid}/stat").rpartition(") ")[2].startswith("Z")
-    except (FileNotFoundError, ProcessLookupError):
-        return True
-
-
-def pause(pids, seconds):
-    for sign in (signal.SIGSTOP, signal.SIGCONT):
-        for pid in pids:
-            try:
-                os.kill(pid, sign)
-            except ProcessLookupError:
-                pass  # It has reached the end of the run.
-        time.sleep(seconds if sign == signal.SIGSTOP else 0.002)
 
 
 def pauses_change_nothing():

@@ -5,9 +5,10 @@ import pathlib
 import shutil
 import subprocess
 import sys
+import time
 
 sys.dont_write_bytecode = True
-from cells import finish, new, python, read, replay, start
+from cells import check_verdict, finish, has_ended, new, pause, python, read, replay, start, start_replay, wait_for
 
 DEMO = pathlib.Path(__file__).resolve().parent.parent / "demo"
 os.environ.update(PYTHONPATH=str(DEMO), PYTHONDONTWRITEBYTECODE="1")
@@ -113,6 +114,66 @@ def a_step_that_could_lack_a_message_is_not_given():
     replay("open a", a, 1, "a failed in step 2, at 0.005000: a's controller exited with code 3")
 
 
+def with_a_daemon(script):
+    """A controller that starts a process in a session of its own. It saves both ids in `pids`."""
+    open("pids", "w").close()
+    return ["sh", "-c", f"setsid sleep 600 >/dev/null 2>&1 & echo $$ $! > pids; {script}"]
+
+
+def all_have_ended():
+    controller, daemon = read("pids").split()
+    return has_ended(controller) and has_ended(daemon)
+
+
+def a_run_that_is_going_is_left_alone():
+    idle = ["sh", "-c", "echo idle; cat >/dev/null"]
+    new("live", ["a", "b"])
+    a, b = start("live", "a", {}, ["sleep", "600"]), start("live", "b", {}, idle)
+    wait_for(lambda: os.path.exists("live/b.done"))
+    replay("live a", idle, 0, "a replied as recorded in 0 steps", "a went on to step 1, at 0.000000", "replayed: idle")
+
+    hung = start_replay("live a", with_a_daemon("sleep 600"))
+    wait_for(lambda: read("pids"))
+    time.sleep(0.5)
+    assert a.poll() is None and b.poll() is None
+    a.kill()
+    assert finish(b, 1).endswith("the run was stopped: a's wrapper died\n")
+    assert hung.poll() is None
+    hung.kill()
+    wait_for(all_have_ended)
+
+
+def nothing_outlives_a_replay():
+    failed = "lift failed in step 1, at 0.000000: lift's controller"
+    for script, code, *lines in [
+        ("echo idle; cat >/dev/null", 0, "lift replied as recorded in 1 step"),
+        ("exit 3", 1, f"{failed} exited with code 3"),
+        ("exec >&-; sleep 600", 1, f"{failed} closed its output"),
+        (
+            "trap '' TERM; echo wake 1; sleep 600", 1,
+            "lift differs in step 1, at 0.000000", "recorded: idle", "replayed: wake 1",
+        ),
+    ]:
+        said = replay("cell lift --until 0s", with_a_daemon(f"echo Hallo >&2; {script}"), code, *lines)
+        # In the build that `stet test` makes, the runtime adds a note when it kills the daemon.
+        said = [line for line in said.splitlines() if not line.startswith("Exec: a child started with group")]
+        assert said == ["Hallo"] and all_have_ended(), (script, said)
+
+
+def a_pause_does_not_move_a_crash():
+    """The controller replies and dies while the replay is paused, so it learns of both at once."""
+    for reply, *lines in [
+        ("idle", "lift failed in step 2, at 0.820000: lift's controller exited with code 3", STEP_2[1]),
+        ("wake 1", "lift differs in step 1, at 0.000000", "recorded: idle", "replayed: wake 1"),
+    ]:
+        open("asked", "w").close()
+        script = f"read t; read g; echo yes > asked; sleep 0.2; echo {reply}; exit 3"
+        process = start_replay("cell lift", ["sh", "-c", script])
+        wait_for(lambda: read("asked"))
+        pause([process.pid], 1)
+        check_verdict(process, 1, *lines)
+
+
 run_demo("cell", demo("lift"), 0)
 the_same_programs_reply_as_recorded("cell")
 a_read_only_copy_will_do()
@@ -121,3 +182,6 @@ logs_differ_unless_they_are_ignored()
 a_breach_is_a_failure()
 a_crash_is_seen_again()
 a_step_that_could_lack_a_message_is_not_given()
+a_run_that_is_going_is_left_alone()
+nothing_outlives_a_replay()
+a_pause_does_not_move_a_crash()
