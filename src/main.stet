@@ -73,6 +73,18 @@ fn run(shared_folder: Folder, declaration: Declaration, program: Program) -> u8 
   exit_code
 }
 
+fn print_replay(place: Path, name: Str, program: Program, options: Replay) -> u8 {
+  // It changes nothing in the folder, and takes no lock that a wrapper could notice. What the
+  // controller's own program does is up to that.
+  claim never uses files except [files.read, controller.Controller.start]
+  claim io.File.lock never called and io.Folder.lock never called
+
+  steps = record.open(folder.open_to_read(place), name, options.until?.micros() else max_time)
+  verdict = replay.run(steps, program, options.ignore_logs)
+  io.with_stdout(add => add(verdict.lines(name)))
+  if verdict.is_good() { 0 } else { not_as_recorded }
+}
+
 fn perform(command: Command) -> u8 {
   match command {
     :new(place, names, options) =>
@@ -93,16 +105,8 @@ fn perform(command: Command) -> u8 {
       text = report.of(folder.open(place.path()))
       io.with_stdout(add => add(text))
     }
-    :replay(place, name, program, arguments, options) => {
-      verdict = replay.run(
-        record.open(folder.open_to_read(place.path()), name, options.until?.micros() else max_time),
-        Program { path: program.text(), arguments },
-        options.ignore_logs,
-      )
-
-      io.with_stdout(add => add(verdict.lines(name)))
-      if not verdict.is_good() { return not_as_recorded }
-    }
+    :replay(place, name, program, arguments, options) =>
+      return print_replay(place.path(), name, Program { path: program.text(), arguments }, options)
   }
 
   0

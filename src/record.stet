@@ -48,6 +48,8 @@ pub fn Record.next_step(edit self) -> Step { @reader.next_step() else fail @read
 pub type Promises { network: Network, member: Size }
 
 fn Promises.new(folder: Folder, declaration: Declaration) -> Promises {
+  proved require declaration.is_unambiguous()
+
   network = Network(folder.plan.names.map(name => {
     if name == declaration.name { declaration } else { Declaration { name, links: [] } }
   }))

@@ -2,18 +2,22 @@
 // just as its wrapper did. No lock is tried, so the wrappers can't tell that it's there.
 import ./folder { Folder }
 import ./journal { Damaged }
-import ./network { Declaration, Network }
+import ./network { Declaration, Network, are_unambiguous }
 import ./protocol { Prompt, Step }
 import ./schedule { Schedule, Turn }
 import ./virtual_time { Time }
 
 pub type Snapshot {
-  folder: read Folder,
+  pub readonly folder: read Folder,
   finished: Set<Text> = Set(),
   has_absentee: Bool = false,
   declarations: Map<Text, Declaration> = Map(),  // those that could be read
   readers: Map<Text, journal.Reader> = Map(),
 }
+  claim every name, reader in @readers { reader.member == name }
+  claim every name, declaration in @declarations {
+    declaration.name[..] == name and @folder.admits(declaration)
+  }
 
 // Part of a member's journal is missing or unreadable. That casts no doubt on the other journals.
 pub data Lost { member: Text }
@@ -68,6 +72,23 @@ pub fn Snapshot.damaged(self, name: Str) -> Damaged {
 // prompt that comes next. That's none if it's after `until`, or if a message for it could still be
 // sent.
 pub fn Snapshot.retrace(edit self, name: Str, answered: Size, until: Time) -> Prompt? {
+  // The schedule is this member's, for the network that was declared.
+  claim before Schedule.new(network, me, end) {
+    last Snapshot.all_declarations returned declarations
+      and network.is_declared_by(declarations)
+      and network.names.get(me) is some(member)
+      and member[..] == name
+      and end == min(until, old @folder.plan.until)
+  }
+
+  claim Schedule.new.calls.size <= 1
+  claim never uses Schedule.record except [Snapshot.follow]
+
+  // A prompt is only given where a wrapper would give it, so it can't lack a message.
+  claim if succeeds and result is some(prompt) {
+    last own_prompt returned settled and prompt == settled
+  }
+
   // Nobody takes a step until all have joined, and the network has been accepted.
   if answered == 0 and @has_absentee { return none }
   network = Network(@all_declarations()) catch network.InstantLoop(_) {
@@ -79,7 +100,7 @@ pub fn Snapshot.retrace(edit self, name: Str, answered: Size, until: Time) -> Pr
   var schedule = Schedule(network, me, min(until, @folder.plan.until)), left = answered
   while schedule.next() is some(turn) {
     if turn.member == me {
-      if left == 0 { return schedule.prompt(turn) }
+      if left == 0 { return own_prompt(schedule, turn) }
       left -= 1
     }
 
@@ -90,7 +111,18 @@ pub fn Snapshot.retrace(edit self, name: Str, answered: Size, until: Time) -> Pr
   none
 }
 
+// It has the same requirement as a wrapper's own step.
+fn own_prompt(schedule: Schedule, turn: Turn) -> Prompt {
+  proved require turn.member == schedule.me and schedule.next() == turn
+  claim result == schedule.prompt(turn)
+
+  schedule.prompt(turn)
+}
+
 fn Snapshot.all_declarations(self) -> List<Declaration> {
+  claim if succeeds { result.map(member => member.name) == @folder.plan.names }
+  claim if succeeds { are_unambiguous(result) }
+
   names = @folder.plan.names
   if names.first_where(name => not @declarations.has(name)) is some(member) { fail Lost { member } }
   names.map(name => @declarations[name])
@@ -98,6 +130,18 @@ fn Snapshot.all_declarations(self) -> List<Declaration> {
 
 // Takes a turn from its member's journal. Returns false if that step hadn't been taken.
 fn Snapshot.follow(edit self, edit schedule: Schedule, turn: Turn) -> Bool {
+  proved require schedule.next() == turn
+  claim before journal.Reader.next_step(reader) {
+    reader.member == (old schedule).network.names[turn.member][..]
+  }
+
+  claim before Schedule.record(_, recorded, reply) {
+    recorded == turn
+      and last journal.Reader.next_step returned some(step)
+      and step.prompt == (old schedule).prompt(turn)
+      and step.reply == reply
+  }
+
   member = schedule.network.names[turn.member]
   found = @next_step(member) catch Damaged(_) { fail Lost { member } }
   step = found else {

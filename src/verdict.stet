@@ -14,7 +14,19 @@ pub type Verdict =
 // The line of each reply at which they first differ.
 pub data Difference { recorded: Text, replayed: Text }
 
+pub spec fn agree(a: Reply, b: Reply, ignores_logs: Bool) -> Bool {
+  a.wake == b.wake
+    and if ignores_logs {
+      a.actions.filter(action => action is not :log(_))
+        == b.actions.filter(action => action is not :log(_))
+    } else {
+      a.actions == b.actions
+    }
+}
+
 pub fn compare(take recorded: Reply, take replayed: Reply, ignores_logs: Bool) -> Difference? {
+  claim (result is none) == agree(old recorded, old replayed, ignores_logs)
+
   if ignores_logs {
     recorded.actions.retain(action => action is :send(_))
     replayed.actions.retain(action => action is :send(_))
@@ -26,6 +38,13 @@ pub fn compare(take recorded: Reply, take replayed: Reply, ignores_logs: Bool) -
 
 // Returns how many lines the replies have in common before one that differs.
 fn first_difference(a: Reply, b: Reply) -> Size? {
+  claim (result is none) == (a == b)
+  claim if result is some(at) {
+    at <= min(a.actions.size, b.actions.size)
+      and a.actions[..at] == b.actions[..at]
+      and (a.actions.get(at) != b.actions.get(at) or at == a.actions.size == b.actions.size)
+  }
+
   for at, action in a.actions {
     if b.actions.get(at) != action { return at }
   }
