@@ -166,13 +166,17 @@ fn prompts_of(steps: [Step], count: Int, until: Cut) -> List<Prompt> {
 test "wherever a run has got to, the next step is given just when it's settled" (
   links: List<(Member, Member, SmallDelay)>,
   seed: u8,
+  level: Cut,  // Everyone has taken the steps before this time, and then the movers go further.
   movers: List<Member>,
   until: Cut,
 ) {
   members = model.loopless(links)
   whole_run = model.simulate_centrally(members, seed, 12)
   var so_far = Map<Text, List<Step>>()
-  for name in model.names { so_far[name] = [] }
+  for name, steps in whole_run {
+    so_far[name] = steps.filter(step => step.prompt.time < level)
+  }
+
   for name in movers.map(mover => model.names[mover]) {
     if model.is_settled(members, so_far, name, 12) {
       so_far[name].push(whole_run[name][so_far[name].size])
