@@ -80,3 +80,5 @@ None.
   crashes fails in the next step, or at the end. A program that can't be started fails in step 1.
 - After a difference or a failure, a replay's controller gets SIGTERM, and SIGKILL 2 s later. After
   an unanswered step, its input ends as after any last step. A replay says nothing while it waits.
+- A replay's memory doesn't grow with the record's length. It does hold a step's two replies at once,
+  so one huge reply can take more than it took in that member's wrapper.

@@ -42,6 +42,7 @@ fn Bench.play(edit self, edit record: Record, ignores_logs: Bool) -> Verdict {
       and recorded == step.reply
       and replayed == reply
       and drops_logs == ignores_logs
+      and verdict.compare.calls.size + 1 == Bench.ask.calls.size
   }
 
   claim before Bench.ask(_, _, _) { all_have_agreed() }
