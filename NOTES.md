@@ -21,6 +21,8 @@ None.
 10. A replay says "as recorded" only if every reply agreed, and otherwise names the first step that
     didn't, however the processes are paused.
 11. A replay changes nothing in the folder, and has no effect on a run that's still going.
+12. Ending a run loses no step or message up to and including that time, and no step comes after it.
+13. Only a controller that was run with `--may-end` can end a run.
 
 ## Other rules that a user would notice
 - A run is on one Linux machine and a local file system.
@@ -28,8 +30,8 @@ None.
 - There's no timeout. A participant that hangs, was refused or was never launched is waited for. The
   only exception is a controller that has closed its output. Once a reply is needed from it, it has
   2 s to end, and then stops the run. Closing the output after the last step is harmless.
-- An early exit with 0 stops the run only when that controller is next needed. The protocol has no
-  closing line.
+- An early exit with 0 stops the run only when that controller is next needed. No line tells a
+  controller that the run is over: its input just ends.
 - The time that a finished participant waits for the others to finish counts in the report. In a
   complete run it lasts until the last has finished, even if its own wrapper was paused or killed
   meanwhile. Waiting for others to join isn't counted.
@@ -39,6 +41,10 @@ None.
 - The report's closing sentence leaves out a wait of half a millisecond or less.
 - Time is counted in whole microseconds, up to 10^18. A finer delay is refused, and not rounded.
 - A step at exactly `--until` is taken. A message due later is traced as sent, and never delivered.
+- Not even a space may follow `end`. The reason for a line outside the protocol doesn't list `end`.
+- Nobody takes a step while a controller under `--may-end` could still take an earlier one, even if
+  it never answers `end`. That wait counts in the report. But a participant that no wake or message
+  can give another step finishes without waiting to learn when the run ends.
 - A controller gets at most one step for each time. Messages that arrive together are ordered by
   the sender's name, and then as they were sent.
 - Steps at the same time are traced in the order given to `new`, except that a controller comes
@@ -74,6 +80,9 @@ None.
   by then, or if NAME is marked as done and its journal lacks a step.
 - Another member's journal that's missing or can't be read only refuses a replay if NAME may have an
   unanswered step, and the lost part could have reached NAME by that step, along any chain of links.
+- For a replay, a controller under `--may-end` can reach everyone a microsecond later. So an
+  unanswered step is only given if the record rules out an earlier `end`. A step after the run's end
+  is damage, and so is an `end` from a controller without the option.
 - In a copy that was made during a run, a journal may have steps whose causes are missing from the
   others. NAME's are all replayed, but no such step helps to settle an unanswered one.
 - In a replay, all that a controller wrote counts before its exit does. So one that replies and then
