@@ -28,13 +28,13 @@ test "a reply may come slowly and in pieces" {
     steps: [:read_until("go\n"), :stdout("log a\nwa"), :sleep(1m), :stdout("ke 5\n"), :read_to_end],
   })
 
-  expect controller.step() == Reply { actions: [:log("a")], wake: 5 }
+  expect controller.step() == Reply { actions: [:log("a")], closing: :wake(5) }
   controller.finish()
 }
 
 test "a clean exit is a fault only if another step is needed" {
   var controller = started(Script { steps: [:stdout("wake 5\nidle\n")] })
-  expect controller.step() == Reply { wake: 5 }
+  expect controller.step() == Reply { closing: :wake(5) }
   controller.watch_during(() => { _ = tasks.sleep(1s) })
   expect controller.step() == Reply {}
   if each(true, false) {
@@ -56,7 +56,7 @@ test "a death can be held back until the replies before it have been read" {
   var controller = started(Script { code: 3, steps: [:stdout("wake 5\nidle\nlo")] }, :after_output)
   controller.watch_during(() => { _ = tasks.sleep(1s) })
   expect controller.has_exited
-  expect controller.step() == Reply { wake: 5 }
+  expect controller.step() == Reply { closing: :wake(5) }
   expect controller.step() == Reply {}
   if each(true, false) {
     expect controller.step() fails e and e.what == "exited with code 3"

@@ -1,7 +1,7 @@
 import clock { FakeRandom }
 import system { FakeDisk }
 import ./network { Link }
-import ./protocol { Action, Delivery, Message, Prompt, Reply, Step }
+import ./protocol { Action, Closing, Delivery, Message, Prompt, Reply, Step }
 import ./timesheet { Timesheet }
 import ./virtual_time { Time }
 
@@ -25,7 +25,10 @@ fn belt_reader(cell: Folder) -> journal.Reader {
 fn sample_step() -> Step {
   Step {
     prompt: Prompt { time: 7, inbox: [Delivery { from: "lift", text: "idle" }] },
-    reply: Reply { actions: [:send(Message { to: "lift", arrival: 12, text: "Tür" })], wake: 100 },
+    reply: Reply {
+      actions: [:send(Message { to: "lift", arrival: 12, text: "Tür" })],
+      closing: :wake(100),
+    },
   }
 }
 
@@ -94,18 +97,18 @@ test "a journal that has shrunk is damaged" {
 }
 
 test "any steps read back as they were written, with times between them" (
-  parts: List<(Text, Time, Time?)>,
+  parts: List<(Text, Time, Closing)>,
 ) {
   cell = new_cell()
   writer = cell.join(belt())
   var steps = List<Step>(), times = Timesheet()
   times.add_wait("lift", 3us)
-  for (any_text, time, wake) in parts {
+  for (any_text, time, closing) in parts {
     text = any_text.replace("\n", "\r")
     actions: List<Action> = [:send(Message { to: "lift", arrival: time, text }), :log(text)]
     step = Step {
       prompt: Prompt { time, inbox: List.filled(time % 3, Delivery { from: "lift", text }) },
-      reply: Reply { actions, wake },
+      reply: Reply { actions, closing },
     }
 
     writer.add_times(times)

@@ -20,7 +20,7 @@ pub spec fn History.step(self, member: Int, time: Int) -> Taken? {
 pub spec fn History.wake(self, member: Int, time: Int) -> Int {
   if time <= 0 { return 0 }
   step = @step(member, time - 1) else return @wake(member, time - 1)
-  step.reply.wake else beyond
+  step.reply.wake() else beyond
 }
 
 // What one member sent to another, in its step at `time`, to arrive at `arrival`.

@@ -52,7 +52,7 @@ pub fn Machine.react(edit self, prompt: Prompt) -> Reply {
   }
 
   if rng.below(4) == 0 { reply.actions.push(:log("state {@state % 100}")) }
-  if rng.below(4) > 0 { reply.wake = prompt.time + 1 + rng.below(6) }
+  if rng.below(4) > 0 { reply.closing = :wake(prompt.time + 1 + rng.below(6)) }
   reply
 }
 
@@ -76,7 +76,7 @@ pub fn simulate_centrally(
 
         prompt = Prompt { time, inbox: arrivals(steps, member.name, time) }
         edit own = steps.get(member.name) else panic("each member has a list")
-        is_woken = if own.last() is some(last) { last.reply.wake == time } else { true }
+        is_woken = if own.last() is some(last) { last.reply.wake() == time } else { true }
         if is_woken or not prompt.inbox.is_empty() {
           own.push(Step { reply: machines[at].react(prompt), prompt })
         }
@@ -106,7 +106,7 @@ pub fn arrivals(steps: Map<Text, List<Step>>, to: Str, time: Int) -> List<Delive
 fn next_time(steps: Map<Text, List<Step>>, name: Str, until: Int) -> Int? {
   last = steps[name].last() else return 0
   for time in last.prompt.time + 1..=until {
-    if last.reply.wake == time or not arrivals(steps, name, time).is_empty() { return time }
+    if last.reply.wake() == time or not arrivals(steps, name, time).is_empty() { return time }
   }
 
   none

@@ -15,7 +15,8 @@ pub data Prompt { time: Time, inbox: List<Delivery> = [] }
 
 pub data Message { to: Text, arrival: Time, text: Text }
 pub type Action = send(Message) | log(Text)
-pub data Reply { actions: List<Action> = [], wake: Time? = none }
+pub type Closing = wake(Time) | idle
+pub data Reply { actions: List<Action> = [], closing: Closing = :idle }
 
 pub data Step { prompt: Prompt, reply: Reply }
 
@@ -40,14 +41,21 @@ pub fn Prompt.lines(self) -> Text {
   lines + "go\n"
 }
 
-// There's a line for each action, and then one that ends the reply.
+pub fn Reply.wake(self) -> Time? {
+  if @closing is :wake(time) { time } else { none }
+}
+
+// There's a line for each action, and then one that closes the reply.
 pub fn Reply.line(self, at: Size) -> Text {
   require at <= @actions.size
 
   match @actions.get(at) {
     some(:send(message)) => line_of("send {message.to} {message.arrival}", message.text)
     some(:log(text)) => line_of("log", text)
-    none => if @wake is some(time) { "wake {time}\n" } else { "idle\n" }
+    none => match @closing {
+      :wake(time) => "wake {time}\n"
+      :idle => "idle\n"
+    }
   }
 }
 
@@ -71,8 +79,8 @@ pub fn Reply.add_line(edit self, line: Str) -> Bool {
   match word {
     "send" => @actions.push(:send(parse_message(rest) else fail BadLine { line }))
     "log" => @actions.push(:log(rest))
-    "wake" => @wake = virtual_time.parse(rest) else fail BadLine { line }
-    "idle" if rest.is_empty() => @wake = none
+    "wake" => @closing = :wake(virtual_time.parse(rest) else fail BadLine { line })
+    "idle" if rest.is_empty() => @closing = :idle
     else => fail BadLine { line }
   }
 

@@ -16,7 +16,7 @@ test "a prompt lists its messages between time and go" {
 test "a reply ends at wake or idle" {
   message = Message { to: "lift", arrival: 45, text: " Tür  zu " }
   expect read_reply("send lift 45  Tür  zu \nlog\nwake 30\n")
-    == Reply { actions: [:send(message), :log("")], wake: 30 }
+    == Reply { actions: [:send(message), :log("")], closing: :wake(30) }
   expect read_reply("idle\n") == Reply {}
   expect read_reply(each("", "log a\n", "wake 3")) is none
 }
@@ -32,8 +32,8 @@ test "a line that isn't UTF-8 is refused" {
   expect lines.next() fails BadLine { .. }
 }
 
-test "a reply reads back as it was written" (texts: List<(Text, Time?)>, wake: Time?) {
-  var reply = Reply { wake }
+test "a reply reads back as it was written" (texts: List<(Text, Time?)>, closing: Closing) {
+  var reply = Reply { closing }
   for (any_text, time) in texts {
     text = any_text.replace("\n", "\r")
     reply.actions.push(

@@ -82,7 +82,7 @@ fn count_steps(
     promises.check(time, step.reply) catch _ { fail snapshot.damaged(name) }
     steps += 1
     reached = time
-    wake = step.reply.wake else beyond
+    wake = step.reply.wake() else beyond
   }
 
   Tally { steps, reaches_limit: reached == min(until, end) }

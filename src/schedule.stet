@@ -164,7 +164,7 @@ pub fn Schedule.record(edit self, turn: Turn, reply: Reply) {
 
   check_promises(@network, turn, reply)
   spec step = @ledger().step_for(turn, reply)
-  @agendas[turn.member].cross_off(turn.time, reply.wake)
+  @agendas[turn.member].cross_off(turn.time, reply.wake())
   if turn.member == @me { @reached = turn.time }
   spec before = @agendas
   for at, action in reply.actions {
@@ -206,7 +206,7 @@ pub fn check_promises(network: Network, turn: Turn, reply: Reply) {
   require turn.member < network.names.size
   claim succeeds == keeps_promises(network, turn, reply)
 
-  if reply.wake is some(wake) and wake <= turn.time { fail Breach.wake_not_later(wake) }
+  if reply.wake() is some(wake) and wake <= turn.time { fail Breach.wake_not_later(wake) }
   for action in reply.actions {
     :send(message) = action else continue
     to = network.find(message.to) else fail Breach.not_a_neighbor(message.to)
@@ -216,7 +216,7 @@ pub fn check_promises(network: Network, turn: Turn, reply: Reply) {
 }
 
 spec fn keeps_promises(network: Network, turn: Turn, reply: Reply) -> Bool {
-  (if reply.wake is some(wake) { wake > turn.time } else { true })
+  (if reply.wake() is some(wake) { wake > turn.time } else { true })
     and every action in reply.actions {
       if action is :send(message) {
         network.find(message.to) is some(to)
@@ -235,13 +235,14 @@ pub proof fn promises_are_as_declared(
 ) {
   require network.has_row(turn.member, member), network.has_neighbors_of(member)
   claim keeps_promises(network, turn, reply)
-    == ((reply.wake is none or (reply.wake else 0) > turn.time) and every action in reply.actions {
-      if action is :send(message) {
-        any link in member.links {
-          link.to[..] == message.to and message.arrival >= turn.time + link.delay
+    == ((reply.wake() is none or (reply.wake() else 0) > turn.time)
+      and every action in reply.actions {
+        if action is :send(message) {
+          any link in member.links {
+            link.to[..] == message.to and message.arrival >= turn.time + link.delay
+          }
         }
-      }
-    })
+      })
 }
 
 // The messages among a sender's actions that are for this receiver at this time.

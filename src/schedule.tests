@@ -74,14 +74,14 @@ fn sending(to: Str, arrival: Time) -> Reply {
 
 test "a controller advances up to its neighbor's promise, but not to it" {
   var schedule = lift_schedule()
-  schedule.record(Turn { member: 0, time: 0 }, Reply { wake: 2 })
-  schedule.record(Turn { member: 0, time: 2 }, Reply { wake: 3 })
+  schedule.record(Turn { member: 0, time: 0 }, Reply { closing: :wake(2) })
+  schedule.record(Turn { member: 0, time: 2 }, Reply { closing: :wake(3) })
   expect schedule.next() == Turn { member: 1, time: 0 }
 }
 
 test "a quiet stretch takes no turns, however long it is" {
   var schedule = lift_schedule()
-  schedule.record(Turn { member: 0, time: 0 }, Reply { wake: max_time })
+  schedule.record(Turn { member: 0, time: 0 }, Reply { closing: :wake(max_time) })
   schedule.record(Turn { member: 1, time: 0 }, Reply {})
   schedule.record(Turn { member: 0, time: max_time }, Reply {})
   expect schedule.next() is none
@@ -95,6 +95,6 @@ test "a reply that breaks a promise is refused" {
     turn,
     sending(each("arm", "lift", "nobody", "../no name", ""), 9),
   ) fails :not_a_neighbor(_)
-  expect schedule.record(turn, Reply { wake: 0 }) fails :wake_not_later(0)
+  expect schedule.record(turn, Reply { closing: :wake(0) }) fails :wake_not_later(0)
   schedule.record(turn, sending("belt", 3))
 }

@@ -15,7 +15,7 @@ pub type Verdict =
 pub data Difference { recorded: Text, replayed: Text }
 
 pub spec fn agree(a: Reply, b: Reply, ignores_logs: Bool) -> Bool {
-  a.wake == b.wake
+  a.closing == b.closing
     and if ignores_logs {
       a.actions.filter(action => action is not :log(_))
         == b.actions.filter(action => action is not :log(_))
@@ -49,7 +49,7 @@ fn first_difference(a: Reply, b: Reply) -> Size? {
     if b.actions.get(at) != action { return at }
   }
 
-  if b.actions.size > a.actions.size or a.wake != b.wake { a.actions.size } else { none }
+  if b.actions.size > a.actions.size or a.closing != b.closing { a.actions.size } else { none }
 }
 
 pub fn Verdict.is_good(self) -> Bool { self is :as_recorded(_) | :went_on(_, _) }

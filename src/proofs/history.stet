@@ -130,7 +130,7 @@ proof fn wake_after_adding(history: History, step: Taken, member: Int, time: Int
   require history.ends_before(step.member, step.time), time <= beyond
   claim history.adding(step).wake(member, time)
     == if member == step.member and time > step.time {
-      step.reply.wake else beyond
+      step.reply.wake() else beyond
     } else {
       history.wake(member, time)
     }
@@ -226,7 +226,7 @@ spec fn Ledger.moves_to(self, step: Taken, agendas: [Agenda]) -> Bool {
     and keeps_promises(@history.network, Turn { member: step.member, time: step.time }, step.reply)
     and (every member in 0..agendas.size {
       agendas[member].wake
-          == (if member == step.member { step.reply.wake } else { @agendas[member].wake })
+          == (if member == step.member { step.reply.wake() } else { @agendas[member].wake })
         and precedes(@leads, step.member, step.time, member, agendas[member].due())
     })
     and every member in 0..agendas.size {
