@@ -90,6 +90,21 @@ test "a wait at the end goes to the last to finish of those that were working" {
   })
 }
 
+test "one that may end the run is blamed for the steps that it holds up, and for no other wait" {
+  with_exact_time(() => {
+    _ = run_command("new cell a b c")
+    (steps, bs_blame) = each((1, 0), (2, 1500))
+    _ = verdict([
+      start_member("a", "", ticking(List.filled(steps, 0s))),
+      start_member("b", "--may-end", ticking([1500ms])),
+      start_member("c", "", ticking([2s])),
+    ])
+
+    expect reported("b", held_back_column, 1ms) == bs_blame
+    expect reported("c", held_back_column, 1ms) == 2500 - bs_blame
+  })
+}
+
 test "waiting for others to join isn't counted" {
   with_exact_time(() => {
     _ = run_command("new cell a b")

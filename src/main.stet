@@ -33,6 +33,7 @@ data New {
 
 data Run {
   to: List<(Name, Span)>,  // a neighbor, and the shortest delay before it can be affected
+  may_end: Bool,           // let the controller end the run, by answering a step with `end`
 }
 
 data Replay {
@@ -93,7 +94,7 @@ fn perform(command: Command) -> u8 {
       links = options.to.map(((to, delay)) => Link { to, delay: delay.micros() })
       return run(
         folder.open(place.path()),
-        Declaration { name, links },
+        Declaration { name, links, may_end: options.may_end },
         Program { path: program.text(), arguments },
       )
     }

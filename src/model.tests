@@ -34,6 +34,12 @@ pub fn loopless(links: [(Member, Member, SmallDelay)]) -> List<Declaration> {
   declare(kept)
 }
 
+// The same members, where these are run with `--may-end`.
+pub fn with_enders(take members: List<Declaration>, enders: [Member]) -> List<Declaration> {
+  for ender in enders { members[ender].may_end = true }
+  members
+}
+
 // A deterministic controller that acts erratically, by a hash of all that it has been told.
 pub data Machine { links: List<Link>, state: u64 }
 
@@ -113,7 +119,7 @@ fn next_time(steps: Map<Text, List<Step>>, name: Str, until: Int) -> Int? {
 }
 
 // The steps so far give the member another by `until`, and rule out any further message by its
-// time.
+// time, and any end before it.
 pub fn is_settled(
   declarations: [Declaration],
   steps: Map<Text, List<Step>>,
@@ -136,6 +142,7 @@ pub fn is_settled(
     if seen.has((from, time)) { continue }
     seen.add((from, time))
     sender = declarations.first_where(member => member.name == from) else panic("a member")
+    if sender.may_end and time < due { return false }
     for link in sender.links.filter(link => time + link.delay <= due) {
       if link.to[..] == name { return false }
       possible.push((link.to, time + link.delay))

@@ -7,7 +7,7 @@ import ./virtual_time { Time, max_time }
 pub data Link { to: Name, delay: Time }
 
 // What a wrapper says about its controller when it joins a run.
-pub data Declaration { name: Name, links: List<Link> }
+pub data Declaration { name: Name, links: List<Link>, may_end: Bool = false }
 
 pub Declaration is Json { is_saved = true }
 
@@ -16,8 +16,9 @@ pub Declaration is Json { is_saved = true }
 pub type Network {
   pub readonly names: List<Name>,
   pub readonly delays: List<List<Time?>>,  // by sender, and then by receiver
+  pub readonly may_end: List<Bool>,
 }
-  where delays.size == names.size
+  where delays.size == may_end.size == names.size
     and (every row in delays { row.size == names.size })
     and every from in 0..names.size {
       every to in 0..=from { delays[from][to] != 0 }
@@ -53,11 +54,14 @@ pub spec fn Network.is_declared_by(self, declarations: [Declaration]) -> Bool {
 
 // This row of the table is the member's, and holds what it declared.
 pub spec fn Network.has_row(self, from: Int, member: Declaration) -> Bool {
-  0 <= from < @names.size and @names[from] == member.name and every to in 0..@names.size {
-    every delay: Time {
-      (@delays[from][to] == delay) == member.declares(@names[to], delay)
+  0 <= from < @names.size
+    and @names[from] == member.name
+    and @may_end[from] == member.may_end
+    and every to in 0..@names.size {
+      every delay: Time {
+        (@delays[from][to] == delay) == member.declares(@names[to], delay)
+      }
     }
-  }
 }
 
 pub spec fn Network.has_neighbors_of(self, member: Declaration) -> Bool {
@@ -148,6 +152,7 @@ fn tabulate(members: [Declaration]) -> Network {
   Network {
     names: members.map(member => member.name),
     delays: members.map(from => members.map(to => from.delay_to(to.name))),
+    may_end: members.map(member => member.may_end),
   }
 }
 
@@ -218,6 +223,23 @@ fn find_loop(members: [Declaration]) -> InstantLoop {
     trail.push(name)
     name = members[instant_sender(members, name) else panic("each member has a sender")].name
   }
+}
+
+// An `end` calls off everyone's steps from the next microsecond on. So a member that may end the
+// run affects the others as if it had a link to each with that delay. This adds those links.
+pub fn Network.with_end_links(self) -> Network {
+  claim result.names == @names
+  claim every from in 0..@names.size {
+    every to in 0..@names.size { result.delays[from][to] == @soonest_effect(from, to) }
+  }
+
+  count = @names.size
+  delays = List.filled_by(count, from => List.filled_by(count, to => @soonest_effect(from, to)))
+  Network { ..self, delays }
+}
+
+fn Network.soonest_effect(self, from: Size, to: Size) -> Time? {
+  if @may_end[from] and @delays[from][to] != 0 { 1 } else { @delays[from][to] }
 }
 
 // Returns, for each member, the least time that its actions take to reach `target` along any chain

@@ -165,12 +165,13 @@ fn prompts_of(steps: [Step], count: Int, until: Cut) -> List<Prompt> {
 
 test "wherever a run has got to, the next step is given just when it's settled" (
   links: List<(Member, Member, SmallDelay)>,
+  enders: List<Member>,
   seed: u8,
   level: Cut,  // Everyone has taken the steps before this time, and then the movers go further.
   movers: List<Member>,
   until: Cut,
 ) {
-  members = model.loopless(links)
+  members = model.with_enders(model.loopless(links), enders.first_items(each(0, 1, 4)))
   whole_run = model.simulate_centrally(members, seed, 12)
   var so_far = Map<Text, List<Step>>()
   for name, steps in whole_run {
@@ -192,11 +193,12 @@ test "wherever a run has got to, the next step is given just when it's settled" 
 
 test "wherever each journal of a copy ends, only the run's own steps are given" (
   links: List<(Member, Member, SmallDelay)>,
+  enders: List<Member>,
   seed: u8,
   lengths: [u8; 4],
   until: Cut,
 ) {
-  members = model.loopless(links)
+  members = model.with_enders(model.loopless(links), enders.first_items(each(0, 1, 4)))
   whole_run = model.simulate_centrally(members, seed, 12)
   var copied = Map<Text, List<Step>>()
   for at, name in model.names {

@@ -7,6 +7,8 @@
 //
 // Since promises are passed along the chain here and not by the members in between, a quiet stretch
 // is crossed at once, however short the delays are.
+//
+// A member that may end the run has a lead of at most a microsecond, so nobody passes its `end`.
 part history, agreement, proofs/history, proofs/agreement
 
 import ./agenda { Agenda }
@@ -21,6 +23,7 @@ pub type Schedule {
   pub readonly me: Size,
   until: Time,
   leads: List<Lead>,
+  message_leads: List<Lead>,  // as they'd be if nobody could end the run
   agendas: List<Agenda>,
   reached: Int = -1,            // the time of our own last step
   history: ProofOnly<History>,  // every step that has been recorded
@@ -56,15 +59,21 @@ pub fn Schedule.new(take network: Network, me: Size, until: Time) -> Schedule {
   claim result.network == old network and result.me == me and result.until == until
   claim result.history.steps.size == 0
 
-  leads = network.leads_to(me)
+  leads = network.with_end_links().leads_to(me)
+  message_leads = network.leads_to(me)
   agendas = leads.map(_ => Agenda())
   spec history = History { network, steps: [] }
   proof starts_balanced(Ledger { history, until, leads, agendas })
-  Schedule { network, me, until, leads, agendas, history: proof_only(history) }
+  Schedule { network, me, until, leads, message_leads, agendas, history: proof_only(history) }
 }
 
 // The earliest time at which the member's next step could affect us.
 fn Schedule.promise(self, member: Size) -> Int { @agendas[member].due() + @leads[member] }
+
+// The earliest time at which it could give us a step. An `end` can only take steps away.
+fn Schedule.soonest_cause(self, member: Size) -> Int {
+  @agendas[member].due() + @message_leads[member]
+}
 
 // The messages that our own controller has yet to receive at this time.
 spec fn Schedule.waiting(self, time: Time) -> [Delivery] { @agendas[@me].held(time) }
@@ -87,23 +96,24 @@ pub fn Schedule.next(self) -> Turn? {
     every other in 0..@agendas.size { other == @me or @promise(other) > turn.time }
   }
 
-  // The run ends for us just when nobody can affect us before its end.
-  claim (result is none) == every member in 0..@agendas.size { @promise(member) > @until }
+  // The run ends for us just when nobody can give us a step by its end.
+  claim (result is none) == every member in 0..@agendas.size { @soonest_cause(member) > @until }
 
   // We neither step over a message, nor end the run before it's delivered.
   claim every time: Time {
     if @waiting(time).size > 0 and time <= @until { result is some(turn) and turn.time <= time }
   }
 
-  var first = @me
+  var first = @me, may_step = false
   for member in 0..@agendas.size {
     invariant first < @agendas.size and not @comes_before(@me, first)
     invariant every done in 0..member { not @comes_before(done, first) }
 
     if @comes_before(member, first) { first = member }
+    if @soonest_cause(member) <= @until { may_step = true }
   }
 
-  if @promise(first) > @until { return none }
+  if not may_step { return none }
   Turn { member: first, time: @agendas[first].due() }
 }
 

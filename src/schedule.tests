@@ -36,10 +36,11 @@ fn Cell.advance(edit self, me: Size, edit machine: model.Machine) -> Size? {
 
 test "however wrappers are scheduled, they take the steps that a central clock would" (
   links: List<(Member, Member, SmallDelay)>,
+  enders: List<Member>,
   seed: u8,
   order: u64,
 ) {
-  declarations = model.declare(links)
+  declarations = model.with_enders(model.declare(links), enders.first_items(each(0, 1, 4)))
   network = Network(declarations) catch _ { return }
   var cell = Cell(network, 20), rng = random.new(order)
   var machines = network.names.map(name => {
@@ -97,4 +98,29 @@ test "a reply that breaks a promise is refused" {
   ) fails :not_a_neighbor(_)
   expect schedule.record(turn, Reply { closing: :wake(0) }) fails :wake_not_later(0)
   schedule.record(turn, sending("belt", 3))
+}
+
+// The lift's schedule, where there are no links and the belt may end the run.
+fn schedule_with_ender() -> Schedule {
+  Schedule(Network(model.with_enders(model.declare([]), [1])), 0, max_time)
+}
+
+test "a controller advances to the next step of one that may end the run, but not past it" {
+  var schedule = schedule_with_ender()
+  schedule.record(Turn { member: 0, time: 0 }, Reply { closing: :wake(5) })
+  schedule.record(Turn { member: 1, time: 0 }, Reply { closing: :wake(5) })
+  schedule.record(Turn { member: 0, time: 5 }, Reply { closing: :wake(6) })
+  expect schedule.next() == Turn { member: 1, time: 5 }
+}
+
+test "a controller that can't get another step doesn't wait for one that may end the run" {
+  var schedule = schedule_with_ender()
+  schedule.record(Turn { member: 0, time: 0 }, Reply {})
+  expect schedule.next() is none
+}
+
+test "one that may end the run still needs a link to send" {
+  var schedule = schedule_with_ender()
+  schedule.record(Turn { member: 0, time: 0 }, Reply { closing: :wake(5) })
+  expect schedule.record(Turn { member: 1, time: 0 }, sending("lift", 9)) fails :not_a_neighbor(_)
 }
