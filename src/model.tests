@@ -41,10 +41,14 @@ pub fn with_enders(take members: List<Declaration>, enders: [Member]) -> List<De
 }
 
 // A deterministic controller that acts erratically, by a hash of all that it has been told.
-pub data Machine { links: List<Link>, state: u64 }
+pub data Machine { links: List<Link>, may_end: Bool, state: u64 }
 
 pub fn machine_for(declaration: Declaration, seed: u8) -> Machine {
-  Machine { links: declaration.links, state: u64(seed) * 8 + u64(declaration.name.size) }
+  Machine {
+    links: declaration.links,
+    may_end: declaration.may_end,
+    state: u64(seed) * 8 + u64(declaration.name.size),
+  }
 }
 
 pub fn Machine.react(edit self, prompt: Prompt) -> Reply {
@@ -59,6 +63,7 @@ pub fn Machine.react(edit self, prompt: Prompt) -> Reply {
 
   if rng.below(4) == 0 { reply.actions.push(:log("state {@state % 100}")) }
   if rng.below(4) > 0 { reply.closing = :wake(prompt.time + 1 + rng.below(6)) }
+  if @may_end and rng.below(8) == 0 { reply.closing = :end }
   reply
 }
 
@@ -72,6 +77,8 @@ pub fn simulate_centrally(
   var steps = Map<Text, List<Step>>()
   for declaration in declarations { steps[declaration.name] = [] }
   for time in 0..=until {
+    if has_ended_before(steps, time) { break }
+
     // A member has its turn after all of those that can reach it with no delay.
     var left = declarations.map(declaration => declaration.name)
     while not left.is_empty() {
@@ -91,6 +98,10 @@ pub fn simulate_centrally(
   }
 
   steps
+}
+
+fn has_ended_before(steps: Map<Text, List<Step>>, time: Int) -> Bool {
+  steps.any((_, own) => own.any(step => step.reply.closing is :end and step.prompt.time < time))
 }
 
 pub fn arrivals(steps: Map<Text, List<Step>>, to: Str, time: Int) -> List<Delivery> {
@@ -127,6 +138,7 @@ pub fn is_settled(
   until: Int,
 ) -> Bool {
   due = next_time(steps, name, until) else return false
+  if has_ended_before(steps, due) { return false }
 
   // Each of these is a member, and a time at which it may yet take a step.
   var possible = declarations.filter_map(member => {
@@ -186,6 +198,8 @@ pub fn trace_of(steps: Map<Text, List<Step>>, until: Int, order: [Str]) -> Text 
           :log(note) => "{start}: {note}\n"
         })
       }
+
+      if step.reply.closing is :end { text.add("{start} ended the run\n") }
     }
   }
 

@@ -6,6 +6,8 @@
 //     send gripper 45000 box 7    the controller: a message and when it arrives (any number)
 //     log lifting                 a note for the trace (any number)
 //     wake 30000                  when to step again if no message comes first, or `idle`
+//
+// In place of `wake` or `idle`, `end` ends the run at this step's time.
 import streams
 import system
 import ./virtual_time { Time }
@@ -15,7 +17,7 @@ pub data Prompt { time: Time, inbox: List<Delivery> = [] }
 
 pub data Message { to: Text, arrival: Time, text: Text }
 pub type Action = send(Message) | log(Text)
-pub type Closing = wake(Time) | idle
+pub type Closing = wake(Time) | idle | end
 pub data Reply { actions: List<Action> = [], closing: Closing = :idle }
 
 pub data Step { prompt: Prompt, reply: Reply }
@@ -55,6 +57,7 @@ pub fn Reply.line(self, at: Size) -> Text {
     none => match @closing {
       :wake(time) => "wake {time}\n"
       :idle => "idle\n"
+      :end => "end\n"
     }
   }
 }
@@ -81,10 +84,11 @@ pub fn Reply.add_line(edit self, line: Str) -> Bool {
     "log" => @actions.push(:log(rest))
     "wake" => @closing = :wake(virtual_time.parse(rest) else fail BadLine { line })
     "idle" if rest.is_empty() => @closing = :idle
+    "end" if line == word => @closing = :end
     else => fail BadLine { line }
   }
 
-  word is "wake" | "idle"
+  word is "wake" | "idle" | "end"
 }
 
 fn parse_message(words: Str) -> Message? {

@@ -21,6 +21,12 @@ test "a reply ends at wake or idle" {
   expect read_reply(each("", "log a\n", "wake 3")) is none
 }
 
+test "a reply can close with end, if nothing follows it" {
+  expect read_reply("log done\nend\n") == Reply { actions: [:log("done")], closing: :end }
+  line = each("end now", "end 5", "end ", "end\r", " end", "End", "ended")
+  expect read_reply("{line}\n") fails e and e.line == line
+}
+
 test "any other line is refused" {
   line = each("", "hello", "idle 5", "wake", "wake -1", "wake 1.5", "send lift", "send lift soon x")
   expect read_reply("{line}\n") fails e and e.line == line

@@ -43,7 +43,7 @@ pub fn open(folder: Folder, name: Str, until: Time) -> Record {
 // Call this `step_count` times.
 pub fn Record.next_step(edit self) -> Step { @reader.next_step() else fail @reader.damaged() }
 
-// The delays that one member declared. The others have no links here, so their journals aren't
+// What one member declared. The others have no links here, so their journals aren't
 // needed.
 pub type Promises { network: Network, member: Size }
 

@@ -21,7 +21,8 @@ import ./virtual_time { Time }
 pub type Schedule {
   pub readonly network: Network,
   pub readonly me: Size,
-  until: Time,
+  until: Time,  // the end that was planned
+  end: Time,    // the same, until a step that ends the run is recorded
   leads: List<Lead>,
   message_leads: List<Lead>,  // as they'd be if nobody could end the run
   agendas: List<Agenda>,
@@ -42,7 +43,11 @@ pub type Schedule {
 pub data Turn { member: Size, time: Time }
 
 // The ways in which a reply can break its controller's promises.
-pub type Breach = not_a_neighbor(name: Text) | too_soon(Message, delay: Time) | wake_not_later(Time)
+pub type Breach =
+  | not_a_neighbor(name: Text)
+  | too_soon(Message, delay: Time)
+  | wake_not_later(Time)
+  | may_not_end
 
 // Completes the sentence "its controller ...", for a reply at this time.
 pub fn Breach.describe(self, time: Time) -> Text {
@@ -51,6 +56,7 @@ pub fn Breach.describe(self, time: Time) -> Text {
     :too_soon(message, delay) => "sent to {message.to} at time {time} for time {message.arrival}, "
       + "but declared a delay of {delay} microseconds"
     :wake_not_later(wake) => "asked at time {time} to wake at {wake}, which isn't later"
+    :may_not_end => `wrote "end", but wasn't run with --may-end`
   }
 }
 
@@ -64,7 +70,16 @@ pub fn Schedule.new(take network: Network, me: Size, until: Time) -> Schedule {
   agendas = leads.map(_ => Agenda())
   spec history = History { network, steps: [] }
   proof starts_balanced(Ledger { history, until, leads, agendas })
-  Schedule { network, me, until, leads, message_leads, agendas, history: proof_only(history) }
+  Schedule {
+    network,
+    me,
+    until,
+    end: until,
+    leads,
+    message_leads,
+    agendas,
+    history: proof_only(history),
+  }
 }
 
 // The earliest time at which the member's next step could affect us.
@@ -86,7 +101,7 @@ pub fn Schedule.next(self) -> Turn? {
   claim never panics
   claim terminates
   claim if result is some(turn) {
-    turn.member < @agendas.size and turn.time == @agendas[turn.member].due() <= @until
+    turn.member < @agendas.size and turn.time == @agendas[turn.member].due() <= @end
   }
 
   claim if result is some(turn) { @ledger().is_first(turn.member, turn.time) }
@@ -97,11 +112,11 @@ pub fn Schedule.next(self) -> Turn? {
   }
 
   // The run ends for us just when nobody can give us a step by its end.
-  claim (result is none) == every member in 0..@agendas.size { @soonest_cause(member) > @until }
+  claim (result is none) == every member in 0..@agendas.size { @soonest_cause(member) > @end }
 
   // We neither step over a message, nor end the run before it's delivered.
   claim every time: Time {
-    if @waiting(time).size > 0 and time <= @until { result is some(turn) and turn.time <= time }
+    if @waiting(time).size > 0 and time <= @end { result is some(turn) and turn.time <= time }
   }
 
   var first = @me, may_step = false
@@ -110,7 +125,7 @@ pub fn Schedule.next(self) -> Turn? {
     invariant every done in 0..member { not @comes_before(done, first) }
 
     if @comes_before(member, first) { first = member }
-    if @soonest_cause(member) <= @until { may_step = true }
+    if @soonest_cause(member) <= @end { may_step = true }
   }
 
   if not may_step { return none }
@@ -144,6 +159,13 @@ pub fn Schedule.record(edit self, turn: Turn, reply: Reply) {
   claim if succeeds and turn.member == @me { old @reached < turn.time == @reached }
   claim if turn.member != @me { @reached == old @reached }
 
+  // Only an `end` moves the run's end, and never to before a step that we've taken.
+  claim if succeeds {
+    @end == if reply.closing is :end { turn.time } else { old @end }
+  }
+
+  claim if succeeds and reply.closing is :end { @reached <= @end <= old @end }
+
   // Whoever sends it, no message is for our past.
   claim if succeeds {
     every action in reply.actions {
@@ -176,6 +198,7 @@ pub fn Schedule.record(edit self, turn: Turn, reply: Reply) {
   spec step = @ledger().step_for(turn, reply)
   @agendas[turn.member].cross_off(turn.time, reply.wake())
   if turn.member == @me { @reached = turn.time }
+  if reply.closing is :end { @end = turn.time }
   spec before = @agendas
   for at, action in reply.actions {
     invariant @agendas.size == @leads.size
@@ -216,6 +239,7 @@ pub fn check_promises(network: Network, turn: Turn, reply: Reply) {
   require turn.member < network.names.size
   claim succeeds == keeps_promises(network, turn, reply)
 
+  if reply.closing is :end and not network.may_end[turn.member] { fail Breach.may_not_end }
   if reply.wake() is some(wake) and wake <= turn.time { fail Breach.wake_not_later(wake) }
   for action in reply.actions {
     :send(message) = action else continue
@@ -227,6 +251,7 @@ pub fn check_promises(network: Network, turn: Turn, reply: Reply) {
 
 spec fn keeps_promises(network: Network, turn: Turn, reply: Reply) -> Bool {
   (if reply.wake() is some(wake) { wake > turn.time } else { true })
+    and (reply.closing is not :end or network.may_end[turn.member])
     and every action in reply.actions {
       if action is :send(message) {
         network.find(message.to) is some(to)
@@ -246,6 +271,7 @@ pub proof fn promises_are_as_declared(
   require network.has_row(turn.member, member), network.has_neighbors_of(member)
   claim keeps_promises(network, turn, reply)
     == ((reply.wake() is none or (reply.wake() else 0) > turn.time)
+      and (reply.closing is not :end or member.may_end)
       and every action in reply.actions {
         if action is :send(message) {
           any link in member.links {

@@ -124,3 +124,21 @@ test "one that may end the run still needs a link to send" {
   schedule.record(Turn { member: 0, time: 0 }, Reply { closing: :wake(5) })
   expect schedule.record(Turn { member: 1, time: 0 }, sending("lift", 9)) fails :not_a_neighbor(_)
 }
+
+test "an end keeps the steps at its own time, and calls off the later ones" {
+  var schedule = schedule_with_ender()
+  (time, offset) = (each(5, max_time - 1), each(0, 1))
+  schedule.record(Turn { member: 0, time: 0 }, Reply { closing: :wake(time + offset) })
+  schedule.record(Turn { member: 1, time: 0 }, Reply { closing: :wake(time) })
+  if offset == 0 {
+    schedule.record(Turn { member: 0, time }, Reply { closing: :wake(time + 1) })
+  }
+
+  schedule.record(Turn { member: 1, time }, Reply { closing: :end })
+  expect schedule.next() is none
+}
+
+test "one member's permission to end the run isn't another's" {
+  var schedule = schedule_with_ender()
+  expect schedule.record(Turn { member: 0, time: 0 }, Reply { closing: :end }) fails :may_not_end
+}

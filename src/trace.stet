@@ -91,5 +91,6 @@ fn lines(name: Str, step: Step) -> Text {
     })
   }
 
+  if step.reply.closing is :end { text.add("{start} ended the run\n") }
   text
 }

@@ -10,7 +10,7 @@ import ./main
 import ./model { Member, SmallDelay }
 import ./network { Link }
 
-// The controller `machine SEED NAME [TO DELAY]...`, which acts as the model's does.
+// The controller `machine SEED NAME [TO DELAY]... [may-end]`, which acts as the model's does.
 fn machine_main() -> u8 {
   words = Env.args().map(word => copy word.text())
   number = words.map(word => word.to_int() else 0)
@@ -19,7 +19,8 @@ fn machine_main() -> u8 {
     delay: number[2 * at + 3],
   })
 
-  var machine = model.machine_for(Declaration { name: words[1], links }, u8(number[0]))
+  may_end = words.last() == "may-end"
+  var machine = model.machine_for(Declaration { name: words[1], links, may_end }, u8(number[0]))
   var prompt = Prompt { time: 0 }
   io.each_stdin_line(f: bytes => {
     line = bytes.utf8_lossy()
@@ -41,11 +42,12 @@ fn with_factory(scene: fn()) {
 
 fn machine_command(member: Declaration, seed: u8) -> Text {
   words = member.links.map(link => " {link.to} {link.delay}").join("")
-  "machine {seed} {member.name}{words}"
+  "machine {seed} {member.name}{words}{if member.may_end { " may-end" } else { "" }}"
 }
 
 fn start_machine(member: Declaration, seed: u8) -> HostProcess {
   options = member.links.map(link => " --to {link.to}={link.delay}us").join("")
+    + if member.may_end { " --may-end" } else { "" }
   start_command("run cell {member.name}{options} -- {machine_command(member, seed)}")
 }
 
@@ -509,6 +511,82 @@ test "in any network, a paused wrapper gets all the blame and changes no step" (
     for wrapper in wrappers { expect wrapper.wait_for_exit(1m) == 0 }
     order = model.order(members)
     expect read_file("cell/trace.txt") == model.trace(members, seed, 5, order.map(name => name[..]))
+  })
+}
+
+test "in any network, a run ends where a central clock would end it, whoever is paused" (
+  links: List<(Member, Member, SmallDelay)>,
+  enders: [Member; 2],
+  seed: u8,
+  victim: Member,
+  moment: u8,
+) with scenarios {
+  set_time_limit(120s)
+  with_factory(() => {
+    members = model.with_enders(model.loopless(links), enders)
+    wrappers = start_and_pause(members, seed, victim, moment)
+    wait(300ms)
+    wrappers[victim].signal(:cont)
+    for wrapper in wrappers { expect wrapper.wait_for_exit(1m) == 0 }
+    order = model.order(members)
+    expect read_file("cell/trace.txt") == model.trace(members, seed, 5, order.map(name => name[..]))
+  })
+}
+
+test "two that end the run at the same time each get their line" with scenarios {
+  with_factory(() => {
+    Exec.register("plc", Script { steps: [:stdout("end\n"), :read_to_end] })
+    _ = run_command("new two a b")
+    wrappers = ["a", "b"].map(name => start_command("run two {name} --may-end -- plc"))
+    for wrapper in wrappers { expect wrapper.wait_for_exit(1m) == 0 }
+    expect read_file("two/trace.txt") == "0.000000 a ended the run\n0.000000 b ended the run\n"
+  })
+}
+
+test "a controller that ends the run can still stop it" with scenarios {
+  with_factory(() => {
+    ended = "0.000000 a ended the run\n"
+    (written, code, steps, fault) = each(
+      ("end now\n", 0, "", `wrote "end now", which isn't a send, log, wake or idle line in UTF-8`),
+      ("send a 5\nend\n", 0, "", "sent to a at time 0, with no delay declared for it"),
+      ("end\n", 4, ended, "exited with code 4"),
+      ("end\nidle\n", 0, ended, `wrote "idle" after its last step`),
+    )
+
+    Exec.register("plc", Script { code: u8(code), steps: [:stdout(written), :read_to_end] })
+    _ = run_command("new cell a")
+    expect_stop([start_command("run cell a --may-end -- plc")], "a's controller {fault}")
+    expect read_file("cell/trace.txt") == "{steps}stopped: a's controller {fault}\n"
+  })
+}
+
+test "without --may-end, an end stops the run and isn't recorded" with scenarios {
+  with_factory(() => {
+    Exec.register("stray", Script {
+      steps: [:stdout("log done\nsend b 0 box\nend\n"), :read_to_end],
+    })
+
+    Exec.register("plc", Script { steps: [:stdout("idle\n"), :read_to_end] })
+    _ = run_command("new cell a b")
+    wrappers = ["a --to b=0s -- stray", "b --may-end -- plc"].map(words => {
+      start_command("run cell {words}")
+    })
+
+    reason = `a's controller wrote "end", but wasn't run with --may-end`
+    expect_stop(wrappers, reason)
+    expect read_file("cell/trace.txt") == "stopped: {reason}\n"
+  })
+}
+
+test "an end in the journal of one that may not end the run is damage" with scenarios {
+  with_factory(() => {
+    Exec.register("plc", Script { steps: [:stdout("wake 9\n"), :read_to_end] })
+    _ = run_command("new cell belt lift")
+    declared = `{"name":"belt","links":[{"to":"lift","delay":5}]}`
+    write_file("cell/belt.journal", "{declared}\ntime 0\ngo\nend\n")
+    write_file("cell/belt.done", "")
+    lift = start_command("run cell lift -- plc")
+    expect_stop([lift], "lift found that cell/belt.journal is damaged")
   })
 }
 
