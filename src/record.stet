@@ -65,15 +65,15 @@ pub fn Promises.check(self, time: Time, reply: Reply) {
 data Tally { steps: Size, reaches_limit: Bool }
 
 // Counts a member's steps up to `until`, and fails at one that no wrapper would have written in a
-// run with this end.
+// run that's planned to go this far.
 fn count_steps(
   edit snapshot: Snapshot,
   name: Str,
   promises: Promises,
-  end: Time,
+  planned_end: Time,
   until: Time,
 ) -> Tally {
-  var steps: Size = 0, reached = -1, wake = 0
+  var steps: Size = 0, reached = -1, wake = 0, end = planned_end
   while reached < until and snapshot.next_time(name) is some(time) {
     if time <= reached or time > min(wake, end) { fail snapshot.damaged(name) }
     if time > until { return Tally { steps, reaches_limit: true } }
@@ -83,6 +83,7 @@ fn count_steps(
     steps += 1
     reached = time
     wake = step.reply.wake() else beyond
+    if step.reply.closing is :end { end = time }
   }
 
   Tally { steps, reaches_limit: reached == min(until, end) }

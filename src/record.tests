@@ -136,6 +136,47 @@ test "in a copy that lacks their causes, the recorded steps are given, and no mo
   expect read_all(open_lift()) == lift_steps[..2]
 }
 
+fn allow_end(name: Str) {
+  file: Path = "cell/{name}.journal"
+  io.save(file, io.read_text(file).replace(`]}`, `],"may_end":true}`))
+}
+
+test "a recorded end is damage without the option, or if a step follows it" {
+  (may_end, later) = each((false, ""), (true, "time 9\nfrom belt box\ngo\nidle\n"))
+  set_up("", "time 0\ngo\nend\n" + later)
+  if may_end { allow_end("lift") }
+  expect_damage("lift")
+}
+
+test "a member that ended the run has no further step, and needs no other journal" {
+  set_up(belt_steps, "time 0\ngo\nend\n")
+  allow_end("lift")
+  if each(true, false) { io.remove("cell/belt.journal") }
+  expect open_lift().unanswered is none
+  expect read_all(open_lift()) == ["time 0\ngo\nend\n"]
+}
+
+// The belt sends a box for time 7, and ends the run at this time.
+fn belt_ending(time: Time) -> Text {
+  belt_steps.replace("idle", "wake {time}") + "time {time}\ngo\nend\n"
+}
+
+test "a step at another member's end is given, and one after it is damage" {
+  end = each(6, 7)
+  set_up(belt_ending(end), lift_steps[0])
+  allow_end("belt")
+  expect (open_lift().unanswered is not none) == (end == 7)
+  io.append_lines("cell/lift.journal", lift_steps[1])
+  if end == 7 { expect read_all(open_lift()) == lift_steps[..2] } else { expect_damage("lift") }
+}
+
+test "a step isn't settled while the run may yet end before it" {
+  wake = each(6, 7)
+  set_up(belt_steps.replace("idle", "wake {wake}"), lift_steps[0])
+  allow_end("belt")
+  expect (open_lift().unanswered is not none) == (wake == 7)
+}
+
 type Cut = Int where 0 <= it <= 14
 
 // Returns the prompts that a replay would give, from a run that ends at 12 and has got this far.

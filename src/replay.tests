@@ -53,7 +53,8 @@ test "a difference comes before a crash that follows it" with scenarios {
 test "whatever stops a run fails a replay, with the same reason" with scenarios {
   with_tool(() => {
     record_solo()
-    output = each("", "Hallo\n", "wake 0\n", "send a 4 box\nidle\n", "send b 5 box\nidle\n")
+    output =
+      each("", "Hallo\n", "wake 0\n", "end\n", "send a 4 box\nidle\n", "send b 5 box\nidle\n")
     Exec.register("plc", Script { runnable: each(true, false), steps: [:stdout(output)] })
     _ = run_command("new again a")
     said = run_command("run again a --to a=5us -- plc").stderr
@@ -123,6 +124,23 @@ test "the reply to an unanswered step is printed whole, unless the controller th
     Exec.register("plc", Script { steps: [:sleep(1m), :stdout(written), :read_to_end] })
     replay = start_command("replay cell a --ignore-logs -- plc")
     expect replay.wait_for_exit(2m) == exit_code and replay.stdout() == stdout
+  })
+}
+
+test "a replay may end in an unanswered step just if its run was allowed to" with scenarios {
+  with_tool(() => {
+    Exec.register("faulty", Script { code: 3 })
+    Exec.register("plc", Script { steps: [:stdout("end\n"), :read_to_end] })
+    refusal = `a's controller wrote "end", but wasn't run with --may-end`
+    went_on = "a replied as recorded in 0 steps\na went on to step 1, at 0.000000\n"
+    (option, expected) = each(
+      ("--may-end", CommandResult { stdout: "{went_on}replayed: end\n" }),
+      ("", CommandResult { exit_code: 1, stdout: "a failed in step 1, at 0.000000: {refusal}\n" }),
+    )
+
+    _ = run_command("new cell a")
+    _ = run_command("run cell a {option} -- faulty")
+    expect run_command("replay cell a -- plc") == expected
   })
 }
 

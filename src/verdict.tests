@@ -14,6 +14,9 @@ fn contrast(recorded: Str, replayed: Str, ignores_logs: Bool = false) -> Text? {
 
 expect contrast("send a 7 x,log,wake 100", "send a 007 x,log ,wake 0100") is none
 expect contrast("log a,wake 5", "log a,idle") == "wake 5\nidle\n"
+expect contrast("log a,end", "log b,end", true) is none
+expect contrast("end", "idle", each(true, false)) == "end\nidle\n"
+expect contrast("wake 5", "end") == "wake 5\nend\n"
 expect contrast("log a,log b,idle", "log b,log a,wake 5") == "log a\nlog b\n"
 expect contrast("log a,wake 5", "wake 5") == "log a\nwake 5\n"
 expect contrast("log a,idle", "log a,log a,idle") == "idle\nlog a\n"
