@@ -13,7 +13,7 @@ def log(text):
 
 
 def serve(step):
-    """Calls step(now, inbox) for each step, which returns when to wake next, or None."""
+    """Calls step(now, inbox) for each step, which returns when to wake next, or None, or "end"."""
     for line in sys.stdin:
         word, _, rest = line.rstrip("\n").partition(" ")
         if word == "time":
@@ -23,4 +23,4 @@ def serve(step):
             inbox.append((sender, text))
         elif word == "go":
             wake = step(now, inbox)
-            print("idle" if wake is None else f"wake {wake}", flush=True)
+            print("idle" if wake is None else "end" if wake == "end" else f"wake {wake}", flush=True)

@@ -1,12 +1,15 @@
 """Helpers for the scripts that run the built program, $PROGRAM."""
 import atexit
 import os
+import pathlib
 import signal
 import subprocess
 import sys
 import time
 
 PROGRAM = os.environ["PROGRAM"]
+DEMO = pathlib.Path(__file__).resolve().parent.parent / "demo"
+os.environ.update(PYTHONPATH=str(DEMO), PYTHONDONTWRITEBYTECODE="1")
 
 # A controller, whose arguments are its name and NEIGHBOR=DELAY for each link. What it does
 # depends on all that it has been told, so a message out of order changes the rest of the trace.
@@ -33,8 +36,8 @@ def new(folder, names, until=None):
     subprocess.run([PROGRAM, "new", folder, *ending, *names], check=True)
 
 
-def start(folder, name, links, command):
-    options = [f"--to={to}={delay}us" for to, delay in links.items()]
+def start(folder, name, links, command, may_end=False):
+    options = [f"--to={to}={delay}us" for to, delay in links.items()] + (["--may-end"] if may_end else [])
     words = [PROGRAM, "run", folder, name, *options, "--", *command]
     wrapper = subprocess.Popen(words, stderr=subprocess.PIPE, encoding="utf-8")
     atexit.register(wrapper.kill)
@@ -43,6 +46,12 @@ def start(folder, name, links, command):
 
 def python(source, *arguments):
     return [sys.executable, "-X", "utf8", "-c", source, *arguments]
+
+
+def demo(name, old="", edited=""):
+    source = read(DEMO / f"{name}.py")
+    assert old in source
+    return python(source.replace(old, edited))
 
 
 def start_erratic(folder, name, links):

@@ -29,13 +29,27 @@ for line in sys.stdin:
 """
 
 
+def start_ring(folder, names):
+    links = [{names[(at + 1) % 32]: at % 2, names[at - 1]: 3} for at in range(32)]
+    return [start_erratic(folder, *member) for member in zip(names, links)]
+
+
 def ring_of_32():
     names = [f"m{at}" for at in range(32)]
     new("ring", names, 1000)
-    links = [{names[(at + 1) % 32]: at % 2, names[at - 1]: 3} for at in range(32)]
-    for wrapper in [start_erratic("ring", *member) for member in zip(names, links)]:
+    for wrapper in start_ring("ring", names):
         finish(wrapper)
     check_messages(read("ring/trace.txt"), 1000)
+
+
+def ring_with_a_judge():
+    """One that has no links ends the same run, just where --until did."""
+    names = [f"m{at}" for at in range(32)]
+    new("judged", [*names, "judge"])
+    judge = python("for at in range(1, 1001): print('wake', at)\nprint('end')")
+    for wrapper in [*start_ring("judged", names), start("judged", "judge", {}, judge, may_end=True)]:
+        finish(wrapper)
+    assert read("judged/trace.txt") == read("ring/trace.txt") + "0.001000 judge ended the run\n"
 
 
 def pipeline(folder, source):
@@ -100,7 +114,9 @@ def a_long_record():
     assert 0 < in_replay <= in_run < 50_000, (in_replay, in_run)
 
 
-for case in (ring_of_32, many_messages_in_one_step, one_long_message, many_steps_in_flight, a_long_record):
+for case in (
+    ring_of_32, ring_with_a_judge, many_messages_in_one_step, one_long_message, many_steps_in_flight, a_long_record,
+):
     started = time.monotonic()
     case()
     print(f"{case.__name__}: {time.monotonic() - started:.1f} s", flush=True)

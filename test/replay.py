@@ -8,16 +8,7 @@ import sys
 import time
 
 sys.dont_write_bytecode = True
-from cells import check_verdict, finish, has_ended, new, pause, python, read, replay, start, start_replay, wait_for
-
-DEMO = pathlib.Path(__file__).resolve().parent.parent / "demo"
-os.environ.update(PYTHONPATH=str(DEMO), PYTHONDONTWRITEBYTECODE="1")
-
-
-def demo(name, old="", edited=""):
-    source = read(DEMO / f"{name}.py")
-    assert old in source
-    return python(source.replace(old, edited))
+from cells import check_verdict, demo, finish, has_ended, new, pause, python, read, replay, start, start_replay, wait_for
 
 
 def run_demo(folder, lift, code):
