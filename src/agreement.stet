@@ -36,10 +36,33 @@ pub proof fn steps_are_the_same(a: Schedule, b: Schedule, member: Size, time: Ti
 
   past_is_right(a.ledger(), member, time)
   past_is_right(b.ledger(), member, time)
-  if a.ledger().is_past(member, time) and b.ledger().is_past(member, time) {
-    schedules_agree(a, b, member, time)
-    same_causes_give_same_step(a.history, b.history, member, time)
+  is_mutual(a.history, b.history)
+  if ours is not none { turn_is_in_time(a, b, member, time) }
+  if theirs is not none { turn_is_in_time(b, a, member, time) }
+  if a.has_passed(member, time) and b.has_passed(member, time) {
+    passed_steps_agree(a, b, member, time)
   }
+}
+
+// If one wrapper has recorded an `end`, no other takes a step after it. Nor does any finish without
+// every step and message up to and including its time, whether or not it learns of that `end`.
+pub proof fn an_end_loses_nothing(a: Schedule, b: Schedule, ender: Size, end: Time, time: Time) {
+  require a.network == b.network, a.until == b.until, ender < a.network.names.size
+  require have_same_controllers(a.history, b.history), a.history.is_ended_by(ender, end)
+
+  claim if time > end { b.history.step(b.me, time) is none }
+  claim if b.next() is some(turn) { turn.time <= end }
+  claim if time <= end and b.next() is none { b.history.is_right(b.me, time) }
+
+  prove a.end == end
+
+  past_is_right(a.ledger(), ender, end)
+  turn_is_in_time(a, b, ender, end)
+  takes_the_right_steps(b, b.me, time)
+  past_is_right(b.ledger(), b.me, time)
+  is_mutual(a.history, b.history)
+  if b.history.step(b.me, time) is not none { turn_is_in_time(b, a, b.me, time) }
+  if b.next() is some(turn) { turn_is_in_time(b, a, turn.member, turn.time) }
 }
 
 // This schedule has the step that the other needs for its turn: the member's next, with the prompt
@@ -63,10 +86,12 @@ pub proof fn the_awaited_can_move(waiter: Schedule, awaited: Schedule, turn: Tur
   claim awaited.has_answer(waiter, turn)
     or (awaited.next() is some(next) and (next == turn or waiter.has_answer(awaited, next)))
 
-  if awaited.ledger().is_past(turn.member, turn.time) {
+  turn_is_in_time(waiter, awaited, turn.member, turn.time)
+  if awaited.has_passed(turn.member, turn.time) {
     turn_was_taken(waiter, awaited, turn)
   } else if awaited.next() is some(next) and next != turn {
     // Whatever can reach that member can reach the waiter through it, so the waiter has been there.
+    leads_add_up(waiter, awaited, next.member)
     prove waiter.ledger().is_past(next.member, next.time)
     is_mutual(waiter.history, awaited.history)
     turn_was_taken(awaited, waiter, next)

@@ -73,6 +73,29 @@ pub spec fn History.has_no_breach(self) -> Bool {
   }
 }
 
+pub spec fn History.is_ended_by(self, member: Int, time: Int) -> Bool {
+  @step(member, time) is some(step) and step.reply.closing is :end
+}
+
+// The run ends at the time of any `end`, and otherwise as planned. No step comes after that.
+pub spec fn History.has_end(self, until: Int, end: Int) -> Bool {
+  opaque
+  (end == until or any member in 0..@network.names.size { @is_ended_by(member, end) })
+    and every member in 0..@network.names.size {
+      every time: Time {
+        (time <= end or @step(member, time) is none)
+          and (time == end or not @is_ended_by(member, time))
+      }
+    }
+}
+
+// A run is only cut short by one that was allowed to end it, and did.
+pub proof fn is_only_ended_if_allowed(schedule: Schedule) {
+  claim schedule.end == schedule.until or any member in 0..schedule.network.names.size {
+    schedule.network.may_end[member] and schedule.history.is_ended_by(member, schedule.end)
+  }
+}
+
 // Each step that a schedule has recorded is right. Once it has no turn left, it has missed none of
 // its own controller's, and has taken none after the run's end.
 pub proof fn takes_the_right_steps(schedule: Schedule, member: Size, time: Time) {
@@ -80,13 +103,14 @@ pub proof fn takes_the_right_steps(schedule: Schedule, member: Size, time: Time)
 
   spec history = schedule.history
   claim if history.step(member, time) is not none {
-    history.is_right(member, time) and time <= schedule.until
+    history.is_right(member, time) and time <= schedule.end <= schedule.until
   }
 
-  claim if schedule.next() is none and member == schedule.me and time <= schedule.until {
+  claim if schedule.next() is none and member == schedule.me and time <= schedule.end {
     history.is_right(member, time)
   }
 
   // All is right up to the schedule's next turn, and nothing is recorded after it.
   past_is_right(schedule.ledger(), member, time)
+  if schedule.has_passed(member, time) { passed_is_right(schedule, member, time) }
 }

@@ -228,14 +228,20 @@ fn find_loop(members: [Declaration]) -> InstantLoop {
 // An `end` calls off everyone's steps from the next microsecond on. So a member that may end the
 // run affects the others as if it had a link to each with that delay. This adds those links.
 pub fn Network.with_end_links(self) -> Network {
-  claim result.names == @names
-  claim every from in 0..@names.size {
-    every to in 0..@names.size { result.delays[from][to] == @soonest_effect(from, to) }
-  }
+  claim never panics
+  claim terminates
+  claim result.has_effects_of(self)
 
   count = @names.size
   delays = List.filled_by(count, from => List.filled_by(count, to => @soonest_effect(from, to)))
   Network { ..self, delays }
+}
+
+// It has a link for each way in which a member of the other network can affect another.
+pub spec fn Network.has_effects_of(self, other: Network) -> Bool {
+  @names == other.names and every from in 0..@names.size {
+    every to in 0..@names.size { @delays[from][to] == other.soonest_effect(from, to) }
+  }
 }
 
 fn Network.soonest_effect(self, from: Size, to: Size) -> Time? {

@@ -43,8 +43,7 @@ pub fn open(folder: Folder, name: Str, until: Time) -> Record {
 // Call this `step_count` times.
 pub fn Record.next_step(edit self) -> Step { @reader.next_step() else fail @reader.damaged() }
 
-// What one member declared. The others have no links here, so their journals aren't
-// needed.
+// What one member declared. The others have no links here, so their journals aren't needed.
 pub type Promises { network: Network, member: Size }
 
 fn Promises.new(folder: Folder, declaration: Declaration) -> Promises {

@@ -21,8 +21,9 @@ import ./virtual_time { Time }
 pub type Schedule {
   pub readonly network: Network,
   pub readonly me: Size,
-  until: Time,  // the end that was planned
-  end: Time,    // the same, until a step that ends the run is recorded
+  until: Time,                  // the end that was planned
+  end: Time,                    // the same, until a step that ends the run is recorded
+  effects: ProofOnly<Network>,  // the network with its end links
   leads: List<Lead>,
   message_leads: List<Lead>,  // as they'd be if nobody could end the run
   agendas: List<Agenda>,
@@ -30,12 +31,19 @@ pub type Schedule {
   history: ProofOnly<History>,  // every step that has been recorded
 }
   claim @agendas.size == @leads.size and @network.are_safe_leads(@leads, @me)
-  claim @network.are_longest_leads(@leads, @me)
+  claim @effects.has_effects_of(@network)
+  claim @effects.are_safe_leads(@leads, @me) and @effects.are_longest_leads(@leads, @me)
+  claim @network.are_safe_leads(@message_leads, @me)
+  claim @network.are_longest_leads(@message_leads, @me)
+  claim every member, lead in @leads {
+    lead <= @message_leads[member] and (lead <= 1 or not @network.may_end[member])
+  }
   // Nothing that anyone has yet to do, ourselves included, can affect our past.
   claim every member in 0..@agendas.size { @agendas[member].due() + @leads[member] > @reached }
   // The recorded steps are right, and the agendas hold just what they've left to do.
   claim Ledger { history: @history, until: @until, leads: @leads, agendas: @agendas }.is_balanced()
   claim @history.network == @network
+  claim @end <= @until and @history.has_end(@until, @end)
   claim every method {
     @network == old @network and @me == old @me and @until == old @until
   }
@@ -64,8 +72,10 @@ pub fn Schedule.new(take network: Network, me: Size, until: Time) -> Schedule {
   require me < network.names.size
   claim result.network == old network and result.me == me and result.until == until
   claim result.history.steps.size == 0
+  claim result.end == until
 
-  leads = network.with_end_links().leads_to(me)
+  effects = network.with_end_links()
+  leads = effects.leads_to(me)
   message_leads = network.leads_to(me)
   agendas = leads.map(_ => Agenda())
   spec history = History { network, steps: [] }
@@ -75,6 +85,7 @@ pub fn Schedule.new(take network: Network, me: Size, until: Time) -> Schedule {
     me,
     until,
     end: until,
+    effects: proof_only(effects),
     leads,
     message_leads,
     agendas,
@@ -123,6 +134,7 @@ pub fn Schedule.next(self) -> Turn? {
   for member in 0..@agendas.size {
     invariant first < @agendas.size and not @comes_before(@me, first)
     invariant every done in 0..member { not @comes_before(done, first) }
+    invariant may_step == any done in 0..member { @soonest_cause(done) <= @end }
 
     if @comes_before(member, first) { first = member }
     if @soonest_cause(member) <= @end { may_step = true }
@@ -232,6 +244,7 @@ pub fn Schedule.record(edit self, turn: Turn, reply: Reply) {
   }
 
   proof stays_balanced((old self).ledger(), step, @agendas)
+  proof keeps_its_end((old self).ledger(), step, old @end)
   @history = proof_only(@history.adding(step))
 }
 

@@ -128,14 +128,83 @@ proof fn is_right_so_far(ledger: Ledger, member: Size, time: Time) {
     and ledger.history.is_right_before(ledger.leads, member, time)
 }
 
+spec fn Schedule.has_reached(self, member: Int, time: Int) -> Bool {
+  @has_passed(member, time) or @ledger().is_first(member, time)
+}
+
+// The leads by which it has followed all that comes before a step that it has reached.
+spec fn Schedule.leads_before(self, member: Int, time: Int) -> [Lead] {
+  if @ledger().has_reached(member, time) { @leads } else { @message_leads }
+}
+
+proof fn causes_are_right(schedule: Schedule, member: Size, time: Time) {
+  require schedule.has_reached(member, time)
+
+  spec leads = schedule.leads_before(member, time)
+  claim schedule.history.has_no_breach() and schedule.network.has_no_shortcut(leads)
+  claim schedule.history.is_right_before(leads, member, time)
+
+  if schedule.ledger().has_reached(member, time) {
+    is_right_so_far(schedule.ledger(), member, time)
+  } else {
+    prove every other in 0..leads.size {
+      every earlier: Time {
+        if precedes(leads, other, earlier, member, time) {
+          schedule.history.is_right(other, earlier)
+        }
+      }
+    } by {
+      is_right_until_due(schedule.ledger(), other, earlier)
+    }
+  }
+}
+
 proof fn schedules_agree(a: Schedule, b: Schedule, member: Size, time: Time) {
   require a.network == b.network, have_same_controllers(a.history, b.history)
-  require a.ledger().has_reached(member, time), b.ledger().has_reached(member, time)
+  require a.has_reached(member, time), b.has_reached(member, time)
   claim a.history.has_no_breach() and b.history.has_no_breach()
   claim have_same_causes(a.history, b.history, member, time)
 
-  is_right_so_far(a.ledger(), member, time)
-  causes_agree(a.history, b.history, a.leads, b.leads, member, time)
+  causes_are_right(a, member, time)
+  causes_are_right(b, member, time)
+  (a_leads, b_leads) = (a.leads_before(member, time), b.leads_before(member, time))
+  causes_agree(a.history, b.history, a_leads, b_leads, member, time)
+}
+
+proof fn passed_steps_agree(a: Schedule, b: Schedule, member: Size, time: Time) {
+  require a.network == b.network, have_same_controllers(a.history, b.history)
+  require a.has_passed(member, time), b.has_passed(member, time)
+  claim a.history.step(member, time) == b.history.step(member, time)
+
+  passed_is_right(a, member, time)
+  passed_is_right(b, member, time)
+  schedules_agree(a, b, member, time)
+  same_causes_give_same_step(a.history, b.history, member, time)
+}
+
+// A turn in one schedule isn't after another's end, since it would have come to that `end` first.
+proof fn turn_is_in_time(a: Schedule, b: Schedule, member: Size, time: Time) {
+  require a.network == b.network, a.until == b.until, have_same_controllers(a.history, b.history)
+  require a.ledger().has_reached(member, time), time <= a.end
+  claim time <= b.end
+
+  if b.end < time {
+    is_only_ended_if_allowed(b)
+    prove every ender in 0..b.network.names.size {
+      if b.network.may_end[ender] { not b.history.is_ended_by(ender, b.end) }
+    } by {
+      prove a.ledger().is_past(ender, b.end)
+      passed_steps_agree(a, b, ender, b.end)
+    }
+  }
+}
+
+// No way through another member is quicker than the lead.
+proof fn leads_add_up(a: Schedule, b: Schedule, member: Size) {
+  require a.network == b.network, member < a.leads.size
+  claim a.leads[member] <= b.leads[member] + a.leads[b.me]
+
+  prove b.effects.has_no_shortcut(a.leads)
 }
 
 proof fn is_mutual(a: History, b: History) {
@@ -147,7 +216,7 @@ proof fn is_mutual(a: History, b: History) {
 proof fn turn_was_taken(behind: Schedule, ahead: Schedule, turn: Turn) {
   require behind.network == ahead.network, have_same_controllers(behind.history, ahead.history)
   require behind.ledger().is_first(turn.member, turn.time)
-  require ahead.ledger().is_past(turn.member, turn.time)
+  require ahead.has_passed(turn.member, turn.time)
 
   spec inbox = arranged(behind.agendas[turn.member].held(turn.time))
   claim ahead.history.step(turn.member, turn.time) is some(step) and step.inbox == inbox
@@ -155,7 +224,7 @@ proof fn turn_was_taken(behind: Schedule, ahead: Schedule, turn: Turn) {
 
   schedules_agree(behind, ahead, turn.member, turn.time)
   first_is_due(behind.ledger(), turn.member, turn.time)
-  past_is_right(ahead.ledger(), turn.member, turn.time)
+  passed_is_right(ahead, turn.member, turn.time)
   wakes_agree(behind.history, ahead.history, turn.member, turn.time)
   theirs = ahead.history.inbox(turn.member, turn.time)
   inboxes_agree(behind.history, ahead.history, inbox, theirs, turn.member, turn.time)

@@ -332,3 +332,45 @@ proof fn past_is_right(ledger: Ledger, member: Size, time: Time) {
     ledger.history.step(member, time) is none
   }
 }
+
+// A member has nothing to do before it's due, unless a step that's yet to come sends it something.
+proof fn is_right_until_due(ledger: Ledger, member: Size, time: Time) {
+  require ledger.is_balanced(), member < ledger.agendas.size, ledger.matters(member, time)
+  require time < ledger.agendas[member].due()
+  claim ledger.history.is_right(member, time)
+
+  prove ledger.accounts_for(member, time)
+}
+
+// It knows whether the member takes a step at this time. Once it has no turn left, it knows that of
+// its own controller up to the end, even if it hasn't followed the others that far.
+spec fn Schedule.has_passed(self, member: Int, time: Int) -> Bool {
+  @ledger().is_past(member, time) or (member == @me and time <= @end and @next() is none)
+}
+
+proof fn passed_is_right(schedule: Schedule, member: Size, time: Time) {
+  require schedule.has_passed(member, time)
+  claim schedule.history.is_right(member, time)
+
+  is_right_until_due(schedule.ledger(), member, time)
+}
+
+// With a lead of at most 1, an `end` has its turn before any step at a later time.
+proof fn keeps_its_end(ledger: Ledger, step: Taken, end: Time) {
+  require ledger.is_balanced(), ledger.is_first(step.member, step.time)
+  require ledger.history.has_end(ledger.until, end), step.time <= end
+  require step.reply.closing is not :end or ledger.leads[step.member] <= 1
+
+  spec new_end = if step.reply.closing is :end { step.time } else { end }
+  claim ledger.history.adding(step).has_end(ledger.until, new_end)
+
+  prove every member in 0..ledger.agendas.size {
+    every time: Time {
+      ledger.history.step(member, time) is none or ledger.is_past(member, time)
+    }
+  } by {
+    past_is_right(ledger, member, time)
+  }
+
+  prove ledger.history.adding(step).step(step.member, step.time) == step
+}
