@@ -58,8 +58,6 @@ pub proof fn an_end_loses_nothing(a: Schedule, b: Schedule, ender: Size, end: Ti
 
   past_is_right(a.ledger(), ender, end)
   turn_is_in_time(a, b, ender, end)
-  takes_the_right_steps(b, b.me, time)
-  past_is_right(b.ledger(), b.me, time)
   is_mutual(a.history, b.history)
   if b.history.step(b.me, time) is not none { turn_is_in_time(b, a, b.me, time) }
   if b.next() is some(turn) { turn_is_in_time(b, a, turn.member, turn.time) }

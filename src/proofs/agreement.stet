@@ -177,7 +177,6 @@ proof fn passed_steps_agree(a: Schedule, b: Schedule, member: Size, time: Time) 
   claim a.history.step(member, time) == b.history.step(member, time)
 
   passed_is_right(a, member, time)
-  passed_is_right(b, member, time)
   schedules_agree(a, b, member, time)
   same_causes_give_same_step(a.history, b.history, member, time)
 }
@@ -193,6 +192,7 @@ proof fn turn_is_in_time(a: Schedule, b: Schedule, member: Size, time: Time) {
     prove every ender in 0..b.network.names.size {
       if b.network.may_end[ender] { not b.history.is_ended_by(ender, b.end) }
     } by {
+      // Its lead is at most 1, so its step comes before any turn at a later time.
       prove a.ledger().is_past(ender, b.end)
       passed_steps_agree(a, b, ender, b.end)
     }

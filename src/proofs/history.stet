@@ -338,8 +338,6 @@ proof fn is_right_until_due(ledger: Ledger, member: Size, time: Time) {
   require ledger.is_balanced(), member < ledger.agendas.size, ledger.matters(member, time)
   require time < ledger.agendas[member].due()
   claim ledger.history.is_right(member, time)
-
-  prove ledger.accounts_for(member, time)
 }
 
 // It knows whether the member takes a step at this time. Once it has no turn left, it knows that of
@@ -371,6 +369,4 @@ proof fn keeps_its_end(ledger: Ledger, step: Taken, end: Time) {
   } by {
     past_is_right(ledger, member, time)
   }
-
-  prove ledger.history.adding(step).step(step.member, step.time) == step
 }
