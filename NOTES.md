@@ -82,7 +82,8 @@ None.
   unanswered step, and the lost part could have reached NAME by that step, along any chain of links.
 - For a replay, a controller under `--may-end` can reach everyone a microsecond later. So an
   unanswered step is only given if the record rules out an earlier `end`. A step after the run's end
-  is damage, and so is an `end` from a controller without the option.
+  is damage, and so is an `end` from a controller without the option. Another member's `end` only
+  counts if the record that leads up to it can be read.
 - In a copy that was made during a run, a journal may have steps whose causes are missing from the
   others. NAME's are all replayed, but no such step helps to settle an unanswered one.
 - In a replay, all that a controller wrote counts before its exit does. So one that replies and then
