@@ -128,6 +128,38 @@ test "a listener that keeps up is blamed for just its last step" {
   })
 }
 
+// The lift works for 3.1 s, with a brief wait for its sensor after each step. The camera has one
+// long step. Three monitors step at the start and at the end, and may need those two for that.
+fn start_inspection(camera_work: Duration, has_links: Bool) -> List<HostProcess> {
+  _ = run_command("new cell --until 30ms camera lift sensor m1 m2 m3")
+  to = if has_links { "--to m1=1ms --to m2=1ms --to m3=1ms" } else { "" }
+  monitor = Script { steps: [:stdout("wake 30000\nidle\n"), :read_to_end] }
+  [
+    start_member("camera", to, ticking([camera_work])),
+    start_member("lift", "{to} --to sensor=0s", ticking([100ms; 31])),
+    start_member("sensor", "--to lift=1ms", ticking([2ms; 31])),
+  ] + ["m1", "m2", "m3"].map(name => start_member(name, "", monitor))
+}
+
+test "brief waits don't pass the slowest one's blame to one that finished sooner" {
+  with_exact_time(() => {
+    wrappers = start_inspection(2800ms, each(true, false))
+    expect verdict(wrappers).starts_with("lift held the others back most: ")
+    expect reported("lift", held_back_column, 100ms) == 4 * 31 + 4
+    expect reported("camera", held_back_column, 10ms) == 0
+  })
+}
+
+test "one that finishes after the one with brief waits gets the blame" {
+  with_exact_time(() => {
+    expect verdict(start_inspection(4s, true)).starts_with("camera held the others back most: ")
+    for name in ["m1", "m2", "m3"] { expect reported(name, waited_column, 100ms) == 40 }
+
+    // The lift and the sensor wait for it too, for the last 0.84 s.
+    expect reported("camera", held_back_column, 20ms) == 3 * 200 + 2 * 42
+  })
+}
+
 test "a controller that's slow to exit is blamed" {
   with_exact_time(() => {
     _ = run_command("new cell a b")

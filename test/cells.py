@@ -1,5 +1,6 @@
 """Helpers for the scripts that run the built program, $PROGRAM."""
 import atexit
+import collections
 import os
 import pathlib
 import signal
@@ -48,6 +49,12 @@ def python(source, *arguments):
     return [sys.executable, "-X", "utf8", "-c", source, *arguments]
 
 
+def ticking(seconds, period):
+    """A controller that works for so many seconds in each step, and wakes every `period` microseconds."""
+    answer = f"sleep {seconds}; echo wake $((now + {period}))"
+    return ["sh", "-c", f"while read word value; do case $word in time) now=$value;; go) {answer};; esac; done"]
+
+
 def demo(name, old="", edited=""):
     source = read(DEMO / f"{name}.py")
     assert old in source
@@ -88,6 +95,15 @@ def replay(words, command, code, *lines):
 def read(path):
     with open(path, encoding="utf-8") as file:
         return file.read()
+
+
+Times = collections.namedtuple("Times", "busy waited held_back")
+
+
+def reported(report, name):
+    """The seconds in a member's row of a report."""
+    row = next(line for line in report.splitlines() if line.startswith(f"{name} "))
+    return Times(*(float(word.rstrip("s")) for word in row.split()[-3:]))
 
 
 def wait_for(condition):
