@@ -256,8 +256,9 @@ const tick = 70ms
 
 type Ticks = Int where 0 <= it <= 3
 
-// The ticks in which a member's controller works, and how many have passed when it has finished.
-data Shift { worked: List<Int> = [], end: Int = 0 }
+// The ticks in which a member's controller works, and how many have passed when it has finished
+// each step, and all of them.
+data Shift { worked: List<Int> = [], step_ends: List<Int> = [], end: Int = 0 }
 
 // Each link has a delay of one step, so a member's step needs the one before of each sender.
 fn shifts_of(links: [(Member, Member)], work: [[Ticks; 3]; 4]) -> List<Shift> {
@@ -270,10 +271,70 @@ fn shifts_of(links: [(Member, Member)], work: [[Ticks; 3]; 4]) -> List<Shift> {
         shift.worked.push(shift.end)
         shift.end += 1
       }
+
+      shift.step_ends.push(shift.end)
     }
   }
 
   shifts
+}
+
+// The last of a member's steps that could reach another by the step that's given, if any could.
+fn last_needed(links: [(Member, Member)], from: Int, to: Int, step: Int) -> Int? {
+  if step == 0 { return none }
+  senders = links.filter(link => link.1 == to).map(link => link.0)
+  if senders.any(sender => sender == from) { return step - 1 }
+  senders.filter_map(sender => last_needed(links, from, sender, step - 1)).max()
+}
+
+// Of those that are working in a tick on something that the waiter needs, the last to finish that.
+// There are several in a tie. Once the waiter has finished, it needs all of everyone's work.
+fn last_to_finish(links: [(Member, Member)], shifts: [Shift], waiter: Int, now: Int) -> List<Int> {
+  next_step = shifts[waiter].step_ends.find_where(end => end > now)
+  var finishes = Map<Int, Int>()
+  for at, shift in shifts {
+    needed = if next_step is some(step) { last_needed(links, at, waiter, step) } else { 2 }
+    finish = shift.step_ends[needed else continue]
+    if shift.worked.has(now) and now < finish { finishes[at] = finish }
+  }
+
+  finishes.keys().filter(at => finishes[at] == finishes.values().max())
+}
+
+fn run_shifts(links: [(Member, Member)], work: [[Ticks; 3]; 4]) {
+  _ = run_command("new cell --until 2ms {model.names.join(" ")}")
+  members = model.declare(links.map(((from, to)) => (from, to, 1)))
+  _ = verdict(List.filled_by(4, at => {
+    options = members[at].links.map(link => "--to {link.to}=1ms").join(" ")
+    start_member(members[at].name, options, ticking(work[at].map(ticks => ticks * tick)))
+  }))
+}
+
+test "in any network, each moment of a wait goes to the last to finish of those working then" (
+  links: List<(Member, Member)>,
+  work: [[Ticks; 3]; 4],
+) {
+  set_time_limit(120s)
+  with_exact_time(() => {
+    // With few links, more of them work at the same time.
+    few = links.first_items(each(2, 4, 16))
+    run_shifts(few, work)
+    shifts = shifts_of(few, work)
+    var least = [0; 4], most = [0; 4]
+    for now in 0..(shifts.map(shift => shift.end).max() else panic("there are four")) {
+      for waiter, shift in shifts {
+        if shift.worked.has(now) { continue }
+        blamed = last_to_finish(few, shifts, waiter, now)
+        for at in blamed { most[at] += 1 }
+        if blamed is [only] { least[only] += 1 }
+      }
+    }
+
+    for at, name in model.names {
+      expect reported(name, held_back_column, tick) is some(blame)
+        and least[at] <= blame <= most[at]
+    }
+  })
 }
 
 test "in any network, all the time that's lost is put down to a controller that was working" (
@@ -282,13 +343,7 @@ test "in any network, all the time that's lost is put down to a controller that 
 ) {
   set_time_limit(120s)
   with_exact_time(() => {
-    _ = run_command("new cell --until 2ms {model.names.join(" ")}")
-    members = model.declare(links.map(((from, to)) => (from, to, 1)))
-    _ = verdict(List.filled_by(4, at => {
-      options = members[at].links.map(link => "--to {link.to}=1ms").join(" ")
-      start_member(members[at].name, options, ticking(work[at].map(ticks => ticks * tick)))
-    }))
-
+    run_shifts(links, work)
     shifts = shifts_of(links, work)
     length = shifts.map(shift => shift.end).max() else panic("there are four")
     var unexplained = 0
