@@ -1,7 +1,11 @@
 # Notes
 
 ## Open questions about the spec
-None.
+- Should a listener that keeps up with a slower sender get the blame? By rule 7 it does, if it finishes
+  last. A scanner takes 100 ms a step, a logger 80 ms after each of those, and a belt has finished.
+  The report names the logger, for 1.76 s against the scanner's 1 s. Yet an instant logger would save
+  0.08 s, and an instant scanner 0.5 s. The rule could make an exception where the last to finish was
+  waiting for the very one that finished sooner.
 
 ## Rules that must always hold
 1. No controller receives a message from its simulated past.
@@ -13,7 +17,8 @@ None.
 6. A controller that acts sooner than it declared stops the run, and its message reaches nobody.
 7. The report names a controller that kept the others waiting, whether or not anyone listens to it,
    and never one that was only waiting itself. Of several that were working at once, it's the last
-   to finish, for as long as it had been working.
+   to finish, for all the time that it worked during the wait. A controller's own waits never move
+   the blame for its work to one that finished sooner.
 8. Once every wrapper of a complete run has exited, trace.txt and report.txt are exactly what
    `instep trace` and `instep report` print.
 9. A replay gives a controller exactly the steps that its run gave it or would have given it next,
@@ -38,6 +43,9 @@ None.
 - For that wait, a participant is working whenever it isn't waiting for another's step. That includes
   its controller's start and exit, and a pause of its wrapper once it could have moved. Until the
   run is complete, one that's been silent for 0.5 s counts as working only if no other is seen to be.
+- In a wait for a step, the last to finish is the last to take the steps that the waiter needs. A wait
+  that's interrupted over 1,000 times is kept in slices of up to 1/250 of it. Members that each worked
+  for a part of a slice are taken to have worked in turn.
 - The report's closing sentence leaves out a wait of half a millisecond or less.
 - Time is counted in whole microseconds, up to 10^18. A finer delay is refused, and not rounded.
 - A step at exactly `--until` is taken. A message due later is traced as sent, and never delivered.

@@ -115,16 +115,16 @@ test "waiting for others to join isn't counted" {
   })
 }
 
-test "a listener that keeps up is blamed for just its last step" {
+test "a listener that finishes last is blamed for its work, and its sender for the rest" {
   with_exact_time(() => {
     _ = run_command("new cell --until 20ms belt logger scanner")
     expect verdict([
       start_member("belt", "", ticking([0s])),
       start_member("logger", "", ticking([80ms; 21])),
       start_member("scanner", "--to logger=0s", ticking([100ms; 21])),
-    ]).starts_with("scanner held the others back most: ")
-    expect reported("scanner", held_back_column, 10ms) == 210 + 50
-    expect reported("logger", held_back_column, 10ms) == 8 + 8
+    ]).starts_with("logger held the others back most: ")
+    expect reported("scanner", held_back_column, 10ms) == 50 + 50
+    expect reported("logger", held_back_column, 10ms) == 168 + 8
   })
 }
 
@@ -145,7 +145,7 @@ test "brief waits don't pass the slowest one's blame to one that finished sooner
   with_exact_time(() => {
     wrappers = start_inspection(2800ms, each(true, false))
     expect verdict(wrappers).starts_with("lift held the others back most: ")
-    expect reported("lift", held_back_column, 100ms) == 4 * 31 + 4
+    expect reported("lift", held_back_column, 250ms) == 51  // 4 * 3.1 s, and 0.35 s of the camera's
     expect reported("camera", held_back_column, 10ms) == 0
   })
 }

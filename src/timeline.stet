@@ -58,8 +58,9 @@ fn Timeline.rewind(edit self, time: Instant) -> Instant? {
 
 // Returns how long each member has waited for each other since it finished.
 //
-// It goes back from the end. Of those that were working at that point, the last to finish is blamed
-// for as long as it had been working without a stall, and then the question is asked again.
+// It goes back from the end. Of those that were working at that point, the last to finish is
+// blamed, as far back as its own stall or the work of one that finished later. Then it's asked
+// again.
 pub fn final_waits(take timelines: List<Timeline>) -> List<Timesheet> {
   var members = timelines, waits = members.map(_ => Timesheet())
 
@@ -73,8 +74,12 @@ pub fn final_waits(take timelines: List<Timeline>) -> List<Timesheet> {
       candidates.push((stopped, member.finished else virtual_time.max_time, at))
     }
 
-    (to, _, blamed) = candidates.max() else return waits
-    time = members[blamed].spells.pop()?.from else panic("it's a candidate")
+    (to, finish, blamed) = candidates.max() else return waits
+    time = members[blamed].spells.last()?.from else panic("it's a candidate")
+    for (stopped, other_finish, _) in candidates {
+      if other_finish > finish { time = max(time, stopped) }
+    }
+
     for at, waiter in members {
       from = max(time, waiter.finished else continue)
       if from < to { waits[at].add_wait(members[blamed].name, (to - from) * 1us) }

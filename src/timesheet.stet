@@ -7,30 +7,26 @@ pub type Instant = Int where 0 <= it <= virtual_time.max_time
 
 pub data Span { from: Instant, to: Instant }
 
+pub fn Span.micros(self) -> Int { @to - @from }
+
 pub type Timesheet {
   pub readonly busy: Duration = 0s,  // in its own controller's steps
   pub readonly waited: Map<Text, Duration> = Map(),  // by the member that was holding it back
-  pub readonly streak: Duration = 0s,  // the part of `busy` since the last wait
   pub clock: Instant? = none,  // when it was last working, or waiting after its own end
   pub stall: Span? = none,  // its latest stall, as far as that's known
 }
 
 pub fn Timesheet.new() -> Timesheet { Timesheet {} }
 
-pub fn Timesheet.add_busy(edit self, time: Duration) {
-  @busy += time
-  @streak += time
-}
+pub fn Timesheet.add_busy(edit self, time: Duration) { @busy += time }
 
 pub fn Timesheet.add_wait(edit self, name: Str, time: Duration) {
   @waited.get_or_insert(name, 0s) += time
-  @streak = 0s
 }
 
-// If the wait is in the journal already, this leaves `from` with a negative time to add to it.
-pub fn Timesheet.move_wait(edit self, from: Str, to: Str, time: Duration) {
-  @add_wait(from, 0s - time)
-  @add_wait(to, time)
+// The change may be negative, and the wait that it takes back may be in the journal already.
+pub fn Timesheet.correct_wait(edit self, name: Str, change: Duration) {
+  @waited.get_or_insert(name, 0s) += change
 }
 
 // The lines that add these times to a journal. Waits come first, as they do in a step.
@@ -80,15 +76,16 @@ test "times add up as their lines are read" {
   expect total.busy == 10ms and total.waited == Map.of_pairs([("lift", 14us)])
 }
 
-test "a wait can be moved once it has been written, and ends a streak" {
+test "a wait can be moved once it has been written" {
   var written = Timesheet(), total = Timesheet()
-  written.move_wait("belt", "lift", 3us)
+  written.correct_wait("belt", -3us)
+  written.correct_wait("lift", 3us)
   written.add_busy(5us)
   for line in "waited belt 7\nbusy 9\n{written.lines()}busy 1".lines() {
     expect total.add_line(line)
   }
 
-  expect total.streak == 6us and total.waited == Map.of_pairs([("belt", 4us), ("lift", 3us)])
+  expect total.busy == 15us and total.waited == Map.of_pairs([("belt", 4us), ("lift", 3us)])
 }
 
 test "the latest stall and the latest reading of the clock are kept" {

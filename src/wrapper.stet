@@ -9,7 +9,7 @@ import ./peers { Peers, Stopped }
 import ./protocol { Prompt, Reply, Step }
 import ./schedule { Breach, Schedule, Turn }
 import ./stall { Stall }
-import ./timesheet { Instant, Timesheet }
+import ./timesheet { Instant, Span, Timesheet }
 
 // How often we look for deaths. No single wait lasts longer.
 const patience = 100ms
@@ -156,6 +156,7 @@ fn Wrapper.finish(edit self, schedule: Schedule) {
   // The run is only complete if every member has reached the end.
   claim if succeeds { last Peers.unfinished returned left and left.is_empty() }
 
+  @end_stall()
   @controller.dismiss()
   var reminder = Reminder()
   while not @controller.exits_within(patience) {
@@ -196,11 +197,11 @@ fn Wrapper.step(edit self, edit schedule: Schedule, turn: Turn) {
     Controller.prompt returned _ and journal.Writer.add_step returned _
   }
 
+  @end_stall()
   prompt = schedule.prompt(turn)
   reply = @ask_controller(prompt)
   schedule.record(turn, reply) catch breach { fail Fault { what: breach.describe(turn.time) } }
   @journal.add_step(Step { prompt, reply }, replace(edit @times, Timesheet()))
-  @stall = Stall()
 }
 
 fn Wrapper.ask_controller(edit self, prompt: Prompt) -> Reply {
@@ -240,12 +241,14 @@ fn Wrapper.follow(edit self, edit schedule: Schedule, turn: Turn) {
     name == (old schedule).network.names[turn.member][..] and last Peers.next_reply returned none
   }
 
-  // Blame is only ever passed to a member that we did wait for.
-  claim before Wrapper.pass_blame(_, heir) { Wrapper.wait_and_blame(name: heir) returned _ }
+  // Blame is only ever passed to a member whose step we needed.
+  claim before Stall.add_step(_, heir, _, _) {
+    heir == (old schedule).network.names[turn.member][..] and Schedule.record returned _
+  }
 
   name = schedule.network.names[turn.member]
   prompt = schedule.prompt(turn)
-  var reminder = Reminder(), has_waited = false
+  var reminder = Reminder()
   loop {
     asked = Clock.monotonic_micros()
     if @peers.next_reply(name, prompt) is some(reply) {
@@ -254,17 +257,18 @@ fn Wrapper.follow(edit self, edit schedule: Schedule, turn: Turn) {
         fail Damaged { file: @folder.files.name_of("{name}.journal") }
       }
 
-      if has_waited { @pass_blame(name) }
-
       // A stall ends when the step is taken, however late we come to read it.
-      if @stall.span is not none and @peers.stepped_at(name) is some(time) { @note_stall(time) }
+      if @stall.span is not none and @peers.stepped_at(name) is some(time) {
+        @note_stall(time)
+        @stall.add_step(name, time, @peers.stalled(name))
+      }
+
       return
     }
 
     if reminder.is_due() { @say_waiting("{name}'s step at time {turn.time}") }
     @note_stall(asked)
     @wait_and_blame(name)
-    has_waited = true
   }
 }
 
@@ -278,19 +282,20 @@ fn Wrapper.wait_and_blame(edit self, name: Str) {
   claim if succeeds { Timesheet.add_wait.calls.size == 1 }
 
   // A wait only outlasts its limit if we were paused, which isn't the other member's fault.
-  started = Clock.monotonic()
+  from = Clock.monotonic_micros()
   @wait_for_peers()
-  waited = min(Clock.monotonic() - started, patience)
-  @times.add_wait(name, waited)
-  @stall.add(name, waited)
+  wait = Span { from, to: min(Clock.monotonic_micros(), from + patience.micros()) }
+  @times.add_wait(name, wait.micros() * 1us)
+  @stall.add_wait(name, wait)
 }
 
-// This member's step has only just come. So nothing was lost by those that we waited for while it
-// was working toward that step.
-fn Wrapper.pass_blame(edit self, name: Str) {
-  for wait in @stall.reassign(name, @peers.streak(name)) {
-    @times.move_wait(wait.blamed, name, wait.time)
-  }
+fn Wrapper.pass_blame(edit self) {
+  for (name, change) in @stall.reassign() { @times.correct_wait(name, change) }
+}
+
+fn Wrapper.end_stall(edit self) {
+  @pass_blame()
+  @stall = Stall()
 }
 
 fn Wrapper.wait_for_peers(edit self) {
@@ -318,6 +323,7 @@ fn Wrapper.keep_watch(edit self) {
   }
 
   if Clock.monotonic() < @next_check { return }
+  @pass_blame()
   @publish_times()
   @peers.check()
   @controller.check(patience)
