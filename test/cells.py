@@ -73,6 +73,17 @@ def finish(wrapper, code=0):
     return said
 
 
+def run_demo(folder, lift, code):
+    new(folder, ["conveyor", "lift", "gripper"], 10_000_000)
+    wrappers = [
+        start(folder, "conveyor", {"lift": 20_000}, demo("conveyor")),
+        start(folder, "gripper", {"lift": 300_000}, demo("gripper")),
+        start(folder, "lift", {"conveyor": 20_000, "gripper": 0}, lift),
+    ]
+    for wrapper in wrappers:
+        finish(wrapper, code)
+
+
 def start_replay(words, command):
     pipes = {"stdout": subprocess.PIPE, "stderr": subprocess.PIPE, "encoding": "utf-8"}
     process = subprocess.Popen([PROGRAM, "replay", *words.split(), "--", *command], **pipes)

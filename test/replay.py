@@ -8,18 +8,9 @@ import sys
 import time
 
 sys.dont_write_bytecode = True
-from cells import check_verdict, demo, finish, has_ended, new, pause, python, read, replay, start, start_replay, wait_for
-
-
-def run_demo(folder, lift, code):
-    new(folder, ["conveyor", "lift", "gripper"], 10_000_000)
-    wrappers = [
-        start(folder, "conveyor", {"lift": 20_000}, demo("conveyor")),
-        start(folder, "gripper", {"lift": 300_000}, demo("gripper")),
-        start(folder, "lift", {"conveyor": 20_000, "gripper": 0}, lift),
-    ]
-    for wrapper in wrappers:
-        finish(wrapper, code)
+from cells import (
+    check_verdict, demo, finish, has_ended, new, pause, python, read, replay, run_demo, start, start_replay, wait_for,
+)
 
 
 def files_of(folder):
