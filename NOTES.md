@@ -28,6 +28,8 @@
 11. A replay changes nothing in the folder, and has no effect on a run that's still going.
 12. Ending a run loses no step or message up to and including that time, and no step comes after it.
 13. Only a controller that was run with `--may-end` can end a run.
+14. No trace, report or replay passes off a finished member's record as whole when steps that it needs
+    are missing.
 
 ## Other rules that a user would notice
 - A run is on one Linux machine and a local file system.
@@ -85,9 +87,10 @@
   started more than once, but only the last start is given any input.
 - A replay checks the record before it starts the program. It needs NAME's own journal, up to
   `--until`. It's refused too if the journals contradict each other in what could have reached NAME
-  by then, or if NAME is marked as done and its journal lacks a step.
+  by then, or if NAME is marked as done and its journal lacks a step by then.
 - Another member's journal that's missing or can't be read only refuses a replay if NAME may have an
-  unanswered step, and the lost part could have reached NAME by that step, along any chain of links.
+  unanswered or lost step by `--until`, and the unreadable part could have reached NAME by that step,
+  along any chain of links.
 - For a replay, a controller under `--may-end` can reach everyone a microsecond later. So an
   unanswered step is only given if the record rules out an earlier `end`. A step after the run's end
   is damage, and so is an `end` from a controller without the option. Another member's `end` only

@@ -2,7 +2,7 @@
 //
 //     plan.json      who takes part, and until when
 //     NAME.journal   a member's declaration and steps
-//     NAME.done      is there once that member has reached the end, and says when
+//     NAME.done      is there once that member has reached the end, and says when and after what steps
 //     stopped        why the run was stopped, if it was
 //     trace.txt      the combined trace, once the run is over
 //     report.txt     who held whom back, likewise
@@ -10,7 +10,7 @@
 import file_watch
 import io
 import json
-import ./journal { Damaged }
+import ./journal { Damaged, Extent }
 import ./network { Declaration }
 import ./plan { Plan }
 import ./timesheet { Instant }
@@ -196,19 +196,39 @@ pub fn Folder.open_journal(self, name: Str) -> (Declaration, journal.Reader)? {
     reader.member == name and declaration.name[..] == name and @admits(declaration)
   }
 
-  file = @files.open("{name}.journal") catch io.Error { reason: :missing, .. } { return none }
+  // This is asked first, since a member may join and finish at any moment.
+  is_done = @is_done(name)
+  file = @files.open("{name}.journal") catch io.Error { reason: :missing, .. } {
+    if is_done { fail @damaged(name) }
+    return none
+  }
+
   (declaration, reader) = journal.open(file)
   if declaration.name != name or @objection(declaration) is not none { fail reader.damaged() }
   (declaration, reader)
 }
 
-pub fn Folder.mark_done(self, name: Str) {
-  _ = @save("{name}.done", :keep, add => add("{Clock.monotonic_micros()}\n"))
+pub fn Folder.damaged(self, name: Str) -> Damaged {
+  Damaged { file: @files.name_of("{name}.journal") }
 }
 
-// It's none too for the empty mark that an older build leaves.
-pub fn Folder.finished_at(self, name: Str) -> Instant? {
-  virtual_time.parse((try @contents("{name}.done")).trim_suffix("\n"))
+// When a member finished, and how far its journal went. An older build's says just the first, or
+// nothing.
+pub data Mark { time: Instant?, extent: Extent? }
+
+pub fn Folder.mark_done(self, name: Str, extent: Extent) {
+  line = "{Clock.monotonic_micros()} {extent.steps} {extent.reached}\n"
+  _ = @save("{name}.done", :keep, add => add(line))
+}
+
+// It's none if the member hasn't finished.
+pub fn Folder.mark(self, name: Str) -> Mark? {
+  numbers = (try @contents("{name}.done")).words().map(word => virtual_time.parse(word))
+  match numbers {
+    [time, some(steps), some(reached)] => Mark { time, extent: Extent { steps, reached } }
+    [time] => Mark { time, extent: none }
+    else => Mark { time: none, extent: none }
+  }
 }
 
 pub fn Folder.is_done(self, name: Str) -> Bool { @files.exists("{name}.done") }

@@ -57,7 +57,7 @@ test "a declaration has to fit the plan" {
 
 test "steps are read as they're added" {
   cell = new_cell()
-  writer = cell.join(belt())
+  var writer = cell.join(belt())
   var reader = belt_reader(cell)
   for _ in 0..3 {
     expect reader.next_step() is none
@@ -100,7 +100,7 @@ test "any steps read back as they were written, with times between them" (
   parts: List<(Text, Time, Closing)>,
 ) {
   cell = new_cell()
-  writer = cell.join(belt())
+  var writer = cell.join(belt())
   var steps = List<Step>(), times = Timesheet()
   times.add_wait("lift", 3us)
   for (any_text, time, closing) in parts {

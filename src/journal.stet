@@ -19,7 +19,14 @@ pub Damaged is Shown {
   fn text(self) -> Text { "{@file} is damaged" }
 }
 
-pub type Writer { file: io.File }
+// How many steps a journal has, and the time of the last.
+pub data Extent { steps: Int = 0, reached: Time = 0 }
+
+fn Extent.after(self, step: Step) -> Extent {
+  Extent { steps: @steps + 1, reached: step.prompt.time }
+}
+
+pub type Writer { file: io.File, pub readonly extent: Extent = Extent {} }
 
 // Begins a journal in an empty file. The lock lasts as long as the Writer or its process does, and
 // is how the others tell a paused wrapper from a dead one.
@@ -32,7 +39,7 @@ pub fn Writer.new(take file: io.File, declaration: Declaration) -> Writer {
 }
 
 // The times that led up to the step go before it, so that its reader knows how long it took.
-pub fn Writer.add_step(self, step: Step, times: Timesheet) {
+pub fn Writer.add_step(edit self, step: Step, times: Timesheet) {
   claim before io.File.add(_, bytes) {
     bytes == times.lines().bytes + step.prompt.lines().bytes + step.reply.lines().bytes
   }
@@ -40,6 +47,7 @@ pub fn Writer.add_step(self, step: Step, times: Timesheet) {
   claim if succeeds { io.File.add returned _ }
 
   @file.add(times.lines() + step.prompt.lines() + step.reply.lines())
+  @extent = @extent.after(step)
 }
 
 pub fn Writer.add_times(self, times: Timesheet) { @file.add(times.lines()) }
@@ -56,7 +64,8 @@ pub type Reader {
   end: Size = system.no_limit,
   lines: Lines,
   partial: Partial = :nothing,
-  pub readonly times: Timesheet,  // the total of those that have been read
+  pub readonly times: Timesheet,            // the total of those that have been read
+  pub readonly extent: Extent = Extent {},  // likewise
 }
   claim every method { @member == old @member }
 
@@ -86,6 +95,7 @@ pub fn Reader.rewind(edit self) {
   @lines = Lines()
   @partial = :nothing
   @times = Timesheet()
+  @extent = Extent {}
   _declaration = @next_line() catch BadLine(_) { fail @damaged() }
 }
 
@@ -108,7 +118,9 @@ pub fn Reader.next_time(edit self) -> Time? {
 pub fn Reader.next_step(edit self) -> Step? {
   {
     while @next_line() is some(line) {
-      if @add_line(line) is some(step) { return step }
+      step = @add_line(line) else continue
+      @extent = @extent.after(step)
+      return step
     }
   } catch BadLine(_) {
     fail @damaged()

@@ -1,6 +1,6 @@
 // One member's steps, as a run's folder had them at one moment. They're checked when it's opened,
 // and then read again one at a time, so that a long record takes no more memory than a short one.
-import ./folder { Folder, Unusable }
+import ./folder { Folder, Mark, Unusable }
 import ./journal
 import ./network { Declaration, Network, beyond }
 import ./protocol { Prompt, Reply, Step }
@@ -22,22 +22,41 @@ pub fn open(folder: Folder, name: Str, until: Time) -> Record {
   }
 
   no_step = Unusable { why: "{name} has no step to replay" }
+  mark = folder.mark(name)
   var snapshot = Snapshot(folder, name)
   declaration = snapshot.declaration(name) else fail no_step
   promises = Promises(folder, declaration) catch _ { fail no_step }
   tally = count_steps(edit snapshot, name, promises, folder.plan.until, until)
   snapshot.rewind(name)
 
-  // The member's own journal has all that it was given. So the others are just a check on that,
-  // unless there may be an unanswered step.
-  is_whole = tally.reaches_limit or snapshot.has_finished(name)
-  unanswered = snapshot.retrace(name, tally.steps, until) catch Lost(lost) {
-    if is_whole { none } else { fail snapshot.damaged(lost.member) }
+  if mark?.extent is some(all) and all.reached <= until and tally.steps != all.steps {
+    fail snapshot.damaged(name)
   }
 
-  if is_whole and unanswered is not none { fail snapshot.damaged(name) }
+  // If the member's own journal shows that it has all the steps, the others are just a check on it.
+  unanswered = snapshot.retrace(name, tally.steps, until) catch Lost(lost) {
+    if not is_whole(edit snapshot, name, mark, tally, until) { fail snapshot.damaged(lost.member) }
+    none
+  }
+
+  if (tally.reaches_limit or mark is not none) and unanswered is not none {
+    fail snapshot.damaged(name)
+  }
+
   if tally.steps == 0 and unanswered is none { fail no_step }
   Record { promises, step_count: tally.steps, unanswered, reader: snapshot.into_reader(name) }
+}
+
+// Says whether the steps that were counted are all that there are up to `until`, without retracing
+// them.
+fn is_whole(edit snapshot: Snapshot, name: Str, mark: Mark?, tally: Tally, until: Time) -> Bool {
+  if mark is none { return tally.reaches_limit }
+  all = mark?.extent else return true
+  if all.reached <= until { return tally.steps == all.steps }
+
+  // The journal may have been cut after `until`. But a gap before its last step could be anywhere.
+  found = snapshot.measure(name)
+  tally.reaches_limit and (found == all or found.reached < all.reached)
 }
 
 // Call this `step_count` times.

@@ -17,7 +17,7 @@ data Row {
 // Reports on the run as it is now, whether or not it's over.
 pub fn of(folder: Folder) -> Text {
   names = folder.plan.names
-  finishes = names.map(name => folder.finished_at(name))
+  finishes = names.map(name => folder.mark(name)?.time)
   first_finish = finishes.filter_map(time => time).min()
   var timelines = List.filled_by(names.size, at => Timeline(names[at], finishes[at], first_finish))
   var rows = List<Row>()

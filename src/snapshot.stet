@@ -1,7 +1,7 @@
 // A run's journals as far as they went at one moment, from which a member's steps can be worked out
 // just as its wrapper did. No lock is tried, so the wrappers can't tell that it's there.
 import ./folder { Folder }
-import ./journal { Damaged }
+import ./journal { Damaged, Extent }
 import ./network { Declaration, Network, are_unambiguous }
 import ./protocol { Prompt, Step }
 import ./schedule { Schedule, Turn }
@@ -54,19 +54,22 @@ fn Snapshot.add_journal(edit self, name: Str) {
   @readers[name] = reader
 }
 
-pub fn Snapshot.has_finished(self, name: Str) -> Bool { @finished.has(name) }
-
 // It's none if the member hasn't joined.
 pub fn Snapshot.declaration(self, name: Str) -> Declaration? { @declarations.get(name) }
 
-// These three read the journal of a member that has a declaration.
+// These four read the journal of a member that has a declaration.
 pub fn Snapshot.next_time(edit self, name: Str) -> Time? { @readers[name].next_time() }
 pub fn Snapshot.next_step(edit self, name: Str) -> Step? { @readers[name].next_step() }
 pub fn Snapshot.rewind(edit self, name: Str) { @readers[name].rewind() }
 
-pub fn Snapshot.damaged(self, name: Str) -> Damaged {
-  Damaged { file: @folder.files.name_of("{name}.journal") }
+// How far the journal can be read.
+pub fn Snapshot.measure(edit self, name: Str) -> Extent {
+  @rewind(name)
+  while (@next_step(name) catch Damaged(_) { none }) is not none {}
+  @readers[name].extent
 }
+
+pub fn Snapshot.damaged(self, name: Str) -> Damaged { @folder.damaged(name) }
 
 // Checks the steps that the member has `answered` against the other journals, and returns the
 // prompt that comes next. That's none if it's after `until`, or if a message for it could still be
@@ -145,7 +148,9 @@ fn Snapshot.follow(edit self, edit schedule: Schedule, turn: Turn) -> Bool {
   member = schedule.network.names[turn.member]
   found = @next_step(member) catch Damaged(_) { fail Lost { member } }
   step = found else {
-    if @has_finished(member) { fail Lost { member } }
+    // One that has finished has taken all of its steps, and has read all that it needed.
+    me = schedule.network.names[schedule.me]
+    if @finished.has(member) or @finished.has(me) { fail Lost { member } }
     return false
   }
 

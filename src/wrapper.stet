@@ -149,7 +149,7 @@ fn Wrapper.meet(edit self) -> Network {
 // Sees the controller out, and waits for the others, since the run may yet be stopped.
 fn Wrapper.finish(edit self, schedule: Schedule) {
   proved require schedule.next() is none
-  claim before Folder.mark_done(_, name) {
+  claim before Folder.mark_done(_, name, _) {
     name == old @name and last Controller.exits_within returned true
   }
 
@@ -169,7 +169,7 @@ fn Wrapper.finish(edit self, schedule: Schedule) {
 
   @publish_times()
   @journal.sync()
-  @folder.mark_done(@name)
+  @folder.mark_done(@name, @journal.extent)
   while not @peers.unfinished().is_empty() {
     @times.clock = Clock.monotonic_micros()  // The others may be paused, and unable to say it.
     @wait_for_peers()
@@ -253,9 +253,7 @@ fn Wrapper.follow(edit self, edit schedule: Schedule, turn: Turn) {
     asked = Clock.monotonic_micros()
     if @peers.next_reply(name, prompt) is some(reply) {
       // Its own wrapper would never have published a breach.
-      schedule.record(turn, reply) catch _ {
-        fail Damaged { file: @folder.files.name_of("{name}.journal") }
-      }
+      schedule.record(turn, reply) catch _ { fail @folder.damaged(name) }
 
       // A stall ends when the step is taken, however late we come to read it.
       if @stall.span is not none and @peers.stepped_at(name) is some(time) {
