@@ -2,10 +2,11 @@
 """Cuts and removes the journals of real runs."""
 import os
 import shutil
+import subprocess
 import sys
 
 sys.dont_write_bytecode = True
-from cells import demo, read, replay, run_demo
+from cells import PROGRAM, demo, finish, new, python, read, replay, run_demo, start, ticking, wait_for
 
 CONVEYOR, EDITED = demo("conveyor"), demo("conveyor", "box {boxes}", "box {min(boxes, 2)}")
 
@@ -46,6 +47,35 @@ def damage_that_a_replay_does_not_need_is_harmless():
         replay(f"copy conveyor --until {until}", CONVEYOR, 0, "conveyor replied as recorded in 2 steps")
 
 
+def run(command, folder):
+    return subprocess.run([PROGRAM, command, folder], capture_output=True, encoding="utf-8")
+
+
+def a_trace_or_report_that_lacks_steps_is_refused():
+    for command in ("trace", "report"):
+        for name, time in [("conveyor", 2140000), ("gripper", 9880000), ("lift", None)]:
+            copy_cell(**{name: time})
+            result = run(command, "copy")
+            assert (result.returncode, result.stderr) == (2, f"instep: copy/{name}.journal is damaged\n"), result
+        copy_cell()
+        result = run(command, "copy")
+        assert (result.returncode, result.stdout) == (0, read(f"cell/{command}.txt")), result
+
+
+def steps_that_are_lost_during_a_run_fail_it(folder, damage):
+    new(folder, ["belt", "mon"], 20_000)
+    belt = python("import plc; plc.serve(lambda now, _: plc.send('mon', now + 1000, 'box') or now + 1000)")
+    wrappers = [start(folder, "belt", {"mon": 1000}, belt), start(folder, "mon", {}, ticking(0.2, 1000))]
+    wait_for(lambda: os.path.exists(f"{folder}/belt.done"))
+    damage(f"{folder}/belt.journal")
+    for wrapper in wrappers:
+        assert f"{folder}/belt.journal is damaged" in finish(wrapper, code=1)
+    assert not os.path.exists(f"{folder}/trace.txt") and not os.path.exists(f"{folder}/report.txt")
+
+
 run_demo("cell", demo("lift"), 0)
 damage_that_a_replay_does_not_need_is_harmless()
 a_second_damaged_journal_does_not_hide_the_first()
+a_trace_or_report_that_lacks_steps_is_refused()
+steps_that_are_lost_during_a_run_fail_it("removed", os.remove)
+steps_that_are_lost_during_a_run_fail_it("cut", lambda journal: cut(journal, 5000))
