@@ -1,5 +1,10 @@
 // These tests damage the journals of whole runs, and see what the commands make of them.
-import server/scenarios { CommandResult, read_file, remove_file, run_command, write_file }
+import exec { Script }
+import sim
+import server/scenarios {
+  CommandResult, HostProcess, main_host, read_file, remove_file, run_command, start_command, wait,
+  write_file,
+}
 import ./machines { machine_command, start_machine, with_factory }
 import ./model { Member, SmallDelay }
 import ./network { Declaration }
@@ -93,5 +98,101 @@ test "however a complete run is damaged, a replay gives all of the steps or is r
         expect is_whole
       }
     }
+  })
+}
+
+test "however a finished member's journal is damaged, there's no trace or report" (
+  links: List<(Member, Member, SmallDelay)>,
+  enders: List<Member>,
+  seed: u8,
+  damages: [Damage; 4],
+  is_stopped: Bool,
+) {
+  set_time_limit(120s)
+  with_factory(() => {
+    members = model.with_enders(model.loopless(links), enders.first_items(1))
+    whole_run = complete_run(members, seed)
+    if is_stopped { write_file("cell/stopped", "a reason\n") }
+    commands: [Str] = ["trace cell", "report cell"]
+    for command in commands { expect run_command(command).exit_code == 0 }
+
+    damaged = apply_all(damages, whole_run)
+    if damaged.is_empty() { return }
+    for command in commands { expect names_one_of(run_command(command), damaged) }
+  })
+}
+
+// The belt sends a box in each of its two steps, and finishes long before the lift.
+fn set_up_pair() {
+  boxes = "send lift 1 box\nwake 1\nsend lift 2 box\nidle\n"
+  Exec.register("belt", Script { steps: [:stdout(boxes), :read_to_end] })
+  Exec.register("lift", Script {
+    steps: [:sleep(150ms), :stdout("idle\n".repeat(3)), :read_to_end],
+  })
+
+  _ = run_command("new cell belt lift")
+}
+
+fn start_belt() -> HostProcess { start_command("run cell belt --to lift=1us -- belt") }
+fn start_lift() -> HostProcess { start_command("run cell lift -- lift") }
+fn has_file(name: Str) -> Bool { read_file("cell/{name}") is not none }
+
+// Removes the belt's journal, or cuts it in place before its last step.
+fn damage_belt(is_removed: Bool) {
+  if is_removed { return remove_file("cell/belt.journal") }
+  size = (read_file("cell/belt.journal") else "").cut_text("time 1\n").0.size
+  main_host().edit_disk(disk => disk.files["cell/belt.journal"].truncate(size))
+}
+
+fn names_belt(wrapper: HostProcess) -> Bool {
+  wrapper.wait_for_exit(1m) == 1 and wrapper.stderr().contains("cell/belt.journal is damaged")
+}
+
+test "whenever a finished member loses a step, the results are whole or the wrappers name it" {
+  run_as_written()
+  set_time_limit(120s)
+  with_factory(() => {
+    set_up_pair()
+    (is_removed, operation) = (each(true, false), each(1..=500))
+    (wrappers, moment) = sim.pause_at_file_operation(
+      operation,
+      1m,
+      () => {
+        started = [start_belt(), start_lift()]
+        for wrapper in started { _ = wrapper.wait_for_exit(10s) }
+        started
+      },
+      _ => {
+        if not has_file("belt.done") { return none }
+        damage_belt(is_removed)
+        (has_file("lift.done"), has_file("receipt"))
+      },
+    )
+
+    if operation == 500 { expect moment is none }  // So no operation was left out.
+    some(some((was_complete, was_saved))) = moment else return
+
+    // Once the journals have been read for the results, it's too late to matter.
+    if was_saved or (was_complete and has_file("trace.txt")) {
+      expect (read_file("cell/trace.txt") else "").lines().size == 4
+      for wrapper in wrappers { expect wrapper.wait_for_exit(1m) == 0 }
+    } else {
+      expect wrappers.all(names_belt) and not has_file("trace.txt") and not has_file("report.txt")
+    }
+  })
+}
+
+test "a wrapper doesn't wait for steps that a finished member has lost" {
+  with_factory(() => {
+    set_up_pair()
+    lift = start_lift()
+    wait(1s)
+    lift.signal(:stop)
+    belt = start_belt()
+    wait(1s)
+    belt.signal(:kill)
+    damage_belt(each(true, false))
+    lift.signal(:cont)
+    expect names_belt(lift) and not has_file("trace.txt")
   })
 }

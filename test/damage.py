@@ -70,7 +70,15 @@ def steps_that_are_lost_during_a_run_fail_it(folder, damage):
     damage(f"{folder}/belt.journal")
     for wrapper in wrappers:
         assert f"{folder}/belt.journal is damaged" in finish(wrapper, code=1)
-    assert not os.path.exists(f"{folder}/trace.txt") and not os.path.exists(f"{folder}/report.txt")
+    if os.path.exists(f"{folder}/belt.done"):
+        assert not os.path.exists(f"{folder}/trace.txt") and not os.path.exists(f"{folder}/report.txt")
+    else:
+        assert read(f"{folder}/trace.txt").splitlines()[-1].startswith("stopped: ")
+
+
+def remove_with_mark(journal):
+    os.remove(journal)
+    os.remove(journal.replace(".journal", ".done"))
 
 
 run_demo("cell", demo("lift"), 0)
@@ -79,3 +87,4 @@ a_second_damaged_journal_does_not_hide_the_first()
 a_trace_or_report_that_lacks_steps_is_refused()
 steps_that_are_lost_during_a_run_fail_it("removed", os.remove)
 steps_that_are_lost_during_a_run_fail_it("cut", lambda journal: cut(journal, 5000))
+steps_that_are_lost_during_a_run_fail_it("unmarked", remove_with_mark)
