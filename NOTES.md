@@ -73,6 +73,8 @@
   controller, and whatever that started, is killed with it.
 - A journal that no wrapper would have written stops the run when a wrapper reads that part of it.
   If its lines can't be read at all, there's no trace or report.
+- If a finished member loses a step before the results are saved, none are saved. The run is stopped
+  at once if the journal is removed, or when a wrapper needs the step. Otherwise it goes on to its end.
 - When a run is stopped, the first reason given is the one that everyone reports. The other
   controllers get SIGTERM, and SIGKILL 2 s later.
 - The trace of a run that isn't complete ends with `stopped: REASON` or `unfinished`. How far each

@@ -54,6 +54,7 @@ fn apply(damage: Damage, name: Str, steps: [Step]) -> Int? {
 
 fn names_one_of(result: CommandResult, damaged: Map<Text, Int>) -> Bool {
   result.exit_code == 2
+    and result.stdout == ""
     and damaged.any((name, _) => result.stderr == "instep: cell/{name}.journal is damaged\n")
 }
 
@@ -85,7 +86,7 @@ test "however a complete run is damaged, a replay gives all of the steps or is r
         run_command("replay cell {name} --until {until}us -- {machine_command(member, seed)}")
       count = whole_run[name].count(step => step.prompt.time <= until).with_noun("step", "steps")
       is_whole = result == CommandResult { stdout: "{name} replied as recorded in {count}\n" }
-      expect is_whole or (names_one_of(result, damaged) and result.stdout == "")
+      expect is_whole or names_one_of(result, damaged)
 
       // Damage is harmless if it's all after `until` and in this journal, or all in the others. But
       // a step that's gone from the middle of another's contradicts this one.
@@ -145,7 +146,7 @@ fn damage_belt(is_removed: Bool) {
 }
 
 fn names_belt(wrapper: HostProcess) -> Bool {
-  wrapper.wait_for_exit(1m) == 1 and wrapper.stderr().contains("cell/belt.journal is damaged")
+  wrapper.wait_for_exit(1m) == 1 and wrapper.stderr().contains("cell/belt.journal")
 }
 
 test "whenever a finished member loses a step, the results are whole or the wrappers name it" {

@@ -231,6 +231,33 @@ pub fn Folder.mark(self, name: Str) -> Mark? {
   }
 }
 
+// The marks of those that have finished. They have to be read before the journals that they vouch
+// for.
+pub type Marks = Map<Text, Mark>
+
+pub fn Folder.marks(self) -> Marks {
+  var marks = Marks()
+  for name in @plan.names { marks[name] = @mark(name) else continue }
+  marks
+}
+
+// Opens a journal that's held to its member's mark, if it has one.
+pub fn Folder.open_marked(self, name: Str, marks: Marks) -> (Declaration, journal.Reader)? {
+  claim if succeeds and result is some((declaration, reader)) {
+    reader.member == name and declaration.name[..] == name and @admits(declaration)
+  }
+
+  (declaration, opened) = @open_journal(name) else {
+    if marks.has(name) { fail @damaged(name) }
+    return none
+  }
+
+  var reader = opened
+  reader.expected = marks.get(name)?.extent
+  (declaration, reader)
+}
+
+pub fn Folder.has_journal(self, name: Str) -> Bool { @files.exists("{name}.journal") }
 pub fn Folder.is_done(self, name: Str) -> Bool { @files.exists("{name}.done") }
 
 pub type Status = running | finished | died
@@ -264,7 +291,7 @@ pub fn Folder.stop_reason(self) -> Text? {
 
 pub type Outcome = complete | stopped(Text) | unfinished
 
-pub fn Folder.outcome(self) -> Outcome {
+pub fn Folder.outcome(self, marks: Marks) -> Outcome {
   if @stop_reason() is some(reason) { return :stopped(reason) }
-  if @plan.names.all(name => @is_done(name)) { :complete } else { :unfinished }
+  if @plan.names.all(name => marks.has(name)) { :complete } else { :unfinished }
 }

@@ -127,6 +127,6 @@ test "the first reason for a stop is the one that everyone gets" {
   expect cell.stop_reason() is none
   expect cell.stop("belt's controller exited") == "belt's controller exited"
   expect cell.stop("belt's wrapper died") == "belt's controller exited"
-  expect cell.outcome() == :stopped("belt's controller exited")
+  expect cell.outcome(cell.marks()) == :stopped("belt's controller exited")
   expect io.list_names("cell") == ["plan.json", "stopped"]
 }

@@ -64,7 +64,8 @@ pub type Reader {
   end: Size = system.no_limit,
   lines: Lines,
   partial: Partial = :nothing,
-  pub readonly times: Timesheet,            // the total of those that have been read
+  pub expected: Extent? = none,  // If it's known, a journal that ends anywhere else is damaged.
+  pub readonly times: Timesheet,  // the total of those that have been read
   pub readonly extent: Extent = Extent {},  // likewise
 }
   claim every method { @member == old @member }
@@ -126,6 +127,7 @@ pub fn Reader.next_step(edit self) -> Step? {
     fail @damaged()
   }
 
+  if @expected is some(all) and @extent != all { fail @damaged() }
   none
 }
 

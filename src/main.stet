@@ -100,10 +100,13 @@ fn perform(command: Command) -> u8 {
     }
     :trace(place) => {
       shared_folder = folder.open(place.path())
-      io.with_stdout(add => trace.write(shared_folder, add))
+      marks = shared_folder.marks()
+      trace.check(shared_folder, marks)
+      io.with_stdout(add => trace.write(shared_folder, marks, add))
     }
     :report(place) => {
-      text = report.of(folder.open(place.path()))
+      shared_folder = folder.open(place.path())
+      text = report.of(shared_folder, shared_folder.marks())
       io.with_stdout(add => add(text))
     }
     :replay(place, name, program, arguments, options) =>

@@ -16,6 +16,7 @@ pub type Peers {
   watch: file_watch.TreeWatch,
   readers: Map<Text, journal.Reader> = Map(),
   declarations: Map<Text, Declaration> = Map(),
+  finished: Set<Text> = Set(),  // as of the last check
 }
   claim every name, reader in @readers { reader.member == name }
   claim every name, declaration in @declarations {
@@ -73,7 +74,11 @@ pub fn Peers.next_reply(edit self, name: Str, prompt: Prompt) -> Reply? {
   }
 
   edit reader = @readers.get(name) else panic("everyone has joined")
-  step = try reader.next_step()
+  step = reader.next_step() else {
+    if @finished.has(name) { fail reader.damaged() }
+    return none
+  }
+
   if step.prompt != prompt { fail reader.damaged() }
   step.reply
 }
@@ -86,7 +91,7 @@ pub fn Peers.stalled(self, name: Str) -> Span? { @readers[name].times.stall }
 
 // Fails if anyone has stopped the run, or has died. A wrapper that leaves because of a stop looks
 // dead too, but by then the first reason is in the folder, and that's the one that counts.
-pub fn Peers.check(self) {
+pub fn Peers.check(edit self) {
   claim if succeeds {
     Folder.stop_reason returned none and Folder.status never returned :died
   }
@@ -103,7 +108,11 @@ pub fn Peers.check(self) {
 
   if @folder.stop_reason() is some(reason) { fail Stopped { reason } }
   for name, reader in @readers {
-    if @folder.status(name, reader) is :died { fail Stopped { reason: "{name}'s wrapper died" } }
+    match @folder.status(name, reader) {
+      :died => fail Stopped { reason: "{name}'s wrapper died" }
+      :finished => @finished.add(name)
+      :running => {}
+    }
   }
 }
 

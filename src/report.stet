@@ -1,7 +1,7 @@
 // Shows how far each controller got, and which held the others back. Unlike the trace, this is
 // about real time, and differs from run to run.
 import unicode
-import ./folder { Folder, Outcome, Status }
+import ./folder { Folder, Marks, Outcome, Status }
 import ./timeline { Timeline }
 import ./timesheet { Timesheet }
 import ./virtual_time { Time, in_seconds }
@@ -14,24 +14,25 @@ data Row {
   times: Timesheet,
 }
 
-// Reports on the run as it is now, whether or not it's over.
-pub fn of(folder: Folder) -> Text {
+// Reports on the run as it is now, whether or not it's over. It fails if a finished member has lost
+// a step.
+pub fn of(folder: Folder, marks: Marks) -> Text {
   names = folder.plan.names
-  finishes = names.map(name => folder.mark(name)?.time)
+  finishes = names.map(name => marks.get(name)?.time)
   first_finish = finishes.filter_map(time => time).min()
   var timelines = List.filled_by(names.size, at => Timeline(names[at], finishes[at], first_finish))
   var rows = List<Row>()
-  for at, name in names { rows.push(read_row(folder, name, edit timelines[at])) }
+  for at, name in names { rows.push(read_row(folder, marks, name, edit timelines[at])) }
   for at, waits in timeline.final_waits(timelines) {
     for blamed, time in waits.waited { rows[at].times.add_wait(blamed, time) }
   }
 
-  render(folder.outcome(), rows)
+  render(folder.outcome(marks), rows)
 }
 
-fn read_row(folder: Folder, name: Str, edit work: Timeline) -> Row {
+fn read_row(folder: Folder, marks: Marks, name: Str, edit work: Timeline) -> Row {
   var row = Row { name, times: Timesheet() }
-  (_, opened) = folder.open_journal(name) else return row
+  (_, opened) = folder.open_marked(name, marks) else return row
   var reader = opened
   row.status = folder.status(name, reader)
   reader.ignore_additions()

@@ -7,10 +7,14 @@ import ./trace
 // first does the work. The others wait for it, and repeat it only if its receipt no longer fits.
 pub fn save(folder: Folder) {
   _lock = folder.files.lock()
-  outcome = folder.outcome()
+  marks = folder.marks()
+  outcome = folder.outcome(marks)
   if folder.contents("receipt") == receipt(folder, outcome) { return }
-  _ = folder.save("trace.txt", :replace, add => trace.write(folder, add))
-  _ = folder.save("report.txt", :replace, add => add(report.of(folder)))
+
+  // The report is made first, so that nothing is saved if either finds damage.
+  summary = report.of(folder, marks)
+  _ = folder.save("trace.txt", :replace, add => trace.write(folder, marks, add))
+  _ = folder.save("report.txt", :replace, add => add(summary))
   _ = folder.save("receipt", :replace, add => add(receipt(folder, outcome)))
 }
 

@@ -1,7 +1,7 @@
 // The combined trace: everyone's steps in the order of simulated time. It holds nothing that
 // depends on real time.
 import io
-import ./folder { Folder }
+import ./folder { Folder, Marks }
 import ./journal
 import ./network { Declaration, Network, are_unambiguous }
 import ./protocol { Step }
@@ -31,11 +31,21 @@ fn InFlight.admit(edit self, name: Text, step: Step) -> Bool {
   true
 }
 
+// Fails if a finished member has lost a step. `write` may only find that once it has written most
+// of the trace.
+pub fn check(folder: Folder, marks: Marks) {
+  for name, _ in marks {
+    (_, opened) = folder.open_marked(name, marks) else panic("it has a mark")
+    var reader = opened
+    while reader.next_step() is not none {}
+  }
+}
+
 // Writes the trace of the steps that have been published so far. If that isn't the whole run, the
 // last line says so.
-pub fn write(folder: Folder, add: fn([u8]) fails io.Error) {
-  outcome = folder.outcome()
-  var sources = open_sources(folder), in_flight = InFlight { until: folder.plan.until }
+pub fn write(folder: Folder, marks: Marks, add: fn([u8]) fails io.Error) {
+  outcome = folder.outcome(marks)
+  var sources = open_sources(folder, marks), in_flight = InFlight { until: folder.plan.until }
   while sources.find_min_by(source => source.step.prompt.time) is some(earliest) {
     edit source = sources[earliest]
 
@@ -62,12 +72,12 @@ pub fn write(folder: Folder, add: fn([u8]) fails io.Error) {
 }
 
 // They're in the network's order, which breaks ties so that a message is sent before it's received.
-fn open_sources(folder: Folder) -> List<Source> {
+fn open_sources(folder: Folder, marks: Marks) -> List<Source> {
   var declarations = List<Declaration>(), sources = List<Source>()
   for at, name in folder.plan.names {
     invariant every member in declarations { folder.plan.names[..at].has(member.name) }
 
-    (declaration, opened) = folder.open_journal(name) else continue
+    (declaration, opened) = folder.open_marked(name, marks) else continue
     var reader = opened
     reader.ignore_additions()
     declarations.push(declaration)

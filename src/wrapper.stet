@@ -171,6 +171,7 @@ fn Wrapper.finish(edit self, schedule: Schedule) {
   @journal.sync()
   @folder.mark_done(@name, @journal.extent)
   while not @peers.unfinished().is_empty() {
+    if not @folder.has_journal(@name) { fail @folder.damaged(@name) }
     @times.clock = Clock.monotonic_micros()  // The others may be paused, and unable to say it.
     @wait_for_peers()
   }

@@ -56,7 +56,7 @@ def a_trace_or_report_that_lacks_steps_is_refused():
         for name, time in [("conveyor", 2140000), ("gripper", 9880000), ("lift", None)]:
             copy_cell(**{name: time})
             result = run(command, "copy")
-            assert (result.returncode, result.stderr) == (2, f"instep: copy/{name}.journal is damaged\n"), result
+            assert (result.returncode, result.stdout, result.stderr) == (2, "", f"instep: copy/{name}.journal is damaged\n"), result
         copy_cell()
         result = run(command, "copy")
         assert (result.returncode, result.stdout) == (0, read(f"cell/{command}.txt")), result
