@@ -29,7 +29,7 @@
 12. Ending a run loses no step or message up to and including that time, and no step comes after it.
 13. Only a controller that was run with `--may-end` can end a run.
 14. No trace, report or replay passes off a finished member's record as whole when steps that it needs
-    are missing.
+    are missing. README.md's limits give the exceptions.
 
 ## Other rules that a user would notice
 - A run is on one Linux machine and a local file system.

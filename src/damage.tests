@@ -28,6 +28,14 @@ fn complete_run(members: [Declaration], seed: u8) -> Map<Text, List<Step>> {
   model.simulate_centrally(members, seed, run_end)
 }
 
+// An older build's marks have no count of steps.
+fn mark_as_older_build() {
+  for name in model.names {
+    path = "cell/{name}.done"
+    write_file(path, (read_file(path) else "").cut(' ').0 + "\n")
+  }
+}
+
 // Returns the time of the first step that the journal has lost.
 fn apply(damage: Damage, name: Str, steps: [Step]) -> Int? {
   path = "cell/{name}.journal"
@@ -68,6 +76,15 @@ fn apply_all(damages: [Damage], whole_run: Map<Text, List<Step>>) -> Map<Text, I
   damaged
 }
 
+fn replay(member: Declaration, seed: u8, until: Moment) -> CommandResult {
+  run_command("replay cell {member.name} --until {until}us -- {machine_command(member, seed)}")
+}
+
+fn as_recorded(name: Str, steps: [Step], until: Moment) -> CommandResult {
+  count = steps.count(step => step.prompt.time <= until)
+  CommandResult { stdout: "{name} replied as recorded in {count.with_noun("step", "steps")}\n" }
+}
+
 test "however a complete run is damaged, a replay gives all of the steps or is refused" (
   links: List<(Member, Member, SmallDelay)>,
   enders: List<Member>,
@@ -82,10 +99,8 @@ test "however a complete run is damaged, a replay gives all of the steps or is r
     damaged = apply_all(damages, whole_run)
     for member in members {
       name = member.name
-      result =
-        run_command("replay cell {name} --until {until}us -- {machine_command(member, seed)}")
-      count = whole_run[name].count(step => step.prompt.time <= until).with_noun("step", "steps")
-      is_whole = result == CommandResult { stdout: "{name} replied as recorded in {count}\n" }
+      result = replay(member, seed, until)
+      is_whole = result == as_recorded(name, whole_run[name], until)
       expect is_whole or names_one_of(result, damaged)
 
       // Damage is harmless if it's all after `until` and in this journal, or all in the others. But
@@ -108,11 +123,13 @@ test "however a finished member's journal is damaged, there's no trace or report
   seed: u8,
   damages: [Damage; 4],
   is_stopped: Bool,
+  is_older: Bool,
 ) {
   set_time_limit(120s)
   with_factory(() => {
     members = model.with_enders(model.loopless(links), enders.first_items(1))
     whole_run = complete_run(members, seed)
+    if is_older { mark_as_older_build() }
     if is_stopped { write_file("cell/stopped", "a reason\n") }
     commands: [Str] = ["trace cell", "report cell"]
     for command in commands { expect run_command(command).exit_code == 0 }
@@ -195,5 +212,33 @@ test "a wrapper doesn't wait for steps that a finished member has lost" {
     damage_belt(each(true, false))
     lift.signal(:cont)
     expect names_belt(lift) and not has_file("trace.txt")
+  })
+}
+
+test "in an older build's folder, a replay finds any lost step whose cause is on record" (
+  links: List<(Member, Member, SmallDelay)>,
+  seed: u8,
+  damages: [Damage; 4],
+  until: Moment,
+) {
+  set_time_limit(120s)
+  with_factory(() => {
+    members = model.loopless(links)
+    whole_run = complete_run(members, seed)
+    mark_as_older_build()
+    damaged = apply_all(damages, whole_run)
+    for member in members {
+      name = member.name
+      result = replay(member, seed, until)
+      is_whole = result == as_recorded(name, whole_run[name], until)
+      if not damaged.has(name) and damages.all(damage => damage is not :without(_)) {
+        expect is_whole
+      }
+
+      senders = members.filter(other => other.links.any(link => link.to == name))
+      if senders.all(sender => sender.name == name or not damaged.has(sender.name)) {
+        expect is_whole or names_one_of(result, damaged)
+      }
+    }
   })
 }

@@ -67,6 +67,7 @@ pub type Reader {
   pub expected: Extent? = none,  // If it's known, a journal that ends anywhere else is damaged.
   pub readonly times: Timesheet,  // the total of those that have been read
   pub readonly extent: Extent = Extent {},  // likewise
+  busy_by_last_step: Duration = 0s,
 }
   claim every method { @member == old @member }
 
@@ -97,6 +98,7 @@ pub fn Reader.rewind(edit self) {
   @partial = :nothing
   @times = Timesheet()
   @extent = Extent {}
+  @busy_by_last_step = 0s
   _declaration = @next_line() catch BadLine(_) { fail @damaged() }
 }
 
@@ -121,6 +123,7 @@ pub fn Reader.next_step(edit self) -> Step? {
     while @next_line() is some(line) {
       step = @add_line(line) else continue
       @extent = @extent.after(step)
+      @busy_by_last_step = @times.busy
       return step
     }
   } catch BadLine(_) {
@@ -129,6 +132,11 @@ pub fn Reader.next_step(edit self) -> Step? {
 
   if @expected is some(all) and @extent != all { fail @damaged() }
   none
+}
+
+// What has been read shows that the controller had begun another step.
+pub fn Reader.is_within_step(self) -> Bool {
+  @partial is not :nothing or @times.busy > @busy_by_last_step
 }
 
 fn Reader.next_line(edit self) -> Text? {

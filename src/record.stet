@@ -1,5 +1,6 @@
 // One member's steps, as a run's folder had them at one moment. They're checked when it's opened,
 // and then read again one at a time, so that a long record takes no more memory than a short one.
+import ./audit
 import ./folder { Folder, Mark, Unusable }
 import ./journal
 import ./network { Declaration, Network, beyond }
@@ -51,7 +52,10 @@ pub fn open(folder: Folder, name: Str, until: Time) -> Record {
 // them.
 fn is_whole(edit snapshot: Snapshot, name: Str, mark: Mark?, tally: Tally, until: Time) -> Bool {
   if mark is none { return tally.reaches_limit }
-  all = mark?.extent else return true
+  all = mark?.extent
+    else return not tally.breaks_off
+      and audit.first_to_lack_step(edit snapshot, [name], until) is none
+
   if all.reached <= until { return tally.steps == all.steps }
 
   // The journal may have been cut after `until`. But a gap before its last step could be anywhere.
@@ -79,8 +83,9 @@ pub fn Promises.check(self, time: Time, reply: Reply) {
   check_promises(@network, Turn { member: @member, time }, reply)
 }
 
-// If a journal reaches the limit, no further step can come by `until` and within the run.
-data Tally { steps: Size, reaches_limit: Bool }
+// If a journal reaches the limit, no further step can come by `until` and within the run. If it
+// breaks off, it ends before that, in a step that had been begun.
+data Tally { steps: Size, reaches_limit: Bool, breaks_off: Bool = false }
 
 // Counts a member's steps up to `until`, and fails at one that no wrapper would have written in a
 // run that's planned to go this far.
@@ -104,5 +109,6 @@ fn count_steps(
     if step.reply.closing is :end { end = time }
   }
 
-  Tally { steps, reaches_limit: reached == min(until, end) }
+  reaches_limit = reached == min(until, end)
+  Tally { steps, reaches_limit, breaks_off: not reaches_limit and snapshot.is_within_step(name) }
 }

@@ -1,6 +1,7 @@
 // Shows how far each controller got, and which held the others back. Unlike the trace, this is
 // about real time, and differs from run to run.
 import unicode
+import ./audit
 import ./folder { Folder, Marks, Outcome, Status }
 import ./timeline { Timeline }
 import ./timesheet { Timesheet }
@@ -17,6 +18,7 @@ data Row {
 // Reports on the run as it is now, whether or not it's over. It fails if a finished member has lost
 // a step.
 pub fn of(folder: Folder, marks: Marks) -> Text {
+  audit.check_uncounted(folder, marks)
   names = folder.plan.names
   finishes = names.map(name => marks.get(name)?.time)
   first_finish = finishes.filter_map(time => time).min()

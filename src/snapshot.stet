@@ -57,15 +57,22 @@ fn Snapshot.add_journal(edit self, name: Str) {
 // It's none if the member hasn't joined.
 pub fn Snapshot.declaration(self, name: Str) -> Declaration? { @declarations.get(name) }
 
-// These four read the journal of a member that has a declaration.
+// These read the journal of a member that has a declaration.
 pub fn Snapshot.next_time(edit self, name: Str) -> Time? { @readers[name].next_time() }
 pub fn Snapshot.next_step(edit self, name: Str) -> Step? { @readers[name].next_step() }
 pub fn Snapshot.rewind(edit self, name: Str) { @readers[name].rewind() }
 
+pub fn Snapshot.is_within_step(self, name: Str) -> Bool { @readers[name].is_within_step() }
+
+// Takes damage for the journal's end.
+pub fn Snapshot.next_readable(edit self, name: Str) -> Step? {
+  @next_step(name) catch Damaged(_) { none }
+}
+
 // How far the journal can be read.
 pub fn Snapshot.measure(edit self, name: Str) -> Extent {
   @rewind(name)
-  while (@next_step(name) catch Damaged(_) { none }) is not none {}
+  while @next_readable(name) is not none {}
   @readers[name].extent
 }
 

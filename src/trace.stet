@@ -1,6 +1,7 @@
 // The combined trace: everyone's steps in the order of simulated time. It holds nothing that
 // depends on real time.
 import io
+import ./audit
 import ./folder { Folder, Marks }
 import ./journal
 import ./network { Declaration, Network, are_unambiguous }
@@ -34,7 +35,9 @@ fn InFlight.admit(edit self, name: Text, step: Step) -> Bool {
 // Fails if a finished member has lost a step. `write` may only find that once it has written most
 // of the trace.
 pub fn check(folder: Folder, marks: Marks) {
-  for name, _ in marks {
+  audit.check_uncounted(folder, marks)
+  for name, mark in marks {
+    if mark.extent is none { continue }
     (_, opened) = folder.open_marked(name, marks) else panic("it has a mark")
     var reader = opened
     while reader.next_step() is not none {}

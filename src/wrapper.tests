@@ -132,7 +132,7 @@ test "a controller's death is noticed while its wrapper catches up with a neighb
     Exec.register("plc", Script { code: 3, steps: [:stdout("idle\n"), :sleep(200ms)] })
     _ = run_command("new cell belt lift")
     write_file("cell/belt.journal", backlog)
-    write_file("cell/belt.done", "")
+    write_file("cell/belt.done", "0 201 200\n")
     (result, _) = sim.pause_at_file_operation(
       120,
       1m,
@@ -597,9 +597,9 @@ test "a journal that no wrapper would have written stops the run, and reaches no
     result = run_command("run cell lift -- plc")
     expect result.exit_code == 1 and not published_steps("lift").contains("from belt")
 
-    // Without its declaration, there can't be a trace either.
+    // Without its declaration or its first step, there can't be a trace either.
     damaged = "cell/belt.journal is damaged\n"
-    unsaved = if forged.starts_with(declared) {
+    unsaved = if forged.starts_with(declared + "time 0") {
       ""
     } else {
       "instep: the results can't be saved: {damaged}"

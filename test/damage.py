@@ -26,11 +26,10 @@ def copy_cell(**cuts):
             cut(f"copy/{name}.journal", time)
 
 
-def a_second_damaged_journal_does_not_hide_the_first():
-    for cuts in [{"conveyor": 2140000, "lift": 2120000}, {"conveyor": 2940000, "gripper": None}]:
-        copy_cell(**cuts)
-        said = replay("copy conveyor", EDITED, 2)
-        assert said in [f"instep: copy/{name}.journal is damaged\n" for name in cuts], said
+def a_second_damaged_journal_does_not_hide_the_first(**cuts):
+    copy_cell(**cuts)
+    said = replay("copy conveyor", EDITED, 2)
+    assert said in [f"instep: copy/{name}.journal is damaged\n" for name in cuts], said
 
 
 def damage_that_a_replay_does_not_need_is_harmless():
@@ -62,6 +61,13 @@ def a_trace_or_report_that_lacks_steps_is_refused():
         assert (result.returncode, result.stdout) == (0, read(f"cell/{command}.txt")), result
 
 
+def mark_as_an_older_build():
+    for name in ("conveyor", "lift", "gripper"):
+        time = read(f"cell/{name}.done").split()[0]
+        with open(f"cell/{name}.done", "w") as mark:
+            print(time, file=mark)
+
+
 def steps_that_are_lost_during_a_run_fail_it(folder, damage):
     new(folder, ["belt", "mon"], 20_000)
     belt = python("import plc; plc.serve(lambda now, _: plc.send('mon', now + 1000, 'box') or now + 1000)")
@@ -82,9 +88,14 @@ def remove_with_mark(journal):
 
 
 run_demo("cell", demo("lift"), 0)
-damage_that_a_replay_does_not_need_is_harmless()
-a_second_damaged_journal_does_not_hide_the_first()
-a_trace_or_report_that_lacks_steps_is_refused()
+for is_older in (False, True):
+    if is_older:
+        mark_as_an_older_build()
+    damage_that_a_replay_does_not_need_is_harmless()
+    a_second_damaged_journal_does_not_hide_the_first(conveyor=2140000, lift=2120000)
+    a_second_damaged_journal_does_not_hide_the_first(conveyor=2940000, gripper=None)
+    a_second_damaged_journal_does_not_hide_the_first(conveyor=2140000, gripper=None)
+    a_trace_or_report_that_lacks_steps_is_refused()
 steps_that_are_lost_during_a_run_fail_it("removed", os.remove)
 steps_that_are_lost_during_a_run_fail_it("cut", lambda journal: cut(journal, 5000))
 steps_that_are_lost_during_a_run_fail_it("unmarked", remove_with_mark)
