@@ -1,6 +1,8 @@
 import exec { Script }
 import sim
-import server/scenarios { read_file, remove_file, run_command, start_command, wait, write_file }
+import server/scenarios {
+  CommandResult, main_host, read_file, remove_file, run_command, start_command, wait, write_file,
+}
 import ./main
 
 with scenarios
@@ -86,5 +88,34 @@ test "whatever has become of the results, the last wrapper to leave puts them ri
 
     // A long trace isn't written again without need.
     expect (read_file("cell/receipt") == first_receipt) == is_untouched
+  })
+}
+
+fn all_files() -> Map<Text, List<u8>> {
+  var files = Map<Text, List<u8>>()
+  main_host().edit_disk(disk => { files = disk.files })
+  files
+}
+
+const used = CommandResult {
+  exit_code: 2,
+  stderr: "instep: cell has been used, and holds one run: set up another with `instep new`\n",
+}
+
+fn expect_used(name: Str) {
+  before = all_files()
+  expect run_command("run cell {name} -- unwanted") == used
+  expect all_files() == before and Exec.calls.all(call => call[0] != "unwanted")
+}
+
+test "a second run is refused, though the first one's journal is gone" {
+  with_controllers(() => {
+    Exec.register("faulty", Script { code: 3 })
+    Exec.register("unwanted", Script { steps: [:stdout("log new\nidle\n"), :read_to_end] })
+    _ = run_command("new cell a")
+    _ = run_command("run cell a -- {each("ready", "faulty")}")
+    remove_file("cell/a.journal")
+    if each(true, false) { remove_file("cell/a.done") }
+    expect_used("a")
   })
 }
