@@ -1,4 +1,5 @@
 import exec { Script }
+import io
 import sim
 import server/scenarios {
   CommandResult, main_host, read_file, remove_file, run_command, start_command, wait, write_file,
@@ -103,6 +104,7 @@ const used = CommandResult {
 }
 
 fn expect_used(name: Str) {
+  register_logger("unwanted")
   before = all_files()
   expect run_command("run cell {name} -- unwanted") == used
   expect all_files() == before and Exec.calls.all(call => call[0] != "unwanted")
@@ -111,11 +113,100 @@ fn expect_used(name: Str) {
 test "a second run is refused, though the first one's journal is gone" {
   with_controllers(() => {
     Exec.register("faulty", Script { code: 3 })
-    Exec.register("unwanted", Script { steps: [:stdout("log new\nidle\n"), :read_to_end] })
     _ = run_command("new cell a")
     _ = run_command("run cell a -- {each("ready", "faulty")}")
     remove_file("cell/a.journal")
     if each(true, false) { remove_file("cell/a.done") }
     expect_used("a")
+  })
+}
+
+// The results of a run in which each of these members logs this word.
+fn trace_of(names: [Str], word: Str) -> Text {
+  names.map(name => "0.000000 {name}: {word}\n").join("")
+}
+
+fn register_logger(word: Str) {
+  Exec.register(word, Script { steps: [:stdout("log {word}\nidle\n"), :read_to_end] })
+}
+
+const left_behind: [Str] = [
+  "a.journal", "b.journal", "a.done", "b.done", "stopped", "receipt", "trace.txt", "report.txt",
+]
+
+test "whatever is removed after a run, another is refused or gets its own results" {
+  set_time_limit(120s)
+  with_controllers(() => {
+    register_logger("new")
+    Exec.register("faulty", Script { code: 3, steps: [:sleep(50ms)] })
+    _ = run_command("new cell a b")
+    first = ["a -- ready", "b -- {each("ready", "faulty")}"].map(w => start_command("run cell {w}"))
+    for wrapper in first { _ = wrapper.wait_for_exit(1m) }
+    for name in left_behind {
+      if has_file(name) and each(true, false) { remove_file("cell/{name}") }
+    }
+
+    if has_file("receipt") {
+      for name in ["a", "b"] {
+        if not has_file("{name}.journal") { expect_used(name) }
+      }
+    }
+
+    second = ["a", "b"].map(name => start_command("run cell {name} -- new"))
+    if second.all(wrapper => wrapper.wait_for_exit(1s) == 0) {
+      expect read_file("cell/trace.txt") == trace_of(["a", "b"], "new")
+      expect_current_results()
+    }
+  })
+}
+
+test "whenever another run's files turn up, a wrapper only succeeds with its own results" {
+  run_as_written()
+  set_time_limit(120s)
+  with_controllers(() => {
+    register_logger("new")
+    for place in ["cell", "other"] { _ = run_command("new {place} a") }
+    _ = run_command("run other a -- ready")
+    (operation, count) = (each(1..=150), each(3, 4, 5))
+    (exit_code, had_finished) = sim.pause_at_file_operation(
+      operation,
+      1m,
+      () => run_command("run cell a -- new").exit_code,
+      _ => {
+        if has_file("a.done") { return true }
+
+        // It's as if that run had been made here, and then some of its files removed.
+        for name in ["receipt", "trace.txt", "report.txt", "a.done", "a.journal"][..count] {
+          io.rename("other/{name}", "cell/{name}")
+        }
+
+        false
+      },
+    )
+
+    if operation == 150 { expect had_finished != false }  // So no point was left out.
+    if exit_code == 0 { expect read_file("cell/trace.txt") == trace_of(["a"], "new") }
+  })
+}
+
+test "a late joiner of a stopped run is told why, the first time" {
+  with_controllers(() => {
+    _ = run_command("new cell a b c")
+    (a, b) = (start_command("run cell a -- ready"), start_command("run cell b -- ready"))
+    wait(1s)
+    a.signal(:kill)
+    expect b.wait_for_exit(1m) == 1
+
+    // An older build's receipt doesn't say who has joined.
+    if each(true, false) {
+      write_file("cell/receipt", (read_file("cell/receipt") else "").cut_text("joined").0)
+    }
+
+    remove_file("cell/b.journal")
+    expect_used("b")
+    expect run_command("run cell c -- ready")
+      == CommandResult { exit_code: 1, stderr: "instep: the run was stopped: a's wrapper died\n" }
+    remove_file("cell/c.journal")
+    for name in ["b", "c"] { expect_used(name) }
   })
 }
