@@ -20,7 +20,8 @@
    to finish, for all the time that it worked during the wait. A controller's own waits never move
    the blame for its work to one that finished sooner.
 8. Once every wrapper of a complete run has exited, trace.txt and report.txt are exactly what
-   `instep trace` and `instep report` print.
+   `instep trace` and `instep report` print. When a run's wrappers exit with 0, those files are that
+   run's own.
 9. A replay gives a controller exactly the steps that its run gave it or would have given it next,
    never one that could lack a message.
 10. A replay says "as recorded" only if every reply agreed, and otherwise names the first step that
@@ -66,6 +67,9 @@
   participant can't be restarted. Removing or emptying the folder, or replacing its plan.json, stops
   the run with `cell was removed or emptied`, and its wrappers add nothing to a later one. Moving the
   folder stops a wrapper that waits, with `cell was moved or removed`.
+- A name whose journal is gone is refused with `cell has been used`, if it's marked as done or the
+  `receipt` has it as joined. Nothing in the folder changes. One that joins a stopped run for the
+  first time is told why it stopped.
 - A wrapper that's refused (exit code 2) hasn't joined. The others go on waiting for that name.
 - A controller stops the run if it exits with anything but 0, writes a line outside the protocol, or
   writes anything after its last step, with or without an LF.

@@ -6,7 +6,7 @@
 //     stopped        why the run was stopped, if it was
 //     trace.txt      the combined trace, once the run is over
 //     report.txt     who held whom back, likewise
-//     receipt        which files a wrapper saved as those two
+//     receipt        which files a wrapper saved as those two, and who had joined
 import file_watch
 import io
 import json
@@ -82,9 +82,17 @@ fn Folder.has_our_run(self) -> Bool {
 
 fn Folder.removal_reason(self) -> Text { "{@path.display()} was removed or emptied" }
 
+pub fn Folder.removed(self) -> Unusable { Unusable { why: @removal_reason() } }
+
+pub fn Folder.used(self) -> Unusable {
+  Unusable {
+    why: "{@path.display()} has been used, and holds one run: set up another with `instep new`",
+  }
+}
+
 // Fails unless all that has been opened so far belongs to the run whose plan we have.
 pub fn Folder.check_same_run(self) {
-  if not @has_our_run() { fail Unusable { why: @removal_reason() } }
+  if not @has_our_run() { fail @removed() }
 }
 
 fn draft_name() -> Text { ".draft-{Random.below(1 << 60)}" }
@@ -104,7 +112,7 @@ fn Folder.publish(self, draft: Str, name: Str, existing: Existing) -> Bool {
   // after that, there's no draft left to rename.
   if not @has_our_run() {
     @files.remove(draft)
-    fail Unusable { why: @removal_reason() }
+    fail @removed()
   }
 
   {
@@ -216,9 +224,10 @@ pub fn Folder.damaged(self, name: Str) -> Damaged {
 // nothing.
 pub data Mark { time: Instant?, extent: Extent? }
 
-pub fn Folder.mark_done(self, name: Str, extent: Extent) {
-  line = "{Clock.monotonic_micros()} {extent.steps} {extent.reached}\n"
-  _ = @save("{name}.done", :keep, add => add(line))
+pub fn Folder.mark_done(self, name: Str, extent: Extent) -> Mark {
+  time = Clock.monotonic_micros()
+  _ = @save("{name}.done", :keep, add => add("{time} {extent.steps} {extent.reached}\n"))
+  Mark { time, extent }
 }
 
 // It's none if the member hasn't finished.

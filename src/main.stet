@@ -4,7 +4,7 @@ import cli
 import io
 import system
 import ./controller { Program }
-import ./folder { Folder }
+import ./folder { Folder, Mark }
 import ./journal
 import ./network { Declaration, Link }
 import ./peers
@@ -62,12 +62,14 @@ fn complain(exit_code: u8, message: Str) -> u8 {
 }
 
 fn run(shared_folder: Folder, declaration: Declaration, program: Program) -> u8 {
+  results.check_unused(shared_folder, declaration.name)
   var exit_code: u8 = 0
-  wrapper.take_part(shared_folder, declaration, program) catch peers.Stopped(stop) {
+  mark: Mark? = wrapper.take_part(shared_folder, declaration, program) catch peers.Stopped(stop) {
     exit_code = complain(stopped, "the run was stopped: {stop.reason}")
+    none
   }
 
-  results.save(shared_folder) catch e {
+  results.save(shared_folder, declaration.name, mark) catch e {
     return complain(stopped, "the results can't be saved: {e}")
   }
 

@@ -2,7 +2,7 @@
 import io
 import system
 import ./controller { Controller, Fault, Program }
-import ./folder { Folder, Unusable }
+import ./folder { Folder, Mark, Unusable }
 import ./journal { Damaged }
 import ./network { Declaration, InstantLoop, Network }
 import ./peers { Peers, Stopped }
@@ -33,8 +33,8 @@ type Wrapper {
     if succeeds { Peers.check never failed }
   }
 
-// Returns when every member has reached the end of the run.
-pub fn take_part(folder: Folder, declaration: Declaration, program: Program) {
+// Returns our own done mark, when every member has reached the end of the run.
+pub fn take_part(folder: Folder, declaration: Declaration, program: Program) -> Mark {
   claim before Folder.join(_, joined) { joined == declaration }
   claim before Wrapper.run(wrapper, _) { wrapper.name == declaration.name[..] }
 
@@ -60,7 +60,7 @@ pub fn take_part(folder: Folder, declaration: Declaration, program: Program) {
   }
 
   wrapper.run(program) catch e {
-    wrapper.stop(match e {
+    fail wrapper.stop(match e {
       Stopped(stop) => stop.reason
       InstantLoop(found) => "a loop has no delay: {found.names.join(" -> ")} -> {found.names[0]}"
       Fault(fault) => fault.reason(name)
@@ -73,17 +73,17 @@ pub fn take_part(folder: Folder, declaration: Declaration, program: Program) {
 
 // The reason is published while we still hold our journal, so that the others report it and not
 // our own departure.
-fn Wrapper.stop(edit self, reason: Str) {
+fn Wrapper.stop(edit self, reason: Str) -> Stopped {
   first_reason = @folder.stop(reason) catch e {
     Log.line("instep: can't tell the others why the run has stopped: {e}")
     copy reason
   }
 
   @controller.stop()
-  fail Stopped { reason: first_reason }
+  Stopped { reason: first_reason }
 }
 
-fn Wrapper.run(edit self, program: Program) {
+fn Wrapper.run(edit self, program: Program) -> Mark {
   // No controller starts until the network has been accepted.
   claim before Controller.start(_, _) { Network.new returned _ }
 
@@ -147,7 +147,7 @@ fn Wrapper.meet(edit self) -> Network {
 }
 
 // Sees the controller out, and waits for the others, since the run may yet be stopped.
-fn Wrapper.finish(edit self, schedule: Schedule) {
+fn Wrapper.finish(edit self, schedule: Schedule) -> Mark {
   proved require schedule.next() is none
   claim before Folder.mark_done(_, name, _) {
     name == old @name and last Controller.exits_within returned true
@@ -169,7 +169,7 @@ fn Wrapper.finish(edit self, schedule: Schedule) {
 
   @publish_times()
   @journal.sync()
-  @folder.mark_done(@name, @journal.extent)
+  mark = @folder.mark_done(@name, @journal.extent)
   while not @peers.unfinished().is_empty() {
     if not @folder.has_journal(@name) { fail @folder.damaged(@name) }
     @times.clock = Clock.monotonic_micros()  // The others may be paused, and unable to say it.
@@ -177,6 +177,7 @@ fn Wrapper.finish(edit self, schedule: Schedule) {
   }
 
   @peers.check()  // Those marks could have been a later run's.
+  mark
 }
 
 // Takes a step of our own. It's only published once it's known to keep our promises.
