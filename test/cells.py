@@ -84,6 +84,20 @@ def run_demo(folder, lift, code):
         finish(wrapper, code)
 
 
+IDLERS = [f"i{at}" for at in range(30)]
+
+
+def start_busy_pair(folder, until, idlers):
+    """Starts `a` and `b`, which take turns every millisecond, and then members that finish at once."""
+    new(folder, ["a", "b", *idlers], until)
+    source = "import os, plc; open('{}.pid', 'w').write(str(os.getpid())); plc.serve(lambda now, _: now + 1000)"
+    return [
+        start(folder, "a", {"b": 0}, python(source.format("a"))),
+        start(folder, "b", {"a": 1000}, python(source.format("b"))),
+        *(start(folder, name, {}, ["echo", "idle"]) for name in idlers),
+    ]
+
+
 def start_replay(words, command):
     pipes = {"stdout": subprocess.PIPE, "stderr": subprocess.PIPE, "encoding": "utf-8"}
     process = subprocess.Popen([PROGRAM, "replay", *words.split(), "--", *command], **pipes)
