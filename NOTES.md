@@ -43,7 +43,9 @@
 - The time that a finished participant waits for the others to finish counts in the report. In a
   complete run it lasts until the last has finished, even if its own wrapper was paused or killed
   meanwhile. Waiting for others to join isn't counted.
-- For that wait, a participant is working whenever it isn't waiting for another's step. That includes
+- A finished participant's wrapper notices within 20 ms that the run is complete, and a stop within
+  0.1 s. It takes a move of a folder above the run's for a move of that, if its path then leads elsewhere.
+- For the wait at the end, a participant is working whenever it isn't waiting for another's step. That includes
   its controller's start and exit, and a pause of its wrapper once it could have moved. Until the
   run is complete, one that's been silent for 0.5 s counts as working only if no other is seen to be.
 - In a wait for a step, the last to finish is the last to take the steps that the waiter needs. A wait

@@ -183,13 +183,15 @@ fn start_trio() -> List<HostProcess> {
 test "a paused wrapper is blamed from when it could have moved, until it has finished" {
   with_exact_time(() => {
     wrappers = start_trio()
-    (paused, lifts_blame, arms_blame) = each((0, 2 + 2, 0), (2, 2 + 1, 1 + 1))
+
+    // The wait in which the arm is paused counts up to its limit, which comes 10 ms later.
+    (paused, lifts_blame, arms_blame) = each((0, 200 + 200, 0), (2, 200 + 101, 1 + 1))
     wait(1s)
     wrappers[paused].signal(:stop)
     wait(2s)
     wrappers[paused].signal(:cont)
     expect verdict(wrappers).starts_with("lift held the others back most: ")
-    expect reported("lift", held_back_column, 10ms) == 100 * lifts_blame
+    expect reported("lift", held_back_column, 10ms) == lifts_blame
     expect reported("arm", held_back_column, 100ms) == 10 * arms_blame  // less the launches
     expect reported("belt", held_back_column, 1ms) == 0
   })

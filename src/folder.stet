@@ -10,6 +10,7 @@
 import file_watch
 import io
 import json
+import unix
 import ./journal { Damaged, Extent }
 import ./network { Declaration }
 import ./plan { Plan }
@@ -74,6 +75,19 @@ pub fn Folder.contents(self, name: Str) -> Text? {
 pub fn Folder.watch(self) -> file_watch.TreeWatch { file_watch.watch_tree(@path, []) }
 
 pub fn Folder.lost_watch_reason(self) -> Text { "{@path.display()} was moved or removed" }
+
+// Where the folder is now, with links resolved, if the system can say.
+pub fn Folder.location(self) -> Text? {
+  if FileInfo.real_path_of(@files.handle) is :ok(path) { path } else { none }
+}
+
+// Says, without a watch, that it has left this location and that its path no longer leads to it.
+pub fn Folder.has_left(self, location: Text?) -> Bool {
+  @location() != location
+    and not (io.stat(@path) is some(found)
+      and @files.stat() is some(own)
+      and found.is_same_file(own))
+}
 
 // Returns false once the run that was opened is gone, even if another has taken its place.
 fn Folder.has_our_run(self) -> Bool {

@@ -8,12 +8,16 @@ import ./network { Declaration, are_unambiguous }
 import ./protocol { Prompt, Reply }
 import ./timesheet { Instant, Span }
 
+// How often a wrapper that has finished looks whether the run is complete.
+const glance = 20ms
+
 // The run can't go on. The reason names whoever is responsible.
 pub data Stopped { reason: Text }
 
 pub type Peers {
   pub readonly folder: read Folder,
   watch: file_watch.TreeWatch,
+  location: Text?,  // where the folder was when the watch began
   readers: Map<Text, journal.Reader> = Map(),
   declarations: Map<Text, Declaration> = Map(),
   finished: Set<Text> = Set(),  // as of the last check
@@ -23,13 +27,26 @@ pub type Peers {
     declaration.name[..] == name and @folder.admits(declaration)
   }
 
-pub fn Peers.new(folder: Folder) -> Peers { Peers { watch: folder.watch(), folder } }
+pub fn Peers.new(folder: Folder) -> Peers {
+  Peers { watch: folder.watch(), location: folder.location(), folder }
+}
 
 // Waits until something in the folder has changed since the last call, but no longer than this.
 pub fn Peers.wait_for_news(edit self, patience: Duration) {
   _ = tasks.limit_waits(patience, () => @watch.next()) catch io.Error { reason: :closed, .. } {
     fail Stopped { reason: @folder.lost_watch_reason() }
   }
+}
+
+// A watch costs something at every step that anyone takes, even if it's never read.
+pub fn Peers.stop_watching(edit self) { @watch.close() }
+
+// Waits without the watch until this member has finished, but no longer than `patience`.
+pub fn Peers.wait_until_done(self, name: Str, patience: Duration) {
+  if @folder.has_left(@location) { fail Stopped { reason: @folder.lost_watch_reason() } }
+  tasks.limit_waits(patience, () => {
+    while tasks.sleep(glance) is :woke and not @folder.is_done(name) {}
+  })
 }
 
 // Looks for newcomers, and returns the names of those that still haven't joined.

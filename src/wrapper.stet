@@ -170,10 +170,12 @@ fn Wrapper.finish(edit self, schedule: Schedule) -> Mark {
   @publish_times()
   @journal.sync()
   mark = @folder.mark_done(@name, @journal.extent)
-  while not @peers.unfinished().is_empty() {
+  @peers.stop_watching()
+  while @peers.unfinished() is [name, ..] {
     if not @folder.has_journal(@name) { fail @folder.damaged(@name) }
     @times.clock = Clock.monotonic_micros()  // The others may be paused, and unable to say it.
-    @wait_for_peers()
+    @peers.wait_until_done(name, patience)
+    @keep_watch()
   }
 
   @peers.check()  // Those marks could have been a later run's.

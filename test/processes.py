@@ -155,8 +155,27 @@ def a_moved_folder_is_given_as_the_reason():
     assert said == "instep: the run was stopped: cell was moved or removed\n", said
 
 
+def a_finished_wrapper_notices_just_a_move(top, change, reason):
+    """The other never has to wait, so it's up to the one that has finished."""
+    new(f"{top}/cell", ["a", "b"])
+    os.symlink("cell", f"{top}/latest")
+    patient = ["sh", "-c", f"until [ -e {top}/go ]; do sleep 0.05; done; echo idle"]
+    wrappers = [start(f"{top}/latest", "a", {}, ["echo", "idle"]), start(f"{top}/latest", "b", {}, patient)]
+    wait_for(lambda: os.path.exists(f"{top}/cell/a.done"))
+    change()
+    time.sleep(0.5)
+    if not reason:
+        open(f"{top}/go", "w").close()
+    for wrapper in wrappers:
+        assert finish(wrapper, code=1 if reason else 0).endswith(reason)
+
+
 a_leftover_wrapper_leaves_the_next_run_alone()
 a_moved_folder_is_given_as_the_reason()
+a_finished_wrapper_notices_just_a_move(
+    "moved", lambda: os.rename("moved/cell", "moved/other"), "moved/latest was moved or removed\n"
+)
+a_finished_wrapper_notices_just_a_move("unlinked", lambda: os.remove("unlinked/latest"), "")
 pauses_change_nothing()
 a_death_is_named("lift", "wrapper", signal.SIGKILL, "lift's wrapper died")
 a_death_is_named("monitor", "wrapper", signal.SIGTERM, "monitor's wrapper died")
