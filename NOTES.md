@@ -43,11 +43,12 @@
 - The time that a finished participant waits for the others to finish counts in the report. In a
   complete run it lasts until the last has finished, even if its own wrapper was paused or killed
   meanwhile. Waiting for others to join isn't counted.
-- A finished participant's wrapper notices within 20 ms that the run is complete, and a stop within
-  0.1 s. It takes a move of a folder above the run's for a move of that, if its path then leads elsewhere.
-- For the wait at the end, a participant is working whenever it isn't waiting for another's step. That includes
+- For that wait, a participant is working whenever it isn't waiting for another's step. That includes
   its controller's start and exit, and a pause of its wrapper once it could have moved. Until the
   run is complete, one that's been silent for 0.5 s counts as working only if no other is seen to be.
+- A finished participant's wrapper notices within 20 ms that the run is complete, and within 0.1 s
+  that it's been stopped. It also stops the run if a folder above the run's is moved, and the path
+  that it was given no longer leads there.
 - In a wait for a step, the last to finish is the last to take the steps that the waiter needs. A wait
   that's interrupted over 1,000 times is kept in slices of up to 1/250 of it. Members that each worked
   for a part of a slice are taken to have worked in turn.
