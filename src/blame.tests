@@ -116,16 +116,78 @@ test "waiting for others to join isn't counted" {
   })
 }
 
-test "a listener that finishes last is blamed for its work, and its sender for the rest" {
+test "a listener that keeps up is blamed for just its last step" {
   with_exact_time(() => {
     _ = run_command("new cell --until 20ms belt logger scanner")
     expect verdict([
       start_member("belt", "", ticking([0s])),
       start_member("logger", "", ticking([80ms; 21])),
       start_member("scanner", "--to logger=0s", ticking([100ms; 21])),
-    ]).starts_with("logger held the others back most: ")
-    expect reported("scanner", held_back_column, 10ms) == 50 + 50
-    expect reported("logger", held_back_column, 10ms) == 168 + 8
+    ]).starts_with("scanner held the others back most: ")
+    expect reported("scanner", held_back_column, 10ms) == 210 + 50
+    expect reported("logger", held_back_column, 10ms) == 8 + 8
+  })
+}
+
+const to_monitors = "--to m1=1ms --to m2=1ms --to m3=1ms"
+
+// Three members that take no time, and only step at the start and at this time.
+fn start_monitors(end: Duration) -> List<HostProcess> {
+  monitor = Script { steps: [:stdout("wake {end.micros()}\nidle\n"), :read_to_end] }
+  ["m1", "m2", "m3"].map(name => start_member(name, "", monitor))
+}
+
+// Starts the monitors beside these members, each with its options and its work in each step.
+fn start_scan(members: [(Str, Str, [Duration])]) -> List<HostProcess> {
+  _ = run_command("new cell --until 20ms {members.map(member => member.0).join(" ")} m1 m2 m3")
+  members.map(((name, options, work)) => start_member(name, options, ticking(work)))
+    + start_monitors(20ms)
+}
+
+// Checks these members' blame in hundredths of a second, and that the first of them is named.
+fn expect_blame(wrappers: [HostProcess], shares: [(Str, Int)]) {
+  expect verdict(wrappers).starts_with("{shares[0].0} held the others back most: ")
+  for (name, share) in shares { expect reported(name, held_back_column, 10ms) == share }
+}
+
+test "at the end, the slower of a sender and its listener is named" {
+  with_exact_time(() => {
+    (scan, log, slower, quicker) =
+      each((100ms, 70ms, "scanner", "logger"), (70ms, 100ms, "logger", "scanner"))
+    wrappers = start_scan([("scanner", "--to logger=0s", [scan; 21]), ("logger", "", [log; 21])])
+    expect_blame(wrappers, [(slower, 700), (quicker, 28)])
+  })
+}
+
+test "a wait for the steps of a listener that keeps up goes to its sender" {
+  with_exact_time(() => {
+    (link, scanners, loggers) = each(("--to logger=0s", 679, 49), ("--to logger=1ms", 672, 21))
+    wrappers = start_scan([("scanner", link, [100ms; 21]), ("logger", to_monitors, [70ms; 21])])
+    expect_blame(wrappers, [("scanner", scanners), ("logger", loggers)])
+  })
+}
+
+test "the blame passes through a relay that takes no time" {
+  with_exact_time(() => {
+    wrappers = start_scan([
+      ("scanner", "--to relay=0s", [100ms; 21]),
+      ("logger", "", [70ms; 21]),
+      ("relay", "--to logger=0s", [0s; 21]),
+    ])
+
+    expect_blame(wrappers, [("scanner", 910), ("logger", 35), ("relay", 0)])
+  })
+}
+
+test "one that merely works alongside the chain of waits gets no blame" {
+  with_exact_time(() => {
+    wrappers = start_scan([
+      ("scanner", "--to logger=0s", [100ms; 21]),
+      ("logger", "", [70ms; 21]),
+      ("camera", "", [1800ms]),
+    ])
+
+    expect_blame(wrappers, [("scanner", 730), ("logger", 35), ("camera", 0)])
   })
 }
 
@@ -133,13 +195,12 @@ test "a listener that finishes last is blamed for its work, and its sender for t
 // long step. Three monitors step at the start and at the end, and may need those two for that.
 fn start_inspection(camera_work: Duration, has_links: Bool) -> List<HostProcess> {
   _ = run_command("new cell --until 30ms camera lift sensor m1 m2 m3")
-  to = if has_links { "--to m1=1ms --to m2=1ms --to m3=1ms" } else { "" }
-  monitor = Script { steps: [:stdout("wake 30000\nidle\n"), :read_to_end] }
+  to = if has_links { to_monitors } else { "" }
   [
     start_member("camera", to, ticking([camera_work])),
     start_member("lift", "{to} --to sensor=0s", ticking([100ms; 31])),
     start_member("sensor", "--to lift=1ms", ticking([2ms; 31])),
-  ] + ["m1", "m2", "m3"].map(name => start_member(name, "", monitor))
+  ] + start_monitors(30ms)
 }
 
 test "brief waits don't pass the slowest one's blame to one that finished sooner" {
@@ -158,6 +219,21 @@ test "one that finishes after the one with brief waits gets the blame" {
 
     // The lift and the sensor wait for it too, for the last 0.84 s.
     expect reported("camera", held_back_column, 20ms) == 3 * 200 + 2 * 42
+  })
+}
+
+test "one with brief waits keeps its blame from both a listener and one that finished sooner" {
+  with_exact_time(() => {
+    _ = run_command("new cell --until 30ms camera lift sensor m1 m2 m3 logger")
+    wrappers = [
+      start_member("camera", to_monitors, ticking([2800ms])),
+      start_member("lift", "{to_monitors} --to sensor=0s --to logger=0s", ticking([100ms; 31])),
+      start_member("sensor", "--to lift=1ms", ticking([0s; 31])),
+      start_member("logger", to_monitors, ticking([70ms; 31])),
+    ] + start_monitors(30ms)
+
+    // All wait for the logger's last step, and the monitors for the one before it too.
+    expect_blame(wrappers, [("lift", 1349), ("logger", 6 * 7 + 3 * 7), ("camera", 0)])
   })
 }
 

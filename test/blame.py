@@ -1,28 +1,51 @@
 #!/usr/bin/env python3
-"""The slowest controller is named, however many brief waits of its own it has."""
+"""The slowest controller is named, whatever brief waits it has and whoever keeps up with it."""
 import sys
 
 sys.dont_write_bytecode = True
 from cells import finish, new, read, reported, start, ticking
 
 MONITORS = ["m1", "m2", "m3"]
+TO_MONITORS = dict.fromkeys(MONITORS, 1000)
 
 
-def inspection(folder, links):
-    """The lift works for 3.1 s with tiny waits for its sensor, and the camera for 2.8 s at once."""
-    new(folder, ["camera", "lift", "sensor", *MONITORS], 30_000)
-    wrappers = [
-        start(folder, "camera", links, ["sh", "-c", "sleep 2.8; echo idle"]),
-        start(folder, "lift", {**links, "sensor": 0}, ticking(0.1, 1000)),
-        start(folder, "sensor", {"lift": 1000}, ticking(0, 1000)),
-        *(start(folder, name, {}, ticking(0, 30_000)) for name in MONITORS),
-    ]
-    for wrapper in wrappers:
+def check(folder, until, members, slowest, least):
+    """Runs the members beside the monitors. The slowest gets over `least` seconds, a camera or logger under 1."""
+    members = {**members, **dict.fromkeys(MONITORS, ({}, ticking(0, until)))}
+    new(folder, members, until)
+    for wrapper in [start(folder, name, *member) for name, member in members.items()]:
         finish(wrapper)
     report = read(f"{folder}/report.txt")
-    assert report.splitlines()[-1].startswith("lift held the others back most"), report
-    assert reported(report, "lift").held_back > 12 and reported(report, "camera").held_back < 1, report
+    assert report.splitlines()[-1].startswith(f"{slowest} held the others back most"), report
+    assert reported(report, slowest).held_back > least, report
+    assert all(reported(report, name).held_back < 1 for name in ("camera", "logger") if name in members), report
 
 
-inspection("linked", dict.fromkeys(MONITORS, 1000))
+def scan(folder, links):
+    """The logger follows each of the scanner's steps, and the camera works alongside them."""
+    members = {
+        "scanner": ({"logger": 0}, ticking(0.1, 1000)),
+        "logger": (links, ticking(0.07, 1000)),
+        "camera": ({}, ["sh", "-c", "sleep 1.8; echo idle"]),
+    }
+    check(folder, 20_000, members, "scanner", 6)
+
+
+def inspection(folder, links, has_logger=False):
+    """The lift works for 3.1 s with tiny waits for its sensor, and the camera for 2.8 s at once."""
+    listeners = {"sensor": ({"lift": 1000}, ticking(0, 1000))}
+    if has_logger:
+        listeners["logger"] = (links, ticking(0.07, 1000))
+    members = {
+        "camera": (links, ["sh", "-c", "sleep 2.8; echo idle"]),
+        "lift": ({**links, **dict.fromkeys(listeners, 0)}, ticking(0.1, 1000)),
+        **listeners,
+    }
+    check(folder, 30_000, members, "lift", 13 if has_logger else 12)
+
+
+scan("scan", {})
+scan("watched", TO_MONITORS)
+inspection("linked", TO_MONITORS)
 inspection("unlinked", {})
+inspection("logged", TO_MONITORS, has_logger=True)
