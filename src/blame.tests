@@ -4,7 +4,8 @@ import sim
 import unix { Watch }
 import server/scenarios { HostProcess, read_file, run_command, start_command, wait, write_file }
 import ./main
-import ./model { Member }
+import ./model { Member, SmallDelay }
+import ./workload { Routine, Workload }
 
 with scenarios
 
@@ -16,14 +17,14 @@ fn with_exact_time(scene: fn()) {
   })
 }
 
-// A controller that takes this long over each step. They're a millisecond apart from 0 on, and in
-// each it sends to these neighbors for so many microseconds later.
-fn ticking(work: [Duration], sends: [(Str, Int)] = []) -> Script {
+// A controller that takes this long over each step. They're `period` microseconds apart from 0 on,
+// and in each it sends to these neighbors for so many microseconds later.
+fn ticking(work: [Duration], sends: [(Str, Int)] = [], period: Int = 1000) -> Script {
   var script = Script {}
   for at, time in work {
-    now = at * 1000
+    now = at * period
     messages = sends.map(((to, delay)) => "send {to} {now + delay} box\n").join("")
-    ending = if at + 1 < work.size { "wake {now + 1000}\n" } else { "idle\n" }
+    ending = if at + 1 < work.size { "wake {now + period}\n" } else { "idle\n" }
     script.steps.append([:read_until("go\n"), :sleep(time), :stdout(messages + ending)])
   }
 
@@ -333,77 +334,24 @@ test "an older build's run is reported as it was" {
 // It's out of step with the wrappers' regular looks.
 const tick = 70ms
 
-type Ticks = Int where 0 <= it <= 3
-
-// The ticks in which a member's controller works, and how many have passed when it has finished
-// each step, and all of them.
-data Shift { worked: List<Int> = [], step_ends: List<Int> = [], end: Int = 0 }
-
-// Each link has a delay of one step, so a member's step needs the one before of each sender.
-fn shifts_of(links: [(Member, Member)], work: [[Ticks; 3]; 4]) -> List<Shift> {
-  var shifts = List.filled(4, Shift {})
-  for step in 0..3 {
-    ends = shifts.map(shift => shift.end)
-    for (from, to) in links { shifts[to].end = max(shifts[to].end, ends[from]) }
-    for member, edit shift in shifts {
-      for _ in 0..work[member][step] {
-        shift.worked.push(shift.end)
-        shift.end += 1
-      }
-
-      shift.step_ends.push(shift.end)
-    }
-  }
-
-  shifts
+fn start_workload(load: Workload) -> List<HostProcess> {
+  _ = run_command("new cell --until {workload.until}ms {model.names.join(" ")}")
+  List.filled_by(4, at => {
+    (member, routine) = (load.members[at], load.routines[at])
+    options = member.links.map(link => "--to {link.to}={link.delay}ms").join(" ")
+    work = routine.steps().map(ticks => ticks * tick)
+    start_member(member.name, options, ticking(work, period: routine.rhythm.period * 1000))
+  })
 }
 
-// The last of a member's steps that could reach another by the step that's given, if any could.
-fn last_needed(links: [(Member, Member)], from: Int, to: Int, step: Int) -> Int? {
-  if step == 0 { return none }
-  senders = links.filter(link => link.1 == to).map(link => link.0)
-  if senders.any(sender => sender == from) { return step - 1 }
-  senders.filter_map(sender => last_needed(links, from, sender, step - 1)).max()
-}
-
-// Of those that are working in a tick on something that the waiter needs, the last to finish that.
-// There are several in a tie. Once the waiter has finished, it needs all of everyone's work.
-fn last_to_finish(links: [(Member, Member)], shifts: [Shift], waiter: Int, now: Int) -> List<Int> {
-  next_step = shifts[waiter].step_ends.find_where(end => end > now)
-  var finishes = Map<Int, Int>()
-  for at, shift in shifts {
-    needed = if next_step is some(step) { last_needed(links, at, waiter, step) } else { 2 }
-    finish = shift.step_ends[needed else continue]
-    if shift.worked.has(now) and now < finish { finishes[at] = finish }
-  }
-
-  finishes.keys().filter(at => finishes[at] == finishes.values().max())
-}
-
-fn run_shifts(links: [(Member, Member)], work: [[Ticks; 3]; 4]) {
-  _ = run_command("new cell --until 2ms {model.names.join(" ")}")
-  members = model.declare(links.map(((from, to)) => (from, to, 1)))
-  _ = verdict(List.filled_by(4, at => {
-    options = members[at].links.map(link => "--to {link.to}=1ms").join(" ")
-    start_member(members[at].name, options, ticking(work[at].map(ticks => ticks * tick)))
-  }))
-}
-
-test "in any network, each moment of a wait goes to the last to finish of those working then" (
-  links: List<(Member, Member)>,
-  work: [[Ticks; 3]; 4],
-) {
-  set_time_limit(120s)
+fn expect_blame_on_chains(load: Workload) {
   with_exact_time(() => {
-    // With few links, more of them work at the same time.
-    few = links.first_items(each(2, 4, 16))
-    run_shifts(few, work)
-    shifts = shifts_of(few, work)
+    _ = verdict(start_workload(load))
     var least = [0; 4], most = [0; 4]
-    for now in 0..(shifts.map(shift => shift.end).max() else panic("there are four")) {
-      for waiter, shift in shifts {
-        if shift.worked.has(now) { continue }
-        blamed = last_to_finish(few, shifts, waiter, now)
+    for now in 0..load.length() {
+      for waiter in 0..4 {
+        if load.working(now).has(waiter) { continue }
+        blamed = load.to_blame(waiter, now).keys()
         for at in blamed { most[at] += 1 }
         if blamed is [only] { least[only] += 1 }
       }
@@ -416,29 +364,50 @@ test "in any network, each moment of a wait goes to the last to finish of those 
   })
 }
 
+test "in any network, each moment of a wait goes to the one working on the chain to its end" (
+  links: List<(Member, Member, SmallDelay)>,
+  routines: [Routine; 4],
+) {
+  set_time_limit(120s)
+
+  // With few links, more of them work at the same time.
+  expect_blame_on_chains(Workload(links.first_items(each(2, 4, 16)), routines))
+}
+
+test "in any pipeline, the blame follows chains that are long" (routines: [Routine; 4]) {
+  set_time_limit(120s)
+  expect_blame_on_chains(Workload([(3, 2, 0), (2, 1, each(0, 1)), (1, 0, 1)], routines))
+}
+
+test "a listener's work before its last wait isn't blamed, if its sender was working then" {
+  idle = Routine { rhythm: :often, work: [0; 5] }
+  listener = Routine { ..idle, work: [0, 0, 0, 1, 1] }
+  sender = Routine { ..idle, work: [0, 0, 0, 0, 2] }
+  expect_blame_on_chains(Workload([(3, 2, 0)], [idle, idle, listener, sender]))
+}
+
 test "in any network, all the time that's lost is put down to a controller that was working" (
-  links: List<(Member, Member)>,
-  work: [[Ticks; 3]; 4],
+  links: List<(Member, Member, SmallDelay)>,
+  routines: [Routine; 4],
 ) {
   set_time_limit(120s)
   with_exact_time(() => {
-    run_shifts(links, work)
-    shifts = shifts_of(links, work)
-    length = shifts.map(shift => shift.end).max() else panic("there are four")
+    load = Workload(links, routines)
+    _ = verdict(start_workload(load))
+    ticks = List.filled_by(load.length(), now => load.working(now))
     var unexplained = 0
     for at, name in model.names {
-      shift = shifts[at]
-      waited = length - shift.worked.size
+      waited = ticks.count(working => not working.has(at))
       expect reported(name, waited_column, 1ms) == (waited * tick).ms()
 
       // It gets all that was lost while it alone was working. If nobody listens to it, it gets
       // nothing unless it was at some time the last to finish of those that were.
-      var least = 0, most = 0, may_matter = links.any(((from, to)) => from == at and to != at)
-      for now in shift.worked {
-        working = shifts.filter(other => other.worked.has(now))
+      var least = 0, most = 0, may_matter = links.any(((from, to, _)) => from == at and to != at)
+      for working in ticks {
+        if not working.has(at) { continue }
         most += 4 - working.size
         if working.size == 1 { least += 3 }
-        if working.all(other => other.end <= shift.end) { may_matter = true }
+        if working.all(other => load.finish(other) <= load.finish(at)) { may_matter = true }
       }
 
       blame = reported(name, held_back_column, tick) else panic("it has a row")
