@@ -122,6 +122,37 @@ test "any steps read back as they were written, with times between them" (
   expect (reader.times.waited.get("lift") else 0s) == steps.size * 6us
 }
 
+test "any times read back in reverse, whatever the steps between them say" (
+  parts: List<(Text, Time, u8)>,
+) {
+  cell = new_cell()
+  var writer = cell.join(belt()), written = List<Timesheet>()
+  for (text, instant, waited) in parts {
+    var times = Timesheet(), step = sample_step()
+    times.add_wait("lift", Int(waited) * 1us)
+    times.clock = instant
+    step.reply.actions.push(:log(text.replace("\n", "\r") + "\rclock 5"))
+    writer.add_step(step, times)
+    written.push(times)
+  }
+
+  io.open_to_write("cell/belt.journal").add(each("", "clock 7"))
+  var reader = belt_reader(cell)
+  while reader.next_step() is not none {}
+  io.open_to_write("cell/belt.journal").add("\nclock 8\n")
+  var reversed = reader.reversed()
+  for times in reverse written { expect reversed.next() == times }
+  expect reversed.next() is none
+}
+
+test "a journal that shrinks before it's read in reverse is damaged" {
+  cell = new_cell()
+  _writer = cell.join(belt())
+  var reversed = belt_reader(cell).reversed()
+  io.open_to_write("cell/belt.journal").resize(0)
+  expect reversed.next() fails Damaged(_)
+}
+
 test "the first reason for a stop is the one that everyone gets" {
   cell = new_cell()
   expect cell.stop_reason() is none

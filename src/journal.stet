@@ -4,6 +4,7 @@
 // where the wrapper's real time went.
 import io
 import json
+import streams
 import system
 import ./network { Declaration }
 import ./protocol { BadLine, Lines, Prompt, Reply, Step }
@@ -186,3 +187,46 @@ pub fn Reader.is_abandoned(self) -> Bool {
   @file.lock(0s, shared: true) catch io.Error { reason: :busy, .. } { return false }
   true
 }
+
+// Reads a journal's real times from the latest to the earliest.
+pub type ReverseReader {
+  file: io.File,
+  lines: streams.ReverseLineReader,
+  partial: Timesheet? = none,
+}
+
+// Goes back over what has been read.
+pub fn Reader.reversed(take self) -> ReverseReader {
+  lines = streams.ReverseLineReader(@at, system.no_limit)
+  ReverseReader { file: take self.file, lines }
+}
+
+// Returns a reading of the clock or a stall, with the times that were added since the one before.
+pub fn ReverseReader.next(edit self) -> Timesheet? {
+  while @advance() {
+    // The last line may not have been written in full.
+    whole = @lines.line_with_ending().strip_suffix("\n") else continue
+    line = whole.utf8() else fail @damaged()
+    if timesheet.has_instant(line) {
+      var earlier = Timesheet()
+      if not earlier.add_line(line) { fail @damaged() }
+      if take replace(edit @partial, earlier) is some(times) { return times }
+    } else if edit @partial is some(times) {
+      _ = times.add_line(line)  // The rest are the lines of steps.
+    }
+  }
+
+  @partial.take()
+}
+
+fn ReverseReader.advance(edit self) -> Bool {
+  @lines.next((at, size) => @file.read_exact(at, size)) catch e {
+    match e {
+      io.Error(error) => fail error
+      streams.InputShrank(_) => fail @damaged()
+      streams.LineTooLong(_) => panic("lines have no limit")
+    }
+  }
+}
+
+pub fn ReverseReader.damaged(self) -> Damaged { Damaged { file: @file.name } }

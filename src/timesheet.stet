@@ -67,6 +67,9 @@ pub fn Timesheet.add_line(edit self, line: Str) -> Bool {
   true
 }
 
+// Says whether a line gives an instant, and not just a length of time.
+pub fn has_instant(line: Str) -> Bool { line.starts_with("clock ") or line.starts_with("stalled ") }
+
 test "times add up as their lines are read" {
   var written = Timesheet(), total = Timesheet()
   written.add_busy(5ms)
