@@ -1,11 +1,7 @@
 # Notes
 
 ## Open questions about the spec
-- Should a listener that keeps up with a slower sender get the blame? By rule 7 it does, if it finishes
-  last. A scanner takes 100 ms a step, a logger 80 ms after each of those, and a belt has finished.
-  The report names the logger, for 1.76 s against the scanner's 1 s. Yet an instant logger would save
-  0.08 s, and an instant scanner 0.5 s. The rule could make an exception where the last to finish was
-  waiting for the very one that finished sooner.
+None.
 
 ## Rules that must always hold
 1. No controller receives a message from its simulated past.
@@ -16,9 +12,9 @@
    never does.
 6. A controller that acts sooner than it declared stops the run, and its message reaches nobody.
 7. The report names a controller that kept the others waiting, whether or not anyone listens to it,
-   and never one that was only waiting itself. Of several that were working at once, it's the last
-   to finish, for all the time that it worked during the wait. A controller's own waits never move
-   the blame for its work to one that finished sooner.
+   and never one that was only waiting itself. Each moment of a wait goes to the controller that was
+   working then, on the chain of waits that leads to the last to finish. The blame adds up to the
+   time waited.
 8. Once every wrapper of a complete run has exited, trace.txt and report.txt are exactly what
    `instep trace` and `instep report` print. When a run's wrappers exit with 0, those files are that
    run's own.
@@ -49,9 +45,10 @@
 - A finished participant's wrapper notices within 20 ms that the run is complete, and within 0.1 s
   that it's been stopped. It also stops the run if a folder above the run's is moved, and the path
   that it was given no longer leads there.
-- In a wait for a step, the last to finish is the last to take the steps that the waiter needs. A wait
-  that's interrupted over 1,000 times is kept in slices of up to 1/250 of it. Members that each worked
-  for a part of a slice are taken to have worked in turn.
+- In a wait for a step, the last to finish is the last to take the steps that the waiter needs. Until
+  that wait is over, it's the one that's awaited. Until the run is complete, the last to finish at the
+  end is any that has yet to. Either way, its chain is followed from when it was last heard from, and
+  the time after that goes to those that are known to have been working then.
 - The report's closing sentence leaves out a wait of half a millisecond or less.
 - Time is counted in whole microseconds, up to 10^18. A finer delay is refused, and not rounded.
 - A step at exactly `--until` is taken. A message due later is traced as sent, and never delivered.

@@ -145,24 +145,35 @@ fn start_scan(members: [(Str, Str, [Duration])]) -> List<HostProcess> {
     + start_monitors(20ms)
 }
 
-// Checks these members' blame in hundredths of a second, and that the first of them is named.
+// An exit counts as work, and takes this many milliseconds. So for each member that finishes early,
+// the last to finish gets that much more, and the one on the chain at that time gets that much
+// less.
+const exit = 2
+
+// Checks these members' blame in milliseconds, and that the first of them is named.
 fn expect_blame(wrappers: [HostProcess], shares: [(Str, Int)]) {
   expect verdict(wrappers).starts_with("{shares[0].0} held the others back most: ")
-  for (name, share) in shares { expect reported(name, held_back_column, 10ms) == share }
+  for (name, share) in shares { expect reported(name, held_back_column, 1ms) == share }
 }
 
-test "at the end, the slower of a sender and its listener is named" {
+test "the wait at the end for a listener that keeps up goes to its sender" {
   with_exact_time(() => {
-    (scan, log, slower, quicker) =
-      each((100ms, 70ms, "scanner", "logger"), (70ms, 100ms, "logger", "scanner"))
-    wrappers = start_scan([("scanner", "--to logger=0s", [scan; 21]), ("logger", "", [log; 21])])
-    expect_blame(wrappers, [(slower, 700), (quicker, 28)])
+    wrappers = start_scan([("scanner", "--to logger=0s", [100ms; 21]), ("logger", "", [70ms; 21])])
+    expect_blame(wrappers, [("scanner", 7000 - 3 * exit), ("logger", 280 + 3 * exit)])
+  })
+}
+
+test "a listener that falls behind is named" {
+  with_exact_time(() => {
+    wrappers = start_scan([("scanner", "--to logger=0s", [70ms; 21]), ("logger", "", [100ms; 21])])
+    expect_blame(wrappers, [("logger", 7000 + 3 * exit), ("scanner", 280 - 3 * exit)])
   })
 }
 
 test "a wait for the steps of a listener that keeps up goes to its sender" {
   with_exact_time(() => {
-    (link, scanners, loggers) = each(("--to logger=0s", 679, 49), ("--to logger=1ms", 672, 21))
+    (link, scanners, loggers) =
+      each(("--to logger=0s", 6790 - 3 * exit, 490 + 3 * exit), ("--to logger=1ms", 6720, 210))
     wrappers = start_scan([("scanner", link, [100ms; 21]), ("logger", to_monitors, [70ms; 21])])
     expect_blame(wrappers, [("scanner", scanners), ("logger", loggers)])
   })
@@ -176,7 +187,7 @@ test "the blame passes through a relay that takes no time" {
       ("relay", "--to logger=0s", [0s; 21]),
     ])
 
-    expect_blame(wrappers, [("scanner", 910), ("logger", 35), ("relay", 0)])
+    expect_blame(wrappers, [("scanner", 9100 - 3 * exit), ("logger", 350 + 3 * exit), ("relay", 0)])
   })
 }
 
@@ -188,7 +199,33 @@ test "one that merely works alongside the chain of waits gets no blame" {
       ("camera", "", [1800ms]),
     ])
 
-    expect_blame(wrappers, [("scanner", 730), ("logger", 35), ("camera", 0)])
+    expect_blame(wrappers, [
+      ("scanner", 7300 - 4 * exit),
+      ("logger", 350 + 4 * exit),
+      ("camera", 0),
+    ])
+  })
+}
+
+test "a listener that keeps up gets at most its latest step in a run that's live or stopped" {
+  with_exact_time(() => {
+    wrappers = start_scan([
+      ("scanner", "--to logger=0s", [100ms; 21]),
+      ("logger", each("", to_monitors), [70ms; 21]),
+      ("camera", "", [1500ms]),
+    ])
+
+    wait(1530ms + each(0..3) * 35ms)
+    var latest_step = 70
+    if each(true, false) {
+      victim = each(0, 1)
+      if victim == 1 { latest_step += 100 }  // It's waited for until the death is noticed.
+      wrappers[victim].signal(:kill)
+      for at, wrapper in wrappers { expect at == victim or wrapper.wait_for_exit(1m) == 1 }
+    }
+
+    expect run_command("report cell").stdout.contains("\nscanner held the others back most: ")
+    expect reported("logger", held_back_column, 1ms) is some(blame) and blame <= 4 * latest_step
   })
 }
 
@@ -234,7 +271,7 @@ test "one with brief waits keeps its blame from both a listener and one that fin
     ] + start_monitors(30ms)
 
     // All wait for the logger's last step, and the monitors for the one before it too.
-    expect_blame(wrappers, [("lift", 1349), ("logger", 6 * 7 + 3 * 7), ("camera", 0)])
+    expect_blame(wrappers, [("lift", 13_490 - 4 * exit), ("logger", 630 + 4 * exit), ("camera", 0)])
   })
 }
 
@@ -416,6 +453,27 @@ test "in any network, all the time that's lost is put down to a controller that 
     }
 
     expect unexplained == 0
+  })
+}
+
+test "at any point of any run, nobody is blamed for more than was lost while it worked" (
+  links: List<(Member, Member, SmallDelay)>,
+  routines: [Routine; 4],
+) {
+  set_time_limit(120s)
+  with_exact_time(() => {
+    load = Workload(links.first_items(each(3, 16)), routines)
+    wrappers = start_workload(load)
+    var most = [0; 4]
+    for now in 0..load.length() {
+      wait(tick)
+      for at in load.working(now) { most[at] += 4 - load.working(now).size }
+      for at, name in model.names {
+        expect reported(name, held_back_column, tick) is some(blame) and blame <= most[at]
+      }
+    }
+
+    _ = verdict(wrappers)
   })
 }
 

@@ -198,7 +198,7 @@ pub type ReverseReader {
 // Goes back over what has been read.
 pub fn Reader.reversed(take self) -> ReverseReader {
   lines = streams.ReverseLineReader(@at, system.no_limit)
-  ReverseReader { file: take self.file, lines }
+  ReverseReader { file: take @file, lines }
 }
 
 // Returns a reading of the clock or a stall, with the times that were added since the one before.

@@ -6,7 +6,7 @@ import ./folder { Folder }
 import ./journal
 import ./network { Declaration, are_unambiguous }
 import ./protocol { Prompt, Reply }
-import ./timesheet { Instant, Span }
+import ./timesheet { Instant }
 
 // How often a wrapper that has finished looks whether the run is complete.
 const glance = 20ms
@@ -102,9 +102,6 @@ pub fn Peers.next_reply(edit self, name: Str, prompt: Prompt) -> Reply? {
 
 // When the member took the step that was last read.
 pub fn Peers.stepped_at(self, name: Str) -> Instant? { @readers[name].times.clock }
-
-// Its latest stall before that step.
-pub fn Peers.stalled(self, name: Str) -> Span? { @readers[name].times.stall }
 
 // Fails if anyone has stopped the run, or has died. A wrapper that leaves because of a stop looks
 // dead too, but by then the first reason is in the folder, and that's the one that counts.

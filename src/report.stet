@@ -2,6 +2,7 @@
 // about real time, and differs from run to run.
 import unicode
 import ./audit
+import ./chain
 import ./folder { Folder, Marks, Outcome, Status }
 import ./timeline { Timeline }
 import ./timesheet { Timesheet }
@@ -19,34 +20,29 @@ data Row {
 // a step.
 pub fn of(folder: Folder, marks: Marks) -> Text {
   audit.check_uncounted(folder, marks)
-  names = folder.plan.names
-  finishes = names.map(name => marks.get(name)?.time)
-  first_finish = finishes.filter_map(time => time).min()
-  var timelines = List.filled_by(names.size, at => Timeline(names[at], finishes[at], first_finish))
-  var rows = List<Row>()
-  for at, name in names { rows.push(read_row(folder, marks, name, edit timelines[at])) }
-  for at, waits in timeline.final_waits(timelines) {
-    for blamed, time in waits.waited { rows[at].times.add_wait(blamed, time) }
+  var rows = List<Row>(), timelines = List<Timeline>()
+  for name in folder.plan.names {
+    (row, work) = read_member(folder, marks, name)
+    rows.push(row)
+    timelines.push(work)
   }
 
+  for at, times in chain.share_out(timelines) { rows[at].times = times }
   render(folder.outcome(marks), rows)
 }
 
-fn read_row(folder: Folder, marks: Marks, name: Str, edit work: Timeline) -> Row {
+fn read_member(folder: Folder, marks: Marks, name: Str) -> (Row, Timeline) {
   var row = Row { name, times: Timesheet() }
-  (_, opened) = folder.open_marked(name, marks) else return row
+  (_, opened) = folder.open_marked(name, marks) else return (row, Timeline.absent(name))
   var reader = opened
   row.status = folder.status(name, reader)
   reader.ignore_additions()
   while reader.next_step() is some(step) {
     row.steps += 1
     row.reached = step.prompt.time
-    work.update(reader.times)
   }
 
-  work.update(reader.times)
-  row.times = reader.times
-  row
+  (row, Timeline(name, marks.get(name)?.time, reader))
 }
 
 fn render(outcome: Outcome, rows: [Row]) -> Text {

@@ -1,88 +1,102 @@
-// Who kept the finished members waiting. That's only known once the others have finished too, so
-// it's worked out from the journals, and a complete run's report doesn't depend on when it's read.
-import ./timesheet { Instant, Span, Timesheet }
-import ./virtual_time
+// When each member was working, which is whenever it wasn't waiting for another's step or for the
+// rest to finish. It's read from the journals, from the end back.
+import ./journal { ReverseReader }
+import ./timesheet { Instant, Span, Stall, Timesheet }
 
 // A wrapper that's waiting says so several times a second. One that has been silent for this long
 // is paused, or is waiting for its controller to start or to exit.
 const long_silence = 500ms
 
-// When a member was working, which is whenever it wasn't waiting for another's step.
 pub type Timeline {
-  name: Text,
+  pub readonly name: Text,
+  pub readonly total: Timesheet,  // with each wait put down to the member that was awaited
   finished: Instant?,
-  cutoff: Instant?,         // when the first member finished, before which nothing matters
-  spells: List<Span> = [],  // the work before each stall, oldest first
-  resumed: Instant = 0,     // the end of the latest stall
-  heard: Instant = 0,       // the latest time in its journal
+  last_stall: Span = Span { from: 0, to: 0 },
+  pub readonly heard: Instant = 0,    // the latest time in its journal
+  final_waits: List<Timesheet> = [],  // for the rest to finish, oldest first
+  journal: ReverseReader? = none,
 }
 
-pub fn Timeline.new(name: Str, finished: Instant?, cutoff: Instant?) -> Timeline {
-  Timeline { name, finished, cutoff, heard: finished else 0 }
+pub fn Timeline.absent(name: Str) -> Timeline {
+  Timeline { name, total: Timesheet(), finished: none }
 }
 
-// Call this after each step that's read, and at the journal's end.
-pub fn Timeline.update(edit self, times: Timesheet) {
-  if times.stall is some(stall) {
-    if @cutoff is some(cutoff) and stall.from > max(@resumed, cutoff) {
-      @spells.push(Span { from: @resumed, to: stall.from })
-    }
+// The reader has to be at the journal's end.
+pub fn Timeline.new(name: Str, finished: Instant?, take reader: journal.Reader) -> Timeline {
+  last_stall = reader.times.stall?.span else Span { from: 0, to: 0 }
+  heard = max(finished else 0, reader.times.instant())
+  Timeline { name, total: reader.times, finished, last_stall, heard, journal: reader.reversed() }
+}
 
-    @resumed = max(@resumed, stall.to)
+// Returns the latest wait or reading of the clock that hasn't been returned yet.
+pub fn Timeline.go_back(edit self) -> Timesheet? {
+  if take @final_waits.pop() is some(times) { return times }
+  edit reader = try @journal
+  loop {
+    times = try reader.next()
+
+    // After its end, a wrapper only reads the clock to say that it's still waiting.
+    if not (@finished is some(end) and times.instant() > end) { return times }
   }
-
-  @heard = max(@heard, max(@resumed, times.clock else 0))
 }
+
+pub fn Timeline.damaged(self) -> journal.Damaged { @journal?.damaged() else panic("it has joined") }
 
 fn Timeline.is_silent(self, now: Instant) -> Bool { (now - @heard) * 1us > long_silence }
 
-// Adds each member's work since its latest stall. A silent one may have been paused in a wait, so
-// it only counts as still working if no other is known to be.
-fn add_last_spells(edit members: [Timeline], now: Instant) {
-  has_worker = members.any(member => {
-    member.finished is none and member.heard > member.resumed and not member.is_silent(now)
-  })
+fn Timeline.is_seen_working(self, now: Instant) -> Bool {
+  @finished is none and @heard > @last_stall.to and not @is_silent(now)
+}
 
-  for edit member in members {
-    is_suspect = member.is_silent(now) and not has_worker
-    end = member.finished else if is_suspect { now } else { member.heard }
-    if end > member.resumed { member.spells.push(Span { from: member.resumed, to: end }) }
+// When its work since its last stall ended, or none if there has been none. A silent one may have
+// been paused in a wait, so it only counts as still working if no other is seen to be.
+fn Timeline.worked_until(self, now: Instant, has_worker: Bool) -> Instant? {
+  if @finished is some(end) { return end }
+  end = if @is_silent(now) and not has_worker { now } else { @heard }
+  if end > @last_stall.to { end } else { none }
+}
+
+// Adds each finished member's wait for the last to finish. That's in no journal, so that a complete
+// run's report doesn't depend on when it's read.
+pub fn add_final_waits(edit members: [Timeline]) {
+  // If the run isn't complete, the waits go as far as a finished member has been heard from, and
+  // somebody is known to have worked.
+  now = members.filter_map(one => one.finished.map(_ => one.heard)).max() else return
+  has_worker = members.any(member => member.is_seen_working(now))
+  ends = members.map(member => member.worked_until(now, has_worker) else member.last_stall.from)
+  latest = ends.find_last_where(end => end == ends.max()) else panic("one has finished")
+  end = min(ends[latest], now)
+
+  // One that has yet to finish comes last, but only as far as it has been heard from.
+  (known, last) = last_unfinished(members, now, has_worker) else (end, latest)
+  for at in 0..members.size {
+    members[at].add_final_wait(members[last].name, 0, min(known, end))
+    members[at].add_final_wait(members[latest].name, known, end)
   }
 }
 
-// Forgets the work from this time on, and returns when the rest of it ended.
-fn Timeline.rewind(edit self, time: Instant) -> Instant? {
-  while (try @spells.last()).from >= time { _ = @spells.pop() }
-  min(@spells[@spells.size - 1].to, time)
-}
-
-// Returns how long each member has waited for each other since it finished.
-//
-// It goes back from the end. Of those that were working at that point, the last to finish is
-// blamed, as far back as its own stall or the work of one that finished later. Then it's asked
-// again.
-pub fn final_waits(take timelines: List<Timeline>) -> List<Timesheet> {
-  var members = timelines, waits = members.map(_ => Timesheet())
-
-  // If the run isn't complete, the waits go as far as a finished member has been heard from.
-  var time = members.filter_map(one => one.finished.map(_ => one.heard)).max() else return waits
-  add_last_spells(edit members, time)
-  loop {
-    var candidates = List<(Instant, Instant, Size)>()
-    for at, edit member in members {
-      stopped = member.rewind(time) else continue
-      candidates.push((stopped, member.finished else virtual_time.max_time, at))
-    }
-
-    (to, finish, blamed) = candidates.max() else return waits
-    time = members[blamed].spells.last()?.from else panic("it's a candidate")
-    for (stopped, other_finish, _) in candidates {
-      if other_finish > finish { time = max(time, stopped) }
-    }
-
-    for at, waiter in members {
-      from = max(time, waiter.finished else continue)
-      if from < to { waits[at].add_wait(members[blamed].name, (to - from) * 1us) }
+// Chooses one of those that have yet to finish, and returns how far it's known and its position. If
+// all were waiting, it's the one that was heard first, when the one that it awaited is still known.
+fn last_unfinished(members: [Timeline], now: Instant, has_worker: Bool) -> (Instant, Int)? {
+  var working = List<(Instant, Int)>(), waiting = List<(Instant, Int)>()
+  for at, member in members {
+    if member.finished is not none { continue }
+    match member.worked_until(now, has_worker) {
+      some(end) => working.push((end, at))
+      none => waiting.push((member.heard, at))
     }
   }
+
+  working.max() else waiting.min()
+}
+
+// Adds as much of a wait as comes after this member's end.
+fn Timeline.add_final_wait(edit self, awaited: Str, from: Instant, to: Instant) {
+  span = Span { from: max(from, @finished else return), to }
+  if span.micros() <= 0 { return }
+  var times = Timesheet()
+  times.add_wait(awaited, span.micros() * 1us)
+  times.stall = Stall { span, awaited }
+  @total.add_wait(awaited, span.micros() * 1us)
+  @final_waits.push(times)
 }

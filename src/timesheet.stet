@@ -9,11 +9,18 @@ pub data Span { from: Instant, to: Instant }
 
 pub fn Span.micros(self) -> Int { @to - @from }
 
+// The time from when a wrapper found a step missing, until the last that it needed was taken. If
+// that has yet to come, it's as much as is known.
+pub data Stall {
+  span: Span,
+  awaited: Text?,  // whose step that is, which an older build doesn't say
+}
+
 pub type Timesheet {
   pub readonly busy: Duration = 0s,  // in its own controller's steps
   pub readonly waited: Map<Text, Duration> = Map(),  // by the member that was holding it back
   pub clock: Instant? = none,  // when it was last working, or waiting after its own end
-  pub stall: Span? = none,  // its latest stall, as far as that's known
+  pub stall: Stall? = none,  // its latest
 }
 
 pub fn Timesheet.new() -> Timesheet { Timesheet {} }
@@ -24,21 +31,29 @@ pub fn Timesheet.add_wait(edit self, name: Str, time: Duration) {
   @waited.get_or_insert(name, 0s) += time
 }
 
-// The change may be negative, and the wait that it takes back may be in the journal already.
-pub fn Timesheet.correct_wait(edit self, name: Str, change: Duration) {
-  @waited.get_or_insert(name, 0s) += change
+// Removes waits that had been added, and returns their total.
+pub fn Timesheet.take_back(edit self, waits: Map<Text, Duration>) -> Duration {
+  var total = 0s
+  for name, time in waits {
+    @add_wait(name, 0s - time)
+    total += time
+  }
+
+  total
 }
+
+// The latest instant that it gives, or 0 if there's none.
+pub fn Timesheet.instant(self) -> Instant { max(@clock else 0, @stall?.span.to else 0) }
 
 // The lines that add these times to a journal. Waits come first, as they do in a step.
 pub fn Timesheet.lines(self) -> Text {
   var lines = ""
-  for name, time in @waited {
-    word = if time < 0s { "excused" } else { "waited" }
-    lines.add("{word} {name} {time.micros().abs()}\n")
+  for name, time in @waited { lines.add("waited {name} {time.micros()}\n") }
+  if @busy > 0s { lines.add("busy {@busy.micros()}\n") }
+  if @stall is some(stall) {
+    lines.add("stalled {stall.span.from} {stall.span.to} {stall.awaited else ""}\n")
   }
 
-  if @busy > 0s { lines.add("busy {@busy.micros()}\n") }
-  if @stall is some(span) { lines.add("stalled {span.from} {span.to}\n") }
   if @clock is some(time) { lines.add("clock {time}\n") }
   lines
 }
@@ -48,17 +63,21 @@ pub fn Timesheet.add_line(edit self, line: Str) -> Bool {
   (word, rest) = first_word(line)
   match word {
     "busy" => @add_busy((virtual_time.parse(rest) else return false) * 1us)
+    // An older build took back a wait when it passed the blame on.
     "waited" | "excused" => {
       (name, micros) = first_word(rest)
       time = (virtual_time.parse(micros) else return false) * 1us
       @add_wait(name, if word == "waited" { time } else { 0s - time })
     }
     "stalled" => {
-      (from, to) = first_word(rest)
-      @stall = Span {
+      (from, after) = first_word(rest)
+      (to, awaited) = after.cut(' ')
+      span = Span {
         from: virtual_time.parse(from) else return false,
         to: virtual_time.parse(to) else return false,
       }
+
+      @stall = Stall { span, awaited }
     }
     "clock" => @clock = virtual_time.parse(rest) else return false
     else => return false
@@ -79,12 +98,9 @@ test "times add up as their lines are read" {
   expect total.busy == 10ms and total.waited == Map.of_pairs([("lift", 14us)])
 }
 
-test "a wait can be moved once it has been written" {
-  var written = Timesheet(), total = Timesheet()
-  written.correct_wait("belt", -3us)
-  written.correct_wait("lift", 3us)
-  written.add_busy(5us)
-  for line in "waited belt 7\nbusy 9\n{written.lines()}busy 1".lines() {
+test "an older build's wait may have been moved once it was written" {
+  var total = Timesheet()
+  for line in "waited belt 7\nbusy 9\nexcused belt 3\nwaited lift 3\nbusy 5\nbusy 1".lines() {
     expect total.add_line(line)
   }
 
@@ -92,9 +108,9 @@ test "a wait can be moved once it has been written" {
 }
 
 test "the latest stall and the latest reading of the clock are kept" {
-  written = Timesheet { clock: 9, stall: Span { from: 4, to: 7 } }
+  written = Timesheet { clock: 9, stall: Stall { span: Span { from: 4, to: 7 }, awaited: "lift" } }
   var total = Timesheet()
   for line in "stalled 1 2\nclock 3\n{written.lines()}".lines() { expect total.add_line(line) }
-  expect not total.add_line(each("clock", "clock -1", "stalled 5", "stalled 5 6 7"))
+  expect not total.add_line(each("clock", "clock -1", "stalled 5", "stalled 5 lift"))
   expect total == written
 }

@@ -8,8 +8,7 @@ import ./network { Declaration, InstantLoop, Network }
 import ./peers { Peers, Stopped }
 import ./protocol { Prompt, Reply, Step }
 import ./schedule { Breach, Schedule, Turn }
-import ./stall { Stall }
-import ./timesheet { Instant, Span, Timesheet }
+import ./timesheet { Instant, Span, Stall, Timesheet }
 
 // How often we look for deaths. No single wait lasts longer.
 const patience = 100ms
@@ -23,8 +22,8 @@ type Wrapper {
   peers: Peers,
   journal: journal.Writer,
   controller: Controller,
-  times: Timesheet,  // those that aren't in the journal yet
-  stall: Stall,
+  times: Timesheet,       // those that aren't in the journal yet
+  stalled: Span? = none,  // the stall since our last step, if there has been one
   next_check: MonotonicTime = MonotonicTime.distant_past(),
 }
   claim @peers.folder.plan == @folder.plan
@@ -56,7 +55,6 @@ pub fn take_part(folder: Folder, declaration: Declaration, program: Program) -> 
     journal: folder.join(declaration),
     controller: Controller(),
     times: Timesheet(),
-    stall: Stall(),
   }
 
   wrapper.run(program) catch e {
@@ -156,7 +154,6 @@ fn Wrapper.finish(edit self, schedule: Schedule) -> Mark {
   // The run is only complete if every member has reached the end.
   claim if succeeds { last Peers.unfinished returned left and left.is_empty() }
 
-  @end_stall()
   @controller.dismiss()
   var reminder = Reminder()
   while not @controller.exits_within(patience) {
@@ -201,7 +198,7 @@ fn Wrapper.step(edit self, edit schedule: Schedule, turn: Turn) {
     Controller.prompt returned _ and journal.Writer.add_step returned _
   }
 
-  @end_stall()
+  @stalled = none
   prompt = schedule.prompt(turn)
   reply = @ask_controller(prompt)
   schedule.record(turn, reply) catch breach { fail Fault { what: breach.describe(turn.time) } }
@@ -245,9 +242,10 @@ fn Wrapper.follow(edit self, edit schedule: Schedule, turn: Turn) {
     name == (old schedule).network.names[turn.member][..] and last Peers.next_reply returned none
   }
 
-  // Blame is only ever passed to a member whose step we needed.
-  claim before Stall.add_step(_, heir, _, _) {
-    heir == (old schedule).network.names[turn.member][..] and Schedule.record returned _
+  // A chain of waits is only ever passed to a member whose step we need.
+  claim before Wrapper.note_stall(_, awaited, _) {
+    awaited == (old schedule).network.names[turn.member][..]
+      and (Schedule.record returned _ or last Peers.next_reply returned none)
   }
 
   name = schedule.network.names[turn.member]
@@ -260,23 +258,22 @@ fn Wrapper.follow(edit self, edit schedule: Schedule, turn: Turn) {
       schedule.record(turn, reply) catch _ { fail @folder.damaged(name) }
 
       // A stall ends when the step is taken, however late we come to read it.
-      if @stall.span is not none and @peers.stepped_at(name) is some(time) {
-        @note_stall(time)
-        @stall.add_step(name, time, @peers.stalled(name))
-      }
-
+      if @stalled is not none and @peers.stepped_at(name) is some(time) { @note_stall(name, time) }
       return
     }
 
     if reminder.is_due() { @say_waiting("{name}'s step at time {turn.time}") }
-    @note_stall(asked)
+    @note_stall(name, asked)
     @wait_and_blame(name)
   }
 }
 
-fn Wrapper.note_stall(edit self, until: Instant) {
-  @stall.extend_to(until)
-  @times.stall = @stall.span
+// Notes that a step that we need of this member hadn't been taken before this time.
+fn Wrapper.note_stall(edit self, awaited: Str, until: Instant) {
+  if @stalled is some(so_far) and until < so_far.to { return }
+  span = Span { from: @stalled?.from else until, to: until }
+  @stalled = span
+  @times.stall = Stall { span, awaited }
 }
 
 fn Wrapper.wait_and_blame(edit self, name: Str) {
@@ -284,20 +281,9 @@ fn Wrapper.wait_and_blame(edit self, name: Str) {
   claim if succeeds { Timesheet.add_wait.calls.size == 1 }
 
   // A wait only outlasts its limit if we were paused, which isn't the other member's fault.
-  from = Clock.monotonic_micros()
+  started = Clock.monotonic()
   @wait_for_peers()
-  wait = Span { from, to: min(Clock.monotonic_micros(), from + patience.micros()) }
-  @times.add_wait(name, wait.micros() * 1us)
-  @stall.add_wait(name, wait)
-}
-
-fn Wrapper.pass_blame(edit self) {
-  for (name, change) in @stall.reassign() { @times.correct_wait(name, change) }
-}
-
-fn Wrapper.end_stall(edit self) {
-  @pass_blame()
-  @stall = Stall()
+  @times.add_wait(name, min(Clock.monotonic() - started, patience))
 }
 
 fn Wrapper.wait_for_peers(edit self) {
@@ -325,7 +311,6 @@ fn Wrapper.keep_watch(edit self) {
   }
 
   if Clock.monotonic() < @next_check { return }
-  @pass_blame()
   @publish_times()
   @peers.check()
   @controller.check(patience)

@@ -1,11 +1,15 @@
 #!/usr/bin/env python3
 """Runs many members, many steps and very large steps, and replays them."""
 import re
+import subprocess
 import sys
 import time
 
 sys.dont_write_bytecode = True
-from cells import check_messages, check_verdict, finish, new, python, read, replay, start, start_erratic, start_replay
+from cells import (
+    PROGRAM, check_messages, check_verdict, finish, new, python, read, replay, reported, start, start_erratic,
+    start_replay,
+)
 
 SINK = """
 import sys
@@ -114,8 +118,30 @@ def a_long_record():
     assert 0 < in_replay <= in_run < 50_000, (in_replay, in_run)
 
 
+def a_long_wait():
+    """One wait spans a million others. It's shared out exactly, and they don't fill the memory."""
+    end = 5_000_000
+    rounds = range(0, end, 10)
+    journals = {
+        "monitor": [f"waited lift {end}\nstalled 0 {end} sensor\n"],
+        "lift": (f"clock {at + 7}\nstalled {at + 7} {at + 10} sensor\n" for at in rounds),
+        "sensor": (f"stalled {at} {at + 7} lift\nclock {at + 10}\n" for at in rounds),
+    }
+    new("wait", journals)
+    for name, lines in journals.items():
+        with open(f"wait/{name}.journal", "w") as file:
+            file.write(f'{{"name":"{name}","links":[]}}\n')
+            file.writelines(lines)
+    process = subprocess.Popen([PROGRAM, "report", "wait"], stdout=subprocess.PIPE, encoding="utf-8")
+    memory = peak_memory([process])
+    report = process.communicate()[0]
+    assert [reported(report, name).held_back for name in journals] == [0, 3.5, 1.5], report
+    assert 0 < memory < 15_000, memory
+
+
 for case in (
     ring_of_32, ring_with_a_judge, many_messages_in_one_step, one_long_message, many_steps_in_flight, a_long_record,
+    a_long_wait,
 ):
     started = time.monotonic()
     case()
