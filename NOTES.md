@@ -1,7 +1,9 @@
 # Notes
 
 ## Open questions about the spec
-None.
+- Does rule 8 reach across builds? It's taken to be about one build, as it was when the blame last
+  changed. So for an earlier build's folder, `instep report` shares out the wait at the end by rule 7,
+  and may name another controller than the saved report.txt does. It could print that file instead.
 
 ## Rules that must always hold
 1. No controller receives a message from its simulated past.
