@@ -1,11 +1,12 @@
 # Notes
 
 ## Open questions about the spec
-- Does rule 8 reach across builds? It's taken to be about one build, as it was when the blame last
-  changed. So for an earlier build's folder, `instep report` shares out the wait at the end by rule 7,
-  and may name another controller than the saved report.txt does. It could print that file instead.
+There are none.
 
 ## Rules that must always hold
+README.md's limits give the exceptions. For rules 2 and 4, that's a plan.json that's overwritten in
+place. For rule 5 it's a crash behind a pipe, and for rule 14 some kinds of damage to two journals.
+
 1. No controller receives a message from its simulated past.
 2. Every message that arrives before the run's end is delivered once, at exactly its time stamp.
 3. Deterministic controllers give the same trace however their processes are paused or scheduled.
@@ -19,7 +20,7 @@
    time waited.
 8. Once every wrapper of a complete run has exited, trace.txt and report.txt are exactly what
    `instep trace` and `instep report` print. When a run's wrappers exit with 0, those files are that
-   run's own.
+   run's own. This is about one build: `instep report` always works from the journals.
 9. A replay gives a controller exactly the steps that its run gave it or would have given it next,
    never one that could lack a message.
 10. A replay says "as recorded" only if every reply agreed, and otherwise names the first step that
@@ -28,7 +29,7 @@
 12. Ending a run loses no step or message up to and including that time, and no step comes after it.
 13. Only a controller that was run with `--may-end` can end a run.
 14. No trace, report or replay passes off a finished member's record as whole when steps that it needs
-    are missing. README.md's limits give the exceptions.
+    are missing.
 
 ## Other rules that a user would notice
 - A run is on one Linux machine and a local file system.
@@ -66,9 +67,10 @@
 - A name is letters (including umlauts), digits, `-` and `_`, and begins with a letter. `new`
   refuses one of over 200 bytes in UTF-8, and creates nothing.
 - A folder holds one run. `new` refuses one that isn't empty, and each name can join once, so a
-  participant can't be restarted. Removing or emptying the folder, or replacing its plan.json, stops
-  the run with `cell was removed or emptied`, and its wrappers add nothing to a later one. Moving the
-  folder stops a wrapper that waits, with `cell was moved or removed`.
+  participant can't be restarted. Removing or emptying the folder, or putting another file in
+  plan.json's place, stops the run with `cell was removed or emptied`, and its wrappers add nothing
+  to a later one. Moving the folder
+  stops a wrapper that waits, with `cell was moved or removed`.
 - A name whose journal is gone is refused with `cell has been used`, if it's marked as done or the
   `receipt` has it as joined. Nothing in the folder changes. One that joins a stopped run for the
   first time is told why it stopped.
@@ -76,13 +78,13 @@
 - A controller stops the run if it exits with anything but 0, writes a line outside the protocol, or
   writes anything after its last step, with or without an LF.
 - A wrapper that's killed or interrupted counts as dead, unless it had reached the end. Its
-  controller, and whatever that started, is killed with it.
+  controller, and whatever that started, is killed with it, unless the helper process gets SIGKILL.
 - A journal that no wrapper would have written stops the run when a wrapper reads that part of it.
   If its lines can't be read at all, there's no trace or report.
 - If a finished member loses a step before the results are saved, none are saved. The run is stopped
   at once if the journal is removed, or when a wrapper needs the step. Otherwise it goes on to its end.
 - When a run is stopped, the first reason given is the one that everyone reports. The other
-  controllers get SIGTERM, and SIGKILL 2 s later.
+  controllers get SIGTERM, and SIGKILL 2 s later, except for one with a long unread prompt.
 - The trace of a run that isn't complete ends with `stopped: REASON` or `unfinished`. How far each
   controller had got by then does depend on scheduling, but each message that it shows as received
   is shown as sent. A stopped run's trace.txt and report.txt are written by the first wrapper to
