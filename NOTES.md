@@ -32,84 +32,85 @@ place. For rule 5 it's a crash behind a pipe, and for rule 14 some kinds of dama
     are missing.
 
 ## Other rules that a user would notice
-- A run is on one Linux machine and a local file system.
-- The participants' names are given to `new`. Each wrapper declares its own delays when it joins.
-- There's no timeout. A participant that hangs, was refused or was never launched is waited for. The
-  only exception is a controller that has closed its output. Once a reply is needed from it, it has
-  2 s to end, and then stops the run. Closing the output after the last step is harmless.
-- An early exit with 0 stops the run only when that controller is next needed. No line tells a
-  controller that the run is over: its input just ends.
-- The time that a finished participant waits for the others to finish counts in the report. In a
-  complete run it lasts until the last has finished, even if its own wrapper was paused or killed
-  meanwhile. Waiting for others to join isn't counted.
-- For that wait, a participant is working whenever it isn't waiting for another's step. That includes
-  its controller's start and exit, and a pause of its wrapper once it could have moved. Until the
-  run is complete, one that's been silent for 0.5 s counts as working only if no other is seen to be.
-- A finished participant's wrapper notices within 20 ms that the run is complete, and within 0.1 s
-  that it's been stopped. It also stops the run if a folder above the run's is moved, and the path
-  that it was given no longer leads there.
-- In a wait for a step, the last to finish is the last to take the steps that the waiter needs. Until
-  that wait is over, it's the one that's awaited. Until the run is complete, the last to finish at the
-  end is any that has yet to. Either way, its chain is followed from when it was last heard from, and
-  the time after that goes to those that are known to have been working then.
-- The report's closing sentence leaves out a wait of half a millisecond or less.
-- Time is counted in whole microseconds, up to 10^18. A finer delay is refused, and not rounded.
-- A step at exactly `--until` is taken. A message due later is traced as sent, and never delivered.
-- Not even a space may follow `end`. The reason for a line outside the protocol doesn't list `end`.
-- Nobody takes a step while a controller under `--may-end` could still take an earlier one, even if
-  it never answers `end`. That wait counts in the report. But a participant that no wake or message
-  can give another step finishes without waiting to learn when the run ends.
-- A controller gets at most one step for each time. Messages that arrive together are ordered by
-  the sender's name, and then as they were sent.
-- Steps at the same time are traced in the order given to `new`, except that a controller comes
-  after any that has a link to it with no delay.
-- A controller may send to itself, if it declares a delay above 0 for that.
+### Names and times
 - A name is letters (including umlauts), digits, `-` and `_`, and begins with a letter. `new`
   refuses one of over 200 bytes in UTF-8, and creates nothing.
-- A folder holds one run. `new` refuses one that isn't empty, and each name can join once, so a
-  participant can't be restarted. Removing or emptying the folder, or putting another file in
-  plan.json's place, stops the run with `cell was removed or emptied`, and its wrappers add nothing
-  to a later one. Moving the folder
-  stops a wrapper that waits, with `cell was moved or removed`.
-- A name whose journal is gone is refused with `cell has been used`, if it's marked as done or the
-  `receipt` has it as joined. Nothing in the folder changes. One that joins a stopped run for the
-  first time is told why it stopped.
-- A wrapper that's refused (exit code 2) hasn't joined. The others go on waiting for that name.
-- A controller stops the run if it exits with anything but 0, writes a line outside the protocol, or
-  writes anything after its last step, with or without an LF.
-- A wrapper that's killed or interrupted counts as dead, unless it had reached the end. Its
-  controller, and whatever that started, is killed with it, unless the helper process gets SIGKILL.
-- A journal that no wrapper would have written stops the run when a wrapper reads that part of it.
-  If its lines can't be read at all, there's no trace or report.
-- If a finished member loses a step before the results are saved, none are saved. The run is stopped
-  at once if the journal is removed, or when a wrapper needs the step. Otherwise it goes on to its end.
-- When a run is stopped, the first reason given is the one that everyone reports. The other
-  controllers get SIGTERM, and SIGKILL 2 s later, except for one with a long unread prompt.
+- A time is at most 10^18 microseconds. A delay that's finer than a microsecond is refused, and not
+  rounded.
+- A controller may send to itself, if it declares a delay above 0 for that.
+- A controller gets at most one step for each time.
+- Steps at the same time are traced in the order given to `new`, except that a controller comes
+  after any that has a link to it with no delay.
+
+### The folder
+- Each name can join once, so a member can't be restarted, and `new` refuses a folder that isn't
+  empty. A name whose journal is gone is refused with `cell has been used` if it has a done mark or
+  the `receipt` has it as joined, and nothing in the folder changes. One that joins a stopped run for
+  the first time is told why it stopped.
+- Removing or emptying the folder, or putting another file in plan.json's place, stops the run with
+  `cell was removed or emptied`, and its wrappers add nothing to a later one.
+- Moving the folder stops a wrapper that waits, with `cell was moved or removed`. One that has
+  finished also stops the run if a folder above is moved, and its path no longer leads to the run.
+- When a run ends, complete or stopped, the first wrapper to leave replaces any trace.txt and
+  report.txt, and the file `receipt` tells the others so. After a stop, the commands may show a few
+  more steps, which the others took before they noticed.
 - The trace of a run that isn't complete ends with `stopped: REASON` or `unfinished`. How far each
   controller had got by then does depend on scheduling, but each message that it shows as received
-  is shown as sent. A stopped run's trace.txt and report.txt are written by the first wrapper to
-  leave, so the commands may show a few more steps, which the others took before they noticed.
-- When a run ends, complete or stopped, its own results replace any trace.txt and report.txt. The
-  file `receipt` tells the other wrappers that this has been done.
-- After 5 s of waiting for a joiner, a step or its own controller, a wrapper says so once on
-  standard error.
+  is shown as sent.
+
+### Waiting
+- There's no timeout, except for a closed output. A member that hangs or was never launched is waited
+  for, and so is one whose wrapper was refused, since that hasn't joined. After 5 s of waiting for a
+  joiner, a step or its own controller, a wrapper says so once on standard error.
 - A launch that's held up for over 30 s is killed and repeated. So a controller's program may be
   started more than once, but only the last start is given any input.
-- A replay checks the record before it starts the program. It needs NAME's own journal, up to
-  `--until`. It's refused too if the journals contradict each other in what could have reached NAME
-  by then, or if NAME is marked as done and its journal lacks a step by then.
-- Another member's journal that's missing or can't be read only refuses a replay if NAME may have an
-  unanswered or lost step by `--until`, and the unreadable part could have reached NAME by that step,
-  along any chain of links.
-- For a replay, a controller under `--may-end` can reach everyone a microsecond later. So an
-  unanswered step is only given if the record rules out an earlier `end`. A step after the run's end
-  is damage, and so is an `end` from a controller without the option. Another member's `end` only
+- A controller under `--may-end` holds the others back even if it never answers `end`, and that wait
+  counts in the report. But a member that no wake or message can give another step finishes without
+  waiting to learn when the run ends.
+- A finished member's wrapper notices within 20 ms that the run is complete, and within 0.1 s that
+  it's been stopped.
+
+### The blame
+- For a wait for a step, the last to finish is the last to take the steps that the waiter needs, or
+  the one that's awaited while that wait isn't over. For the wait at the end, it's any that has yet
+  to finish while the run isn't complete. Its chain is followed from when it was last heard from, and
+  the time after that goes to those that are known to have been working then.
+- In a complete run, the wait at the end lasts until the last has finished, even if the waiter's own
+  wrapper was paused or killed meanwhile. For that wait, a member is working whenever it isn't
+  waiting for another's step. That includes its controller's start and exit, and a pause of its
+  wrapper once it could have moved. Until the run is complete, one that's been silent for 0.5 s counts
+  as working only if no other is seen to be.
+- The report's closing sentence leaves out a wait of half a millisecond or less.
+
+### Stops
+- A controller stops the run if it exits with anything but 0, writes a line outside the protocol, or
+  writes anything after its last step, with or without an LF. An early exit with 0 or a closed output
+  only does so once another reply is needed.
+- The reason for a stray line quotes at most 80 bytes of it, in whole letters, and doesn't list `end`
+  among the lines that are allowed.
+- A wrapper that's killed or interrupted counts as dead, unless it had reached the end. Its
+  controller, and whatever that started, is killed with it, unless the helper process gets SIGKILL.
+- The first reason that's given for a stop is the one that everyone reports. The other controllers
+  get SIGTERM, and SIGKILL 2 s later, except for one with a long unread prompt.
+- A journal that no wrapper would have written stops the run when a wrapper reads that part of it,
+  and if its lines can't be read at all, there's no trace or report. If a finished member loses a step
+  before the results are saved, none are saved. The run is stopped at once if that journal is
+  removed, or when a wrapper needs the step, and otherwise goes on to its end.
+
+### Replaying NAME
+- The record is checked before the program is started, and only as far as `--until`. It's damaged if
+  NAME's own journal can't be read, if NAME has a done mark and its journal lacks a step, or if the
+  journals contradict each other in what could have reached NAME. So it is with a step after the
+  run's end, or an `end` from a controller without `--may-end`. Another journal that's missing or
+  can't be read only counts if NAME may have an unanswered or lost step, and the unreadable part
+  could have reached NAME by that step, along any chain of links.
+- A controller under `--may-end` can reach everyone a microsecond later. Another member's `end` only
   counts if the record that leads up to it can be read.
 - In a copy that was made during a run, a journal may have steps whose causes are missing from the
   others. NAME's are all replayed, but no such step helps to settle an unanswered one.
-- In a replay, all that a controller wrote counts before its exit does. So one that replies and then
-  crashes fails in the next step, or at the end. A program that can't be started fails in step 1.
-- After a difference or a failure, a replay's controller gets SIGTERM, and SIGKILL 2 s later. After
-  an unanswered step, its input ends as after any last step. A replay says nothing while it waits.
+- All that a controller wrote counts before its exit does. So one that replies and then crashes fails
+  in the next step, or at the end. A program that can't be started fails in step 1.
+- After a difference or a failure, the controller is ended as at a stop. After an unanswered step,
+  its input ends as after any last step. A replay says nothing while it waits.
 - A replay's memory doesn't grow with the record's length. It does hold a step's two replies at once,
   so one huge reply can take more than it took in that member's wrapper.
