@@ -1,60 +1,15 @@
 // These tests read the report of whole runs, in which some members finish before others.
 import exec { Script }
-import sim
 import unix { Watch }
-import server/scenarios { HostProcess, read_file, run_command, start_command, wait, write_file }
-import ./main
+import server/scenarios { HostProcess, run_command, wait, write_file }
+import ./helpers {
+  held_back_column, replying, reported, start_member, ticking, verdict, waited_column,
+  with_exact_time,
+}
 import ./model { Member, SmallDelay }
 import ./workload { Routine, Workload }
 
 with scenarios
-
-// Only the controllers take time, apart from 2 ms to notice a joiner or a controller's exit.
-fn with_exact_time(scene: fn()) {
-  scenarios.run(main.main, autostart: false, () => {
-    sim.set_max_delay(0ms)
-    scene()
-  })
-}
-
-// A controller that takes this long over each step. They're `period` microseconds apart from 0 on,
-// and in each it sends to these neighbors for so many microseconds later.
-fn ticking(work: [Duration], sends: [(Str, Int)] = [], period: Int = 1000) -> Script {
-  var script = Script {}
-  for at, time in work {
-    now = at * period
-    messages = sends.map(((to, delay)) => "send {to} {now + delay} box\n").join("")
-    ending = if at + 1 < work.size { "wake {now + period}\n" } else { "idle\n" }
-    script.steps.append([:read_until("go\n"), :sleep(time), :stdout(messages + ending)])
-  }
-
-  script.steps.push(:read_to_end)
-  script
-}
-
-fn start_member(name: Str, options: Str, script: Script) -> HostProcess {
-  Exec.register(name, script)
-  start_command("run cell {name} {options} -- {name}")
-}
-
-// Waits for a run to be completed, and returns the last line of its report.
-fn verdict(wrappers: [HostProcess]) -> Text {
-  for wrapper in wrappers { expect wrapper.wait_for_exit(1m) == 0 }
-  report = run_command("report cell").stdout
-  expect read_file("cell/report.txt") == report
-  report.lines().last() else ""
-}
-
-// One of the times in a member's row of the report, to the nearest `unit`.
-fn reported(name: Str, column: Size, unit: Duration) -> Int? {
-  report = run_command("report cell").stdout
-  row = try report.lines().first_where(line => line.starts_with("{name} "))
-  seconds = try (try row.words().get(column)).trim_suffix("s").to_float()
-  (seconds / unit.float_seconds()).round().to_int()
-}
-
-const waited_column = 5
-const held_back_column = 6
 
 test "a slow monitor is blamed, though nobody listens to it" {
   with_exact_time(() => {
@@ -134,7 +89,7 @@ const to_monitors = "--to m1=1ms --to m2=1ms --to m3=1ms"
 
 // Three members that take no time, and only step at the start and at this time.
 fn start_monitors(end: Duration) -> List<HostProcess> {
-  monitor = Script { steps: [:stdout("wake {end.micros()}\nidle\n"), :read_to_end] }
+  monitor = replying("wake {end.micros()}\nidle\n")
   ["m1", "m2", "m3"].map(name => start_member(name, "", monitor))
 }
 
@@ -417,10 +372,10 @@ test "in any pipeline, the blame follows chains that are long" (routines: [Routi
 }
 
 test "a listener's work before its last wait isn't blamed, if its sender was working then" {
-  idle = Routine { rhythm: :often, work: [0; 5] }
-  listener = Routine { ..idle, work: [0, 0, 0, 1, 1] }
-  sender = Routine { ..idle, work: [0, 0, 0, 0, 2] }
-  expect_blame_on_chains(Workload([(3, 2, 0)], [idle, idle, listener, sender]))
+  resting = Routine { rhythm: :often, work: [0; 5] }
+  listener = Routine { ..resting, work: [0, 0, 0, 1, 1] }
+  sender = Routine { ..resting, work: [0, 0, 0, 0, 2] }
+  expect_blame_on_chains(Workload([(3, 2, 0)], [resting, resting, listener, sender]))
 }
 
 test "in any network, all the time that's lost is put down to a controller that was working" (

@@ -1,5 +1,6 @@
 import exec { FakeExec, FakeStreams, Script, Scripts }
 import system { FakeDisk }
+import ./helpers { replying }
 
 with Exec, Scripts = FakeExec.new(), Net = FakeStreams.new(), FileInfo = FakeDisk.new()
 
@@ -66,7 +67,7 @@ test "a death can be held back until the replies before it have been read" {
 }
 
 test "a stray line is a fault, during a step or after the last" {
-  var controller = started(Script { steps: [:stdout("idle\nHallo\n"), :read_to_end] })
+  var controller = started(replying("idle\nHallo\n"))
   _ = controller.step()
   if each(true, false) {
     expect controller.step() fails e and e.what.starts_with(`wrote "Hallo", which isn't`)

@@ -5,6 +5,7 @@ import server/scenarios {
   CommandResult, HostProcess, main_host, read_file, remove_file, run_command, start_command, wait,
   write_file,
 }
+import ./helpers { has_file, lines_of, replying }
 import ./machines { machine_command, start_machine, with_factory }
 import ./model { Member, SmallDelay }
 import ./network { Declaration }
@@ -49,7 +50,7 @@ fn apply(damage: Damage, name: Str, steps: [Step]) -> Int? {
   }
 
   lost = steps[pick]
-  (before, after) = (read_file(path) else "").cut_text(lost.prompt.lines() + lost.reply.lines())
+  (before, after) = (read_file(path) else "").cut_text(lines_of([lost]))
   rest = after else panic("the step was recorded")
   write_file(path, match damage {
     :garbled_at(_) => "{before}Hallo\n{rest}"
@@ -143,7 +144,7 @@ test "however a finished member's journal is damaged, there's no trace or report
 // The belt sends a box in each of its two steps, and finishes long before the lift.
 fn set_up_pair() {
   boxes = "send lift 1 box\nwake 1\nsend lift 2 box\nidle\n"
-  Exec.register("belt", Script { steps: [:stdout(boxes), :read_to_end] })
+  Exec.register("belt", replying(boxes))
   Exec.register("lift", Script {
     steps: [:sleep(150ms), :stdout("idle\n".repeat(3)), :read_to_end],
   })
@@ -153,7 +154,6 @@ fn set_up_pair() {
 
 fn start_belt() -> HostProcess { start_command("run cell belt --to lift=1us -- belt") }
 fn start_lift() -> HostProcess { start_command("run cell lift -- lift") }
-fn has_file(name: Str) -> Bool { read_file("cell/{name}") is not none }
 
 // Removes the belt's journal, or cuts it in place before its last step.
 fn damage_belt(is_removed: Bool) {

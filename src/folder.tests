@@ -1,5 +1,6 @@
 import clock { FakeRandom }
 import system { FakeDisk }
+import ./helpers { lines_of }
 import ./network { Link }
 import ./protocol { Action, Closing, Delivery, Message, Prompt, Reply, Step }
 import ./timesheet { Timesheet }
@@ -71,7 +72,7 @@ test "a step doesn't count until its last byte is there" {
   _writer = cell.join(belt())
   var reader = belt_reader(cell)
   file = io.open_to_write("cell/belt.journal")
-  text = sample_step().prompt.lines() + sample_step().reply.lines()
+  text = lines_of([sample_step()])
   for byte in text.bytes {
     expect reader.next_step() is none
     file.add([byte])

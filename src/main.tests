@@ -1,10 +1,8 @@
 // These tests run the real main on a simulated machine.
-import exec { Script }
 import server/scenarios {
   CommandResult, main_host, read_file, run_command, start_command, write_file,
 }
-
-fn with_tool(scene: fn()) { scenarios.run(main, autostart: false, scene) }
+import ./helpers { idle, with_tool }
 
 test "new saves the plan, and won't reuse a folder" with scenarios {
   with_tool(() => {
@@ -30,7 +28,7 @@ test "a name may have 200 bytes, and no more" with scenarios {
     expect refusal.exit_code == 2 and refusal.stderr.contains("200")
     main_host().edit_disk(disk => { expect not disk.is_folder("cell") })
 
-    Exec.register("plc", Script { steps: [:stdout("idle\n"), :read_to_end] })
+    Exec.register("plc", idle())
     expect run_command("new cell {name}") == CommandResult {}
     expect run_command("run cell {name} -- plc") == CommandResult {}
   })
@@ -38,7 +36,7 @@ test "a name may have 200 bytes, and no more" with scenarios {
 
 test "any name that new accepts can take part in its run" with scenarios {
   with_tool(() => {
-    Exec.register("plc", Script { steps: [:stdout("idle\n"), :read_to_end] })
+    Exec.register("plc", idle())
     letter = each("a", "ä", "語", "𐐀")
     size = each(4, 199, 200, 201, 247, 248, 251, 256, 5000)
     name = letter.repeat(size / letter.size) + "1".repeat(size % letter.size)
@@ -55,7 +53,7 @@ test "any name that new accepts can take part in its run" with scenarios {
 
 test "a run that an older build set up with a longer name still works" with scenarios {
   with_tool(() => {
-    Exec.register("plc", Script { steps: [:stdout("idle\n"), :read_to_end] })
+    Exec.register("plc", idle())
     name = "a".repeat(240)
     write_file("cell/plan.json", `{"names":["NAME"],"until":0}`.replace("NAME", name))
     expect run_command("run cell {name} -- plc") == CommandResult {}

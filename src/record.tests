@@ -1,6 +1,7 @@
 import io
 import json
 import system { FakeDisk }
+import ./helpers { lines_of }
 import ./model { Member, SmallDelay }
 import ./plan { Plan }
 import ./virtual_time { max_time }
@@ -27,10 +28,7 @@ fn open_lift(until: Time = max_time) -> Record { open(folder.open_to_read("cell"
 
 fn read_all(take record: Record) -> List<Text> {
   var steps = List<Text>()
-  for _ in 0..record.step_count {
-    step = record.next_step()
-    steps.push(step.prompt.lines() + step.reply.lines())
-  }
+  for _ in 0..record.step_count { steps.push(lines_of([record.next_step()])) }
 
   steps
 }
@@ -189,8 +187,8 @@ fn prompts_given(
   io.remove_tree("cell")
   folder.create("cell", Plan { names: model.names, until: 12 })
   for member in members {
-    steps = so_far[member.name].map(step => step.prompt.lines() + step.reply.lines())
-    io.save("cell/{member.name}.journal", "{json.encode(member)}\n{steps.join("")}")
+    steps = lines_of(so_far[member.name])
+    io.save("cell/{member.name}.journal", "{json.encode(member)}\n{steps}")
   }
 
   var record = open(folder.open_to_read("cell"), name, until) catch Unusable(_) { return [] }

@@ -2,10 +2,8 @@
 import exec { Script }
 import io
 import sim
-import server/scenarios { CommandResult, main_host, run_command, start_command, wait, write_file }
-import ./main
-
-fn with_tool(scene: fn()) { scenarios.run(main.main, autostart: false, scene) }
+import server/scenarios { CommandResult, run_command, start_command, wait, write_file }
+import ./helpers { add_to_journal, replying, with_tool }
 
 const replies: List<Text> = ["send a 5 box\nidle\n", "log up\nwake 9\n", "idle\n"]
 
@@ -130,7 +128,7 @@ test "the reply to an unanswered step is printed whole, unless the controller th
 test "a replay may end in an unanswered step just if its run was allowed to" with scenarios {
   with_tool(() => {
     Exec.register("faulty", Script { code: 3 })
-    Exec.register("plc", Script { steps: [:stdout("end\n"), :read_to_end] })
+    Exec.register("plc", replying("end\n"))
     refusal = `a's controller wrote "end", but wasn't run with --may-end`
     went_on = "a replied as recorded in 0 steps\na went on to step 1, at 0.000000\n"
     (option, expected) = each(
@@ -146,10 +144,6 @@ test "a replay may end in an unanswered step just if its run was allowed to" wit
 
 const belt_joined = `{"name":"belt","links":[{"to":"lift","delay":0}]}` + "\n"
 const lift_joined = `{"name":"lift","links":[]}` + "\n"
-
-fn add_to_journal(name: Str, text: Str) {
-  main_host().edit_disk(disk => disk.files.get_or_insert("cell/{name}.journal", []).extend(text))
-}
 
 // Completes a run whose two members have joined.
 fn pass_message(text: Str) {

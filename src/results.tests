@@ -2,15 +2,15 @@ import exec { Script }
 import io
 import sim
 import server/scenarios {
-  CommandResult, main_host, read_file, remove_file, run_command, start_command, wait, write_file,
+  CommandResult, read_file, remove_file, run_command, start_command, wait, write_file,
 }
-import ./main
+import ./helpers { all_files, has_file, replying, with_tool }
 
 with scenarios
 
 fn with_controllers(scene: fn()) {
-  scenarios.run(main.main, autostart: false, () => {
-    Exec.register("ready", Script { steps: [:stdout("log ready\nidle\n"), :read_to_end] })
+  with_tool(() => {
+    Exec.register("ready", replying("log ready\nidle\n"))
     scene()
   })
 }
@@ -33,8 +33,6 @@ fn expect_current_results() {
     expect read_file("cell/{command}.txt") == run_command("{command} cell").stdout
   }
 }
-
-fn has_file(name: Str) -> Bool { read_file("cell/{name}") is not none }
 
 test "however a run ends, its results replace any that were saved at any point of it" {
   run_as_written()
@@ -92,12 +90,6 @@ test "whatever has become of the results, the last wrapper to leave puts them ri
   })
 }
 
-fn all_files() -> Map<Text, List<u8>> {
-  var files = Map<Text, List<u8>>()
-  main_host().edit_disk(disk => { files = disk.files })
-  files
-}
-
 const used = CommandResult {
   exit_code: 2,
   stderr: "instep: cell has been used, and holds one run: set up another with `instep new`\n",
@@ -126,9 +118,7 @@ fn trace_of(names: [Str], word: Str) -> Text {
   names.map(name => "0.000000 {name}: {word}\n").join("")
 }
 
-fn register_logger(word: Str) {
-  Exec.register(word, Script { steps: [:stdout("log {word}\nidle\n"), :read_to_end] })
-}
+fn register_logger(word: Str) { Exec.register(word, replying("log {word}\nidle\n")) }
 
 const left_behind: [Str] = [
   "a.journal", "b.journal", "a.done", "b.done", "stopped", "receipt", "trace.txt", "report.txt",

@@ -1,21 +1,15 @@
 // These tests run `instep trace` on the journals of a run that isn't over.
 import json
 import sim
-import server/scenarios { main_host, run_command, write_file }
-import ./main
+import server/scenarios { run_command, write_file }
+import ./helpers { add_to_journal, lines_of, with_tool }
 import ./model { Member, SmallDelay }
-
-fn with_tool(scene: fn()) { scenarios.run(main.main, autostart: false, scene) }
 
 fn join_all(members: [Declaration]) {
   expect run_command("new cell {model.names.join(" ")}").exit_code == 0
   for member in members {
     write_file("cell/{member.name}.journal", json.encode(member) + "\n")
   }
-}
-
-fn add_to_journal(name: Str, text: Str) {
-  main_host().edit_disk(disk => disk.files.get_or_insert("cell/{name}.journal", []).extend(text))
 }
 
 test "a message that passes while the trace is printed isn't received without being sent"
@@ -65,9 +59,7 @@ test "wherever each journal ends, the trace has just the steps whose causes it h
     var steps = model.simulate_centrally(members, seed, 8)
     for at, name in model.names {
       steps[name] = copy steps[name].first_items(lengths[at] % 10)
-      for step in steps[name] {
-        add_to_journal(name, step.prompt.lines() + step.reply.lines())
-      }
+      add_to_journal(name, lines_of(steps[name]))
     }
 
     order = model.order(members)

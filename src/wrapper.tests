@@ -3,13 +3,15 @@ import exec { Script }
 import io
 import sim
 import server/scenarios {
-  HostProcess, main_host, read_file, remove_file, run_command, set_disk_fault, start_command, wait,
-  write_file,
+  HostProcess, read_file, remove_file, run_command, set_disk_fault, start_command, wait, write_file,
+}
+import ./helpers {
+  all_files, expect_stop, has_file, held_back_column, idle, idle_after, journal_lines, lines_of,
+  mute, published_steps, replying, reported, ticking, verdict, wait_until_joined,
 }
 import ./machines { machine_command, start_machine, with_factory }
 import ./main
 import ./model { Member, SmallDelay }
-import ./network { Link }
 
 // A loop of three, one of whose links has no delay, and a fourth member that only listens.
 fn factory() -> List<Declaration> {
@@ -21,19 +23,12 @@ fn start_factory(seed: u8, until: Str) -> List<HostProcess> {
   factory().map(member => start_machine(member, seed))
 }
 
-fn published_steps(name: Str) -> Text {
-  lines = (read_file("cell/{name}.journal") else "").lines()
-  real_time: [Str] = ["busy", "waited", "excused", "stalled", "clock"]
-  steps = lines[1..].filter(line => not real_time.has(line.cut(' ').0))
-  steps.map(line => "{line}\n").join("")
-}
-
 test "wrappers take the steps that a central clock would" with scenarios {
   with_factory(() => {
     seed = u8(each(0..3))
     for wrapper in start_factory(seed, "12us") { expect wrapper.wait_for_exit(1m) == 0 }
     for name, steps in model.simulate_centrally(factory(), seed, 12) {
-      expect published_steps(name) == steps.map(s => s.prompt.lines() + s.reply.lines()).join("")
+      expect published_steps(name) == lines_of(steps)
     }
   })
 }
@@ -68,7 +63,7 @@ test "a loop with no delay is refused before any controller starts" with scenari
 
 test "a message that comes sooner than declared is never published" with scenarios {
   with_factory(() => {
-    Exec.register("plc", Script { steps: [:stdout("send belt 4 early\nidle\n"), :read_to_end] })
+    Exec.register("plc", replying("send belt 4 early\nidle\n"))
     _ = run_command("new cell belt")
     result = run_command("run cell belt --to belt=5us -- plc")
     expect result.exit_code == 1 and published_steps("belt") == ""
@@ -78,17 +73,10 @@ test "a message that comes sooner than declared is never published" with scenari
   })
 }
 
-fn expect_stop(wrappers: [HostProcess], reason: Str) {
-  for wrapper in wrappers {
-    expect wrapper.wait_for_exit(1m) == 1
-    expect wrapper.stderr() == "instep: the run was stopped: {reason}\n"
-  }
-}
-
 test "a killed wrapper stops everyone with its name, even one that nobody listens to"
     with scenarios {
   with_factory(() => {
-    Exec.register("plc", Script { steps: [:read_to_end] })
+    Exec.register("plc", mute())
     _ = run_command("new cell belt lift arm")
     var wrappers = ["belt --to lift=1us", "lift", "arm"].map(words => {
       start_command("run cell {words} -- plc")
@@ -107,7 +95,7 @@ test "a death is noticed by a wrapper that never has to wait, or is seeing its c
     var ticks = List<exec.ScriptStep>()
     for time in 1..200 { ticks.append([:sleep(20ms), :stdout("wake {time}\n")]) }
     Exec.register("plc", Script { steps: each(ticks, [:stdout("idle\n"), :sleep(1m)]) })
-    Exec.register("mute", Script { steps: [:read_to_end] })
+    Exec.register("mute", mute())
     _ = run_command("new cell belt lift")
     belt = start_command("run cell belt -- plc")
     lift = start_command("run cell lift -- mute")
@@ -160,19 +148,19 @@ test "a wrapper that dies while the others are still joining stops them too" wit
 
 test "a controller's death stops the run, even for those that had finished" with scenarios {
   with_factory(() => {
-    Exec.register("quick", Script { steps: [:stdout("idle\n"), :read_to_end] })
+    Exec.register("quick", idle())
     Exec.register("faulty", Script { code: 3, steps: [:sleep(2s)] })
     _ = run_command("new cell belt lift")
     wrappers = ["belt -- quick", "lift -- faulty"].map(words => start_command("run cell {words}"))
     expect_stop(wrappers, "lift's controller exited with code 3")
-    expect read_file("cell/belt.done") is not none
+    expect has_file("belt.done")
   })
 }
 
 test "neither a finished wrapper's death nor a second launch stops the run" with scenarios {
   with_factory(() => {
-    Exec.register("quick", Script { steps: [:stdout("idle\n"), :read_to_end] })
-    Exec.register("slow", Script { steps: [:sleep(3s), :stdout("idle\n"), :read_to_end] })
+    Exec.register("quick", idle())
+    Exec.register("slow", idle_after(3s))
     _ = run_command("new cell belt lift")
     belt = start_command("run cell belt -- quick")
     lift = start_command("run cell lift -- slow")
@@ -198,8 +186,8 @@ test "the trace of a run that didn't end says so" with scenarios {
 
 test "a wait is blamed on the slow controller, and not on the one in between" with scenarios {
   with_factory(() => {
-    Exec.register("quick", Script { steps: [:stdout("idle\n"), :read_to_end] })
-    Exec.register("slow", Script { steps: [:sleep(3s), :stdout("idle\n"), :read_to_end] })
+    Exec.register("quick", idle())
+    Exec.register("slow", idle_after(3s))
     _ = run_command("new cell gripper lift belt")
     wrappers = [
       "gripper -- quick",
@@ -225,7 +213,7 @@ test "of two that work at the same time, the slower is blamed, whichever is list
   with_factory(() => {
     _ = run_command("new cell {each("lift belt", "belt lift")} arm")
     wrappers = [("belt", 2s), ("lift", 3s), ("arm", 0s)].map(((name, work)) => {
-      Exec.register(name, Script { steps: [:sleep(work), :stdout("idle\n"), :read_to_end] })
+      Exec.register(name, idle_after(work))
       start_command("run cell {name}{if name == "arm" { "" } else { " --to arm=0s" }} -- {name}")
     })
 
@@ -239,24 +227,6 @@ test "of two that work at the same time, the slower is blamed, whichever is list
 
 type Seconds = Int where 0 <= it <= 3
 
-// A controller that works for this long in each step. They're a microsecond apart from `start` on.
-fn working(start: Int, steps: [Seconds]) -> Script {
-  var script = Script { steps: [:read_until("go\n")] }
-  for at, seconds in steps {
-    script.steps.append([:stdout("wake {start + at}\n"), :read_until("go\n"), :sleep(seconds * 1s)])
-  }
-
-  script.steps.append([:stdout("idle\n"), :read_to_end])
-  script
-}
-
-// The last column of a member's row in the report, to the nearest second.
-fn seconds_held_back_by(name: Str) -> Int? {
-  report = try read_file("cell/report.txt")
-  row = try report.lines().first_where(line => line.starts_with("{name} "))
-  (try (try row.words().last()).trim_suffix("s").to_float()).round().to_int()
-}
-
 test "however the work is spread, each is blamed for the time that the others lost by it" (
   work: [[Seconds; 3]; 3],
   relay_work: Seconds,
@@ -268,27 +238,30 @@ test "however the work is spread, each is blamed for the time that the others lo
     // Three sources work at the same time. The relay needs them all, and the sink needs the relay.
     sources: [Str] = ["belt", "lift", "arm"]
     _ = run_command("new cell belt lift arm relay sink")
-    for at, name in sources { Exec.register(name, working(1, work[at])) }
-    Exec.register("relay", working(100, [relay_work]))
-    Exec.register("sink", working(200, [0]))
+    for at, name in sources {
+      Exec.register(name, ticking([0s] + work[at].map(seconds => seconds * 1s), period: 1))
+    }
+
+    Exec.register("relay", ticking([0s, relay_work * 1s], period: 100))
+    Exec.register("sink", ticking([0s, 0s], period: 200))
     commands = sources.map(name => "{name} --to relay=10us -- {name}")
       + ["relay --to sink=10us -- relay", "sink -- sink"]
     wrappers = commands.map(words => start_command("run cell {words}"))
-    for wrapper in wrappers { expect wrapper.wait_for_exit(1m) == 0 }
+    _ = verdict(wrappers)
 
     longest = work.map(steps => steps.sum()).max() else panic("there are three")
-    blame = sources.map(name => seconds_held_back_by(name) else panic("it has a row"))
+    blame = sources.map(name => reported(name, held_back_column, 1s) else panic("it has a row"))
     for at, steps in work { expect steps.sum() == longest or blame[at] == 0 }
 
     // The sources wait too, once they have finished.
     expect blame.sum() == 2 * longest + work.sum(steps => longest - steps.sum())
-    expect seconds_held_back_by("relay") == 4 * relay_work
+    expect reported("relay", held_back_column, 1s) == 4 * relay_work
   })
 }
 
 test "a long wait is explained once, and stops nothing" with scenarios {
   with_factory(() => {
-    Exec.register("quick", Script { steps: [:stdout("idle\n"), :read_to_end] })
+    Exec.register("quick", idle())
     Exec.register("slow", Script { steps: [:sleep(12s), :stdout("idle\n"), :sleep(7s)] })
     _ = run_command("new cell belt lift")
     lift = start_command("run cell lift -- quick")
@@ -308,7 +281,7 @@ test "a long wait is explained once, and stops nothing" with scenarios {
 
 test "a pause that outlasts the runtime's limit on a launch stops nothing" with scenarios {
   with_factory(() => {
-    Exec.register("plc", Script { steps: [:stdout("log on\nidle\n"), :read_to_end] })
+    Exec.register("plc", replying("log on\nidle\n"))
     _ = run_command("new cell belt lift")
     belt = start_command("run cell belt -- plc")
     lift = start_command("run cell lift -- plc")
@@ -346,7 +319,7 @@ fn main_with_slow_lift() -> u8 {
 
 test "a death is noticed between launches that keep being held up" with scenarios {
   scenarios.run(main_with_slow_lift, autostart: false, () => {
-    Exec.register("plc", Script { steps: [:read_to_end] })
+    Exec.register("plc", mute())
     _ = run_command("new cell belt lift")
     belt = start_command("run cell belt -- plc")
     lift = start_command("run cell lift -- plc")
@@ -379,15 +352,6 @@ test "no time limit ends a run, wherever it's paused and however often launches 
   })
 }
 
-// `becomes_true` looks so seldom that it can miss a whole run.
-fn wait_until_joined(name: Str) {
-  deadline = Clock.monotonic() + 5s
-  while read_file("cell/{name}.journal") is none {
-    expect Clock.monotonic() < deadline
-    wait(1ms)
-  }
-}
-
 test "whenever a wrapper is killed, the other completes the run or names it" with scenarios {
   set_time_limit(120s)
   with_factory(() => {
@@ -401,7 +365,7 @@ test "whenever a wrapper is killed, the other completes the run or names it" wit
     victim.signal(:kill)
 
     // The moments have to span the run, so the first is before its end and the last is after.
-    if read_file("cell/belt.done") is none {
+    if not has_file("belt.done") {
       expect moment < 39
       expect_stop([survivor], "belt's wrapper died")
     } else {
@@ -439,12 +403,6 @@ fn start_and_pause(
   wrappers
 }
 
-fn is_done(name: Str) -> Bool { read_file("cell/{name}.done") is not none }
-
-fn journal_lines(name: Str) -> List<Text> {
-  (read_file("cell/{name}.journal") else "").lines().map(line => copy line)
-}
-
 test "in any network, a paused wrapper gets all the blame and changes no step" (
   links: List<(Member, Member, SmallDelay)>,
   seed: u8,
@@ -461,7 +419,7 @@ test "in any network, a paused wrapper gets all the blame and changes no step" (
     settled = model.names.map(name => journal_lines(name).size)
     wait(500ms)
     for at, name in model.names {
-      if at == victim or is_done(name) { continue }
+      if at == victim or has_file("{name}.done") { continue }
       added = journal_lines(name)[settled[at]..].filter(line => not line.starts_with("stalled "))
       expect not added.is_empty()
       expect added.all(line => line.starts_with("waited {model.names[victim]} "))
@@ -495,7 +453,7 @@ test "in any network, a run ends where a central clock would end it, whoever is 
 
 test "two that end the run at the same time each get their line" with scenarios {
   with_factory(() => {
-    Exec.register("plc", Script { steps: [:stdout("end\n"), :read_to_end] })
+    Exec.register("plc", replying("end\n"))
     _ = run_command("new two a b")
     wrappers = ["a", "b"].map(name => start_command("run two {name} --may-end -- plc"))
     for wrapper in wrappers { expect wrapper.wait_for_exit(1m) == 0 }
@@ -513,7 +471,7 @@ test "a controller that ends the run can still stop it" with scenarios {
       ("end\nidle\n", 0, ended, `wrote "idle" after its last step`),
     )
 
-    Exec.register("plc", Script { code: u8(code), steps: [:stdout(written), :read_to_end] })
+    Exec.register("plc", Script { ..replying(written), code: u8(code) })
     _ = run_command("new cell a")
     expect_stop([start_command("run cell a --may-end -- plc")], "a's controller {fault}")
     expect read_file("cell/trace.txt") == "{steps}stopped: a's controller {fault}\n"
@@ -522,11 +480,8 @@ test "a controller that ends the run can still stop it" with scenarios {
 
 test "without --may-end, an end stops the run and isn't recorded" with scenarios {
   with_factory(() => {
-    Exec.register("stray", Script {
-      steps: [:stdout("log done\nsend b 0 box\nend\n"), :read_to_end],
-    })
-
-    Exec.register("plc", Script { steps: [:stdout("idle\n"), :read_to_end] })
+    Exec.register("stray", replying("log done\nsend b 0 box\nend\n"))
+    Exec.register("plc", idle())
     _ = run_command("new cell a b")
     wrappers = ["a --to b=0s -- stray", "b --may-end -- plc"].map(words => {
       start_command("run cell {words}")
@@ -540,7 +495,7 @@ test "without --may-end, an end stops the run and isn't recorded" with scenarios
 
 test "an end in the journal of one that may not end the run is damage" with scenarios {
   with_factory(() => {
-    Exec.register("plc", Script { steps: [:stdout("wake 9\n"), :read_to_end] })
+    Exec.register("plc", replying("wake 9\n"))
     _ = run_command("new cell belt lift")
     declared = `{"name":"belt","links":[{"to":"lift","delay":5}]}`
     write_file("cell/belt.journal", "{declared}\ntime 0\ngo\nend\n")
@@ -561,7 +516,7 @@ test "in any network, a killed wrapper is named by all the others" (
     members = model.loopless(links)
     var wrappers = start_and_pause(members, seed, victim, moment)
     wrappers.remove(victim).signal(:kill)
-    if is_done(model.names[victim]) {
+    if has_file("{model.names[victim]}.done") {
       for wrapper in wrappers { expect wrapper.wait_for_exit(1m) == 0 }
     } else {
       reason = "{model.names[victim]}'s wrapper died"
@@ -571,8 +526,7 @@ test "in any network, a killed wrapper is named by all the others" (
 
     // Nobody has gone on without it.
     for name, steps in model.simulate_centrally(members, seed, 5) {
-      whole_run = steps.map(s => s.prompt.lines() + s.reply.lines()).join("")
-      expect whole_run.starts_with(published_steps(name))
+      expect lines_of(steps).starts_with(published_steps(name))
     }
   })
 }
@@ -590,7 +544,7 @@ test "a journal that no wrapper would have written stops the run, and reaches no
       declared + "time 0\ngo\nsend lift 9 forged\nsend lift 4 early\nidle\n",
     )
 
-    Exec.register("plc", Script { steps: [:stdout("idle\nidle\n"), :read_to_end] })
+    Exec.register("plc", replying("idle\nidle\n"))
     _ = run_command("new cell belt lift")
     write_file("cell/belt.journal", forged)
     write_file("cell/belt.done", "")
@@ -609,12 +563,6 @@ test "a journal that no wrapper would have written stops the run, and reaches no
   })
 }
 
-fn files_in_cell() -> List<Text> {
-  var paths = List<Text>()
-  main_host().edit_disk(disk => { paths = disk.files.keys() })
-  paths.filter(path => path.starts_with("cell/"))
-}
-
 test "a wrapper that's left over from an emptied folder leaves the next run alone" with scenarios {
   with_factory(() => {
     Exec.register("old", Script { steps: [:sleep(2s), :stdout("log old\nidle\n")] })
@@ -623,7 +571,7 @@ test "a wrapper that's left over from an emptied folder leaves the next run alon
     leftover = start_command("run cell belt -- old")
     wait(1s)
     leftover.signal(:stop)
-    for path in files_in_cell() { remove_file(path) }
+    for path in all_files().keys() { remove_file(path) }
     expect run_command("new cell belt").exit_code == 0
     belt = start_command("run cell belt -- new")
     leftover.signal(:cont)
@@ -637,7 +585,7 @@ test "a wrapper that's left over from an emptied folder leaves the next run alon
 test "whenever its folder is set up again, a wrapper adds nothing to it" with scenarios {
   run_as_written()
   with_factory(() => {
-    Exec.register("plc", Script { code: each(0, 3), steps: [:stdout("idle\n"), :read_to_end] })
+    Exec.register("plc", Script { ..idle(), code: each(0, 3) })
     _ = run_command("new cell belt")
     plan = read_file("cell/plan.json") else panic("it has been set up")
     operation = each(1..=250)
@@ -647,8 +595,8 @@ test "whenever its folder is set up again, a wrapper adds nothing to it" with sc
       () => start_command("run cell belt -- plc").wait_for_exit(10s),
       _ => {
         // Until it has made a file, it may as well join the new run.
-        has_begun = files_in_cell().size > 1
-        for path in files_in_cell() { remove_file(path) }
+        has_begun = all_files().size > 1
+        for path in all_files().keys() { remove_file(path) }
         write_file("cell/plan.json", plan)
         has_begun
       },
@@ -656,7 +604,7 @@ test "whenever its folder is set up again, a wrapper adds nothing to it" with sc
 
     if operation == 250 { expect was_left_over is none }  // So no operation was left out.
     expect exit_code is not none
-    if was_left_over == true { expect files_in_cell() == ["cell/plan.json"] }
+    if was_left_over == true { expect all_files().keys() == ["cell/plan.json"] }
   })
 }
 
@@ -666,7 +614,7 @@ test "whenever the folder is moved or emptied, that's the reason, and no member 
   set_time_limit(120s)
   with_factory(() => {
     // The belt waits for the lift to join, for its first step, and then for it to finish.
-    Exec.register("quick", Script { steps: [:stdout("idle\n"), :read_to_end] })
+    Exec.register("quick", idle())
     Exec.register("slow", Script { steps: [:sleep(50ms), :stdout("idle\n"), :sleep(1h)] })
     _ = run_command("new cell belt lift")
     belt = start_command("run cell belt -- quick")
@@ -677,11 +625,11 @@ test "whenever the folder is moved or emptied, that's the reason, and no member 
       1m,
       () => run_command("run cell lift --to belt=0s -- slow"),
       _ => {
-        had_finished = is_done("belt")
+        had_finished = has_file("belt.done")
         if is_moved {
           io.rename("cell", "other")
         } else {
-          for path in files_in_cell() { remove_file(path) }
+          for path in all_files().keys() { remove_file(path) }
         }
 
         had_finished
@@ -704,7 +652,7 @@ test "replays agree with a run that's still going, and don't change it" with sce
     wrappers = start_factory(1, "20us")
     while not journal_lines("arm").has("go") { expect wrappers[0].wait_for_exit(1ms) is none }
     wait(each(0..5) * 3ms)
-    expect not is_done("arm")
+    expect not has_file("arm.done")
     replays = factory().map(member => {
       start_command("replay cell {member.name} -- {machine_command(member, 1)}")
     })
