@@ -31,6 +31,9 @@ for line in sys.stdin:
         print("wake", now + rng.randint(1, 4), flush=True)
 """
 
+# A controller that takes one step, and exits when its input ends.
+IDLE = ["sh", "-c", "echo idle; cat >/dev/null"]
+
 
 def new(folder, names, until=None):
     ending = [] if until is None else ["--until", f"{until}us"]
@@ -73,15 +76,19 @@ def finish(wrapper, code=0):
     return said
 
 
-def run_demo(folder, lift, code):
-    new(folder, ["conveyor", "lift", "gripper"], 10_000_000)
+DEMO_LINKS = {"conveyor": {"lift": 20_000}, "lift": {"conveyor": 20_000, "gripper": 0}, "gripper": {"lift": 300_000}}
+
+
+def run_demo(folder, until=None, enders=(), code=0, **edited):
+    """Runs the demo, with these controllers in place of its own, and returns the trace's lines."""
+    new(folder, DEMO_LINKS, until)
     wrappers = [
-        start(folder, "conveyor", {"lift": 20_000}, demo("conveyor")),
-        start(folder, "gripper", {"lift": 300_000}, demo("gripper")),
-        start(folder, "lift", {"conveyor": 20_000, "gripper": 0}, lift),
+        start(folder, name, links, edited.get(name, demo(name)), name in enders) for name, links in DEMO_LINKS.items()
     ]
     for wrapper in wrappers:
         finish(wrapper, code)
+    assert read(f"{folder}/report.txt").startswith("The run is complete.\n") == (code == 0)
+    return read(f"{folder}/trace.txt").splitlines()
 
 
 IDLERS = [f"i{at}" for at in range(30)]

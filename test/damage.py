@@ -87,7 +87,7 @@ def remove_with_mark(journal):
     os.remove(journal.replace(".journal", ".done"))
 
 
-run_demo("cell", demo("lift"), 0)
+run_demo("cell", 10_000_000)
 for is_older in (False, True):
     if is_older:
         mark_as_an_older_build()

@@ -3,9 +3,7 @@
 import sys
 
 sys.dont_write_bytecode = True
-from cells import demo, finish, new, read, replay, start
-
-LINKS = {"conveyor": {"lift": 20_000}, "lift": {"conveyor": 20_000, "gripper": 0}, "gripper": {"lift": 300_000}}
+from cells import DEMO_LINKS, demo, read, replay, run_demo
 
 COUNTING = demo("conveyor", "        boxes += 1", """\
         if boxes == 3:
@@ -15,16 +13,6 @@ COUNTING = demo("conveyor", "        boxes += 1", """\
 
 LAST_SEND = "6.400000 lift -> conveyor (due 6.420000): clear"
 NOT_ALLOWED = 'conveyor\'s controller wrote "end", but wasn\'t run with --may-end'
-
-
-def run_demo(folder, until=None, enders=(), code=0, **edited):
-    """Returns the trace's lines."""
-    new(folder, LINKS, until)
-    wrappers = [start(folder, name, LINKS[name], edited.get(name, demo(name)), name in enders) for name in LINKS]
-    for wrapper in wrappers:
-        finish(wrapper, code)
-    assert read(f"{folder}/report.txt").startswith("The run is complete.\n") == (code == 0)
-    return read(f"{folder}/trace.txt").splitlines()
 
 
 def step_counts(folder):
@@ -62,7 +50,7 @@ def an_end_needs_the_option():
 
 
 def an_unused_option_leaves_the_trace_alone():
-    assert run_demo("unused", 10_000_000, enders=LINKS) == run_demo("plain", 10_000_000)
+    assert run_demo("unused", 10_000_000, enders=DEMO_LINKS) == run_demo("plain", 10_000_000)
 
 
 def a_replay_compares_the_end():

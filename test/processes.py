@@ -8,7 +8,7 @@ import sys
 import time
 
 sys.dont_write_bytecode = True
-from cells import check_messages, finish, has_ended, new, pause, read, start, start_erratic, wait_for
+from cells import IDLE, check_messages, finish, has_ended, new, pause, read, start, start_erratic, wait_for
 
 LINKS = {
     "förderband": {"lift": 0, "gripper": 7},
@@ -78,7 +78,7 @@ def a_late_send_stops_the_run(folder, ending):
     script = f"echo idle; cat > /dev/null; printf 'send b 5 late{ending}'"
     wrappers = [
         start(folder, "a", {"b": 1}, ["sh", "-c", script]),
-        start(folder, "b", {}, ["sh", "-c", "echo idle; cat > /dev/null"]),
+        start(folder, "b", {}, IDLE),
     ]
     reason = 'a\'s controller wrote "send b 5 late" after its last step'
     for wrapper in wrappers:

@@ -9,7 +9,8 @@ import time
 
 sys.dont_write_bytecode = True
 from cells import (
-    check_verdict, demo, finish, has_ended, new, pause, python, read, replay, run_demo, start, start_replay, wait_for,
+    IDLE, check_verdict, demo, finish, has_ended, new, pause, python, read, replay, run_demo, start, start_replay,
+    wait_for,
 )
 
 
@@ -72,7 +73,7 @@ def a_breach_is_a_failure():
 
 def a_crash_is_seen_again():
     crashing = demo("lift", "        box = text", '        if text == "box 3": exit(3)\n        box = text')
-    run_demo("crash", crashing, 1)
+    run_demo("crash", 10_000_000, code=1, lift=crashing)
     agreed, given = "lift replied as recorded in 9 steps", "given: from conveyor box 3"
     failed = "lift failed in step 10, at 5.100000: lift's controller exited with code 3"
     replay("crash lift", crashing, 1, failed, given)
@@ -108,11 +109,10 @@ def all_have_ended():
 
 
 def a_run_that_is_going_is_left_alone():
-    idle = ["sh", "-c", "echo idle; cat >/dev/null"]
     new("live", ["a", "b"])
-    a, b = start("live", "a", {}, ["sleep", "600"]), start("live", "b", {}, idle)
+    a, b = start("live", "a", {}, ["sleep", "600"]), start("live", "b", {}, IDLE)
     wait_for(lambda: os.path.exists("live/b.done"))
-    replay("live a", idle, 0, "a replied as recorded in 0 steps", "a went on to step 1, at 0.000000", "replayed: idle")
+    replay("live a", IDLE, 0, "a replied as recorded in 0 steps", "a went on to step 1, at 0.000000", "replayed: idle")
 
     hung = start_replay("live a", with_a_daemon("sleep 600"))
     wait_for(lambda: read("pids"))
@@ -156,7 +156,7 @@ def a_pause_does_not_move_a_crash():
         check_verdict(process, 1, *lines)
 
 
-run_demo("cell", demo("lift"), 0)
+run_demo("cell", 10_000_000)
 the_same_programs_reply_as_recorded("cell")
 a_read_only_copy_will_do()
 a_faster_lift_differs()
