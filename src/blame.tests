@@ -1,15 +1,87 @@
-// These tests read the report of whole runs, in which some members finish before others.
+// These tests read the report of whole runs, to see whom it blames.
 import exec { Script }
-import unix { Watch }
-import server/scenarios { HostProcess, run_command, wait, write_file }
+import server/scenarios { HostProcess, read_file, run_command, start_command, wait, write_file }
 import ./helpers {
-  held_back_column, replying, reported, start_member, ticking, verdict, waited_column,
-  with_exact_time,
+  has_file, held_back_column, idle, idle_after, journal_lines, replying, reported, start_member,
+  ticking, verdict, waited_column, with_exact_time, with_tool,
 }
+import ./machines { start_and_pause, with_factory }
 import ./model { Member, SmallDelay }
 import ./workload { Routine, Workload }
 
 with scenarios
+
+test "a wait is blamed on the slow controller, and not on the one in between" {
+  with_tool(() => {
+    Exec.register("quick", idle())
+    Exec.register("slow", idle_after(3s))
+    _ = run_command("new cell gripper lift belt")
+    wrappers = [
+      "gripper -- quick",
+      "lift --to gripper=0s -- quick",
+      "belt --to lift=0s -- slow",
+    ].map(words => start_command("run cell {words}"))
+
+    wait(2s)
+    so_far = run_command("report cell").stdout
+    expect so_far.starts_with("The run is unfinished.")
+    expect so_far.contains("belt held the others back most: gripper for 1.")
+
+    for wrapper in wrappers { expect wrapper.wait_for_exit(1m) == 0 }
+    report = read_file("cell/report.txt") else ""
+    expect report.starts_with("The run is complete.")
+      and report == run_command("report cell").stdout
+    expect report.contains("belt held the others back most: gripper for 2.")
+  })
+}
+
+test "of two that work at the same time, the slower is blamed, whichever is listed first" {
+  with_tool(() => {
+    _ = run_command("new cell {each("lift belt", "belt lift")} arm")
+    wrappers = [("belt", 2s), ("lift", 3s), ("arm", 0s)].map(((name, work)) => {
+      Exec.register(name, idle_after(work))
+      start_command("run cell {name}{if name == "arm" { "" } else { " --to arm=0s" }} -- {name}")
+    })
+
+    for wrapper in wrappers { expect wrapper.wait_for_exit(1m) == 0 }
+    report = read_file("cell/report.txt") else ""
+    sentence = report.lines().last() else ""
+    expect sentence.starts_with("lift held the others back most: belt for ")
+    expect sentence.contains(", arm for ")
+  })
+}
+
+type Seconds = Int where 0 <= it <= 3
+
+test "however the work is spread, each is blamed for the time that the others lost by it" (
+  work: [[Seconds; 3]; 3],
+  relay_work: Seconds,
+) {
+  set_time_limit(120s)
+  with_exact_time(() => {
+    // Three sources work at the same time. The relay needs them all, and the sink needs the relay.
+    sources: [Str] = ["belt", "lift", "arm"]
+    _ = run_command("new cell belt lift arm relay sink")
+    for at, name in sources {
+      Exec.register(name, ticking([0s] + work[at].map(seconds => seconds * 1s), period: 1))
+    }
+
+    Exec.register("relay", ticking([0s, relay_work * 1s], period: 100))
+    Exec.register("sink", ticking([0s, 0s], period: 200))
+    commands = sources.map(name => "{name} --to relay=10us -- {name}")
+      + ["relay --to sink=10us -- relay", "sink -- sink"]
+    wrappers = commands.map(words => start_command("run cell {words}"))
+    _ = verdict(wrappers)
+
+    longest = work.map(steps => steps.sum()).max() else panic("there are three")
+    blame = sources.map(name => reported(name, held_back_column, 1s) else panic("it has a row"))
+    for at, steps in work { expect steps.sum() == longest or blame[at] == 0 }
+
+    // The sources wait too, once they have finished.
+    expect blame.sum() == 2 * longest + work.sum(steps => longest - steps.sum())
+    expect reported("relay", held_back_column, 1s) == 4 * relay_work
+  })
+}
 
 test "a slow monitor is blamed, though nobody listens to it" {
   with_exact_time(() => {
@@ -432,33 +504,31 @@ test "at any point of any run, nobody is blamed for more than was lost while it 
   })
 }
 
-type Pace = Int where 1 <= it <= 50
-
-test "those that have finished aren't woken by the others' steps, and still leave promptly" (
-  links: List<(Member, Member)>,
-  pace: Pace,
-  is_stopped: Bool,
+test "in any network, a paused wrapper gets all the blame and changes no step" (
+  links: List<(Member, Member, SmallDelay)>,
+  seed: u8,
+  victim: Member,
+  moment: u8,
 ) {
   set_time_limit(120s)
-  with_exact_time(() => {
-    // Nobody listens to the first, so the others finish after one step. It works for 2 s.
-    _ = run_command("new cell {model.names.join(" ")}")
-    members = model.declare(links.filter(link => link.0 != 0).map(((from, to)) => (from, to, 1)))
-    wrappers = members.map(member => {
-      options = member.links.map(link => "--to {link.to}=1ms").join(" ")
-      work = if member.name == model.names[0] { List.filled(pace, 2s / pace) } else { [0s] }
-      start_member(member.name, options, ticking(work))
-    })
+  with_factory(() => {
+    members = model.loopless(links)
+    wrappers = start_and_pause(members, seed, victim, moment)
 
-    wait(100ms)
-    woken = Watch.read.calls.size
-    wait(1800ms)
-    expect Watch.read.calls.size == woken
-
-    if is_stopped { wrappers[0].signal(:kill) } else { expect wrappers[0].wait_for_exit(1s) == 0 }
-    wait(if is_stopped { 150ms } else { 30ms })
-    for wrapper in wrappers[1..] {
-      expect wrapper.wait_for_exit(0s) == if is_stopped { 1 } else { 0 }
+    // After a second, the others have gone as far as they can.
+    wait(1s)
+    settled = model.names.map(name => journal_lines(name).size)
+    wait(500ms)
+    for at, name in model.names {
+      if at == victim or has_file("{name}.done") { continue }
+      added = journal_lines(name)[settled[at]..].filter(line => not line.starts_with("stalled "))
+      expect not added.is_empty()
+      expect added.all(line => line.starts_with("waited {model.names[victim]} "))
     }
+
+    wrappers[victim].signal(:cont)
+    for wrapper in wrappers { expect wrapper.wait_for_exit(1m) == 0 }
+    order = model.order(members)
+    expect read_file("cell/trace.txt") == model.trace(members, seed, 5, order.map(name => name[..]))
   })
 }

@@ -5,7 +5,7 @@ import server/scenarios {
   CommandResult, HostProcess, main_host, read_file, remove_file, run_command, start_command, wait,
   write_file,
 }
-import ./helpers { has_file, lines_of, replying }
+import ./helpers { expect_stop, has_file, lines_of, published_steps, replying }
 import ./machines { machine_command, start_machine, with_factory }
 import ./model { Member, SmallDelay }
 import ./network { Declaration }
@@ -240,5 +240,48 @@ test "in an older build's folder, a replay finds any lost step whose cause is on
         expect is_whole or names_one_of(result, damaged)
       }
     }
+  })
+}
+
+test "a journal that no wrapper would have written stops the run, and reaches no controller" {
+  with_factory(() => {
+    declared = `{"name":"belt","links":[{"to":"lift","delay":5}]}` + "\n"
+    forged = each(
+      "",
+      declared.replace("belt", "lift"),
+      declared.replace("lift", "arm"),
+      declared + "time 1\ngo\nsend lift 9 forged\nidle\n",
+      declared + "time 0\nfrom lift box\ngo\nsend lift 9 forged\nidle\n",
+      declared + "time 0\ngo\nsend lift 9 forged\nsend lift 4 early\nidle\n",
+    )
+
+    Exec.register("plc", replying("idle\nidle\n"))
+    _ = run_command("new cell belt lift")
+    write_file("cell/belt.journal", forged)
+    write_file("cell/belt.done", "")
+    result = run_command("run cell lift -- plc")
+    expect result.exit_code == 1 and not published_steps("lift").contains("from belt")
+
+    // Without its declaration or its first step, there can't be a trace either.
+    damaged = "cell/belt.journal is damaged\n"
+    unsaved = if forged.starts_with(declared + "time 0") {
+      ""
+    } else {
+      "instep: the results can't be saved: {damaged}"
+    }
+
+    expect result.stderr == "instep: the run was stopped: lift found that {damaged}{unsaved}"
+  })
+}
+
+test "an end in the journal of one that may not end the run is damage" {
+  with_factory(() => {
+    Exec.register("plc", replying("wake 9\n"))
+    _ = run_command("new cell belt lift")
+    declared = `{"name":"belt","links":[{"to":"lift","delay":5}]}`
+    write_file("cell/belt.journal", "{declared}\ntime 0\ngo\nend\n")
+    write_file("cell/belt.done", "")
+    lift = start_command("run cell lift -- plc")
+    expect_stop([lift], "lift found that cell/belt.journal is damaged")
   })
 }

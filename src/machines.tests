@@ -1,8 +1,9 @@
 // Runs the model's controllers under real wrappers, on a simulated machine.
 import io
-import server/scenarios { HostProcess, start_command }
+import server/scenarios { HostProcess, run_command, start_command, wait }
+import ./helpers { wait_until_joined }
 import ./main
-import ./model
+import ./model { Member }
 import ./network { Declaration, Link }
 import ./protocol { Prompt }
 
@@ -45,4 +46,29 @@ pub fn start_machine(member: Declaration, seed: u8) -> HostProcess {
   options = member.links.map(link => " --to {link.to}={link.delay}us").join("")
     + if member.may_end { " --may-end" } else { "" }
   start_command("run cell {member.name}{options} -- {machine_command(member, seed)}")
+}
+
+// A loop of three, one of whose links has no delay, and a fourth member that only listens.
+pub fn factory() -> List<Declaration> {
+  model.declare([(1, 0, 0), (0, 2, 2), (2, 1, 1), (0, 1, 3), (2, 3, 0)])
+}
+
+pub fn start_factory(seed: u8, until: Str) -> List<HostProcess> {
+  expect run_command("new cell --until {until} {model.names.join(" ")}").exit_code == 0
+  factory().map(member => start_machine(member, seed))
+}
+
+// Starts a run that ends at 5 microseconds, and pauses one wrapper at some moment of it.
+pub fn start_and_pause(
+  members: [Declaration],
+  seed: u8,
+  victim: Member,
+  moment: u8,
+) -> List<HostProcess> {
+  expect run_command("new cell --until 5us {model.names.join(" ")}").exit_code == 0
+  wrappers = members.map(member => start_machine(member, seed))
+  wait_until_joined(model.names[victim])
+  wait(Int(moment) * 500us)
+  wrappers[victim].signal(:stop)
+  wrappers
 }

@@ -2,8 +2,12 @@
 import exec { Script }
 import io
 import sim
-import server/scenarios { CommandResult, run_command, start_command, wait, write_file }
-import ./helpers { add_to_journal, replying, with_tool }
+import server/scenarios { CommandResult, read_file, run_command, start_command, wait, write_file }
+import ./helpers { add_to_journal, has_file, journal_lines, replying, with_tool }
+import ./machines { factory, machine_command, start_factory, with_factory }
+import ./model
+
+with scenarios
 
 const replies: List<Text> = ["send a 5 box\nidle\n", "log up\nwake 9\n", "idle\n"]
 
@@ -19,8 +23,7 @@ fn record_solo() {
   write_file("cell/a.done", "")
 }
 
-test "a crash belongs to the first step without a whole reply, however soon it comes"
-    with scenarios {
+test "a crash belongs to the first step without a whole reply, however soon it comes" {
   with_tool(() => {
     record_solo()
     whole = each(0..=3)
@@ -38,7 +41,7 @@ test "a crash belongs to the first step without a whole reply, however soon it c
   })
 }
 
-test "a difference comes before a crash that follows it" with scenarios {
+test "a difference comes before a crash that follows it" {
   with_tool(() => {
     record_solo()
     Exec.register("plc", Script { code: 3, steps: [:stdout(replies[0] + "log up\nidle\nHallo\n")] })
@@ -48,7 +51,7 @@ test "a difference comes before a crash that follows it" with scenarios {
   })
 }
 
-test "whatever stops a run fails a replay, with the same reason" with scenarios {
+test "whatever stops a run fails a replay, with the same reason" {
   with_tool(() => {
     record_solo()
     output =
@@ -62,7 +65,7 @@ test "whatever stops a run fails a replay, with the same reason" with scenarios 
   })
 }
 
-test "a replay is refused without a run, or for a name that isn't in it" with scenarios {
+test "a replay is refused without a run, or for a name that isn't in it" {
   with_tool(() => {
     record_solo()
     (words, reason) = each(
@@ -76,7 +79,7 @@ test "a replay is refused without a run, or for a name that isn't in it" with sc
   })
 }
 
-test "there's no step to replay if someone never joined, or a loop was refused" with scenarios {
+test "there's no step to replay if someone never joined, or a loop was refused" {
   with_tool(() => {
     _ = run_command("new two a b")
     joiners: List<Text> = each(["a"], ["a --to b=0s", "b --to a=0s"], ["a --to a=0s", "b"])
@@ -93,8 +96,7 @@ test "there's no step to replay if someone never joined, or a loop was refused" 
   })
 }
 
-test "the reply to an unanswered step is printed whole, unless the controller then misbehaves"
-    with scenarios {
+test "the reply to an unanswered step is printed whole, unless the controller then misbehaves" {
   with_tool(() => {
     Exec.register("faulty", Script { code: 3 })
     _ = run_command("new cell a")
@@ -125,7 +127,7 @@ test "the reply to an unanswered step is printed whole, unless the controller th
   })
 }
 
-test "a replay may end in an unanswered step just if its run was allowed to" with scenarios {
+test "a replay may end in an unanswered step just if its run was allowed to" {
   with_tool(() => {
     Exec.register("faulty", Script { code: 3 })
     Exec.register("plc", replying("end\n"))
@@ -152,7 +154,7 @@ fn pass_message(text: Str) {
   for name in ["belt", "lift"] { write_file("cell/{name}.done", "") }
 }
 
-test "wherever a replay is paused while its run goes on, it finds no damage" with scenarios {
+test "wherever a replay is paused while its run goes on, it finds no damage" {
   run_as_written()
   with_tool(() => {
     Exec.register("plc", Script { steps: [:read_until("box\ngo\n"), :stdout("log box\nidle\n")] })
@@ -191,7 +193,7 @@ fn record_pair(text: Str) {
   pass_message(text)
 }
 
-test "whenever its folder is used for another run, a replay doesn't mix the two" with scenarios {
+test "whenever its folder is used for another run, a replay doesn't mix the two" {
   run_as_written()
   with_tool(() => {
     Exec.register("plc", Script { steps: [:stdout("idle\n")] })
@@ -213,5 +215,22 @@ test "whenever its folder is used for another run, a replay doesn't mix the two"
     if operation == 100 { expect pause is none and result.exit_code == 0 }  // So none was left out.
     expect result == CommandResult { stdout: "lift replied as recorded in 1 step\n" }
       or result == CommandResult { exit_code: 2, stderr: "instep: cell was removed or emptied\n" }
+  })
+}
+
+test "replays agree with a run that's still going, and don't change it" {
+  set_time_limit(120s)
+  with_factory(() => {
+    wrappers = start_factory(1, "20us")
+    while not journal_lines("arm").has("go") { expect wrappers[0].wait_for_exit(1ms) is none }
+    wait(each(0..5) * 3ms)
+    expect not has_file("arm.done")
+    replays = factory().map(member => {
+      start_command("replay cell {member.name} -- {machine_command(member, 1)}")
+    })
+
+    for process in wrappers + replays { expect process.wait_for_exit(1m) == 0 }
+    order: [Str] = ["belt", "lift", "gripper", "arm"]
+    expect read_file("cell/trace.txt") == model.trace(factory(), 1, 20, order)
   })
 }

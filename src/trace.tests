@@ -1,9 +1,12 @@
 // These tests run `instep trace` on the journals of a run that isn't over.
+import exec { Script }
 import json
 import sim
-import server/scenarios { run_command, write_file }
+import server/scenarios { read_file, run_command, start_command, wait, write_file }
 import ./helpers { add_to_journal, lines_of, with_tool }
 import ./model { Member, SmallDelay }
+
+with scenarios
 
 fn join_all(members: [Declaration]) {
   expect run_command("new cell {model.names.join(" ")}").exit_code == 0
@@ -12,8 +15,7 @@ fn join_all(members: [Declaration]) {
   }
 }
 
-test "a message that passes while the trace is printed isn't received without being sent"
-    with scenarios {
+test "a message that passes while the trace is printed isn't received without being sent" {
   run_as_written()
   with_tool(() => {
     join_all(model.declare([(0, 1, 0)]))
@@ -52,7 +54,7 @@ test "wherever each journal ends, the trace has just the steps whose causes it h
   links: List<(Member, Member, SmallDelay)>,
   seed: u8,
   lengths: [u8; 4],
-) with scenarios {
+) {
   with_tool(() => {
     members = model.loopless(links)
     join_all(members)
@@ -65,5 +67,18 @@ test "wherever each journal ends, the trace has just the steps whose causes it h
     order = model.order(members)
     expected = model.trace_of(without_uncaused(steps), 8, order.map(name => name[..]))
     expect run_command("trace cell").stdout == expected + "unfinished\n"
+  })
+}
+
+test "the trace of a run that didn't end says so" {
+  with_tool(() => {
+    Exec.register("plc", Script { code: 3, steps: [:stdout("log on\nwake 5\n"), :sleep(5s)] })
+    _ = run_command("new cell belt")
+    belt = start_command("run cell belt -- plc")
+    wait(2s)
+    expect run_command("trace cell").stdout == "0.000000 belt: on\nunfinished\n"
+    expect belt.wait_for_exit(1m) == 1
+    expected = "0.000000 belt: on\nstopped: belt's controller exited with code 3\n"
+    expect read_file("cell/trace.txt") == expected and run_command("trace cell").stdout == expected
   })
 }

@@ -3,25 +3,15 @@ import exec { Script }
 import io
 import sim
 import server/scenarios {
-  HostProcess, read_file, remove_file, run_command, set_disk_fault, start_command, wait, write_file,
+  read_file, remove_file, run_command, set_disk_fault, start_command, wait, write_file,
 }
 import ./helpers {
-  all_files, expect_stop, has_file, held_back_column, idle, idle_after, journal_lines, lines_of,
-  mute, published_steps, replying, reported, ticking, verdict, wait_until_joined,
+  all_files, expect_stop, has_file, idle, idle_after, lines_of, mute, published_steps, replying,
+  wait_until_joined,
 }
-import ./machines { machine_command, start_machine, with_factory }
+import ./machines { factory, start_and_pause, start_factory, start_machine, with_factory }
 import ./main
 import ./model { Member, SmallDelay }
-
-// A loop of three, one of whose links has no delay, and a fourth member that only listens.
-fn factory() -> List<Declaration> {
-  model.declare([(1, 0, 0), (0, 2, 2), (2, 1, 1), (0, 1, 3), (2, 3, 0)])
-}
-
-fn start_factory(seed: u8, until: Str) -> List<HostProcess> {
-  expect run_command("new cell --until {until} {model.names.join(" ")}").exit_code == 0
-  factory().map(member => start_machine(member, seed))
-}
 
 test "wrappers take the steps that a central clock would" with scenarios {
   with_factory(() => {
@@ -171,94 +161,6 @@ test "neither a finished wrapper's death nor a second launch stops the run" with
   })
 }
 
-test "the trace of a run that didn't end says so" with scenarios {
-  with_factory(() => {
-    Exec.register("plc", Script { code: 3, steps: [:stdout("log on\nwake 5\n"), :sleep(5s)] })
-    _ = run_command("new cell belt")
-    belt = start_command("run cell belt -- plc")
-    wait(2s)
-    expect run_command("trace cell").stdout == "0.000000 belt: on\nunfinished\n"
-    expect belt.wait_for_exit(1m) == 1
-    expected = "0.000000 belt: on\nstopped: belt's controller exited with code 3\n"
-    expect read_file("cell/trace.txt") == expected and run_command("trace cell").stdout == expected
-  })
-}
-
-test "a wait is blamed on the slow controller, and not on the one in between" with scenarios {
-  with_factory(() => {
-    Exec.register("quick", idle())
-    Exec.register("slow", idle_after(3s))
-    _ = run_command("new cell gripper lift belt")
-    wrappers = [
-      "gripper -- quick",
-      "lift --to gripper=0s -- quick",
-      "belt --to lift=0s -- slow",
-    ].map(words => start_command("run cell {words}"))
-
-    wait(2s)
-    so_far = run_command("report cell").stdout
-    expect so_far.starts_with("The run is unfinished.")
-    expect so_far.contains("belt held the others back most: gripper for 1.")
-
-    for wrapper in wrappers { expect wrapper.wait_for_exit(1m) == 0 }
-    report = read_file("cell/report.txt") else ""
-    expect report.starts_with("The run is complete.")
-      and report == run_command("report cell").stdout
-    expect report.contains("belt held the others back most: gripper for 2.")
-  })
-}
-
-test "of two that work at the same time, the slower is blamed, whichever is listed first"
-    with scenarios {
-  with_factory(() => {
-    _ = run_command("new cell {each("lift belt", "belt lift")} arm")
-    wrappers = [("belt", 2s), ("lift", 3s), ("arm", 0s)].map(((name, work)) => {
-      Exec.register(name, idle_after(work))
-      start_command("run cell {name}{if name == "arm" { "" } else { " --to arm=0s" }} -- {name}")
-    })
-
-    for wrapper in wrappers { expect wrapper.wait_for_exit(1m) == 0 }
-    report = read_file("cell/report.txt") else ""
-    verdict = report.lines().last() else ""
-    expect verdict.starts_with("lift held the others back most: belt for ")
-    expect verdict.contains(", arm for ")
-  })
-}
-
-type Seconds = Int where 0 <= it <= 3
-
-test "however the work is spread, each is blamed for the time that the others lost by it" (
-  work: [[Seconds; 3]; 3],
-  relay_work: Seconds,
-) with scenarios {
-  set_time_limit(120s)
-  with_factory(() => {
-    sim.set_max_delay(0ms)  // Only the controllers take time.
-
-    // Three sources work at the same time. The relay needs them all, and the sink needs the relay.
-    sources: [Str] = ["belt", "lift", "arm"]
-    _ = run_command("new cell belt lift arm relay sink")
-    for at, name in sources {
-      Exec.register(name, ticking([0s] + work[at].map(seconds => seconds * 1s), period: 1))
-    }
-
-    Exec.register("relay", ticking([0s, relay_work * 1s], period: 100))
-    Exec.register("sink", ticking([0s, 0s], period: 200))
-    commands = sources.map(name => "{name} --to relay=10us -- {name}")
-      + ["relay --to sink=10us -- relay", "sink -- sink"]
-    wrappers = commands.map(words => start_command("run cell {words}"))
-    _ = verdict(wrappers)
-
-    longest = work.map(steps => steps.sum()).max() else panic("there are three")
-    blame = sources.map(name => reported(name, held_back_column, 1s) else panic("it has a row"))
-    for at, steps in work { expect steps.sum() == longest or blame[at] == 0 }
-
-    // The sources wait too, once they have finished.
-    expect blame.sum() == 2 * longest + work.sum(steps => longest - steps.sum())
-    expect reported("relay", held_back_column, 1s) == 4 * relay_work
-  })
-}
-
 test "a long wait is explained once, and stops nothing" with scenarios {
   with_factory(() => {
     Exec.register("quick", idle())
@@ -388,50 +290,6 @@ test "a full disk ends every wrapper, and leaves no trace that looks whole" with
   })
 }
 
-// Starts a run that ends at 5 microseconds, and pauses one wrapper at some moment of it.
-fn start_and_pause(
-  members: [Declaration],
-  seed: u8,
-  victim: Member,
-  moment: u8,
-) -> List<HostProcess> {
-  expect run_command("new cell --until 5us {model.names.join(" ")}").exit_code == 0
-  wrappers = members.map(member => start_machine(member, seed))
-  wait_until_joined(model.names[victim])
-  wait(Int(moment) * 500us)
-  wrappers[victim].signal(:stop)
-  wrappers
-}
-
-test "in any network, a paused wrapper gets all the blame and changes no step" (
-  links: List<(Member, Member, SmallDelay)>,
-  seed: u8,
-  victim: Member,
-  moment: u8,
-) with scenarios {
-  set_time_limit(120s)
-  with_factory(() => {
-    members = model.loopless(links)
-    wrappers = start_and_pause(members, seed, victim, moment)
-
-    // After a second, the others have gone as far as they can.
-    wait(1s)
-    settled = model.names.map(name => journal_lines(name).size)
-    wait(500ms)
-    for at, name in model.names {
-      if at == victim or has_file("{name}.done") { continue }
-      added = journal_lines(name)[settled[at]..].filter(line => not line.starts_with("stalled "))
-      expect not added.is_empty()
-      expect added.all(line => line.starts_with("waited {model.names[victim]} "))
-    }
-
-    wrappers[victim].signal(:cont)
-    for wrapper in wrappers { expect wrapper.wait_for_exit(1m) == 0 }
-    order = model.order(members)
-    expect read_file("cell/trace.txt") == model.trace(members, seed, 5, order.map(name => name[..]))
-  })
-}
-
 test "in any network, a run ends where a central clock would end it, whoever is paused" (
   links: List<(Member, Member, SmallDelay)>,
   enders: [Member; 2],
@@ -493,18 +351,6 @@ test "without --may-end, an end stops the run and isn't recorded" with scenarios
   })
 }
 
-test "an end in the journal of one that may not end the run is damage" with scenarios {
-  with_factory(() => {
-    Exec.register("plc", replying("wake 9\n"))
-    _ = run_command("new cell belt lift")
-    declared = `{"name":"belt","links":[{"to":"lift","delay":5}]}`
-    write_file("cell/belt.journal", "{declared}\ntime 0\ngo\nend\n")
-    write_file("cell/belt.done", "")
-    lift = start_command("run cell lift -- plc")
-    expect_stop([lift], "lift found that cell/belt.journal is damaged")
-  })
-}
-
 test "in any network, a killed wrapper is named by all the others" (
   links: List<(Member, Member, SmallDelay)>,
   seed: u8,
@@ -528,38 +374,6 @@ test "in any network, a killed wrapper is named by all the others" (
     for name, steps in model.simulate_centrally(members, seed, 5) {
       expect lines_of(steps).starts_with(published_steps(name))
     }
-  })
-}
-
-test "a journal that no wrapper would have written stops the run, and reaches no controller"
-    with scenarios {
-  with_factory(() => {
-    declared = `{"name":"belt","links":[{"to":"lift","delay":5}]}` + "\n"
-    forged = each(
-      "",
-      declared.replace("belt", "lift"),
-      declared.replace("lift", "arm"),
-      declared + "time 1\ngo\nsend lift 9 forged\nidle\n",
-      declared + "time 0\nfrom lift box\ngo\nsend lift 9 forged\nidle\n",
-      declared + "time 0\ngo\nsend lift 9 forged\nsend lift 4 early\nidle\n",
-    )
-
-    Exec.register("plc", replying("idle\nidle\n"))
-    _ = run_command("new cell belt lift")
-    write_file("cell/belt.journal", forged)
-    write_file("cell/belt.done", "")
-    result = run_command("run cell lift -- plc")
-    expect result.exit_code == 1 and not published_steps("lift").contains("from belt")
-
-    // Without its declaration or its first step, there can't be a trace either.
-    damaged = "cell/belt.journal is damaged\n"
-    unsaved = if forged.starts_with(declared + "time 0") {
-      ""
-    } else {
-      "instep: the results can't be saved: {damaged}"
-    }
-
-    expect result.stderr == "instep: the run was stopped: lift found that {damaged}{unsaved}"
   })
 }
 
@@ -643,22 +457,5 @@ test "whenever the folder is moved or emptied, that's the reason, and no member 
 
     // If the lift hadn't joined yet, it's refused.
     expect lift.exit_code == 2 or lift.stderr.lines().first() == belt.stderr().lines().first()
-  })
-}
-
-test "replays agree with a run that's still going, and don't change it" with scenarios {
-  set_time_limit(120s)
-  with_factory(() => {
-    wrappers = start_factory(1, "20us")
-    while not journal_lines("arm").has("go") { expect wrappers[0].wait_for_exit(1ms) is none }
-    wait(each(0..5) * 3ms)
-    expect not has_file("arm.done")
-    replays = factory().map(member => {
-      start_command("replay cell {member.name} -- {machine_command(member, 1)}")
-    })
-
-    for process in wrappers + replays { expect process.wait_for_exit(1m) == 0 }
-    order: [Str] = ["belt", "lift", "gripper", "arm"]
-    expect read_file("cell/trace.txt") == model.trace(factory(), 1, 20, order)
   })
 }
