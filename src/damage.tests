@@ -1,11 +1,13 @@
-// These tests damage the journals of whole runs, and see what the commands make of them.
+// These tests damage the files of whole runs, and see what the commands make of them.
 import exec { Script }
 import sim
 import server/scenarios {
   CommandResult, HostProcess, main_host, read_file, remove_file, run_command, start_command, wait,
   write_file,
 }
-import ./helpers { expect_stop, has_file, lines_of, published_steps, replying }
+import ./helpers {
+  all_files, expect_stop, has_file, lines_of, published_steps, replying, with_tool,
+}
 import ./machines { machine_command, start_machine, with_factory }
 import ./model { Member, SmallDelay }
 import ./network { Declaration }
@@ -283,5 +285,15 @@ test "an end in the journal of one that may not end the run is damage" {
     write_file("cell/belt.done", "")
     lift = start_command("run cell lift -- plc")
     expect_stop([lift], "lift found that cell/belt.journal is damaged")
+  })
+}
+
+test "every command refuses a damaged plan, and adds nothing to its folder" {
+  with_tool(() => {
+    _ = run_command("new c a")
+    write_file("c/plan.json", "Hallo\n")
+    expect run_command(each("run c a -- plc", "trace c", "report c", "replay c a -- plc"))
+      == CommandResult { exit_code: 2, stderr: "instep: c/plan.json is damaged\n" }
+    expect all_files().keys() == ["c/plan.json"]
   })
 }

@@ -1,9 +1,10 @@
 // These tests kill wrappers and controllers in whole runs, and see who is named.
 import exec { Script }
 import sim
-import server/scenarios { read_file, run_command, start_command, wait, write_file }
+import server/scenarios { CommandResult, read_file, run_command, start_command, wait, write_file }
 import ./helpers {
-  expect_stop, has_file, idle, idle_after, lines_of, mute, published_steps, wait_until_joined,
+  all_files, expect_stop, has_file, idle, idle_after, lines_of, mute, published_steps, start_member,
+  wait_until_joined, with_tool,
 }
 import ./machines { start_and_pause, start_machine, with_factory }
 import ./main
@@ -104,6 +105,21 @@ test "neither a finished wrapper's death nor a second launch stops the run" {
     belt.signal(:kill)
     expect run_command("run cell lift -- quick").exit_code == 2
     expect lift.wait_for_exit(1m) == 0
+  })
+}
+
+test "if nobody is left to stop the run, it's unfinished, and the report says who died" {
+  with_tool(() => {
+    _ = run_command("new cell a")
+    wrapper = start_member("a", "", Script { steps: [:stdout("wake 5\n"), :sleep(9s)] })
+    wait(1s)
+    expect published_steps("a") == "time 0\ngo\nwake 5\n"
+    wrapper.signal(:kill)
+    wait(1s)
+    expect all_files().keys().sorted() == ["cell/a.journal", "cell/plan.json"]
+    expect run_command("trace cell") == CommandResult { stdout: "unfinished\n" }
+    report = run_command("report cell").stdout.lines().map(line => line.words().list().join(" "))
+    expect report[0] == "The run is unfinished." and report[3].starts_with("a died 0.000000 1 ")
   })
 }
 

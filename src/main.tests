@@ -4,7 +4,9 @@ import server/scenarios {
 }
 import ./helpers { idle, with_tool }
 
-test "new saves the plan, and won't reuse a folder" with scenarios {
+with scenarios
+
+test "new saves the plan, and won't reuse a folder" {
   with_tool(() => {
     expect run_command("new cell --until 1.5s lift gripper") == CommandResult {}
     expect read_file("cell/plan.json") == `{"names":["lift","gripper"],"until":1500000}` + "\n"
@@ -13,7 +15,7 @@ test "new saves the plan, and won't reuse a folder" with scenarios {
   })
 }
 
-test "new refuses bad names and times" with scenarios {
+test "new refuses bad names and times" {
   with_tool(() => {
     arguments = each("", "lift lift", "a/b", "lift --until=-1s", "lift --until 1.5us")
     expect run_command("new cell {arguments}").exit_code == 2
@@ -21,7 +23,7 @@ test "new refuses bad names and times" with scenarios {
   })
 }
 
-test "a name may have 200 bytes, and no more" with scenarios {
+test "a name may have 200 bytes, and no more" {
   with_tool(() => {
     name = "ä".repeat(100)
     refusal = run_command("new cell a{name}")
@@ -34,7 +36,7 @@ test "a name may have 200 bytes, and no more" with scenarios {
   })
 }
 
-test "any name that new accepts can take part in its run" with scenarios {
+test "any name that new accepts can take part in its run" {
   with_tool(() => {
     Exec.register("plc", idle())
     letter = each("a", "ä", "語", "𐐀")
@@ -51,7 +53,37 @@ test "any name that new accepts can take part in its run" with scenarios {
   })
 }
 
-test "a run that an older build set up with a longer name still works" with scenarios {
+test "a run that nobody has joined is unfinished" {
+  with_tool(() => {
+    _ = run_command("new c a b")
+    expect run_command("trace c") == CommandResult { stdout: "unfinished\n" }
+    stdout = """
+      The run is unfinished.
+
+      controller  state   last step  steps    busy  waited  held others back
+      a           absent          -      0  0.000s  0.000s            0.000s
+      b           absent          -      0  0.000s  0.000s            0.000s
+
+      Nobody held the others back.
+
+      """
+    expect run_command("report c") == CommandResult { stdout }
+  })
+}
+
+test "a refused wrapper can be launched again" {
+  with_tool(() => {
+    Exec.register("plc", idle())
+    _ = run_command("new c a b")
+    b = start_command("run c b -- plc")
+    expect run_command("run c a --to b=0s --to b=1s -- plc")
+      == CommandResult { exit_code: 2, stderr: "instep: the delay to b is declared twice\n" }
+    expect run_command("run c a -- plc") == CommandResult {}
+    expect b.wait_for_exit(1m) == 0
+  })
+}
+
+test "a run that an older build set up with a longer name still works" {
   with_tool(() => {
     Exec.register("plc", idle())
     name = "a".repeat(240)

@@ -1,9 +1,9 @@
-// These tests run `instep trace` on the journals of a run that isn't over.
+// These tests run `instep trace` on whole runs, and on the journals of runs that aren't over.
 import exec { Script }
 import json
 import sim
 import server/scenarios { read_file, run_command, start_command, wait, write_file }
-import ./helpers { add_to_journal, lines_of, with_tool }
+import ./helpers { add_to_journal, lines_of, replying, start_member, with_tool }
 import ./model { Member, SmallDelay }
 
 with scenarios
@@ -80,5 +80,15 @@ test "the trace of a run that didn't end says so" {
     expect belt.wait_for_exit(1m) == 1
     expected = "0.000000 belt: on\nstopped: belt's controller exited with code 3\n"
     expect read_file("cell/trace.txt") == expected and run_command("trace cell").stdout == expected
+  })
+}
+
+test "a message and a note may be empty" {
+  with_tool(() => {
+    _ = run_command("new cell a")
+    wrapper = start_member("a", "--to a=5us", replying("send a 5\nidle\nlog\nidle\n"))
+    expect wrapper.wait_for_exit(1m) == 0
+    expect read_file("cell/trace.txt")
+      == "0.000000 a -> a (due 0.000005): \n0.000005 a <- a: \n0.000005 a: \n"
   })
 }

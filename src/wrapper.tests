@@ -2,7 +2,7 @@
 import exec { Script }
 import sim
 import server/scenarios { read_file, run_command, set_disk_fault, start_command, wait }
-import ./helpers { idle, lines_of, published_steps, replying }
+import ./helpers { expect_stop, idle, lines_of, published_steps, replying, start_member, with_tool }
 import ./machines { factory, start_factory, start_machine, with_factory }
 import ./model
 
@@ -54,6 +54,18 @@ test "a message that comes sooner than declared is never published" {
     expect result.exit_code == 1 and published_steps("belt") == ""
     expect result.stderr.ends_with(
       "belt's controller sent to belt at time 0 for time 4, but declared a delay of 5 microseconds\n"
+    )
+  })
+}
+
+test "a long stray line is cut at 80 bytes, and never within a letter" {
+  with_tool(() => {
+    start = "x".repeat(79)
+    (written, shown) = each(("x", "x"), ("xx", "x..."), ("ä", "..."))
+    _ = run_command("new cell a")
+    expect_stop(
+      [start_member("a", "", replying("{start}{written}\n"))],
+      "a's controller wrote \"{start}{shown}\", which isn't a send, log, wake or idle line in UTF-8",
     )
   })
 }

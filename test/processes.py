@@ -124,6 +124,18 @@ def a_stop_ends_a_controller_that_ignores_sigterm():
     wait_for(lambda: has_ended(int(read("deaf.pid"))))
 
 
+def a_controller_can_save_its_work_at_a_stop():
+    new("saving", ["a", "b"])
+    saver = 'trap "sleep 0.5; touch saved; exit" TERM; touch trapped; sleep 600 & wait'
+    wrappers = [
+        start("saving", "b", {}, ["sh", "-c", saver]),
+        start("saving", "a", {}, ["sh", "-c", "until [ -e trapped ]; do sleep 0.05; done; sleep 1; exit 3"]),
+    ]
+    for wrapper in wrappers:
+        assert finish(wrapper, code=1).endswith("instep: the run was stopped: a's controller exited with code 3\n")
+    assert os.path.exists("saved")
+
+
 def a_paused_wrapper_gets_the_blame():
     wrappers, _ = launch("blame", until=None)
     pause([wrappers["lift"].pid], 3)
@@ -155,6 +167,16 @@ def a_moved_folder_is_given_as_the_reason():
     assert said == "instep: the run was stopped: cell was moved or removed\n", said
 
 
+def a_moved_folder_above_the_run_stops_it():
+    new("top/c", ["a", "b"])
+    wrappers = [start("top/c", "a", {}, ["echo", "idle"]), start("top/c", "b", {}, ["sleep", "600"])]
+    wait_for(lambda: os.path.exists("top/c/a.done"))
+    os.rename("top", "elsewhere")
+    for wrapper in wrappers:
+        assert finish(wrapper, code=1).endswith("instep: the run was stopped: top/c was moved or removed\n")
+    assert read("elsewhere/c/trace.txt") == "stopped: top/c was moved or removed\n"
+
+
 def a_finished_wrapper_notices_just_a_move(top, change, reason):
     """The other never has to wait, so it's up to the one that has finished."""
     new(f"{top}/cell", ["a", "b"])
@@ -172,6 +194,7 @@ def a_finished_wrapper_notices_just_a_move(top, change, reason):
 
 a_leftover_wrapper_leaves_the_next_run_alone()
 a_moved_folder_is_given_as_the_reason()
+a_moved_folder_above_the_run_stops_it()
 a_finished_wrapper_notices_just_a_move(
     "moved", lambda: os.rename("moved/cell", "moved/other"), "moved/latest was moved or removed\n"
 )
@@ -189,4 +212,5 @@ a_closed_output("mute", "exec >&-; cat >/dev/null", "closed its output")
 a_closed_output("dying", "read a; read b; exec >&-; sleep .5; exit 3", "exited with code 3")
 a_closed_output("tidy", "read a; read b; echo idle; exec >&-; cat >/dev/null; sleep 3", None)
 a_stop_ends_a_controller_that_ignores_sigterm()
+a_controller_can_save_its_work_at_a_stop()
 a_paused_wrapper_gets_the_blame()
