@@ -11,13 +11,12 @@ import file_watch
 import io
 import json
 import unix
+import ./drafts
 import ./journal { Damaged, Extent }
 import ./network { Declaration }
 import ./plan { Plan }
 import ./timesheet { Instant }
 import ./virtual_time
-
-const buffer_bytes = 64 << 10
 
 // If it's removed or emptied and then set up again, a wrapper that's left over from the old run
 // mustn't touch the new one. So a run is known by its plan's file, which is held open to keep
@@ -90,7 +89,7 @@ pub fn Folder.has_left(self, location: Text?) -> Bool {
 }
 
 // Returns false once the run that was opened is gone, even if another has taken its place.
-fn Folder.has_our_run(self) -> Bool {
+pub fn Folder.has_our_run(self) -> Bool {
   @files.stat("plan.json") is some(found) and found.is_same_file(@plan_file.stat())
 }
 
@@ -107,69 +106,6 @@ pub fn Folder.used(self) -> Unusable {
 // Fails unless all that has been opened so far belongs to the run whose plan we have.
 pub fn Folder.check_same_run(self) {
   if not @has_our_run() { fail @removed() }
-}
-
-fn draft_name() -> Text { ".draft-{Random.below(1 << 60)}" }
-
-// What becomes of a file that already has the name.
-pub type Existing = keep | replace
-
-// Gives a draft its name, or discards it and returns false if another file keeps that. Unlike
-// `io.save_new`, this never waits for a rival, which might be paused.
-fn Folder.publish(self, draft: Str, name: Str, existing: Existing) -> Bool {
-  claim before io.Folder.rename_new { last Folder.has_our_run returned true }
-  claim before io.Folder.rename {
-    existing is :replace and last Folder.has_our_run returned true
-  }
-
-  // This is asked once the draft exists. A new run needs an empty folder, so if one is set up
-  // after that, there's no draft left to rename.
-  if not @has_our_run() {
-    @files.remove(draft)
-    fail @removed()
-  }
-
-  {
-    match existing {
-      :keep => @files.rename_new(draft, name)
-      :replace => @files.rename(draft, name)
-    }
-  } catch e {
-    @files.remove(draft)
-    if e.reason is :exists { return false }
-    fail e
-  }
-
-  true
-}
-
-// Saves what `fill` adds as a whole file, or returns false if another keeps the name. Unlike
-// `io.save`, this has no time limit that a pause could outlast.
-pub fn Folder.save<E>(
-  self,
-  name: Str,
-  existing: Existing,
-  fill: fn(fn([u8]) fails io.Error) fails E | io.Error,
-) -> Bool {
-  draft = draft_name()
-  file = @files.create_new(draft, none)
-  write_out(file, fill) catch e {
-    @files.remove(draft)
-    fail e
-  }
-
-  @publish(draft, name, existing)
-}
-
-fn write_out<E>(file: io.File, fill: fn(fn([u8]) fails io.Error) fails E | io.Error) {
-  var pending = List<u8>()
-  fill(bytes => {
-    pending.extend(bytes)
-    if pending.size >= buffer_bytes { file.add(replace(edit pending, [])) }
-  })
-
-  file.add(pending)
-  file.sync()
 }
 
 // The member and its neighbors are all in this run, and each neighbor has one delay.
@@ -199,13 +135,13 @@ fn Folder.objection(self, declaration: Declaration) -> Text? {
 // Enters a member in the run, which can be done only once for each name.
 pub fn Folder.join(self, declaration: Declaration) -> journal.Writer {
   // The journal is locked before it gets its name, or a newcomer could be taken for dead.
-  claim before Folder.publish(_, _, _, _) { journal.Writer.new returned _ }
+  claim before drafts.publish(_, _, _, _) { journal.Writer.new returned _ }
 
   if @objection(declaration) is some(why) { fail Unusable { why } }
 
-  draft = draft_name()
+  draft = drafts.new_name()
   writer = journal.Writer(@files.create_new(draft, none), declaration)
-  if not @publish(draft, "{declaration.name}.journal", :keep) {
+  if not drafts.publish(self, draft, "{declaration.name}.journal", :keep) {
     fail Unusable { why: "{declaration.name} has already joined this run" }
   }
 
@@ -240,7 +176,12 @@ pub data Mark { time: Instant?, extent: Extent? }
 
 pub fn Folder.mark_done(self, name: Str, extent: Extent) -> Mark {
   time = Clock.monotonic_micros()
-  _ = @save("{name}.done", :keep, add => add("{time} {extent.steps} {extent.reached}\n"))
+  _ = drafts.save(
+    self,
+    "{name}.done",
+    :keep,
+    add => add("{time} {extent.steps} {extent.reached}\n"),
+  )
   Mark { time, extent }
 }
 
@@ -303,7 +244,7 @@ pub fn Folder.status(self, name: Str, reader: journal.Reader) -> Status {
 // Stops the run, unless it has been stopped already. Returns the first reason that anyone gave.
 pub fn Folder.stop(self, reason: Str) -> Text {
   if @stop_reason() is some(first) { return first }
-  is_first = @save("stopped", :keep, add => add("{reason}\n"))
+  is_first = drafts.save(self, "stopped", :keep, add => add("{reason}\n"))
   if is_first { reason } else { @stop_reason() else reason }
 }
 

@@ -1,4 +1,5 @@
 // The files that a run leaves behind for people.
+import ./drafts
 import ./folder { Folder, Mark, Marks, Outcome }
 import ./report
 import ./trace
@@ -24,12 +25,14 @@ pub fn save(folder: Folder, name: Str, own_mark: Mark?) {
   if not saved.starts_with(identify(folder, outcome, marks)) {
     // The report is made first, so that nothing is saved if either finds damage.
     summary = report.of(folder, marks)
-    _ = folder.save("trace.txt", :replace, add => trace.write(folder, marks, add))
-    _ = folder.save("report.txt", :replace, add => add(summary))
+    _ = drafts.save(folder, "trace.txt", :replace, add => trace.write(folder, marks, add))
+    _ = drafts.save(folder, "report.txt", :replace, add => add(summary))
   }
 
   receipt = "{identify(folder, outcome, marks)}joined {joined.join(" ")}\n"
-  if receipt != saved { _ = folder.save("receipt", :replace, add => add(receipt)) }
+  if receipt != saved {
+    _ = drafts.save(folder, "receipt", :replace, add => add(receipt))
+  }
 }
 
 // Identifies the files that now have the results' names, and the run that they're to show.
