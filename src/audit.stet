@@ -1,7 +1,8 @@
 // An older build's done mark doesn't say how many steps its member took. But each step has a cause,
 // which is the start, a wake or a message. So a lost one shows if its cause is still on record.
 import ./agenda { Agenda }
-import ./folder { Folder, Marks }
+import ./done { Marks }
+import ./folder { Folder }
 import ./network { beyond }
 import ./protocol { Delivery, Step }
 import ./snapshot { Snapshot }

@@ -11,12 +11,11 @@ import file_watch
 import io
 import json
 import unix
+import ./done { Marks }
 import ./drafts
-import ./journal { Damaged, Extent }
+import ./journal { Damaged }
 import ./network { Declaration }
 import ./plan { Plan }
-import ./timesheet { Instant }
-import ./virtual_time
 
 // If it's removed or emptied and then set up again, a wrapper that's left over from the old run
 // mustn't touch the new one. So a run is known by its plan's file, which is held open to keep
@@ -93,7 +92,7 @@ pub fn Folder.has_our_run(self) -> Bool {
   @files.stat("plan.json") is some(found) and found.is_same_file(@plan_file.stat())
 }
 
-fn Folder.removal_reason(self) -> Text { "{@path.display()} was removed or emptied" }
+pub fn Folder.removal_reason(self) -> Text { "{@path.display()} was removed or emptied" }
 
 pub fn Folder.removed(self) -> Unusable { Unusable { why: @removal_reason() } }
 
@@ -155,7 +154,7 @@ pub fn Folder.open_journal(self, name: Str) -> (Declaration, journal.Reader)? {
   }
 
   // This is asked first, since a member may join and finish at any moment.
-  is_done = @is_done(name)
+  is_done = done.is_marked(self, name)
   file = @files.open("{name}.journal") catch io.Error { reason: :missing, .. } {
     if is_done { fail @damaged(name) }
     return none
@@ -168,41 +167,6 @@ pub fn Folder.open_journal(self, name: Str) -> (Declaration, journal.Reader)? {
 
 pub fn Folder.damaged(self, name: Str) -> Damaged {
   Damaged { file: @files.name_of("{name}.journal") }
-}
-
-// When a member finished, and how far its journal went. An older build's says just the first, or
-// nothing.
-pub data Mark { time: Instant?, extent: Extent? }
-
-pub fn Folder.mark_done(self, name: Str, extent: Extent) -> Mark {
-  time = Clock.monotonic_micros()
-  _ = drafts.save(
-    self,
-    "{name}.done",
-    :keep,
-    add => add("{time} {extent.steps} {extent.reached}\n"),
-  )
-  Mark { time, extent }
-}
-
-// It's none if the member hasn't finished.
-pub fn Folder.mark(self, name: Str) -> Mark? {
-  numbers = (try @contents("{name}.done")).words().map(word => virtual_time.parse(word))
-  match numbers {
-    [time, some(steps), some(reached)] => Mark { time, extent: Extent { steps, reached } }
-    [time] => Mark { time, extent: none }
-    else => Mark { time: none, extent: none }
-  }
-}
-
-// The marks of those that have finished. They have to be read before the journals that they vouch
-// for.
-pub type Marks = Map<Text, Mark>
-
-pub fn Folder.marks(self) -> Marks {
-  var marks = Marks()
-  for name in @plan.names { marks[name] = @mark(name) else continue }
-  marks
 }
 
 // Opens a journal that's held to its member's mark, if it has one.
@@ -222,40 +186,3 @@ pub fn Folder.open_marked(self, name: Str, marks: Marks) -> (Declaration, journa
 }
 
 pub fn Folder.has_journal(self, name: Str) -> Bool { @files.exists("{name}.journal") }
-pub fn Folder.is_done(self, name: Str) -> Bool { @files.exists("{name}.done") }
-
-pub type Status = running | finished | died
-
-// A wrapper marks itself done before it lets go of its journal. So these have to be asked in the
-// opposite order, or one that finished between the two questions would seem to have died.
-pub fn Folder.status(self, name: Str, reader: journal.Reader) -> Status {
-  proved require reader.member == name
-  claim before Folder.is_done(_, asked) { asked == name and journal.Reader.is_abandoned returned _ }
-  claim if succeeds {
-    last journal.Reader.is_abandoned returned is_gone
-      and last Folder.is_done returned is_done
-      and (result is :died) == (is_gone and not is_done)
-  }
-
-  is_gone = reader.is_abandoned()
-  if @is_done(name) { :finished } else if is_gone { :died } else { :running }
-}
-
-// Stops the run, unless it has been stopped already. Returns the first reason that anyone gave.
-pub fn Folder.stop(self, reason: Str) -> Text {
-  if @stop_reason() is some(first) { return first }
-  is_first = drafts.save(self, "stopped", :keep, add => add("{reason}\n"))
-  if is_first { reason } else { @stop_reason() else reason }
-}
-
-pub fn Folder.stop_reason(self) -> Text? {
-  if not @has_our_run() { return @removal_reason() }
-  copy (try @contents("stopped")).trim_suffix("\n")
-}
-
-pub type Outcome = complete | stopped(Text) | unfinished
-
-pub fn Folder.outcome(self, marks: Marks) -> Outcome {
-  if @stop_reason() is some(reason) { return :stopped(reason) }
-  if @plan.names.all(name => marks.has(name)) { :complete } else { :unfinished }
-}

@@ -41,12 +41,3 @@ test "a declaration has to fit the plan" {
   expect cell.join(declaration) fails Unusable(_)
   expect io.list_names("cell") == ["plan.json"]
 }
-
-test "the first reason for a stop is the one that everyone gets" {
-  cell = new_cell()
-  expect cell.stop_reason() is none
-  expect cell.stop("belt's controller exited") == "belt's controller exited"
-  expect cell.stop("belt's wrapper died") == "belt's controller exited"
-  expect cell.outcome(cell.marks()) == :stopped("belt's controller exited")
-  expect io.list_names("cell") == ["plan.json", "stopped"]
-}

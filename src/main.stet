@@ -4,7 +4,8 @@ import cli
 import io
 import system
 import ./controller { Program }
-import ./folder { Folder, Mark }
+import ./done { Mark }
+import ./folder { Folder }
 import ./journal
 import ./network { Declaration, Link }
 import ./peers
@@ -102,13 +103,13 @@ fn perform(command: Command) -> u8 {
     }
     :trace(place) => {
       shared_folder = folder.open(place.path())
-      marks = shared_folder.marks()
+      marks = done.read_marks(shared_folder)
       trace.check(shared_folder, marks)
       io.with_stdout(add => trace.write(shared_folder, marks, add))
     }
     :report(place) => {
       shared_folder = folder.open(place.path())
-      text = report.of(shared_folder, shared_folder.marks())
+      text = report.of(shared_folder, done.read_marks(shared_folder))
       io.with_stdout(add => add(text))
     }
     :replay(place, name, program, arguments, options) =>

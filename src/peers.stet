@@ -2,10 +2,13 @@
 import file_watch
 import io
 import tasks
+import ./done
 import ./folder { Folder }
 import ./journal
+import ./liveness
 import ./network { Declaration, are_unambiguous }
 import ./protocol { Prompt, Reply }
+import ./stopping
 import ./timesheet { Instant }
 
 // How often a wrapper that has finished looks whether the run is complete.
@@ -45,7 +48,7 @@ pub fn Peers.stop_watching(edit self) { @watch.close() }
 pub fn Peers.wait_until_done(self, name: Str, patience: Duration) {
   if @folder.has_left(@location) { fail Stopped { reason: @folder.lost_watch_reason() } }
   tasks.limit_waits(patience, () => {
-    while tasks.sleep(glance) is :woke and not @folder.is_done(name) {}
+    while tasks.sleep(glance) is :woke and not done.is_marked(@folder, name) {}
   })
 }
 
@@ -107,22 +110,22 @@ pub fn Peers.stepped_at(self, name: Str) -> Instant? { @readers[name].times.cloc
 // dead too, but by then the first reason is in the folder, and that's the one that counts.
 pub fn Peers.check(edit self) {
   claim if succeeds {
-    Folder.stop_reason returned none and Folder.status never returned :died
+    stopping.first_reason returned none and liveness.status never returned :died
   }
 
   claim if succeeds {
-    every member, _ in @readers { Folder.status(name: member) returned _ }
+    every member, _ in @readers { liveness.status(name: member) returned _ }
   }
 
   // It passes on the reason that was given, or else names the member that was found dead.
   claim if fails Stopped(stop) {
-    (last Folder.stop_reason returned some(reason) and stop.reason == reason)
-      or any Folder.status(_, name, _) returned :died { stop.reason == "{name}'s wrapper died" }
+    (last stopping.first_reason returned some(reason) and stop.reason == reason)
+      or any liveness.status(_, name, _) returned :died { stop.reason == "{name}'s wrapper died" }
   }
 
-  if @folder.stop_reason() is some(reason) { fail Stopped { reason } }
+  if stopping.first_reason(@folder) is some(reason) { fail Stopped { reason } }
   for name, reader in @readers {
-    match @folder.status(name, reader) {
+    match liveness.status(@folder, name, reader) {
       :died => fail Stopped { reason: "{name}'s wrapper died" }
       :finished => @finished.add(name)
       :running => {}
@@ -133,8 +136,8 @@ pub fn Peers.check(edit self) {
 // The members that have yet to reach the end.
 pub fn Peers.unfinished(self) -> List<Text> {
   claim if succeeds and result.is_empty() {
-    every member in @folder.plan.names { Folder.is_done(name: member) returned true }
+    every member in @folder.plan.names { done.is_marked(name: member) returned true }
   }
 
-  @folder.plan.names.filter(name => not @folder.is_done(name))
+  @folder.plan.names.filter(name => not done.is_marked(@folder, name))
 }

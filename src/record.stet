@@ -1,7 +1,8 @@
 // One member's steps, as a run's folder had them at one moment. They're checked when it's opened,
 // and then read again one at a time, so that a long record takes no more memory than a short one.
 import ./audit
-import ./folder { Folder, Mark, Unusable }
+import ./done { Mark }
+import ./folder { Folder, Unusable }
 import ./journal
 import ./network { Declaration, Network, beyond }
 import ./protocol { Prompt, Reply, Step }
@@ -23,7 +24,7 @@ pub fn open(folder: Folder, name: Str, until: Time) -> Record {
   }
 
   no_step = Unusable { why: "{name} has no step to replay" }
-  mark = folder.mark(name)
+  mark = done.read_mark(folder, name)
   var snapshot = Snapshot(folder, name)
   declaration = snapshot.declaration(name) else fail no_step
   promises = Promises(folder, declaration) catch _ { fail no_step }

@@ -3,7 +3,10 @@
 import unicode
 import ./audit
 import ./chain
-import ./folder { Folder, Marks, Outcome, Status }
+import ./done { Marks }
+import ./folder { Folder }
+import ./liveness { Status }
+import ./stopping { Outcome }
 import ./timeline { Timeline }
 import ./timesheet { Timesheet }
 import ./virtual_time { Time, in_seconds }
@@ -28,14 +31,14 @@ pub fn of(folder: Folder, marks: Marks) -> Text {
   }
 
   for at, times in chain.share_out(timelines) { rows[at].times = times }
-  render(folder.outcome(marks), rows)
+  render(stopping.outcome(folder, marks), rows)
 }
 
 fn read_member(folder: Folder, marks: Marks, name: Str) -> (Row, Timeline) {
   var row = Row { name, times: Timesheet() }
   (_, opened) = folder.open_marked(name, marks) else return (row, Timeline.absent(name))
   var reader = opened
-  row.status = folder.status(name, reader)
+  row.status = liveness.status(folder, name, reader)
   reader.ignore_additions()
   while reader.next_step() is some(step) {
     row.steps += 1

@@ -1,7 +1,9 @@
 // The files that a run leaves behind for people.
+import ./done { Mark, Marks }
 import ./drafts
-import ./folder { Folder, Mark, Marks, Outcome }
+import ./folder { Folder }
 import ./report
+import ./stopping { Outcome }
 import ./trace
 
 // Every wrapper calls this when the run is over, so it doesn't matter which of them survive. The
@@ -11,8 +13,8 @@ import ./trace
 // cleared and used again by now.
 pub fn save(folder: Folder, name: Str, own_mark: Mark?) {
   _lock = folder.files.lock()
-  marks = folder.marks()
-  outcome = folder.outcome(marks)
+  marks = done.read_marks(folder)
+  outcome = stopping.outcome(folder, marks)
   if own_mark is not none and (marks.get(name) != own_mark or outcome is :unfinished) {
     fail folder.removed()
   }
@@ -65,7 +67,7 @@ fn has_joined(folder: Folder, receipt: Str, name: Str) -> Bool {
 // Fails if the member has taken part in the folder's run, though its journal is gone.
 pub fn check_unused(folder: Folder, name: Str) {
   if not folder.plan.names.any(member => member[..] == name) or folder.has_journal(name) { return }
-  if folder.is_done(name) or has_joined(folder, folder.contents("receipt") else "", name) {
+  if done.is_marked(folder, name) or has_joined(folder, folder.contents("receipt") else "", name) {
     fail folder.used()
   }
 }

@@ -1,5 +1,6 @@
 // A run's journals as far as they went at one moment, from which a member's steps can be worked out
 // just as its wrapper did. No lock is tried, so the wrappers can't tell that it's there.
+import ./done
 import ./folder { Folder }
 import ./journal { Damaged, Extent }
 import ./network { Declaration, Network, are_unambiguous }
@@ -27,7 +28,7 @@ pub data Lost { member: Text }
 pub fn Snapshot.new(folder: Folder, name: Str) -> Snapshot {
   var snapshot = Snapshot { folder }
   for member in folder.plan.names {
-    if folder.is_done(member) { snapshot.finished.add(member) }
+    if done.is_marked(folder, member) { snapshot.finished.add(member) }
   }
 
   snapshot.add_journal(name)

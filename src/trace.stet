@@ -2,10 +2,12 @@
 // depends on real time.
 import io
 import ./audit
-import ./folder { Folder, Marks }
+import ./done { Marks }
+import ./folder { Folder }
 import ./journal
 import ./network { Declaration, Network, are_unambiguous }
 import ./protocol { Step }
+import ./stopping
 import ./virtual_time { Time, in_seconds }
 
 // A journal, and its first step that isn't in the trace yet.
@@ -47,7 +49,7 @@ pub fn check(folder: Folder, marks: Marks) {
 // Writes the trace of the steps that have been published so far. If that isn't the whole run, the
 // last line says so.
 pub fn write(folder: Folder, marks: Marks, add: fn([u8]) fails io.Error) {
-  outcome = folder.outcome(marks)
+  outcome = stopping.outcome(folder, marks)
   var sources = open_sources(folder, marks), in_flight = InFlight { until: folder.plan.until }
   while sources.find_min_by(source => source.step.prompt.time) is some(earliest) {
     edit source = sources[earliest]

@@ -2,12 +2,14 @@
 import io
 import system
 import ./controller { Controller, Fault, Program }
-import ./folder { Folder, Mark, Unusable }
+import ./done { Mark }
+import ./folder { Folder, Unusable }
 import ./journal { Damaged }
 import ./network { Declaration, InstantLoop, Network }
 import ./peers { Peers, Stopped }
 import ./protocol { Prompt, Reply, Step }
 import ./schedule { Breach, Schedule, Turn }
+import ./stopping
 import ./timesheet { Instant, Span, Stall, Timesheet }
 
 // How often we look for deaths. No single wait lasts longer.
@@ -39,8 +41,8 @@ pub fn take_part(folder: Folder, declaration: Declaration, program: Program) -> 
 
   // Whatever goes wrong stops the run, and a controller's fault stops it with that one's name.
   claim if succeeds { Wrapper.run returned _ }
-  claim after Wrapper.run(_, _) failed _ { Folder.stop called }
-  claim before Folder.stop(_, reason) {
+  claim after Wrapper.run(_, _) failed _ { stopping.stop called }
+  claim before stopping.stop(_, reason) {
     every Wrapper.run(_, _) failed e {
       (if e is Fault(fault) { reason == "{declaration.name}'s controller {fault.what}" })
         and if e is Stopped(stop) { reason == stop.reason }
@@ -72,7 +74,7 @@ pub fn take_part(folder: Folder, declaration: Declaration, program: Program) -> 
 // The reason is published while we still hold our journal, so that the others report it and not
 // our own departure.
 fn Wrapper.stop(edit self, reason: Str) -> Stopped {
-  first_reason = @folder.stop(reason) catch e {
+  first_reason = stopping.stop(@folder, reason) catch e {
     Log.line("instep: can't tell the others why the run has stopped: {e}")
     copy reason
   }
@@ -147,7 +149,7 @@ fn Wrapper.meet(edit self) -> Network {
 // Sees the controller out, and waits for the others, since the run may yet be stopped.
 fn Wrapper.finish(edit self, schedule: Schedule) -> Mark {
   proved require schedule.next() is none
-  claim before Folder.mark_done(_, name, _) {
+  claim before done.save_mark(_, name, _) {
     name == old @name and last Controller.exits_within returned true
   }
 
@@ -166,7 +168,7 @@ fn Wrapper.finish(edit self, schedule: Schedule) -> Mark {
 
   @publish_times()
   @journal.sync()
-  mark = @folder.mark_done(@name, @journal.extent)
+  mark = done.save_mark(@folder, @name, @journal.extent)
   @peers.stop_watching()
   while @peers.unfinished() is [name, ..] {
     if not @folder.has_journal(@name) { fail @folder.damaged(@name) }

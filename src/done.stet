@@ -1,0 +1,40 @@
+// A member's done mark is the file NAME.done, which its wrapper saves on reaching the end of the
+// run. Its one line has the real time, the number of steps, and the simulated time of the last.
+import ./drafts
+import ./folder { Folder }
+import ./journal { Extent }
+import ./timesheet { Instant }
+import ./virtual_time
+
+// When a member finished, and how far its journal went. An older build's says just the first, or
+// nothing.
+pub data Mark { time: Instant?, extent: Extent? }
+
+pub fn save_mark(folder: Folder, name: Str, extent: Extent) -> Mark {
+  time = Clock.monotonic_micros()
+  line = "{time} {extent.steps} {extent.reached}\n"
+  _ = drafts.save(folder, "{name}.done", :keep, add => add(line))
+  Mark { time, extent }
+}
+
+// It's none if the member hasn't finished.
+pub fn read_mark(folder: Folder, name: Str) -> Mark? {
+  numbers = (try folder.contents("{name}.done")).words().map(word => virtual_time.parse(word))
+  match numbers {
+    [time, some(steps), some(reached)] => Mark { time, extent: Extent { steps, reached } }
+    [time] => Mark { time, extent: none }
+    else => Mark { time: none, extent: none }
+  }
+}
+
+// The marks of those that have finished. They have to be read before the journals that they vouch
+// for.
+pub type Marks = Map<Text, Mark>
+
+pub fn read_marks(folder: Folder) -> Marks {
+  var marks = Marks()
+  for name in folder.plan.names { marks[name] = read_mark(folder, name) else continue }
+  marks
+}
+
+pub fn is_marked(folder: Folder, name: Str) -> Bool { folder.files.exists("{name}.done") }
