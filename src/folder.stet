@@ -1,20 +1,19 @@
-// The shared folder, which is all that the wrappers of a run have in common.
+// The shared folder, which is all that the wrappers of a run have in common. This module opens it,
+// and knows whether it still holds the same run. The other files each have their own.
 //
-//     plan.json      who takes part, and until when
-//     NAME.journal   a member's declaration and steps
-//     NAME.done      is there once that member has reached the end, and says when and after what steps
-//     stopped        why the run was stopped, if it was
-//     trace.txt      the combined trace, once the run is over
-//     report.txt     who held whom back, likewise
-//     receipt        which files a wrapper saved as those two, and who had joined
+//     plan.json     who takes part, and until when       plan.stet
+//     NAME.journal  a member's declaration and steps     journal.stet and joining.stet
+//     NAME.done     that member has reached the end      done.stet
+//     stopped       why the run was stopped, if it was   stopping.stet
+//     trace.txt     the combined trace, once it's over   trace.stet and results.stet
+//     report.txt    who held whom back, likewise         report.stet and results.stet
+//     receipt       those two have been saved            receipt.stet
+//     .draft-N      a file that's being saved            drafts.stet
 import file_watch
 import io
 import json
 import unix
-import ./done { Marks }
-import ./drafts
 import ./journal { Damaged }
-import ./network { Declaration }
 import ./plan { Plan }
 
 // If it's removed or emptied and then set up again, a wrapper that's left over from the old run
@@ -107,82 +106,8 @@ pub fn Folder.check_same_run(self) {
   if not @has_our_run() { fail @removed() }
 }
 
-// The member and its neighbors are all in this run, and each neighbor has one delay.
-pub spec fn Folder.admits(self, declaration: Declaration) -> Bool {
-  @plan.names.has(declaration.name)
-    and declaration.is_unambiguous()
-    and every link in declaration.links { @plan.names.has(link.to) }
-}
-
-pub fn Folder.stranger_reason(self, name: Str) -> Text {
-  "{name} isn't in this run, which has {@plan.names.join(", ")}"
-}
-
-// Says what's wrong with a declaration, if anything.
-fn Folder.objection(self, declaration: Declaration) -> Text? {
-  claim (result is none) == @admits(declaration)
-
-  neighbors = declaration.links.map(link => link.to)
-  if ([declaration.name] + neighbors).first_where(name => not @plan.names.has(name)) is some(name) {
-    return @stranger_reason(name)
-  }
-
-  repeated = try neighbors.first_where(name => neighbors.count(other => other == name) > 1)
-  "the delay to {repeated} is declared twice"
-}
-
-// Enters a member in the run, which can be done only once for each name.
-pub fn Folder.join(self, declaration: Declaration) -> journal.Writer {
-  // The journal is locked before it gets its name, or a newcomer could be taken for dead.
-  claim before drafts.publish(_, _, _, _) { journal.Writer.new returned _ }
-
-  if @objection(declaration) is some(why) { fail Unusable { why } }
-
-  draft = drafts.new_name()
-  writer = journal.Writer(@files.create_new(draft, none), declaration)
-  if not drafts.publish(self, draft, "{declaration.name}.journal", :keep) {
-    fail Unusable { why: "{declaration.name} has already joined this run" }
-  }
-
-  writer
-}
-
-// Opens a member's journal, or returns none if it hasn't joined yet.
-pub fn Folder.open_journal(self, name: Str) -> (Declaration, journal.Reader)? {
-  claim if succeeds and result is some((declaration, reader)) {
-    reader.member == name and declaration.name[..] == name and @admits(declaration)
-  }
-
-  // This is asked first, since a member may join and finish at any moment.
-  is_done = done.is_marked(self, name)
-  file = @files.open("{name}.journal") catch io.Error { reason: :missing, .. } {
-    if is_done { fail @damaged(name) }
-    return none
-  }
-
-  (declaration, reader) = journal.open(file)
-  if declaration.name != name or @objection(declaration) is not none { fail reader.damaged() }
-  (declaration, reader)
-}
-
 pub fn Folder.damaged(self, name: Str) -> Damaged {
   Damaged { file: @files.name_of("{name}.journal") }
-}
-
-// Opens a journal that's held to its member's mark, if it has one.
-pub fn Folder.open_marked(self, name: Str, marks: Marks) -> (Declaration, journal.Reader)? {
-  claim if succeeds and result is some((declaration, reader)) {
-    reader.member == name and declaration.name[..] == name and @admits(declaration)
-  }
-
-  (declaration, opened) = @open_journal(name) else {
-    if marks.has(name) { fail @damaged(name) }
-    return none
-  }
-
-  var reader = opened
-  reader.expected = marks.get(name)?.extent
-  (declaration, reader)
 }
 
 pub fn Folder.has_journal(self, name: Str) -> Bool { @files.exists("{name}.journal") }

@@ -63,7 +63,6 @@ fn complain(exit_code: u8, message: Str) -> u8 {
 }
 
 fn run(shared_folder: Folder, declaration: Declaration, program: Program) -> u8 {
-  results.check_unused(shared_folder, declaration.name)
   var exit_code: u8 = 0
   mark: Mark? = wrapper.take_part(shared_folder, declaration, program) catch peers.Stopped(stop) {
     exit_code = complain(stopped, "the run was stopped: {stop.reason}")

@@ -4,6 +4,7 @@ import io
 import tasks
 import ./done
 import ./folder { Folder }
+import ./joining
 import ./journal
 import ./liveness
 import ./network { Declaration, are_unambiguous }
@@ -27,7 +28,7 @@ pub type Peers {
 }
   claim every name, reader in @readers { reader.member == name }
   claim every name, declaration in @declarations {
-    declaration.name[..] == name and @folder.admits(declaration)
+    declaration.name[..] == name and joining.admits(@folder, declaration)
   }
 
 pub fn Peers.new(folder: Folder) -> Peers {
@@ -62,7 +63,7 @@ pub fn Peers.absentees(edit self) -> List<Text> {
   var absent = List<Text>()
   for name in @folder.plan.names {
     if @readers.has(name) { continue }
-    if take @folder.open_journal(name) is some((declaration, reader)) {
+    if take joining.open_journal(@folder, name) is some((declaration, reader)) {
       @declarations[name] = declaration
       @readers[name] = reader
     } else {
@@ -77,7 +78,7 @@ pub fn Peers.absentees(edit self) -> List<Text> {
 pub fn Peers.all_declarations(self) -> List<Declaration> {
   claim result.map(member => member.name) == @folder.plan.names
   claim are_unambiguous(result)
-  claim every member in result { @folder.admits(member) }
+  claim every member in result { joining.admits(@folder, member) }
 
   @folder.plan.names.map(name => @declarations[name])
 }

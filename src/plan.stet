@@ -25,5 +25,8 @@ pub data Plan { names: Names, until: Time }
 
 pub Plan is Json { is_saved = true }
 
+// The text needn't be a valid name.
+pub fn Plan.has_member(self, name: Str) -> Bool { @names.any(member => member[..] == name) }
+
 expect is_name(each("lift", "Förderband-2", "gripper_left"))
 expect not is_name(each("", "-x", "2", ".hidden", "a b", "a/b", "a.b", "a\n"))

@@ -3,6 +3,7 @@
 import ./audit
 import ./done { Mark }
 import ./folder { Folder, Unusable }
+import ./joining
 import ./journal
 import ./network { Declaration, Network, beyond }
 import ./protocol { Prompt, Reply, Step }
@@ -19,8 +20,8 @@ pub type Record {
 
 // Leaves out the steps after `until`. It fails if that leaves none to give.
 pub fn open(folder: Folder, name: Str, until: Time) -> Record {
-  if not folder.plan.names.any(member => member[..] == name) {
-    fail Unusable { why: folder.stranger_reason(name) }
+  if not folder.plan.has_member(name) {
+    fail Unusable { why: joining.stranger_reason(folder, name) }
   }
 
   no_step = Unusable { why: "{name} has no step to replay" }

@@ -5,6 +5,7 @@ import ./audit
 import ./chain
 import ./done { Marks }
 import ./folder { Folder }
+import ./joining
 import ./liveness { Status }
 import ./stopping { Outcome }
 import ./timeline { Timeline }
@@ -36,7 +37,7 @@ pub fn of(folder: Folder, marks: Marks) -> Text {
 
 fn read_member(folder: Folder, marks: Marks, name: Str) -> (Row, Timeline) {
   var row = Row { name, times: Timesheet() }
-  (_, opened) = folder.open_marked(name, marks) else return (row, Timeline.absent(name))
+  (_, opened) = joining.open_marked(folder, name, marks) else return (row, Timeline.absent(name))
   var reader = opened
   row.status = liveness.status(folder, name, reader)
   reader.ignore_additions()

@@ -34,11 +34,3 @@ pub fn save(folder: Folder, name: Str, own_mark: Mark?) {
 
   saved.renew(folder, outcome, marks, joined)
 }
-
-// Fails if the member has taken part in the folder's run, though its journal is gone.
-pub fn check_unused(folder: Folder, name: Str) {
-  if not folder.plan.names.any(member => member[..] == name) or folder.has_journal(name) { return }
-  if done.is_marked(folder, name) or receipt.load(folder).shows_joined(folder, name) {
-    fail folder.used()
-  }
-}

@@ -2,6 +2,7 @@
 // just as its wrapper did. No lock is tried, so the wrappers can't tell that it's there.
 import ./done
 import ./folder { Folder }
+import ./joining
 import ./journal { Damaged, Extent }
 import ./network { Declaration, Network, are_unambiguous }
 import ./protocol { Prompt, Step }
@@ -17,7 +18,7 @@ pub type Snapshot {
 }
   claim every name, reader in @readers { reader.member == name }
   claim every name, declaration in @declarations {
-    declaration.name[..] == name and @folder.admits(declaration)
+    declaration.name[..] == name and joining.admits(@folder, declaration)
   }
 
 // Part of a member's journal is missing or unreadable. That casts no doubt on the other journals.
@@ -44,7 +45,7 @@ pub fn Snapshot.new(folder: Folder, name: Str) -> Snapshot {
 }
 
 fn Snapshot.add_journal(edit self, name: Str) {
-  (declaration, opened) = @folder.open_journal(name) else {
+  (declaration, opened) = joining.open_journal(@folder, name) else {
     @has_absentee = true
     return
   }

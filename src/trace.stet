@@ -4,6 +4,7 @@ import io
 import ./audit
 import ./done { Marks }
 import ./folder { Folder }
+import ./joining
 import ./journal
 import ./network { Declaration, Network, are_unambiguous }
 import ./protocol { Step }
@@ -40,7 +41,7 @@ pub fn check(folder: Folder, marks: Marks) {
   audit.check_uncounted(folder, marks)
   for name, mark in marks {
     if mark.extent is none { continue }
-    (_, opened) = folder.open_marked(name, marks) else panic("it has a mark")
+    (_, opened) = joining.open_marked(folder, name, marks) else panic("it has a mark")
     var reader = opened
     while reader.next_step() is not none {}
   }
@@ -82,7 +83,7 @@ fn open_sources(folder: Folder, marks: Marks) -> List<Source> {
   for at, name in folder.plan.names {
     invariant every member in declarations { folder.plan.names[..at].has(member.name) }
 
-    (declaration, opened) = folder.open_marked(name, marks) else continue
+    (declaration, opened) = joining.open_marked(folder, name, marks) else continue
     var reader = opened
     reader.ignore_additions()
     declarations.push(declaration)

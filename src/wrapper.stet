@@ -4,6 +4,7 @@ import system
 import ./controller { Controller, Fault, Program }
 import ./done { Mark }
 import ./folder { Folder, Unusable }
+import ./joining
 import ./journal { Damaged }
 import ./network { Declaration, InstantLoop, Network }
 import ./peers { Peers, Stopped }
@@ -36,7 +37,7 @@ type Wrapper {
 
 // Returns our own done mark, when every member has reached the end of the run.
 pub fn take_part(folder: Folder, declaration: Declaration, program: Program) -> Mark {
-  claim before Folder.join(_, joined) { joined == declaration }
+  claim before joining.join(_, joined) { joined == declaration }
   claim before Wrapper.run(wrapper, _) { wrapper.name == declaration.name[..] }
 
   // Whatever goes wrong stops the run, and a controller's fault stops it with that one's name.
@@ -50,11 +51,12 @@ pub fn take_part(folder: Folder, declaration: Declaration, program: Program) -> 
   }
 
   name = declaration.name
+  joining.check_unused(folder, name)
   var wrapper = Wrapper {
     name,
     folder,
     peers: Peers(folder),
-    journal: folder.join(declaration),
+    journal: joining.join(folder, declaration),
     controller: Controller(),
     times: Timesheet(),
   }

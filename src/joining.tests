@@ -1,12 +1,14 @@
 import clock { FakeRandom }
+import io
 import system { FakeDisk }
 import ./network { Link }
+import ./plan { Plan }
 
 with Fs, Disk, FileInfo, FileControl = FakeDisk.new(), Random = FakeRandom.new()
 
 fn new_cell() -> Folder {
-  create("cell", Plan { names: ["belt", "lift"], until: 100 })
-  open("cell")
+  folder.create("cell", Plan { names: ["belt", "lift"], until: 100 })
+  folder.open("cell")
 }
 
 fn belt() -> Declaration {
@@ -14,17 +16,17 @@ fn belt() -> Declaration {
 }
 
 fn belt_reader(cell: Folder) -> journal.Reader {
-  (declaration, reader) = cell.open_journal("belt") else panic("the belt has joined")
+  (declaration, reader) = open_journal(cell, "belt") else panic("the belt has joined")
   expect declaration == belt()
   reader
 }
 
 test "a member joins once, and is alive until its writer is gone" {
   cell = new_cell()
-  expect cell.open_journal("belt") is none
-  writer = cell.join(belt())
+  expect open_journal(cell, "belt") is none
+  writer = join(cell, belt())
   reader = belt_reader(cell)
-  expect cell.join(belt()) fails Unusable(e) and e.why == "belt has already joined this run"
+  expect join(cell, belt()) fails Unusable(e) and e.why == "belt has already joined this run"
   expect io.list_names("cell") == ["belt.journal", "plan.json"]
   expect not reader.is_abandoned()
   _ = take writer
@@ -38,6 +40,6 @@ test "a declaration has to fit the plan" {
     Declaration { name: "belt", links: [Link { to: "arm", delay: 1 }] },
     Declaration { name: "belt", links: belt().links + belt().links },
   )
-  expect cell.join(declaration) fails Unusable(_)
+  expect join(cell, declaration) fails Unusable(_)
   expect io.list_names("cell") == ["plan.json"]
 }
