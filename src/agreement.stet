@@ -72,8 +72,8 @@ pub spec fn Schedule.has_answer(self, other: Schedule, turn: Turn) -> Bool {
     and step.inbox == arranged(agenda.held(turn.time))
 }
 
-// A wrapper only ever waits for one that isn't waiting itself. So the blame is fair, and there's no
-// deadlock.
+// A wrapper only ever waits for one that isn't waiting itself. So there's no deadlock. The
+// awaited member may have waited earlier on, so it isn't always the one to blame (see chain.stet).
 pub proof fn the_awaited_can_move(waiter: Schedule, awaited: Schedule, turn: Turn) {
   require waiter.network == awaited.network, waiter.until == awaited.until
   require have_same_controllers(waiter.history, awaited.history)

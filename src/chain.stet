@@ -5,15 +5,15 @@
 // It goes back through all the timelines together. A member is in only one wait at a time, so all
 // that has to be kept for it is who has the blame at the point that has been reached.
 import ./timeline { Timeline }
-import ./timesheet { Instant, Span, Stall, Timesheet }
+import ./timesheet { Instant, Interval, Stall, Timesheet }
 
-// A part of a stall that was published at once. The wrapper also spent some of its span reading, so
-// the time that it waited is taken to be spread evenly.
+// A part of a stall that was published at once. The wrapper also spent some of its interval
+// reading, so the time that it waited is taken to be spread evenly.
 data Wait {
   began: Instant,           // the start of the whole stall
-  span: Span,               // as much as has yet to be shared out
-  unshared: Int = 0,        // the microseconds that were waited in that span
-  blamed: Int,              // the member that's on the chain at the span's end
+  interval: Interval,       // as much as has yet to be shared out
+  unshared: Int = 0,        // the microseconds that were waited in that interval
+  blamed: Int,              // the member that's on the chain at the interval's end
   is_traced: Bool = false,  // If not, its time stays with those that were awaited.
 
   // In a live or stopped run, the last to finish may have had a wait since it was last heard from.
@@ -67,31 +67,31 @@ fn Sweep.enter(edit self, waiter: Int, stall: Stall, waited: Map<Text, Duration>
   var wait = @wait_for(waiter, stall)
   @settle(waiter, 0)
   edit member = @members[waiter]
-  wait.span.from = max(wait.began, member.next_instant())
+  wait.interval.from = max(wait.began, member.next_instant())
   wait.unshared = if wait.is_traced { member.times.take_back(waited).micros() } else { 0 }
   member.wait = wait
 
   // Every chain that had come to the waiter goes on to the one that it was waiting for.
-  if stall.span.micros() <= 0 { return }
+  if stall.interval.micros() <= 0 { return }
   for at in 0..@members.size {
-    if @members[at].wait?.blamed == waiter { @pass_on(at, stall.span.to, wait.blamed) }
+    if @members[at].wait?.blamed == waiter { @pass_on(at, stall.interval.to, wait.blamed) }
   }
 }
 
 // Works out who is on the chain at the end of this part of a stall.
 fn Sweep.wait_for(self, waiter: Int, stall: Stall) -> Wait {
-  (began, now) = (stall.span.from, stall.span.to)
+  (began, now) = (stall.interval.from, stall.interval.to)
   later = if @members[waiter].wait?.began == began { @members[waiter].wait } else { none }
-  if later is some(wait) and wait.is_traced { return Wait { ..wait, span: stall.span } }
+  if later is some(wait) and wait.is_traced { return Wait { ..wait, interval: stall.interval } }
 
   name = stall.awaited
-    else return Wait { began, span: stall.span, blamed: @guess_awaited(waiter, now) }
+    else return Wait { began, interval: stall.interval, blamed: @guess_awaited(waiter, now) }
   awaited = @members.find_where(member => member.timeline.name == name)
     else fail @members[waiter].timeline.damaged()
   is_traced = now <= @members[awaited].timeline.heard
   Wait {
     began,
-    span: stall.span,
+    interval: stall.interval,
     blamed: @members[awaited].blames(now) else awaited,
     is_traced,
     unheard: later?.unheard else if is_traced { none } else { awaited },
@@ -141,10 +141,11 @@ fn Sweep.settle(edit self, waiter: Int, time: Instant) {
 fn Wait.cut_at(edit self, time: Instant) -> Int {
   claim result + @unshared == old @unshared
 
-  if time <= @span.from { return replace(edit @unshared, 0) }
-  if time >= @span.to { return 0 }
-  share = @unshared.mul_div(@span.to - time, @span.micros(), :half_even) else panic("it's a part")
-  @span.to = time
+  if time <= @interval.from { return replace(edit @unshared, 0) }
+  if time >= @interval.to { return 0 }
+  share =
+    @unshared.mul_div(@interval.to - time, @interval.micros(), :half_even) else panic("it's a part")
+  @interval.to = time
   @unshared -= share
   share
 }

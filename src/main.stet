@@ -29,20 +29,21 @@ type Command =
   | replay(folder: cli.File, name: Name, program: cli.Setting, arguments: List<Text>, Replay)
 
 data New {
-  until: Span?,  // the simulated time at which the run ends, if not when all are idle
+  until: SimulatedTime?,  // the simulated time at which the run ends, if not when all are idle
 }
 
 data Run {
-  to: List<(Name, Span)>,  // a neighbor, and the shortest delay before it can be affected
-  may_end: Bool,           // let the controller end the run, by answering a step with `end`
+  to: List<(Name, SimulatedTime)>,  // a neighbor, and the shortest delay before it can be affected
+  may_end: Bool,  // let the controller end the run, by answering a step with `end`
 }
 
 data Replay {
-  until: Span?,       // leave out the steps after this simulated time
-  ignore_logs: Bool,  // compare the replies without their logs
+  until: SimulatedTime?,  // leave out the steps after this simulated time
+  ignore_logs: Bool,      // compare the replies without their logs
 }
 
-type Span = Duration where 0 <= it.micros() <= max_time, "has to be from 0s to 31,000 years"
+type SimulatedTime = Duration
+  where 0 <= it.micros() <= max_time, "has to be from 0s to 31,000 years"
 
 Command is cli.Cli
 New is cli.Cli { until as "--until TIME" }

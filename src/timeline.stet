@@ -1,7 +1,7 @@
 // When each member was working, which is whenever it wasn't waiting for another's step or for the
 // rest to finish. It's read from the journals, from the end back.
 import ./journal { ReverseReader }
-import ./timesheet { Instant, Span, Stall, Timesheet }
+import ./timesheet { Instant, Interval, Stall, Timesheet }
 
 // A wrapper that's waiting says so several times a second. One that has been silent for this long
 // is paused, or is waiting for its controller to start or to exit.
@@ -11,7 +11,7 @@ pub type Timeline {
   pub readonly name: Text,
   pub readonly total: Timesheet,  // with each wait put down to the member that was awaited
   finished: Instant?,
-  last_stall: Span = Span { from: 0, to: 0 },
+  last_stall: Interval = Interval { from: 0, to: 0 },
   pub readonly heard: Instant = 0,    // the latest time in its journal
   final_waits: List<Timesheet> = [],  // for the rest to finish, oldest first
   journal: ReverseReader? = none,
@@ -23,7 +23,7 @@ pub fn Timeline.absent(name: Str) -> Timeline {
 
 // The reader has to be at the journal's end.
 pub fn Timeline.new(name: Str, finished: Instant?, take reader: journal.Reader) -> Timeline {
-  last_stall = reader.times.stall?.span else Span { from: 0, to: 0 }
+  last_stall = reader.times.stall?.interval else Interval { from: 0, to: 0 }
   heard = max(finished else 0, reader.times.instant())
   Timeline { name, total: reader.times, finished, last_stall, heard, journal: reader.reversed() }
 }
@@ -92,11 +92,11 @@ fn last_unfinished(members: [Timeline], now: Instant, has_worker: Bool) -> (Inst
 
 // Adds as much of a wait as comes after this member's end.
 fn Timeline.add_final_wait(edit self, awaited: Str, from: Instant, to: Instant) {
-  span = Span { from: max(from, @finished else return), to }
-  if span.micros() <= 0 { return }
+  interval = Interval { from: max(from, @finished else return), to }
+  if interval.micros() <= 0 { return }
   var times = Timesheet()
-  times.add_wait(awaited, span.micros() * 1us)
-  times.stall = Stall { span, awaited }
-  @total.add_wait(awaited, span.micros() * 1us)
+  times.add_wait(awaited, interval.micros() * 1us)
+  times.stall = Stall { interval, awaited }
+  @total.add_wait(awaited, interval.micros() * 1us)
   @final_waits.push(times)
 }

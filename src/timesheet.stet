@@ -5,14 +5,14 @@ import ./virtual_time
 // Microseconds on the machine's monotonic clock, which is the same for every wrapper.
 pub type Instant = Int where 0 <= it <= virtual_time.max_time
 
-pub data Span { from: Instant, to: Instant }
+pub data Interval { from: Instant, to: Instant }
 
-pub fn Span.micros(self) -> Int { @to - @from }
+pub fn Interval.micros(self) -> Int { @to - @from }
 
 // The time from when a wrapper found a step missing, until the last that it needed was taken. If
 // that has yet to come, it's as much as is known.
 pub data Stall {
-  span: Span,
+  interval: Interval,
   awaited: Text?,  // whose step that is, which an older build doesn't say
 }
 
@@ -21,6 +21,7 @@ pub type Timesheet {
   pub readonly waited: Map<Text, Duration> = Map(),  // by the member that was holding it back
   pub clock: Instant? = none,  // when it was last working, or waiting after its own end
   pub stall: Stall? = none,  // its latest
+  is_stall_published: Bool = false,
 }
 
 pub fn Timesheet.new() -> Timesheet { Timesheet {} }
@@ -29,6 +30,22 @@ pub fn Timesheet.add_busy(edit self, time: Duration) { @busy += time }
 
 pub fn Timesheet.add_wait(edit self, name: Str, time: Duration) {
   @waited.get_or_insert(name, 0s) += time
+}
+
+// Notes that a step that we need of this member hadn't been taken before this time.
+pub fn Timesheet.note_stall(edit self, awaited: Str, until: Instant) {
+  if @stall is some(so_far) and until < so_far.interval.to { return }
+  @stall = Stall {
+    interval: Interval { from: @stall?.interval.from else until, to: until },
+    awaited,
+  }
+
+  @is_stall_published = false
+}
+
+// Forgets the times that are now in the journal. A stall is kept, since it may go on.
+pub fn Timesheet.mark_published(edit self) {
+  self = Timesheet { stall: @stall.take(), is_stall_published: true }
 }
 
 // Removes waits that had been added, and returns their total.
@@ -43,15 +60,15 @@ pub fn Timesheet.take_back(edit self, waits: Map<Text, Duration>) -> Duration {
 }
 
 // The latest instant that it gives, or 0 if there's none.
-pub fn Timesheet.instant(self) -> Instant { max(@clock else 0, @stall?.span.to else 0) }
+pub fn Timesheet.instant(self) -> Instant { max(@clock else 0, @stall?.interval.to else 0) }
 
 // The lines that add these times to a journal. Waits come first, as they do in a step.
 pub fn Timesheet.lines(self) -> Text {
   var lines = ""
   for name, time in @waited { lines.add("waited {name} {time.micros()}\n") }
   if @busy > 0s { lines.add("busy {@busy.micros()}\n") }
-  if @stall is some(stall) {
-    lines.add("stalled {stall.span.from} {stall.span.to} {stall.awaited else ""}\n")
+  if @stall is some(stall) and not @is_stall_published {
+    lines.add("stalled {stall.interval.from} {stall.interval.to} {stall.awaited else ""}\n")
   }
 
   if @clock is some(time) { lines.add("clock {time}\n") }
@@ -72,12 +89,12 @@ pub fn Timesheet.add_line(edit self, line: Str) -> Bool {
     "stalled" => {
       (from, after) = first_word(rest)
       (to, awaited) = after.cut(' ')
-      span = Span {
+      interval = Interval {
         from: virtual_time.parse(from) else return false,
         to: virtual_time.parse(to) else return false,
       }
 
-      @stall = Stall { span, awaited }
+      @stall = Stall { interval, awaited }
     }
     "clock" => @clock = virtual_time.parse(rest) else return false
     else => return false
@@ -98,6 +115,18 @@ test "times add up as their lines are read" {
   expect total.busy == 10ms and total.waited == Map.of_pairs([("lift", 14us)])
 }
 
+test "a stall goes on after it's published, and is only written again if it's noted again" {
+  var times = Timesheet()
+  times.note_stall("belt", 4)
+  times.add_wait("belt", 2us)
+  expect times.lines() == "waited belt 2\nstalled 4 4 belt\n"
+  times.mark_published()
+  times.note_stall("arm", 3)
+  expect times.lines() == ""
+  times.note_stall("lift", 9)
+  expect times.lines() == "stalled 4 9 lift\n"
+}
+
 test "an older build's wait may have been moved once it was written" {
   var total = Timesheet()
   for line in "waited belt 7\nbusy 9\nexcused belt 3\nwaited lift 3\nbusy 5\nbusy 1".lines() {
@@ -108,7 +137,11 @@ test "an older build's wait may have been moved once it was written" {
 }
 
 test "the latest stall and the latest reading of the clock are kept" {
-  written = Timesheet { clock: 9, stall: Stall { span: Span { from: 4, to: 7 }, awaited: "lift" } }
+  written = Timesheet {
+    clock: 9,
+    stall: Stall { interval: Interval { from: 4, to: 7 }, awaited: "lift" },
+  }
+
   var total = Timesheet()
   for line in "stalled 1 2\nclock 3\n{written.lines()}".lines() { expect total.add_line(line) }
   expect not total.add_line(each("clock", "clock -1", "stalled 5", "stalled 5 lift"))

@@ -11,7 +11,7 @@ import ./peers { Peers, Stopped }
 import ./protocol { Prompt, Reply, Step }
 import ./schedule { Breach, Schedule, Turn }
 import ./stopping
-import ./timesheet { Instant, Span, Stall, Timesheet }
+import ./timesheet { Timesheet }
 
 // How often we look for deaths. No single wait lasts longer.
 const patience = 100ms
@@ -25,8 +25,7 @@ type Wrapper {
   peers: Peers,
   journal: journal.Writer,
   controller: Controller,
-  times: Timesheet,       // those that aren't in the journal yet
-  stalled: Span? = none,  // the stall since our last step, if there has been one
+  times: Timesheet,
   next_check: MonotonicTime = MonotonicTime.distant_past(),
 }
   claim @peers.folder.plan == @folder.plan
@@ -202,7 +201,6 @@ fn Wrapper.step(edit self, edit schedule: Schedule, turn: Turn) {
     Controller.prompt returned _ and journal.Writer.add_step returned _
   }
 
-  @stalled = none
   prompt = schedule.prompt(turn)
   reply = @ask_controller(prompt)
   schedule.record(turn, reply) catch breach { fail Fault { what: breach.describe(turn.time) } }
@@ -240,14 +238,15 @@ fn Wrapper.follow(edit self, edit schedule: Schedule, turn: Turn) {
   claim before Peers.next_reply(_, _, _) { Peers.next_reply never returned some(_) }
   claim if succeeds { Schedule.record returned _ }
 
-  // We only wait if the step isn't there, and it's that member who is blamed.
-  claim never uses Wrapper.wait_for_peers except [Wrapper.wait_and_blame]
-  claim before Wrapper.wait_and_blame(_, name) {
+  // We only wait if the step isn't there, and the wait is recorded as one for that member. Who is
+  // to blame for it is only worked out for the report.
+  claim never uses Wrapper.wait_for_peers except [Wrapper.wait_for_step]
+  claim before Wrapper.wait_for_step(_, name) {
     name == (old schedule).network.names[turn.member][..] and last Peers.next_reply returned none
   }
 
-  // A chain of waits is only ever passed to a member whose step we need.
-  claim before Wrapper.note_stall(_, awaited, _) {
+  // A stall only ever names a member whose step we need, so the report's chains follow real waits.
+  claim before Timesheet.note_stall(_, awaited, _) {
     awaited == (old schedule).network.names[turn.member][..]
       and (Schedule.record returned _ or last Peers.next_reply returned none)
   }
@@ -262,29 +261,24 @@ fn Wrapper.follow(edit self, edit schedule: Schedule, turn: Turn) {
       schedule.record(turn, reply) catch _ { fail @folder.damaged(name) }
 
       // A stall ends when the step is taken, however late we come to read it.
-      if @stalled is not none and @peers.stepped_at(name) is some(time) { @note_stall(name, time) }
+      if @times.stall is not none and @peers.stepped_at(name) is some(time) {
+        @times.note_stall(name, time)
+      }
+
       return
     }
 
     if reminder.is_due() { @say_waiting("{name}'s step at time {turn.time}") }
-    @note_stall(name, asked)
-    @wait_and_blame(name)
+    @times.note_stall(name, asked)
+    @wait_for_step(name)
   }
 }
 
-// Notes that a step that we need of this member hadn't been taken before this time.
-fn Wrapper.note_stall(edit self, awaited: Str, until: Instant) {
-  if @stalled is some(so_far) and until < so_far.to { return }
-  span = Span { from: @stalled?.from else until, to: until }
-  @stalled = span
-  @times.stall = Stall { span, awaited }
-}
-
-fn Wrapper.wait_and_blame(edit self, name: Str) {
-  claim before Timesheet.add_wait(_, blamed, time) { blamed == name and time <= patience }
+fn Wrapper.wait_for_step(edit self, name: Str) {
+  claim before Timesheet.add_wait(_, awaited, time) { awaited == name and time <= patience }
   claim if succeeds { Timesheet.add_wait.calls.size == 1 }
 
-  // A wait only outlasts its limit if we were paused, which isn't the other member's fault.
+  // A wait only outlasts its limit if we were paused, and then we weren't waiting for anyone.
   started = Clock.monotonic()
   @wait_for_peers()
   @times.add_wait(name, min(Clock.monotonic() - started, patience))
@@ -321,7 +315,10 @@ fn Wrapper.keep_watch(edit self) {
   @next_check = Clock.monotonic() + patience
 }
 
-fn Wrapper.publish_times(edit self) { @journal.add_times(replace(edit @times, Timesheet())) }
+fn Wrapper.publish_times(edit self) {
+  @journal.add_times(@times)
+  @times.mark_published()
+}
 
 fn Wrapper.say_waiting(self, what: Str) {
   Log.line("instep: {system.unquoted_line("{@name} is waiting for {what}")}")
