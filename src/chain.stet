@@ -5,7 +5,10 @@
 // It goes back through all the timelines together. A member is in only one wait at a time, so all
 // that has to be kept for it is who has the blame at the point that has been reached.
 import ./timeline { Timeline }
-import ./timesheet { Instant, Interval, Stall, Timesheet }
+import ./timesheet { Entry, Instant, Interval, Stall, Waits }
+
+// The time that one member waited, by the member that's to blame for it.
+pub type Blame = Map<Text, Duration>
 
 // A part of a stall that was published at once. The wrapper also spent some of its interval
 // reading, so the time that it waited is taken to be spread evenly.
@@ -23,52 +26,51 @@ data Wait {
 
 type Member {
   timeline: Timeline,
-  times: Timesheet,
-  next: Timesheet? = none,  // what its timeline has before the point that has been reached
-  wait: Wait? = none,       // the earliest that has been reached
+  blame: Blame,  // A wait stays with the member that was awaited, until the sweep shares it out.
+  next: Entry? = none,  // what its timeline has before the point that has been reached
+  wait: Wait? = none,  // the earliest that has been reached
 }
 
 type Sweep { members: List<Member> = [] }
 
-// Returns each member's total times, with its waits by the member that's to blame.
-pub fn share_out(take timelines: List<Timeline>) -> List<Timesheet> {
+// Returns the blame for each member's waits, in the timelines' order.
+pub fn share_out(take timelines: List<Timeline>) -> List<Blame> {
   timeline.add_final_waits(edit timelines)
   var sweep = Sweep {}
   for one in take timelines {
-    sweep.members.push(Member { times: one.total, timeline: one })
+    sweep.members.push(Member { blame: one.waits, timeline: one })
   }
 
   sweep.run()
-  sweep.members.map(member => member.times)
+  sweep.members.map(member => member.blame)
 }
 
 fn Sweep.run(edit self) {
   for edit member in @members { member.next = member.timeline.go_back() }
   loop {
     // Going back, a stall comes before the step that ended it.
-    at = @members.find_max_by(member => (member.next_instant(), member.next?.stall is not none))
-      else panic("a plan has members")
+    at = @members.find_max_by(
+      member => (member.next_instant(), member.next is some(:stalled(_, _)))
+    ) else panic("a plan has members")
     earlier = @members[at].timeline.go_back()
-    times = replace(edit @members[at].next, earlier) else break
-    if times.stall is some(stall) { @enter(at, stall, times.waited) }
-    if times.instant() == @members[at].timeline.heard { @hear(at, times.instant()) }
+    entry = replace(edit @members[at].next, earlier) else break
+    if entry is :stalled(stall, waits) { @enter(at, stall, waits) }
+    if entry.instant() == @members[at].timeline.heard { @hear(at, entry.instant()) }
   }
 
   for at in 0..@members.size { @settle(at, 0) }
 }
 
 // It's negative once the whole timeline has been read.
-fn Member.next_instant(self) -> Int {
-  if @next is some(times) { times.instant() } else { -1 }
-}
+fn Member.next_instant(self) -> Int { @next?.instant() else -1 }
 
 // Goes back into a part of a member's stall, for which its wrapper put down these waits.
-fn Sweep.enter(edit self, waiter: Int, stall: Stall, waited: Map<Text, Duration>) {
+fn Sweep.enter(edit self, waiter: Int, stall: Stall, waits: Waits) {
   var wait = @wait_for(waiter, stall)
   @settle(waiter, 0)
   edit member = @members[waiter]
   wait.interval.from = max(wait.began, member.next_instant())
-  wait.unshared = if wait.is_traced { member.times.take_back(waited).micros() } else { 0 }
+  wait.unshared = if wait.is_traced { member.take_back(waits).micros() } else { 0 }
   member.wait = wait
 
   // Every chain that had come to the waiter goes on to the one that it was waiting for.
@@ -76,6 +78,17 @@ fn Sweep.enter(edit self, waiter: Int, stall: Stall, waited: Map<Text, Duration>
   for at in 0..@members.size {
     if @members[at].wait?.blamed == waiter { @pass_on(at, stall.interval.to, wait.blamed) }
   }
+}
+
+// Takes these waits off the members that were awaited, and returns their total.
+fn Member.take_back(edit self, waits: Waits) -> Duration {
+  var total = 0s
+  for awaited, time in waits {
+    @blame.get_or_insert(awaited, 0s) -= time
+    total += time
+  }
+
+  total
 }
 
 // Works out who is on the chain at the end of this part of a stall.
@@ -119,7 +132,7 @@ fn Sweep.guess_awaited(self, waiter: Int, now: Instant) -> Int {
   own = @members[waiter].timeline
   @members.find_max_by(other => {
     is_working = other.timeline.name != own.name and other.blames(now) is none
-    (is_working, own.total.waited.has(other.timeline.name), other.next_instant())
+    (is_working, own.waits.has(other.timeline.name), other.next_instant())
   }) else panic("a plan has members")
 }
 
@@ -133,7 +146,7 @@ fn Sweep.settle(edit self, waiter: Int, time: Instant) {
   edit wait = @members[waiter].wait else return
   (blamed, share) = (wait.blamed, wait.cut_at(time) * 1us)
   if share != 0s {
-    @members[waiter].times.add_wait(@members[blamed].timeline.name, share)
+    @members[waiter].blame.get_or_insert(@members[blamed].timeline.name, 0s) += share
   }
 }
 

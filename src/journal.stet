@@ -1,14 +1,14 @@
 // A member's journal is the file through which it speaks to the others. Only its wrapper writes it,
 // and only at the end. The first line is the member's declaration, and the rest is the dialogue
 // with its controller, in the protocol's own lines. Between steps there are also lines that say
-// where the wrapper's real time went.
+// where the wrapper's real time went (see timesheet.stet).
 import io
 import json
 import streams
 import system
 import ./network { Declaration }
 import ./protocol { BadLine, Lines, Prompt, Reply, Step }
-import ./timesheet { Timesheet }
+import ./timesheet { Entry, Timesheet, Totals }
 import ./virtual_time { Time }
 
 const chunk_bytes = 16 << 10
@@ -66,7 +66,7 @@ pub type Reader {
   lines: Lines,
   partial: Partial = :nothing,
   pub expected: Extent? = none,  // If it's known, a journal that ends anywhere else is damaged.
-  pub readonly times: Timesheet,  // the total of those that have been read
+  pub readonly totals: Totals = Totals {},  // of what has been read
   pub readonly extent: Extent = Extent {},  // likewise
   busy_by_last_step: Duration = 0s,
 }
@@ -76,7 +76,7 @@ pub type Reader {
 pub fn open(take file: io.File) -> (Declaration, Reader) {
   claim if succeeds { result.1.member == result.0.name[..] }
 
-  var reader = Reader { file, lines: Lines(), times: Timesheet() }
+  var reader = Reader { file, lines: Lines() }
   header = reader.next_line() catch BadLine(_) { none }
   declaration = json.try_decode<Declaration>(header else "") else fail reader.damaged()
   reader.member = proof_only(declaration.name)
@@ -97,7 +97,7 @@ pub fn Reader.rewind(edit self) {
   @at = 0
   @lines = Lines()
   @partial = :nothing
-  @times = Timesheet()
+  @totals = Totals {}
   @extent = Extent {}
   @busy_by_last_step = 0s
   _declaration = @next_line() catch BadLine(_) { fail @damaged() }
@@ -124,7 +124,7 @@ pub fn Reader.next_step(edit self) -> Step? {
     while @next_line() is some(line) {
       step = @add_line(line) else continue
       @extent = @extent.after(step)
-      @busy_by_last_step = @times.busy
+      @busy_by_last_step = @totals.busy
       return step
     }
   } catch BadLine(_) {
@@ -137,7 +137,7 @@ pub fn Reader.next_step(edit self) -> Step? {
 
 // What has been read shows that the controller had begun another step.
 pub fn Reader.is_within_step(self) -> Bool {
-  @partial is not :nothing or @times.busy > @busy_by_last_step
+  @partial is not :nothing or @totals.busy > @busy_by_last_step
 }
 
 fn Reader.next_line(edit self) -> Text? {
@@ -156,7 +156,11 @@ fn Reader.next_line(edit self) -> Text? {
 fn Reader.add_line(edit self, line: Str) -> Step? {
   match replace(edit @partial, :nothing) {
     :nothing => {
-      if @times.add_line(line) { return none }
+      if timesheet.parse_line(line) is some(time) {
+        @totals.add(time)
+        return none
+      }
+
       time = virtual_time.parse(line.strip_prefix("time ") else "") else fail BadLine { line }
       @partial = :prompt(Prompt { time })
     }
@@ -192,7 +196,7 @@ pub fn Reader.is_abandoned(self) -> Bool {
 pub type ReverseReader {
   file: io.File,
   lines: streams.ReverseLineReader,
-  partial: Timesheet? = none,
+  partial: Entry? = none,  // Its waits come before it, so there may be more.
 }
 
 // Goes back over what has been read.
@@ -201,19 +205,28 @@ pub fn Reader.reversed(take self) -> ReverseReader {
   ReverseReader { file: take @file, lines }
 }
 
-// Returns a reading of the clock or a stall, with the times that were added since the one before.
-pub fn ReverseReader.next(edit self) -> Timesheet? {
+// Returns the latest entry that hasn't been returned yet.
+pub fn ReverseReader.next(edit self) -> Entry? {
   while @advance() {
     // The last line may not have been written in full.
     whole = @lines.line_with_ending().strip_suffix("\n") else continue
-    line = whole.utf8() else fail @damaged()
-    if timesheet.has_instant(line) {
-      var earlier = Timesheet()
-      if not earlier.add_line(line) { fail @damaged() }
-      if take replace(edit @partial, earlier) is some(times) { return times }
-    } else if edit @partial is some(times) {
-      _ = times.add_line(line)  // The rest are the lines of steps.
+    text = whole.utf8() else fail @damaged()
+    line = timesheet.parse_line(text) else {
+      if timesheet.has_instant(text) { fail @damaged() }
+      continue  // The rest are the lines of steps.
     }
+
+    earlier: Entry = match take line {
+      :stalled(stall) => :stalled(stall, Map())
+      :clock(time) => :clock(time)
+      :busy(_) => continue
+      :waited(awaited, time) => {
+        if edit @partial is some(:stalled(_, waits)) { waits.get_or_insert(awaited, 0s) += time }
+        continue
+      }
+    }
+
+    if take replace(edit @partial, earlier) is some(entry) { return entry }
   }
 
   @partial.take()

@@ -88,20 +88,25 @@ test "any steps read back as they were written, with times between them" (
   var reader = new_reader()
   for step in steps { expect reader.next_step() == step }
   expect reader.next_step() is none
-  expect (reader.times.waited.get("lift") else 0s) == steps.size * 6us
+  expect (reader.totals.waits.get("lift") else 0s) == steps.size * 6us
 }
 
 test "any times read back in reverse, whatever the steps between them say" (
-  parts: List<(Text, Time, u8)>,
+  parts: List<(Text, Time, u8, Bool)>,
 ) {
-  var writer = new_writer(), written = List<Timesheet>()
-  for (text, instant, waited) in parts {
+  var writer = new_writer(), written = List<Entry>()
+  for (text, instant, waited, is_stalled) in parts {
     var times = Timesheet(), step = sample_step()
     times.add_wait("lift", Int(waited) * 1us)
     times.clock = instant
+    if is_stalled { times.note_stall("lift", instant) }
     step.reply.actions.push(:log(text.replace("\n", "\r") + "\rclock 5"))
     writer.add_step(step, times)
-    written.push(times)
+    if times.stall is some(stall) {
+      written.push(:stalled(stall, Map.of_pairs([("lift", Int(waited) * 1us)])))
+    }
+
+    written.push(:clock(instant))
   }
 
   journal_file().add(each("", "clock 7"))
@@ -109,7 +114,7 @@ test "any times read back in reverse, whatever the steps between them say" (
   while reader.next_step() is not none {}
   journal_file().add("\nclock 8\n")
   var reversed = reader.reversed()
-  for times in reverse written { expect reversed.next() == times }
+  for entry in reverse written { expect reversed.next() == entry }
   expect reversed.next() is none
 }
 

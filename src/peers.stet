@@ -105,7 +105,7 @@ pub fn Peers.next_reply(edit self, name: Str, prompt: Prompt) -> Reply? {
 }
 
 // When the member took the step that was last read.
-pub fn Peers.stepped_at(self, name: Str) -> Instant? { @readers[name].times.clock }
+pub fn Peers.stepped_at(self, name: Str) -> Instant? { @readers[name].totals.last_clock }
 
 // Fails if anyone has stopped the run, or has died. A wrapper that leaves because of a stop looks
 // dead too, but by then the first reason is in the folder, and that's the one that counts.

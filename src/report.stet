@@ -2,14 +2,13 @@
 // about real time, and differs from run to run.
 import unicode
 import ./audit
-import ./chain
+import ./chain { Blame }
 import ./done { Marks }
 import ./folder { Folder }
 import ./joining
 import ./liveness { Status }
 import ./stopping { Outcome }
 import ./timeline { Timeline }
-import ./timesheet { Timesheet }
 import ./virtual_time { Time, in_seconds }
 
 data Row {
@@ -17,7 +16,8 @@ data Row {
   status: Status? = none,  // It's none if the member hasn't joined.
   steps: Int = 0,
   reached: Time? = none,
-  times: Timesheet,
+  busy: Duration = 0s,
+  blame: Blame = Map(),  // for its own waits
 }
 
 // Reports on the run as it is now, whether or not it's over. It fails if a finished member has lost
@@ -31,12 +31,12 @@ pub fn of(folder: Folder, marks: Marks) -> Text {
     timelines.push(work)
   }
 
-  for at, times in chain.share_out(timelines) { rows[at].times = times }
+  for at, blame in chain.share_out(timelines) { rows[at].blame = blame }
   render(stopping.outcome(folder, marks), rows)
 }
 
 fn read_member(folder: Folder, marks: Marks, name: Str) -> (Row, Timeline) {
-  var row = Row { name, times: Timesheet() }
+  var row = Row { name }
   (_, opened) = joining.open_marked(folder, name, marks) else return (row, Timeline.absent(name))
   var reader = opened
   row.status = liveness.status(folder, name, reader)
@@ -46,6 +46,7 @@ fn read_member(folder: Folder, marks: Marks, name: Str) -> (Row, Timeline) {
     row.reached = step.prompt.time
   }
 
+  row.busy = reader.totals.busy
   (row, Timeline(name, marks.get(name)?.time, reader))
 }
 
@@ -56,7 +57,7 @@ fn render(outcome: Outcome, rows: [Row]) -> Text {
     :unfinished => "The run is unfinished."
   }
 
-  "{headline}\n\n{table_of(outcome, rows)}\n{blame(rows)}"
+  "{headline}\n\n{table_of(outcome, rows)}\n{closing_sentence(rows)}"
 }
 
 fn table_of(outcome: Outcome, rows: [Row]) -> Text {
@@ -69,8 +70,8 @@ fn table_of(outcome: Outcome, rows: [Row]) -> Text {
       state(outcome, row.status),
       row.reached.map(time => in_seconds(time)) else "-",
       "{row.steps}",
-      seconds(row.times.busy),
-      seconds(total(row.times.waited.values())),
+      seconds(row.busy),
+      seconds(total(row.blame.values())),
       seconds(held_back_by(row.name, rows)),
     ])
   }
@@ -97,10 +98,10 @@ table state(outcome: Outcome, status: Status?) -> Str {
 
 // Names the member that cost the others the most time, and says how much it cost each. No two
 // finish at the very same time, so a wait that would be shown as 0.000s is left out.
-fn blame(rows: [Row]) -> Text {
+fn closing_sentence(rows: [Row]) -> Text {
   worst = rows.max_by(row => held_back_by(row.name, rows)) else panic("a plan has members")
   victims = rows.filter_map(row => {
-    time = try row.times.waited.get(worst.name)
+    time = try row.blame.get(worst.name)
     if time > 500us { "{row.name} for {seconds(time)}" } else { none }
   })
 
@@ -109,7 +110,7 @@ fn blame(rows: [Row]) -> Text {
 }
 
 fn held_back_by(name: Str, rows: [Row]) -> Duration {
-  total(rows.filter_map(row => row.times.waited.get(name)))
+  total(rows.filter_map(row => row.blame.get(name)))
 }
 
 fn total(times: [Duration]) -> Duration {

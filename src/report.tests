@@ -1,17 +1,15 @@
 import ./model { Member }
 
-fn row(name: Str, status: Status, lines: [Str]) -> Row {
-  var times = Timesheet()
-  for line in lines { expect times.add_line(line) }
-  Row { name, status, steps: 12, reached: 2_500_000, times }
+fn row(name: Str, status: Status, blame: [(Text, Duration)], busy: Duration = 0s) -> Row {
+  Row { name, status, steps: 12, reached: 2_500_000, busy, blame: Map.of_pairs(blame) }
 }
 
 test "the report names whoever cost the others the most in all" {
   rows = [
-    row("belt", :running, ["busy 1000", "waited lift 2000000", "waited Förderer 2500000"]),
-    row("lift", :died, ["busy 3000000"]),
-    row("Förderer", :finished, ["waited lift 1000000"]),
-    Row { name: "arm", times: Timesheet() },
+    row("belt", :running, [("lift", 2s), ("Förderer", 2500ms)], busy: 1ms),
+    row("lift", :died, [], busy: 3s),
+    row("Förderer", :finished, [("lift", 1s)]),
+    Row { name: "arm" },
   ]
   expect render(:unfinished, rows) == """
     The run is unfinished.
@@ -34,22 +32,22 @@ test "those who left a stopped run aren't said to have died" {
 }
 
 test "nobody is named for a wait that's too short to show" {
-  rows = [row("belt", :finished, ["waited lift 499"]), row("lift", :finished, [])]
-  expect blame(rows) == "Nobody held the others back.\n"
+  rows = [row("belt", :finished, [("lift", 499us)]), row("lift", :finished, [])]
+  expect closing_sentence(rows) == "Nobody held the others back.\n"
 }
 
 test "whatever the waits, nobody cost the others more than the one that's named" (
   waits: List<(Member, Member, u8)>,
 ) {
   var rows = model.names.map(name => row(name, :finished, [])), costs = [0; 4]
-  for (waiter, awaited, ms) in waits {
-    rows[waiter].times.add_wait(model.names[awaited], Int(ms) * 1ms)
-    costs[awaited] += Int(ms)
+  for (waiter, blamed, ms) in waits {
+    rows[waiter].blame.get_or_insert(model.names[blamed], 0s) += Int(ms) * 1ms
+    costs[blamed] += Int(ms)
   }
 
   most = costs.max() else 0
   if most > 0 {
-    named = model.names.find(blame(rows).cut(' ').0) else panic("somebody is named")
+    named = model.names.find(closing_sentence(rows).cut(' ').0) else panic("somebody is named")
     expect costs[named] == most
   }
 

@@ -1,7 +1,7 @@
 // When each member was working, which is whenever it wasn't waiting for another's step or for the
 // rest to finish. It's read from the journals, from the end back.
 import ./journal { ReverseReader }
-import ./timesheet { Instant, Interval, Stall, Timesheet }
+import ./timesheet { Entry, Instant, Interval, Stall, Totals, Waits }
 
 // A wrapper that's waiting says so several times a second. One that has been silent for this long
 // is paused, or is waiting for its controller to start or to exit.
@@ -9,34 +9,32 @@ const long_silence = 500ms
 
 pub type Timeline {
   pub readonly name: Text,
-  pub readonly total: Timesheet,  // with each wait put down to the member that was awaited
-  finished: Instant?,
+  pub readonly waits: Waits = Map(),  // all of them
+  finished: Instant? = none,
   last_stall: Interval = Interval { from: 0, to: 0 },
-  pub readonly heard: Instant = 0,    // the latest time in its journal
-  final_waits: List<Timesheet> = [],  // for the rest to finish, oldest first
+  pub readonly heard: Instant = 0,  // the latest time in its journal
+  final_waits: List<Entry> = [],    // for the rest to finish, oldest first
   journal: ReverseReader? = none,
 }
 
-pub fn Timeline.absent(name: Str) -> Timeline {
-  Timeline { name, total: Timesheet(), finished: none }
-}
+pub fn Timeline.absent(name: Str) -> Timeline { Timeline { name } }
 
 // The reader has to be at the journal's end.
 pub fn Timeline.new(name: Str, finished: Instant?, take reader: journal.Reader) -> Timeline {
-  last_stall = reader.times.stall?.interval else Interval { from: 0, to: 0 }
-  heard = max(finished else 0, reader.times.instant())
-  Timeline { name, total: reader.times, finished, last_stall, heard, journal: reader.reversed() }
+  Totals { waits, last_stall, last_clock, .. } = copy reader.totals
+  heard = max(finished else 0, max(last_clock else 0, last_stall.to))
+  Timeline { name, waits, finished, last_stall, heard, journal: reader.reversed() }
 }
 
-// Returns the latest wait or reading of the clock that hasn't been returned yet.
-pub fn Timeline.go_back(edit self) -> Timesheet? {
-  if take @final_waits.pop() is some(times) { return times }
+// Returns the latest entry that hasn't been returned yet.
+pub fn Timeline.go_back(edit self) -> Entry? {
+  if take @final_waits.pop() is some(entry) { return entry }
   edit reader = try @journal
   loop {
-    times = try reader.next()
+    entry = try reader.next()
 
     // After its end, a wrapper only reads the clock to say that it's still waiting.
-    if not (@finished is some(end) and times.instant() > end) { return times }
+    if not (@finished is some(end) and entry.instant() > end) { return entry }
   }
 }
 
@@ -94,9 +92,7 @@ fn last_unfinished(members: [Timeline], now: Instant, has_worker: Bool) -> (Inst
 fn Timeline.add_final_wait(edit self, awaited: Str, from: Instant, to: Instant) {
   interval = Interval { from: max(from, @finished else return), to }
   if interval.micros() <= 0 { return }
-  var times = Timesheet()
-  times.add_wait(awaited, interval.micros() * 1us)
-  times.stall = Stall { interval, awaited }
-  @total.add_wait(awaited, interval.micros() * 1us)
-  @final_waits.push(times)
+  time = interval.micros() * 1us
+  @waits.get_or_insert(awaited, 0s) += time
+  @final_waits.push(:stalled(Stall { interval, awaited }, Map.of_pairs([(copy awaited, time)])))
 }
