@@ -10,28 +10,37 @@ import ./timesheet { Entry, Instant, Interval, Stall, Waits }
 // The time that one member waited, by the member that's to blame for it.
 pub type Blame = Map<Text, Duration>
 
+type Sweep { members: List<Member> = [] }
+
+type MemberId = index of Sweep.members
+
+type Member {
+  timeline: Timeline,
+  blame: Blame,         // A wait stays with the member that was awaited, until it's shared out.
+  next: Entry? = none,  // what its timeline has before the point that has been reached
+  wait: Wait? = none,   // the earliest that has been reached
+}
+
 // A part of a stall that was published at once. The wrapper also spent some of its interval
 // reading, so the time that it waited is taken to be spread evenly.
 data Wait {
   began: Instant,           // the start of the whole stall
   interval: Interval,       // as much as has yet to be shared out
-  unshared: Int = 0,        // the microseconds that were waited in that interval
-  blamed: Int,              // the member that's on the chain at the interval's end
-  is_traced: Bool = false,  // If not, its time stays with those that were awaited.
-
-  // In a live or stopped run, the last to finish may have had a wait since it was last heard from.
-  // So its chain is only taken up at that point.
-  unheard: Int? = none,
+  unshared: Duration = 0s,  // how much of that interval was waited
+  blamed: MemberId,         // the member that's on the chain at the interval's end
+  chain: Chain,
 }
 
-type Member {
-  timeline: Timeline,
-  blame: Blame,  // A wait stays with the member that was awaited, until the sweep shares it out.
-  next: Entry? = none,  // what its timeline has before the point that has been reached
-  wait: Wait? = none,  // the earliest that has been reached
-}
+// How much is known of a wait's chain. In a live or stopped run, the last to finish may have had a
+// wait since it was last heard from. So its chain is only taken up at that point.
+type Chain =
+  | known                    // The last to finish has been heard from since the wait.
+  | unheard(last: MemberId)  // It hasn't, and no chain is known yet.
+  | partial(last: MemberId)  // It hasn't, but a chain is known from here back.
+  | unrecorded               // The stall doesn't name it.
 
-type Sweep { members: List<Member> = [] }
+// If not, the time stays with those that were awaited.
+fn Chain.is_followed(self) -> Bool { self is :known | :partial(_) }
 
 // Returns the blame for each member's waits, in the timelines' order.
 pub fn share_out(take timelines: List<Timeline>) -> List<Blame> {
@@ -48,35 +57,41 @@ pub fn share_out(take timelines: List<Timeline>) -> List<Blame> {
 fn Sweep.run(edit self) {
   for edit member in @members { member.next = member.timeline.go_back() }
   loop {
-    // Going back, a stall comes before the step that ended it.
-    at = @members.find_max_by(
-      member => (member.next_instant(), member.next is some(:stalled(_, _)))
-    ) else panic("a plan has members")
-    earlier = @members[at].timeline.go_back()
-    entry = replace(edit @members[at].next, earlier) else break
-    if entry is :stalled(stall, waits) { @enter(at, stall, waits) }
-    if entry.instant() == @members[at].timeline.heard { @hear(at, entry.instant()) }
+    id = @latest_member()
+    earlier = @members[id].timeline.go_back()
+    entry = replace(edit @members[id].next, earlier) else break
+    if entry is :stalled(stall, waits) { @enter(id, stall, waits) }
+    if entry.instant() == @members[id].timeline.heard { @hear(id, entry.instant()) }
   }
 
-  for at in 0..@members.size { @settle(at, 0) }
+  for waiter in MemberId(0)..@end() { @settle_rest(waiter) }
+}
+
+// The id after the last member's.
+fn Sweep.end(self) -> MemberId { MemberId(@members.size) }
+
+// Whose entry is next. Going back, a stall comes before the step that ended it.
+fn Sweep.latest_member(self) -> MemberId {
+  at = @members.find_max_by(one => (one.next_instant(), one.next is some(:stalled(_, _))))
+  MemberId(at else panic("a plan has members"))
 }
 
 // It's negative once the whole timeline has been read.
 fn Member.next_instant(self) -> Int { @next?.instant() else -1 }
 
 // Goes back into a part of a member's stall, for which its wrapper put down these waits.
-fn Sweep.enter(edit self, waiter: Int, stall: Stall, waits: Waits) {
+fn Sweep.enter(edit self, waiter: MemberId, stall: Stall, waits: Waits) {
   var wait = @wait_for(waiter, stall)
-  @settle(waiter, 0)
+  @settle_rest(waiter)
   edit member = @members[waiter]
   wait.interval.from = max(wait.began, member.next_instant())
-  wait.unshared = if wait.is_traced { member.take_back(waits).micros() } else { 0 }
+  wait.unshared = if wait.chain.is_followed() { member.take_back(waits) } else { 0s }
   member.wait = wait
 
   // Every chain that had come to the waiter goes on to the one that it was waiting for.
   if stall.interval.micros() <= 0 { return }
-  for at in 0..@members.size {
-    if @members[at].wait?.blamed == waiter { @pass_on(at, stall.interval.to, wait.blamed) }
+  for other in MemberId(0)..@end() {
+    if @members[other].wait?.blamed == waiter { @pass_on(other, stall.interval.to, wait.blamed) }
   }
 }
 
@@ -92,72 +107,82 @@ fn Member.take_back(edit self, waits: Waits) -> Duration {
 }
 
 // Works out who is on the chain at the end of this part of a stall.
-fn Sweep.wait_for(self, waiter: Int, stall: Stall) -> Wait {
-  (began, now) = (stall.interval.from, stall.interval.to)
-  later = if @members[waiter].wait?.began == began { @members[waiter].wait } else { none }
-  if later is some(wait) and wait.is_traced { return Wait { ..wait, interval: stall.interval } }
+fn Sweep.wait_for(self, waiter: MemberId, stall: Stall) -> Wait {
+  (interval, began, now) = (stall.interval, stall.interval.from, stall.interval.to)
+  later_part = if @members[waiter].wait?.began == began { @members[waiter].wait } else { none }
+  if later_part is some(wait) and wait.chain.is_followed() { return Wait { ..wait, interval } }
 
   name = stall.awaited
-    else return Wait { began, interval: stall.interval, blamed: @guess_awaited(waiter, now) }
-  awaited = @members.find_where(member => member.timeline.name == name)
-    else fail @members[waiter].timeline.damaged()
-  is_traced = now <= @members[awaited].timeline.heard
-  Wait {
-    began,
-    interval: stall.interval,
-    blamed: @members[awaited].blames(now) else awaited,
-    is_traced,
-    unheard: later?.unheard else if is_traced { none } else { awaited },
+    else return Wait { began, interval, blamed: @guess_awaited(waiter, now), chain: :unrecorded }
+  awaited = @find(name) else fail @members[waiter].timeline.damaged()
+  is_heard = now <= @members[awaited].timeline.heard
+  chain: Chain = match later_part?.chain {
+    some(:unheard(last)) => if is_heard { :partial(last) } else { :unheard(last) }
+    else => if is_heard { :known } else { :unheard(awaited) }
   }
+
+  Wait { began, interval, blamed: @members[awaited].blames(now) else awaited, chain }
+}
+
+fn Sweep.find(self, name: Str) -> MemberId? {
+  MemberId(try @members.find_where(member => member.timeline.name == name))
 }
 
 // Takes up the chains that lead to a member, at the time when it was last heard from.
-fn Sweep.hear(edit self, member: Int, now: Instant) {
-  for at in 0..@members.size {
-    if @members[at].wait?.unheard != member { continue }
-    @pass_on(at, now, @members[member].blames(now) else member)
-    if edit @members[at].wait is some(wait) { wait.is_traced = true }
+fn Sweep.hear(edit self, heard: MemberId, now: Instant) {
+  for waiter in MemberId(0)..@end() {
+    some(:unheard(last) | :partial(last)) = @members[waiter].wait?.chain else continue
+    if last != heard { continue }
+    @pass_on(waiter, now, @members[heard].blames(now) else heard)
+    if edit @members[waiter].wait is some(wait) { wait.chain = :partial(heard) }
   }
 }
 
 // Gives the blame for a member's wait to another, from this time back.
-fn Sweep.pass_on(edit self, waiter: Int, time: Instant, heir: Int) {
+fn Sweep.pass_on(edit self, waiter: MemberId, time: Instant, heir: MemberId) {
   @settle(waiter, time)
   if edit @members[waiter].wait is some(wait) { wait.blamed = heir }
 }
 
 // An older build's stall doesn't say whose step ended it. That's taken to be the last to step of
 // those that were working, and for choice one that the waiter is known to need.
-fn Sweep.guess_awaited(self, waiter: Int, now: Instant) -> Int {
+fn Sweep.guess_awaited(self, waiter: MemberId, now: Instant) -> MemberId {
   own = @members[waiter].timeline
-  @members.find_max_by(other => {
+  at = @members.find_max_by(other => {
     is_working = other.timeline.name != own.name and other.blames(now) is none
     (is_working, own.waits.has(other.timeline.name), other.next_instant())
-  }) else panic("a plan has members")
+  })
+
+  MemberId(at else panic("a plan has members"))
 }
 
 // Who is holding it back just before this time, or none if it isn't waiting then.
-fn Member.blames(self, now: Instant) -> Int? {
+fn Member.blames(self, now: Instant) -> MemberId? {
   if @wait is some(wait) and wait.began < now { wait.blamed } else { none }
 }
 
 // Puts a member's wait down to the one that has the blame, back to this time.
-fn Sweep.settle(edit self, waiter: Int, time: Instant) {
+fn Sweep.settle(edit self, waiter: MemberId, time: Instant) {
   edit wait = @members[waiter].wait else return
-  (blamed, share) = (wait.blamed, wait.cut_at(time) * 1us)
+  (blamed, share) = (wait.blamed, wait.cut_at(time))
   if share != 0s {
     @members[waiter].blame.get_or_insert(@members[blamed].timeline.name, 0s) += share
   }
 }
 
-// Removes what comes after this time, and returns how much of that was waited.
-fn Wait.cut_at(edit self, time: Instant) -> Int {
-  claim result + @unshared == old @unshared
+// Does that for all that's left of the wait.
+fn Sweep.settle_rest(edit self, waiter: MemberId) {
+  @settle(waiter, @members[waiter].wait?.interval.from else return)
+}
 
-  if time <= @interval.from { return replace(edit @unshared, 0) }
-  if time >= @interval.to { return 0 }
-  share =
-    @unshared.mul_div(@interval.to - time, @interval.micros(), :half_even) else panic("it's a part")
+// Removes what comes after this time, and returns how much of that was waited.
+fn Wait.cut_at(edit self, time: Instant) -> Duration {
+  claim result.micros() + @unshared.micros() == (old @unshared).micros()
+
+  if time <= @interval.from { return replace(edit @unshared, 0s) }
+  if time >= @interval.to { return 0s }
+  micros = @unshared.micros().mul_div(@interval.to - time, @interval.micros(), :half_even)
+  share = (micros else panic("it's a part")) * 1us
   @interval.to = time
   @unshared -= share
   share

@@ -62,20 +62,21 @@ pub fn add_final_waits(edit members: [Timeline]) {
   now = members.filter_map(one => one.finished.map(_ => one.heard)).max() else return
   has_worker = members.any(member => member.is_seen_working(now))
   ends = members.map(member => member.worked_until(now, has_worker) else member.last_stall.from)
-  latest = ends.find_last_where(end => end == ends.max()) else panic("one has finished")
-  end = min(ends[latest], now)
+  last_worker = ends.find_last_where(end => end == ends.max()) else panic("one has finished")
+  end = min(ends[last_worker], now)
 
-  // One that has yet to finish comes last, but only as far as it has been heard from.
-  (known, last) = last_unfinished(members, now, has_worker) else (end, latest)
+  // One that has yet to finish comes last, but only as far as it has been heard from. The time
+  // after that goes to the last that's known to have worked.
+  (known_until, unfinished) = choose_unfinished(members, now, has_worker) else (end, last_worker)
   for at in 0..members.size {
-    members[at].add_final_wait(members[last].name, 0, min(known, end))
-    members[at].add_final_wait(members[latest].name, known, end)
+    members[at].add_final_wait(members[unfinished].name, 0, min(known_until, end))
+    members[at].add_final_wait(members[last_worker].name, known_until, end)
   }
 }
 
 // Chooses one of those that have yet to finish, and returns how far it's known and its position. If
 // all were waiting, it's the one that was heard first, when the one that it awaited is still known.
-fn last_unfinished(members: [Timeline], now: Instant, has_worker: Bool) -> (Instant, Int)? {
+fn choose_unfinished(members: [Timeline], now: Instant, has_worker: Bool) -> (Instant, Int)? {
   var working = List<(Instant, Int)>(), waiting = List<(Instant, Int)>()
   for at, member in members {
     if member.finished is not none { continue }
