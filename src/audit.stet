@@ -1,68 +1,60 @@
-// An older build's done mark doesn't say how many steps its member took. But each step has a cause,
-// which is the start, a wake or a message. So a lost one shows if its cause is still on record.
-import ./agenda { Agenda }
+// Decides whether a journal has lost a step. No trace, report or replay may pass off a finished
+// member's record as whole when steps that it needs are missing (rule 14 in NOTES.md).
+//
+// A done mark says how many steps its member took, and when the last was. A trace or a report needs
+// them all, and reads through an `Audit`.
 import ./done { Marks }
 import ./folder { Folder }
-import ./network { beyond }
-import ./protocol { Delivery, Step }
-import ./snapshot { Snapshot }
-import ./virtual_time { Time, max_time }
+import ./joining
+import ./journal
+import ./network { Declaration }
+import ./older
+import ./protocol { Step }
 
-// Fails if a member with such a mark has lost a step.
-pub fn check_uncounted(folder: Folder, marks: Marks) {
-  uncounted: List<Text> =
-    marks.filter_map((name, mark) => if mark.extent is none { name } else { none })
-  var snapshot = Snapshot(folder, uncounted.first() else return)
-  if first_to_lack_step(edit snapshot, uncounted, max_time) is some(name) {
-    fail folder.damaged(name)
-  }
+// A run's journals, each held to its member's mark if it has one.
+pub type Audit {
+  pub readonly folder: read Folder,
+  pub readonly marks: Marks,
+  read_to_end: Set<Text> = Set(),
 }
 
-// Of these finished members, returns the one whose journal is the first to lack a step that's due
-// by `until`. It has to be the first, since that step may have ended the run.
-pub fn first_to_lack_step(edit snapshot: Snapshot, finished: [Text], until: Time) -> Text? {
-  var agendas = Map.of(finished, name => (name, Agenda()))
-  var end = min(until, snapshot.folder.plan.until), heads = List<Head>()
-  for name in copy snapshot.folder.plan.names {
-    if snapshot.declaration(name) is none { continue }
-    snapshot.rewind(name)
-    heads.push(Head { name, step: snapshot.next_readable(name) })
-  }
-
-  loop {
-    now = heads.filter_map(head => head.step?.prompt.time).min() else beyond
-    (due, first) = try agendas.map((name, agenda) => (agenda.due(), name)).min()
-    if due < now and due <= end { return first }
-    if now > end { return none }
-
-    // A message with no delay is posted before its receiver's step is crossed off.
-    for head in heads {
-      if head.step is some(step) and step.prompt.time == now {
-        post(edit agendas, head.name, step, end)
-      }
-    }
-
-    for edit head in heads {
-      step = head.step else continue
-      if step.prompt.time != now { continue }
-      if edit agendas.get(head.name) is some(agenda) {
-        agenda.cross_off(step.prompt.time, step.reply.wake())
-      }
-
-      if step.reply.closing is :end { end = step.prompt.time }
-      head.step = snapshot.next_readable(head.name)
-    }
-  }
+pub fn Audit.new(folder: Folder, take marks: Marks) -> Audit {
+  older.check_uncounted(folder, marks)
+  Audit { folder, marks }
 }
 
-// The first step of a member's journal that hasn't been looked at.
-data Head { name: Text, step: Step? }
+// It's none if the member hasn't joined.
+pub fn Audit.open_journal(self, name: Str) -> (Declaration, journal.Reader)? {
+  claim if succeeds and result is some((declaration, reader)) {
+    reader.member == name and declaration.name[..] == name and joining.admits(@folder, declaration)
+  }
 
-fn post(edit agendas: Map<Text, Agenda>, from: Str, step: Step, end: Time) {
-  for action in step.reply.actions {
-    :send(message) = action else continue
-    if message.arrival <= end and edit agendas.get(message.to) is some(agenda) {
-      agenda.post(message.arrival, Delivery { from, text: "" })
-    }
+  found = joining.open_journal(@folder, name)
+  if found is none and @marks.has(name) { fail @folder.damaged(name) }
+  found
+}
+
+// Returns a member's next step, and fails if its journal ends anywhere but where its mark says.
+pub fn Audit.next_step(self, name: Str, edit reader: journal.Reader) -> Step? {
+  step = reader.next_step()
+  if step is none and @marks.get(name)?.extent is some(all) and reader.extent != all {
+    fail reader.damaged()
+  }
+
+  step
+}
+
+pub fn Audit.read_through(edit self, name: Str, edit reader: journal.Reader) {
+  while @next_step(name, edit reader) is not none {}
+  @read_to_end.add(name)
+}
+
+// Fails if any finished member has lost a step. It doesn't read a journal through a second time.
+pub fn Audit.check_finished(edit self) {
+  for name, mark in copy @marks {
+    if mark.extent is none or @read_to_end.has(name) { continue }
+    (_, opened) = @open_journal(name) else panic("it has a mark")
+    var reader = opened
+    @read_through(name, edit reader)
   }
 }

@@ -1,7 +1,7 @@
 // A member joins a run by publishing its journal, which begins with its declaration. This says who
 // may do that, and finds those that have.
 import io
-import ./done { Marks }
+import ./done
 import ./drafts
 import ./folder { Folder, Unusable }
 import ./journal
@@ -76,21 +76,5 @@ pub fn open_journal(folder: Folder, name: Str) -> (Declaration, journal.Reader)?
     fail reader.damaged()
   }
 
-  (declaration, reader)
-}
-
-// Opens a journal that's held to its member's mark, if it has one.
-pub fn open_marked(folder: Folder, name: Str, marks: Marks) -> (Declaration, journal.Reader)? {
-  claim if succeeds and result is some((declaration, reader)) {
-    reader.member == name and declaration.name[..] == name and admits(folder, declaration)
-  }
-
-  (declaration, opened) = open_journal(folder, name) else {
-    if marks.has(name) { fail folder.damaged(name) }
-    return none
-  }
-
-  var reader = opened
-  reader.expected = marks.get(name)?.extent
   (declaration, reader)
 }

@@ -65,7 +65,6 @@ pub type Reader {
   end: Size = system.no_limit,
   lines: Lines,
   partial: Partial = :nothing,
-  pub expected: Extent? = none,  // If it's known, a journal that ends anywhere else is damaged.
   pub readonly totals: Totals = Totals {},  // of what has been read
   pub readonly extent: Extent = Extent {},  // likewise
   busy_by_last_step: Duration = 0s,
@@ -131,7 +130,6 @@ pub fn Reader.next_step(edit self) -> Step? {
     fail @damaged()
   }
 
-  if @expected is some(all) and @extent != all { fail @damaged() }
   none
 }
 

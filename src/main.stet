@@ -3,6 +3,7 @@
 import cli
 import io
 import system
+import ./audit { Audit }
 import ./controller { Program }
 import ./done { Mark }
 import ./folder { Folder }
@@ -103,13 +104,13 @@ fn perform(command: Command) -> u8 {
     }
     :trace(place) => {
       shared_folder = folder.open(place.path())
-      marks = done.read_marks(shared_folder)
-      trace.check(shared_folder, marks)
-      io.with_stdout(add => trace.write(shared_folder, marks, add))
+      var audit = Audit(shared_folder, done.read_marks(shared_folder))
+      io.with_stdout(add => trace.write(edit audit, add))
     }
     :report(place) => {
       shared_folder = folder.open(place.path())
-      text = report.of(shared_folder, done.read_marks(shared_folder))
+      var audit = Audit(shared_folder, done.read_marks(shared_folder))
+      text = report.of(edit audit)
       io.with_stdout(add => add(text))
     }
     :replay(place, name, program, arguments, options) =>

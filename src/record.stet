@@ -1,11 +1,11 @@
 // One member's steps, as a run's folder had them at one moment. They're checked when it's opened,
 // and then read again one at a time, so that a long record takes no more memory than a short one.
-import ./audit
 import ./done { Mark }
 import ./folder { Folder, Unusable }
 import ./joining
 import ./journal
 import ./network { Declaration, Network, beyond }
+import ./older
 import ./protocol { Prompt, Reply, Step }
 import ./schedule { Turn, check_promises }
 import ./snapshot { Lost, Snapshot }
@@ -56,7 +56,7 @@ fn is_whole(edit snapshot: Snapshot, name: Str, mark: Mark?, tally: Tally, until
   if mark is none { return tally.reaches_limit }
   all = mark?.extent
     else return not tally.breaks_off
-      and audit.first_to_lack_step(edit snapshot, [name], until) is none
+      and older.first_to_lack_step(edit snapshot, [name], until) is none
 
   if all.reached <= until { return tally.steps == all.steps }
 

@@ -1,53 +1,44 @@
 // Shows how far each controller got, and which held the others back. Unlike the trace, this is
 // about real time, and differs from run to run.
 import unicode
-import ./audit
+import ./audit { Audit }
 import ./chain { Blame }
-import ./done { Marks }
-import ./folder { Folder }
-import ./joining
+import ./journal { Extent }
 import ./liveness { Status }
 import ./stopping { Outcome }
 import ./timeline { Timeline }
-import ./virtual_time { Time, in_seconds }
+import ./virtual_time { in_seconds }
 
 data Row {
   name: Text,
   status: Status? = none,  // It's none if the member hasn't joined.
-  steps: Int = 0,
-  reached: Time? = none,
+  extent: Extent = Extent {},
   busy: Duration = 0s,
   blame: Blame = Map(),  // for its own waits
 }
 
 // Reports on the run as it is now, whether or not it's over. It fails if a finished member has lost
 // a step.
-pub fn of(folder: Folder, marks: Marks) -> Text {
-  audit.check_uncounted(folder, marks)
+pub fn of(edit audit: Audit) -> Text {
   var rows = List<Row>(), timelines = List<Timeline>()
-  for name in folder.plan.names {
-    (row, work) = read_member(folder, marks, name)
+  for name in copy audit.folder.plan.names {
+    (row, work) = read_member(edit audit, name)
     rows.push(row)
     timelines.push(work)
   }
 
   for at, blame in chain.share_out(timelines) { rows[at].blame = blame }
-  render(stopping.outcome(folder, marks), rows)
+  render(stopping.outcome(audit.folder, audit.marks), rows)
 }
 
-fn read_member(folder: Folder, marks: Marks, name: Str) -> (Row, Timeline) {
-  var row = Row { name }
-  (_, opened) = joining.open_marked(folder, name, marks) else return (row, Timeline.absent(name))
+fn read_member(edit audit: Audit, name: Str) -> (Row, Timeline) {
+  (_, opened) = audit.open_journal(name) else return (Row { name }, Timeline.absent(name))
   var reader = opened
-  row.status = liveness.status(folder, name, reader)
+  status = liveness.status(audit.folder, name, reader)
   reader.ignore_additions()
-  while reader.next_step() is some(step) {
-    row.steps += 1
-    row.reached = step.prompt.time
-  }
-
-  row.busy = reader.totals.busy
-  (row, Timeline(name, marks.get(name)?.time, reader))
+  audit.read_through(name, edit reader)
+  row = Row { name, status, extent: reader.extent, busy: reader.totals.busy }
+  (row, Timeline(name, audit.marks.get(name)?.time, reader))
 }
 
 fn render(outcome: Outcome, rows: [Row]) -> Text {
@@ -68,8 +59,8 @@ fn table_of(outcome: Outcome, rows: [Row]) -> Text {
     cells.push([
       row.name,
       state(outcome, row.status),
-      row.reached.map(time => in_seconds(time)) else "-",
-      "{row.steps}",
+      if row.extent.steps > 0 { in_seconds(row.extent.reached) } else { "-" },
+      "{row.extent.steps}",
       seconds(row.busy),
       seconds(total(row.blame.values())),
       seconds(held_back_by(row.name, rows)),

@@ -1,7 +1,13 @@
 import ./model { Member }
 
 fn row(name: Str, status: Status, blame: [(Text, Duration)], busy: Duration = 0s) -> Row {
-  Row { name, status, steps: 12, reached: 2_500_000, busy, blame: Map.of_pairs(blame) }
+  Row {
+    name,
+    status,
+    extent: Extent { steps: 12, reached: 2_500_000 },
+    busy,
+    blame: Map.of_pairs(blame),
+  }
 }
 
 test "the report names whoever cost the others the most in all" {

@@ -1,4 +1,5 @@
 // The files that a run leaves behind for people.
+import ./audit { Audit }
 import ./done { Mark }
 import ./drafts
 import ./folder { Folder }
@@ -27,8 +28,9 @@ pub fn save(folder: Folder, name: Str, own_mark: Mark?) {
 
   if not saved.fits(folder, outcome, marks) {
     // The report is made first, so that nothing is saved if either finds damage.
-    summary = report.of(folder, marks)
-    _ = drafts.save(folder, "trace.txt", :replace, add => trace.write(folder, marks, add))
+    var audit = Audit(folder, marks)
+    summary = report.of(edit audit)
+    _ = drafts.save(folder, "trace.txt", :replace, add => trace.write(edit audit, add))
     _ = drafts.save(folder, "report.txt", :replace, add => add(summary))
   }
 

@@ -1,10 +1,7 @@
 // The combined trace: everyone's steps in the order of simulated time. It holds nothing that
 // depends on real time.
 import io
-import ./audit
-import ./done { Marks }
-import ./folder { Folder }
-import ./joining
+import ./audit { Audit }
 import ./journal
 import ./network { Declaration, Network, are_unambiguous }
 import ./protocol { Step }
@@ -35,23 +32,14 @@ fn InFlight.admit(edit self, name: Text, step: Step) -> Bool {
   true
 }
 
-// Fails if a finished member has lost a step. `write` may only find that once it has written most
-// of the trace.
-pub fn check(folder: Folder, marks: Marks) {
-  audit.check_uncounted(folder, marks)
-  for name, mark in marks {
-    if mark.extent is none { continue }
-    (_, opened) = joining.open_marked(folder, name, marks) else panic("it has a mark")
-    var reader = opened
-    while reader.next_step() is not none {}
-  }
-}
-
 // Writes the trace of the steps that have been published so far. If that isn't the whole run, the
-// last line says so.
-pub fn write(folder: Folder, marks: Marks, add: fn([u8]) fails io.Error) {
-  outcome = stopping.outcome(folder, marks)
-  var sources = open_sources(folder, marks), in_flight = InFlight { until: folder.plan.until }
+// last line says so. If a finished member has lost a step, it fails before it writes anything.
+pub fn write(edit audit: Audit, add: fn([u8]) fails io.Error) {
+  claim never uses journal.Reader.next_step except [Audit.next_step]
+
+  audit.check_finished()
+  outcome = stopping.outcome(audit.folder, audit.marks)
+  var sources = open_sources(audit), in_flight = InFlight { until: audit.folder.plan.until }
   while sources.find_min_by(source => source.step.prompt.time) is some(earliest) {
     edit source = sources[earliest]
 
@@ -63,7 +51,7 @@ pub fn write(folder: Folder, marks: Marks, add: fn([u8]) fails io.Error) {
     }
 
     add(lines(source.name, source.step))
-    if source.reader.next_step() is some(step) {
+    if audit.next_step(source.name, edit source.reader) is some(step) {
       source.step = step
     } else {
       _ = sources.remove(earliest)
@@ -78,16 +66,18 @@ pub fn write(folder: Folder, marks: Marks, add: fn([u8]) fails io.Error) {
 }
 
 // They're in the network's order, which breaks ties so that a message is sent before it's received.
-fn open_sources(folder: Folder, marks: Marks) -> List<Source> {
+fn open_sources(audit: Audit) -> List<Source> {
   var declarations = List<Declaration>(), sources = List<Source>()
-  for at, name in folder.plan.names {
-    invariant every member in declarations { folder.plan.names[..at].has(member.name) }
+  for at, name in audit.folder.plan.names {
+    invariant every member in declarations { audit.folder.plan.names[..at].has(member.name) }
 
-    (declaration, opened) = joining.open_marked(folder, name, marks) else continue
+    (declaration, opened) = audit.open_journal(name) else continue
     var reader = opened
     reader.ignore_additions()
     declarations.push(declaration)
-    if reader.next_step() is some(step) { sources.push(Source { name, reader, step }) }
+    if audit.next_step(name, edit reader) is some(step) {
+      sources.push(Source { name, reader, step })
+    }
   }
 
   // If the network was refused, nobody has taken a step.
