@@ -18,7 +18,7 @@ pub fn save_mark(folder: Folder, name: Str, extent: Extent) -> Mark {
 }
 
 // It's none if the member hasn't finished.
-pub fn read_mark(folder: Folder, name: Str) -> Mark? {
+fn read_mark(folder: Folder, name: Str) -> Mark? {
   numbers = (try folder.contents("{name}.done")).words().map(word => virtual_time.parse(word))
   match numbers {
     [time, some(steps), some(reached)] => Mark { time, extent: Extent { steps, reached } }
@@ -34,6 +34,22 @@ pub type Marks = Map<Text, Mark>
 pub fn read_marks(folder: Folder) -> Marks {
   var marks = Marks()
   for name in folder.plan.names { marks[name] = read_mark(folder, name) else continue }
+  marks
+}
+
+// A replay only needs to know that another member has finished, so it doesn't mind if that one's
+// mark can't be read.
+pub fn read_marks_to_replay(folder: Folder, replayed: Str) -> Marks {
+  var marks = Marks()
+  for name in folder.plan.names {
+    mark = read_mark(folder, name) catch e {
+      if name[..] == replayed or not is_marked(folder, name) { fail e }
+      Mark { time: none, extent: none }
+    }
+
+    marks[name] = mark else continue
+  }
+
   marks
 }
 

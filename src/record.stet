@@ -1,14 +1,14 @@
 // One member's steps, as a run's folder had them at one moment. They're checked when it's opened,
 // and then read again one at a time, so that a long record takes no more memory than a short one.
-import ./done { Mark }
+import ./audit { Tally }
+import ./done
 import ./folder { Folder, Unusable }
 import ./joining
 import ./journal
 import ./network { Declaration, Network, beyond }
-import ./older
 import ./protocol { Prompt, Reply, Step }
 import ./schedule { Turn, check_promises }
-import ./snapshot { Lost, Snapshot }
+import ./snapshot { Snapshot }
 import ./virtual_time { Time }
 
 pub type Record {
@@ -25,44 +25,15 @@ pub fn open(folder: Folder, name: Str, until: Time) -> Record {
   }
 
   no_step = Unusable { why: "{name} has no step to replay" }
-  mark = done.read_mark(folder, name)
+  marks = done.read_marks_to_replay(folder, name)
   var snapshot = Snapshot(folder, name)
   declaration = snapshot.declaration(name) else fail no_step
   promises = Promises(folder, declaration) catch _ { fail no_step }
   tally = count_steps(edit snapshot, name, promises, folder.plan.until, until)
   snapshot.rewind(name)
-
-  if mark?.extent is some(all) and all.reached <= until and tally.steps != all.steps {
-    fail snapshot.damaged(name)
-  }
-
-  // If the member's own journal shows that it has all the steps, the others are just a check on it.
-  unanswered = snapshot.retrace(name, tally.steps, until) catch Lost(lost) {
-    if not is_whole(edit snapshot, name, mark, tally, until) { fail snapshot.damaged(lost.member) }
-    none
-  }
-
-  if (tally.reaches_limit or mark is not none) and unanswered is not none {
-    fail snapshot.damaged(name)
-  }
-
+  unanswered = audit.check_replay(edit snapshot, marks, name, tally, until)
   if tally.steps == 0 and unanswered is none { fail no_step }
   Record { promises, step_count: tally.steps, unanswered, reader: snapshot.into_reader(name) }
-}
-
-// Says whether the steps that were counted are all that there are up to `until`, without retracing
-// them.
-fn is_whole(edit snapshot: Snapshot, name: Str, mark: Mark?, tally: Tally, until: Time) -> Bool {
-  if mark is none { return tally.reaches_limit }
-  all = mark?.extent
-    else return not tally.breaks_off
-      and older.first_to_lack_step(edit snapshot, [name], until) is none
-
-  if all.reached <= until { return tally.steps == all.steps }
-
-  // The journal may have been cut after `until`. But a gap before its last step could be anywhere.
-  found = snapshot.measure(name)
-  tally.reaches_limit and (found == all or found.reached < all.reached)
 }
 
 // Call this `step_count` times.
@@ -84,10 +55,6 @@ fn Promises.new(folder: Folder, declaration: Declaration) -> Promises {
 pub fn Promises.check(self, time: Time, reply: Reply) {
   check_promises(@network, Turn { member: @member, time }, reply)
 }
-
-// If a journal reaches the limit, no further step can come by `until` and within the run. If it
-// breaks off, it ends before that, in a step that had been begun.
-data Tally { steps: Size, reaches_limit: Bool, breaks_off: Bool = false }
 
 // Counts a member's steps up to `until`, and fails at one that no wrapper would have written in a
 // run that's planned to go this far.

@@ -123,6 +123,15 @@ test "another member's journal is only needed for an unanswered step" {
   expect read_all(open_lift()) == lift_steps
 }
 
+test "another member's mark counts even if it can't be read, but the member's own is needed" {
+  set_up("", lift_steps.join(""))
+  io.save("cell/belt.done", [0xff])
+  expect_damage("belt")
+  expect read_all(open_lift(7)) == lift_steps[..2]
+  io.save("cell/lift.done", [0xff])
+  expect open_lift(7) fails io.Error { reason: :not_utf8, .. }
+}
+
 test "damage is harmless where it couldn't have reached the unanswered step" {
   set_up(belt_steps.replace("idle", "wake 3") + "Hallo\n", lift_steps[0])
   expect open_lift().unanswered?.time == 7

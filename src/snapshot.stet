@@ -1,6 +1,5 @@
 // A run's journals as far as they went at one moment, from which a member's steps can be worked out
 // just as its wrapper did. No lock is tried, so the wrappers can't tell that it's there.
-import ./done
 import ./folder { Folder }
 import ./joining
 import ./journal { Damaged, Extent }
@@ -11,7 +10,6 @@ import ./virtual_time { Time }
 
 pub type Snapshot {
   pub readonly folder: read Folder,
-  finished: Set<Text> = Set(),
   has_absentee: Bool = false,
   declarations: Map<Text, Declaration> = Map(),  // those that could be read
   readers: Map<Text, journal.Reader> = Map(),
@@ -21,20 +19,17 @@ pub type Snapshot {
     declaration.name[..] == name and joining.admits(@folder, declaration)
   }
 
-// Part of a member's journal is missing or unreadable. That casts no doubt on the other journals.
-pub data Lost { member: Text }
+// A step is needed that a member's journal doesn't give. Either it can't be read, or it ends before
+// that step. Neither casts doubt on the other journals.
+pub data Gap { member: Text, is_unreadable: Bool }
 
-// The run may be going on, so effects are looked at before their causes: the marks of those that
-// have finished, then this member's journal, and then the others.
+// The run may be going on, so effects are looked at before their causes: this member's journal, and
+// then the others. Any done marks have to be read before it.
 pub fn Snapshot.new(folder: Folder, name: Str) -> Snapshot {
   var snapshot = Snapshot { folder }
-  for member in folder.plan.names {
-    if done.is_marked(folder, member) { snapshot.finished.add(member) }
-  }
-
   snapshot.add_journal(name)
   for member in folder.plan.names {
-    // If it turns out to be needed, it's reported as lost.
+    // If it turns out to be needed, it's reported as a gap.
     if member[..] != name {
       snapshot.add_journal(member) catch Damaged(_) {}
     }
@@ -81,8 +76,8 @@ pub fn Snapshot.measure(edit self, name: Str) -> Extent {
 pub fn Snapshot.damaged(self, name: Str) -> Damaged { @folder.damaged(name) }
 
 // Checks the steps that the member has `answered` against the other journals, and returns the
-// prompt that comes next. That's none if it's after `until`, or if a message for it could still be
-// sent.
+// prompt that comes next. That's none if it's after `until`. It fails with a Gap if a step that
+// could come before it isn't there.
 pub fn Snapshot.retrace(edit self, name: Str, answered: Size, until: Time) -> Prompt? {
   // The schedule is this member's, for the network that was declared.
   claim before Schedule.new(network, me, end) {
@@ -116,7 +111,7 @@ pub fn Snapshot.retrace(edit self, name: Str, answered: Size, until: Time) -> Pr
       left -= 1
     }
 
-    if not @follow(edit schedule, turn) { return none }
+    @follow(edit schedule, turn)
   }
 
   if left > 0 { fail @damaged(name) }
@@ -136,12 +131,15 @@ fn Snapshot.all_declarations(self) -> List<Declaration> {
   claim if succeeds { are_unambiguous(result) }
 
   names = @folder.plan.names
-  if names.first_where(name => not @declarations.has(name)) is some(member) { fail Lost { member } }
+  if names.first_where(name => not @declarations.has(name)) is some(member) {
+    fail Gap { member, is_unreadable: true }
+  }
+
   names.map(name => @declarations[name])
 }
 
-// Takes a turn from its member's journal. Returns false if that step hadn't been taken.
-fn Snapshot.follow(edit self, edit schedule: Schedule, turn: Turn) -> Bool {
+// Takes a turn from its member's journal.
+fn Snapshot.follow(edit self, edit schedule: Schedule, turn: Turn) {
   proved require schedule.next() == turn
   claim before journal.Reader.next_step(reader) {
     reader.member == (old schedule).network.names[turn.member][..]
@@ -155,17 +153,10 @@ fn Snapshot.follow(edit self, edit schedule: Schedule, turn: Turn) -> Bool {
   }
 
   member = schedule.network.names[turn.member]
-  found = @next_step(member) catch Damaged(_) { fail Lost { member } }
-  step = found else {
-    // One that has finished has taken all of its steps, and has read all that it needed.
-    me = schedule.network.names[schedule.me]
-    if @finished.has(member) or @finished.has(me) { fail Lost { member } }
-    return false
-  }
-
+  found = @next_step(member) catch Damaged(_) { fail Gap { member, is_unreadable: true } }
+  step = found else fail Gap { member, is_unreadable: false }
   if step.prompt != schedule.prompt(turn) { fail @damaged(member) }
   schedule.record(turn, step.reply) catch _ { fail @damaged(member) }
-  true
 }
 
 // Lets go of the other journals, and returns this member's at its first step.
