@@ -113,9 +113,7 @@ fn shows_all_steps(
   until: Time,
 ) -> Bool {
   if mark is none { return tally.reaches_limit }
-  all = mark?.extent
-    else return not tally.breaks_off
-      and older.first_to_lack_step(edit snapshot, [name], until) is none
+  all = mark?.extent else return older.shows_all_steps(edit snapshot, name, tally, until)
 
   // The journal may have been cut after `until`. But a step that's gone from its middle could have
   // been at any time.

@@ -1,6 +1,6 @@
 // These tests read the report of whole runs, to see whom it blames.
 import exec { Script }
-import server/scenarios { HostProcess, read_file, run_command, start_command, wait, write_file }
+import server/scenarios { HostProcess, read_file, run_command, start_command, wait }
 import ./helpers {
   has_file, held_back_column, idle, idle_after, journal_lines, replying, reported, start_member,
   ticking, verdict, waited_column, with_exact_time, with_tool,
@@ -376,22 +376,6 @@ test "a wrapper that's resumed long after a stop adds nothing to the others' wai
     wrappers[2].signal(:cont)
     for at in [0, 2] { expect wrappers[at].wait_for_exit(1m) == 1 }
     expect reported("belt", waited_column, 500ms) == 2
-  })
-}
-
-test "an older build's run is reported as it was" {
-  with_exact_time(() => {
-    _ = run_command("new cell a b")
-    for name in ["a", "b"] {
-      times = if name == "a" { "waited b 7000" } else { "busy 9000" }
-      declaration = `{"name":"NAME","links":[]}`.replace("NAME", name)
-      write_file("cell/{name}.journal", "{declaration}\n{times}\ntime 0\ngo\nidle\n")
-      write_file("cell/{name}.done", "")
-    }
-
-    report = run_command("report cell").stdout
-    expect report.starts_with("The run is complete.")
-    expect report.ends_with("b held the others back most: a for 0.007s.\n")
   })
 }
 

@@ -4,6 +4,7 @@
 //
 // It goes back through all the timelines together. A member is in only one wait at a time, so all
 // that has to be kept for it is who has the blame at the point that has been reached.
+import ./older
 import ./timeline { Timeline }
 import ./timesheet { Entry, Instant, Interval, Stall, Waits }
 
@@ -12,10 +13,10 @@ pub type Blame = Map<Text, Duration>
 
 type Sweep { members: List<Member> = [] }
 
-type MemberId = index of Sweep.members
+pub type MemberId = index of Sweep.members
 
-type Member {
-  timeline: Timeline,
+pub type Member {
+  pub readonly timeline: Timeline,
   blame: Blame,         // A wait stays with the member that was awaited, until it's shared out.
   next: Entry? = none,  // what its timeline has before the point that has been reached
   wait: Wait? = none,   // the earliest that has been reached
@@ -37,7 +38,7 @@ type Chain =
   | known                    // The last to finish has been heard from since the wait.
   | unheard(last: MemberId)  // It hasn't, and no chain is known yet.
   | partial(last: MemberId)  // It hasn't, but a chain is known from here back.
-  | unrecorded               // The stall doesn't name it.
+  | unrecorded               // The stall doesn't name it (see older.stet).
 
 // If not, the time stays with those that were awaited.
 fn Chain.is_followed(self) -> Bool { self is :known | :partial(_) }
@@ -77,7 +78,7 @@ fn Sweep.latest_member(self) -> MemberId {
 }
 
 // It's negative once the whole timeline has been read.
-fn Member.next_instant(self) -> Int { @next?.instant() else -1 }
+pub fn Member.next_instant(self) -> Int { @next?.instant() else -1 }
 
 // Goes back into a part of a member's stall, for which its wrapper put down these waits.
 fn Sweep.enter(edit self, waiter: MemberId, stall: Stall, waits: Waits) {
@@ -112,8 +113,11 @@ fn Sweep.wait_for(self, waiter: MemberId, stall: Stall) -> Wait {
   later_part = if @members[waiter].wait?.began == began { @members[waiter].wait } else { none }
   if later_part is some(wait) and wait.chain.is_followed() { return Wait { ..wait, interval } }
 
-  name = stall.awaited
-    else return Wait { began, interval, blamed: @guess_awaited(waiter, now), chain: :unrecorded }
+  name = stall.awaited else {
+    blamed = MemberId(older.guess_awaited(@members, @members[waiter], now))
+    return Wait { began, interval, blamed, chain: :unrecorded }
+  }
+
   awaited = @find(name) else fail @members[waiter].timeline.damaged()
   is_heard = now <= @members[awaited].timeline.heard
   chain: Chain = match later_part?.chain {
@@ -144,20 +148,8 @@ fn Sweep.pass_on(edit self, waiter: MemberId, time: Instant, heir: MemberId) {
   if edit @members[waiter].wait is some(wait) { wait.blamed = heir }
 }
 
-// An older build's stall doesn't say whose step ended it. That's taken to be the last to step of
-// those that were working, and for choice one that the waiter is known to need.
-fn Sweep.guess_awaited(self, waiter: MemberId, now: Instant) -> MemberId {
-  own = @members[waiter].timeline
-  at = @members.find_max_by(other => {
-    is_working = other.timeline.name != own.name and other.blames(now) is none
-    (is_working, own.waits.has(other.timeline.name), other.next_instant())
-  })
-
-  MemberId(at else panic("a plan has members"))
-}
-
 // Who is holding it back just before this time, or none if it isn't waiting then.
-fn Member.blames(self, now: Instant) -> MemberId? {
+pub fn Member.blames(self, now: Instant) -> MemberId? {
   if @wait is some(wait) and wait.began < now { wait.blamed } else { none }
 }
 

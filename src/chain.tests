@@ -97,7 +97,7 @@ test "one that has just finished doesn't take the blame from one that has yet to
   expect shares(blame[0]) == [("camera", 10), ("lift", 80)]
 }
 
-test "an older build's waits for steps keep their blame, and its wait at the end follows the chain" {
+test "stalls without a name keep their blame, and the wait at the end still follows the chain" {
   logger = "waited scanner 10\nstalled 0 10\nclock 17\nwaited scanner 4\nstalled 17 21\nclock 28\n"
   blame = share_out([
     timeline_of("belt", 0, ""),

@@ -31,8 +31,8 @@ fn complete_run(members: [Declaration], seed: u8) -> Map<Text, List<Step>> {
   model.simulate_centrally(members, seed, run_end)
 }
 
-// An older build's marks have no count of steps.
-fn mark_as_older_build() {
+// Leaves just the time in each mark (see older.stet).
+fn remove_counts_from_marks() {
   for name in model.names {
     path = "cell/{name}.done"
     write_file(path, (read_file(path) else "").cut(' ').0 + "\n")
@@ -126,13 +126,13 @@ test "however a finished member's journal is damaged, there's no trace or report
   seed: u8,
   damages: [Damage; 4],
   is_stopped: Bool,
-  is_older: Bool,
+  is_uncounted: Bool,
 ) {
   set_time_limit(120s)
   with_factory(() => {
     members = model.with_enders(model.loopless(links), enders.first_items(1))
     whole_run = complete_run(members, seed)
-    if is_older { mark_as_older_build() }
+    if is_uncounted { remove_counts_from_marks() }
     if is_stopped { write_file("cell/stopped", "a reason\n") }
     commands: [Str] = ["trace cell", "report cell"]
     for command in commands { expect run_command(command).exit_code == 0 }
@@ -217,7 +217,7 @@ test "a wrapper doesn't wait for steps that a finished member has lost" {
   })
 }
 
-test "in an older build's folder, a replay finds any lost step whose cause is on record" (
+test "if the marks don't count the steps, a replay finds any lost step whose cause is on record" (
   links: List<(Member, Member, SmallDelay)>,
   seed: u8,
   damages: [Damage; 4],
@@ -227,7 +227,7 @@ test "in an older build's folder, a replay finds any lost step whose cause is on
   with_factory(() => {
     members = model.loopless(links)
     whole_run = complete_run(members, seed)
-    mark_as_older_build()
+    remove_counts_from_marks()
     damaged = apply_all(damages, whole_run)
     for member in members {
       name = member.name

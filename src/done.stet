@@ -3,11 +3,11 @@
 import ./drafts
 import ./folder { Folder }
 import ./journal { Extent }
+import ./older
 import ./timesheet { Instant }
 import ./virtual_time
 
-// When a member finished, and how far its journal went. An older build's says just the first, or
-// nothing.
+// When a member finished, and how far its journal went. Today's marks give both (see older.stet).
 pub data Mark { time: Instant?, extent: Extent? }
 
 pub fn save_mark(folder: Folder, name: Str, extent: Extent) -> Mark {
@@ -20,11 +20,8 @@ pub fn save_mark(folder: Folder, name: Str, extent: Extent) -> Mark {
 // It's none if the member hasn't finished.
 fn read_mark(folder: Folder, name: Str) -> Mark? {
   numbers = (try folder.contents("{name}.done")).words().map(word => virtual_time.parse(word))
-  match numbers {
-    [time, some(steps), some(reached)] => Mark { time, extent: Extent { steps, reached } }
-    [time] => Mark { time, extent: none }
-    else => Mark { time: none, extent: none }
-  }
+  [time, some(steps), some(reached)] = numbers else return older.uncounted_mark(numbers)
+  Mark { time, extent: Extent { steps, reached } }
 }
 
 // The marks of those that have finished. They have to be read before the journals that they vouch

@@ -1,7 +1,5 @@
 // These tests run the real main on a simulated machine.
-import server/scenarios {
-  CommandResult, main_host, read_file, run_command, start_command, write_file,
-}
+import server/scenarios { CommandResult, main_host, read_file, run_command, start_command }
 import ./helpers { idle, with_tool }
 
 with scenarios
@@ -80,14 +78,5 @@ test "a refused wrapper can be launched again" {
       == CommandResult { exit_code: 2, stderr: "instep: the delay to b is declared twice\n" }
     expect run_command("run c a -- plc") == CommandResult {}
     expect b.wait_for_exit(1m) == 0
-  })
-}
-
-test "a run that an older build set up with a longer name still works" {
-  with_tool(() => {
-    Exec.register("plc", idle())
-    name = "a".repeat(240)
-    write_file("cell/plan.json", `{"names":["NAME"],"until":0}`.replace("NAME", name))
-    expect run_command("run cell {name} -- plc") == CommandResult {}
   })
 }

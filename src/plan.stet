@@ -16,7 +16,7 @@ fn is_name(text: Str) -> Bool {
 pub type Names = List<Name>
   where it.size > 0 and Set.of(it).size == it.size, "has to be one or more different names"
 
-// A name has to fit in a file's name. Plan has no such limit, so that an older run's still opens.
+// A name has to fit in a file's name. Plan has no such limit (see older.stet).
 pub type NewNames = Names
   where it.all(name => name.size <= 200), "can have at most 200 bytes each in UTF-8"
 

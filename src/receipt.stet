@@ -8,8 +8,8 @@
 import ./done { Marks }
 import ./drafts
 import ./folder { Folder }
+import ./older
 import ./plan { Name }
-import ./report
 import ./stopping { Outcome }
 
 // Its text is empty if none has been saved.
@@ -25,10 +25,8 @@ pub fn Receipt.fits(self, folder: Folder, outcome: Outcome, marks: Marks) -> Boo
 // Says whether the member had joined when this was saved.
 pub fn Receipt.shows_joined(self, folder: Folder, name: Str) -> Bool {
   last_line = @text.lines().last() else return false
-  if last_line.strip_prefix("joined ") is some(names) { return names.words().has(name) }
-
-  // An older build's doesn't say, but its report does.
-  @text.starts_with("complete") or report.shows_joined(folder.contents("report.txt") else "", name)
+  names = last_line.strip_prefix("joined ") else return older.shows_joined(folder, @text, name)
+  names.words().has(name)
 }
 
 // Saves a receipt for the results that are in the folder now, unless this one is the same.

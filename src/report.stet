@@ -70,14 +70,6 @@ fn table_of(outcome: Outcome, rows: [Row]) -> Text {
   unicode.format_table(cells, [:left, :left, :right, :right, :right, :right, :right])
 }
 
-// Says whether a report has a row for the member, in which it isn't absent.
-pub fn shows_joined(report: Str, name: Str) -> Bool {
-  report.lines().any(line => {
-    line.words().list() is [first, "finished" | "stopped" | "running" | "died", ..]
-      and first == name
-  })
-}
-
 // Once a run is stopped every wrapper leaves, so only the headline can say who died.
 table state(outcome: Outcome, status: Status?) -> Str {
   _           | none            => "absent"

@@ -187,7 +187,7 @@ test "a late joiner of a stopped run is told why, the first time" {
     a.signal(:kill)
     expect b.wait_for_exit(1m) == 1
 
-    // An older build's receipt doesn't say who has joined.
+    // A receipt needn't say who has joined (see older.stet).
     if each(true, false) {
       write_file("cell/receipt", (read_file("cell/receipt") else "").cut_text("joined").0)
     }

@@ -6,6 +6,7 @@
 //     clock 460             it was working at this instant, or waiting after its own end
 //
 // None of this says who is to blame for a wait. The report works that out (see chain.stet).
+import ./older
 import ./protocol { first_word }
 import ./virtual_time
 
@@ -20,7 +21,7 @@ pub fn Interval.micros(self) -> Int { @to - @from }
 // that has yet to come, it's as much as is known.
 pub data Stall {
   interval: Interval,
-  awaited: Text?,  // whose step that is, which an older build doesn't say
+  awaited: Text?,  // whose step that is, which today's stalls always say (see older.stet)
 }
 
 // The time that was waited, by the member whose step was awaited.
@@ -74,23 +75,28 @@ pub type Line = waited(awaited: Str, Duration) | busy(Duration) | stalled(Stall)
 // It's none if this isn't a line of real time.
 pub fn parse_line(line: Str) -> Line? {
   (word, rest) = first_word(line)
+  parse_words(word, rest) else older.parse_time_line(word, rest)
+}
+
+fn parse_words(word: Str, rest: Str) -> Line? {
   match word {
-    // An older build took back a wait when it passed the blame on.
-    "waited" | "excused" => {
+    "waited" => {
       (awaited, micros) = first_word(rest)
-      time = (try virtual_time.parse(micros)) * 1us
-      :waited(awaited, if word == "waited" { time } else { 0s - time })
+      :waited(awaited, (try virtual_time.parse(micros)) * 1us)
     }
     "busy" => :busy((try virtual_time.parse(rest)) * 1us)
     "stalled" => {
       (from, after) = first_word(rest)
-      (to, awaited) = after.cut(' ')
-      interval = Interval { from: try virtual_time.parse(from), to: try virtual_time.parse(to) }
-      :stalled(Stall { interval, awaited })
+      (to, some(awaited)) = after.cut(' ') else return none
+      :stalled(Stall { interval: try parse_interval(from, to), awaited })
     }
     "clock" => :clock(try virtual_time.parse(rest))
     else => none
   }
+}
+
+pub fn parse_interval(from: Str, to: Str) -> Interval? {
+  Interval { from: try virtual_time.parse(from), to: try virtual_time.parse(to) }
 }
 
 // Says whether a line begins like one that gives an instant, and not just a length of time.

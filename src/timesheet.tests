@@ -25,11 +25,6 @@ test "a stall goes on after it's published, and is only written again if it's no
   expect times.lines() == "stalled 4 9 lift\n"
 }
 
-test "an older build's wait may have been moved once it was written" {
-  totals = totals_of("waited belt 7\nbusy 9\nexcused belt 3\nwaited lift 3\nbusy 5\nbusy 1")
-  expect totals.busy == 15us and totals.waits == Map.of_pairs([("belt", 4us), ("lift", 3us)])
-}
-
 test "the latest stall and the latest reading of the clock are kept" {
   stall = Stall { interval: Interval { from: 4, to: 7 }, awaited: "lift" }
   written = Timesheet { clock: 9, stall }.lines()

@@ -61,7 +61,7 @@ def a_trace_or_report_that_lacks_steps_is_refused():
         assert (result.returncode, result.stdout) == (0, read(f"cell/{command}.txt")), result
 
 
-def mark_as_an_older_build():
+def remove_counts_from_marks():
     for name in ("conveyor", "lift", "gripper"):
         time = read(f"cell/{name}.done").split()[0]
         with open(f"cell/{name}.done", "w") as mark:
@@ -88,9 +88,9 @@ def remove_with_mark(journal):
 
 
 run_demo("cell", 10_000_000)
-for is_older in (False, True):
-    if is_older:
-        mark_as_an_older_build()
+for is_uncounted in (False, True):
+    if is_uncounted:
+        remove_counts_from_marks()
     damage_that_a_replay_does_not_need_is_harmless()
     a_second_damaged_journal_does_not_hide_the_first(conveyor=2140000, lift=2120000)
     a_second_damaged_journal_does_not_hide_the_first(conveyor=2940000, gripper=None)
