@@ -153,14 +153,10 @@ fn Reader.next_line(edit self) -> Text? {
 
 fn Reader.add_line(edit self, line: Str) -> Step? {
   match replace(edit @partial, :nothing) {
-    :nothing => {
-      if timesheet.parse_line(line) is some(time) {
-        @totals.add(time)
-        return none
-      }
-
-      time = virtual_time.parse(line.strip_prefix("time ") else "") else fail BadLine { line }
-      @partial = :prompt(Prompt { time })
+    :nothing => match line.strip_prefix("time ") {
+      some(digits) =>
+        @partial = :prompt(Prompt { time: virtual_time.parse(digits) else fail BadLine { line } })
+      none => @totals.add(timesheet.parse_line(line) else fail BadLine { line })
     }
     :prompt(so_far) => {
       var prompt = so_far
@@ -208,23 +204,13 @@ pub fn ReverseReader.next(edit self) -> Entry? {
   while @advance() {
     // The last line may not have been written in full.
     whole = @lines.line_with_ending().strip_suffix("\n") else continue
-    text = whole.utf8() else fail @damaged()
-    line = timesheet.parse_line(text) else {
-      if timesheet.has_instant(text) { fail @damaged() }
-      continue  // The rest are the lines of steps.
+    line = whole.utf8() else fail @damaged()
+    if timesheet.begins_entry(line) {
+      earlier = timesheet.parse_entry(line) else fail @damaged()
+      if take replace(edit @partial, earlier) is some(entry) { return entry }
+    } else if edit @partial is some(entry) {
+      entry.add_line(line)
     }
-
-    earlier: Entry = match take line {
-      :stalled(stall) => :stalled(stall, Map())
-      :clock(time) => :clock(time)
-      :busy(_) => continue
-      :waited(awaited, time) => {
-        if edit @partial is some(:stalled(_, waits)) { waits.get_or_insert(awaited, 0s) += time }
-        continue
-      }
-    }
-
-    if take replace(edit @partial, earlier) is some(entry) { return entry }
   }
 
   @partial.take()

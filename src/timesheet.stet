@@ -99,9 +99,6 @@ pub fn parse_interval(from: Str, to: Str) -> Interval? {
   Interval { from: try virtual_time.parse(from), to: try virtual_time.parse(to) }
 }
 
-// Says whether a line begins like one that gives an instant, and not just a length of time.
-pub fn has_instant(line: Str) -> Bool { line.starts_with("clock ") or line.starts_with("stalled ") }
-
 // What a journal's lines of real time come to.
 pub data Totals {
   waits: Waits = Map(),
@@ -127,5 +124,25 @@ pub fn Entry.instant(self) -> Instant {
   match self {
     :stalled(stall, _) => stall.interval.to
     :clock(time) => time
+  }
+}
+
+pub fn begins_entry(line: Str) -> Bool {
+  line.starts_with("clock ") or line.starts_with("stalled ")
+}
+
+// The entry has no waits yet.
+pub fn parse_entry(line: Str) -> Entry? {
+  match take (try parse_line(line)) {
+    :stalled(stall) => :stalled(stall, Map())
+    :clock(time) => :clock(time)
+    :waited(_, _) | :busy(_) => none
+  }
+}
+
+// Takes in a line that comes before the entry. Only a stall's waits count.
+pub fn Entry.add_line(edit self, line: Str) {
+  if edit self is :stalled(_, waits) and parse_line(line) is some(:waited(awaited, time)) {
+    waits.get_or_insert(awaited, 0s) += time
   }
 }
